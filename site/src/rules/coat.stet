@@ -1,0 +1,117 @@
+// The coat, with every hair that has ever grown in it. Each patch wears four hairs. Every tenth day
+// it sheds the oldest and grows a new one, and the patches take turns, so the coat changes slowly.
+import ./calendar { Day, winter_days }
+import ./pigment { Shade, Temperature, blood_temperature, pigment }
+import ./scatter { scatter }
+import ./skin { Patch, Region, patch_count }
+
+pub const hairs_per_patch = 4
+pub const days_between_hairs = 10
+
+// A hair records the warmth of the skin that grew it. Those that she arrived with have no day.
+pub data Hair { warmth: Temperature, grown_on: Day? }
+
+pub fn Hair.shade(self) -> Shade { pigment(@warmth) }
+
+// The temperature of each patch of skin.
+pub type Warmth = List<Temperature> where it.size == patch_count
+
+pub type Coat { pub readonly days: Day, pub readonly histories: List<List<Hair>> }
+  claim @histories.size == patch_count
+  claim every patch: Patch {
+    @histories[patch].size == hairs_per_patch + shed_count(patch, @days)
+  }
+  // A history only ever gets longer. No hair in it is changed, moved or lost.
+  claim every method { extends(self, old self) }
+
+spec fn extends(later: Coat, earlier: Coat) -> Bool {
+  later.days >= earlier.days and every patch: Patch {
+    every age, hair in earlier.histories[patch] { later.histories[patch].get(age) == hair }
+  }
+}
+
+// She grew her first coat in the warmth of her mother, so it's pale all over.
+pub fn Coat.new() -> Coat {
+  claim result.days == 0
+  claim every history in result.histories {
+    every hair in history { hair.shade() == 0 }
+  }
+
+  first_hairs = List.filled(hairs_per_patch, Hair { warmth: blood_temperature, grown_on: none })
+  Coat { days: 0, histories: List.filled(patch_count, first_hairs) }
+}
+
+// Each row of ten patches has one for each day, so no area is ever replaced all at once.
+fn head_start(patch: Patch) -> Int {
+  claim 0 <= result < days_between_hairs
+
+  (patch + scatter(patch / days_between_hairs, 1, days_between_hairs)) % days_between_hairs
+}
+
+// How many hairs a patch has shed once this many days have passed.
+pub fn shed_count(patch: Patch, days: Day) -> Int {
+  (days + head_start(patch)) / days_between_hairs
+}
+
+pub fn is_due(patch: Patch, day: Day) -> Bool {
+  (day + 1 + head_start(patch)) % days_between_hairs == 0
+}
+
+// A day passes. Each patch whose turn it is grows one hair, which records that patch's warmth.
+pub fn Coat.grow(edit self, warmth: Warmth) {
+  require @days < winter_days
+  claim @days == old @days + 1
+  claim every patch: Patch {
+    if is_due(patch, old @days) {
+      @histories[patch]
+        == old @histories[patch] + [Hair { warmth: warmth[patch], grown_on: old @days }]
+    } else {
+      @histories[patch] == old @histories[patch]
+    }
+  }
+
+  for patch in 0..patch_count {
+    if is_due(patch, @days) {
+      @histories[patch].push(Hair { warmth: warmth[patch], grown_on: @days })
+    }
+  }
+
+  @days += 1
+}
+
+// The hairs that a patch wore once this many days had passed, with the oldest first.
+pub fn Coat.worn(self, patch: Patch, days: Day) -> [Hair] {
+  require days <= @days
+  claim result.size == hairs_per_patch
+
+  shed = shed_count(patch, days)
+  @histories[patch][shed..shed + hairs_per_patch]
+}
+
+// Nothing that happens later changes the coat of an earlier day, so a portrait stays as it was.
+pub proof fn the_past_is_fixed(earlier: Coat, later: Coat, patch: Patch, days: Day) {
+  require extends(later, earlier) and days <= earlier.days
+  claim later.worn(patch, days) == earlier.worn(patch, days)
+}
+
+// From one day to the next a patch either keeps all of its hairs, or sheds only the oldest.
+pub proof fn a_hair_stays_until_it_is_shed(coat: Coat, patch: Patch, day: Day) {
+  require day < coat.days
+
+  spec (before, after) = (coat.worn(patch, day), coat.worn(patch, day + 1))
+  claim if is_due(patch, day) {
+    after[..hairs_per_patch - 1] == before[1..]
+  } else {
+    after == before
+  }
+}
+
+// The shade that a patch looks, which is the average of its hairs.
+pub fn Coat.shade(self, patch: Patch, days: Day) -> Shade {
+  @worn(patch, days).sum(hair => hair.shade()) / hairs_per_patch
+}
+
+pub fn Coat.region_shade(self, region: Region, days: Day) -> Shade {
+  patches = region.patches()
+  (patches.sum(patch => @shade(patch, days)) + patches.size / 2) / patches.size
+}

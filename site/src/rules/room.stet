@@ -1,0 +1,150 @@
+// The room, and what the cat lover has put in it. A unit is about a quarter of a centimeter.
+import json { Json }
+
+pub const room_width = 960
+pub const nearest_to_wall = 80
+pub const room_depth = 330
+pub const floor_piece_depth = 120
+
+const search_step = 10
+
+// `x` is measured from the left wall, and `depth` from the back wall.
+pub data Place { x: Int, depth: Int } where 0 <= x <= room_width and 0 <= depth <= room_depth
+Place is Json
+
+pub fn Place.near(x: Int, depth: Int) -> Place {
+  Place { x: x.clamp(0, room_width), depth: depth.clamp(0, room_depth) }
+}
+
+pub fn Place.distance_to(self, other: Place) -> F64 {
+  F64(@x - other.x).hypot(F64(@depth - other.depth))
+}
+
+// Pieces only get in each other's way on the same level, so a radiator fits under a window.
+pub type Level = high_on_wall | low_on_wall | floor
+
+pub table Kind | label: Str           | level: Level  | width: Int | most: Int {
+  radiator     | "Radiator"           | :low_on_wall  | 170        | 3
+  sill         | "Windowsill"         | :high_on_wall | 200        | 3
+  cushion      | "Cushion"            | :floor        | 180        | 3
+  sweater      | "Old sweater"        | :floor        | 180        | 2
+  basket       | "Marmalade's basket" | :floor        | 200        | 1
+}
+
+Kind is Json
+
+// How far a radiator is turned up, or how much air a window lets in.
+pub type Setting = off | low | high
+Setting is Json
+
+pub data Piece { kind: Kind, place: Place, setting: Setting = :low }
+Piece is Json
+
+fn Piece.is_inside(self) -> Bool {
+  is_clear_of_side_walls = @kind.width / 2 <= @place.x <= room_width - @kind.width / 2
+  is_clear_of_side_walls
+    and (if @kind.level == :floor { @place.depth >= nearest_to_wall } else { @place.depth == 0 })
+}
+
+fn overlap(a: Piece, b: Piece) -> Bool {
+  a.kind.level == b.kind.level
+    and 2 * (a.place.x - b.place.x).abs() < a.kind.width + b.kind.width
+    and (a.place.depth - b.place.depth).abs() < floor_piece_depth
+}
+
+pub type PieceId = u32
+
+pub type Room { pub readonly pieces: Map<PieceId, Piece> }
+  claim every _, piece in @pieces { piece.is_inside() }
+  // allow(slow-guard): A room holds a dozen pieces at most.
+  claim every id, piece in @pieces {
+    every other_id, other in @pieces { id == other_id or not overlap(piece, other) }
+  }
+
+Room is Json
+
+pub fn Room.new() -> Room { Room { pieces: Map() } }
+
+pub fn Room.count(self, kind: Kind) -> Int { @pieces.count((_, piece) => piece.kind == kind) }
+
+// Whether a piece could stand there. The piece that already has this id doesn't get in its way.
+fn Room.fits(self, id: PieceId, piece: Piece) -> Bool {
+  piece.is_inside()
+    and @pieces.all((other_id, other) => other_id == id or not overlap(piece, other))
+}
+
+// The piece, moved no farther than it has to be to fit. It's none if there's no space anywhere.
+fn Room.fitted(self, id: PieceId, piece: Piece) -> Piece? {
+  claim if result is some(moved) {
+    @fits(id, moved) and moved == Piece { ..piece, place: moved.place }
+  }
+
+  claim if @fits(id, piece) { result == piece }
+
+  if @fits(id, piece) { return piece }
+  places = grid().filter(place => @fits(id, Piece { ..piece, place }))
+  Piece {
+    ..piece,
+    place: try places.min_by(place => place.distance_to(piece.place).to_int_clamped()),
+  }
+}
+
+fn grid() -> List<Place> {
+  var places = List<Place>()
+  for x in 0..=room_width by search_step {
+    for depth in 0..=room_depth by search_step { places.push(Place { x, depth }) }
+  }
+
+  places
+}
+
+fn Room.unused_id(self) -> PieceId {
+  claim not @pieces.has(result)
+
+  var id: PieceId = 0
+  while @pieces.has(id) { id += 1 }
+  id
+}
+
+// Where a piece would go if it were added. It's none if there's no space for it.
+pub fn Room.space_for(self, piece: Piece) -> Place? { @fitted(@unused_id(), piece)?.place }
+
+// Adds a piece as near to its place as it fits. Returns none if the room can't take another.
+pub fn Room.add(edit self, piece: Piece) -> PieceId? {
+  claim if result is some(id) {
+    not (old @pieces).has(id) and @pieces.get(id)?.kind == piece.kind
+  } else {
+    identical(self, old self)
+  }
+
+  claim every id, other in old @pieces { @pieces.get(id) == other }
+
+  if @count(piece.kind) >= piece.kind.most { return none }
+  id = @unused_id()
+  @pieces[id] = try @fitted(id, piece)
+  id
+}
+
+// Moves a piece as near to a place as it fits. The others stay where they are.
+pub fn Room.move(edit self, id: PieceId, place: Place) {
+  claim every other_id, other in old @pieces { other_id == id or @pieces.get(other_id) == other }
+
+  piece = @pieces.get(id) else return
+  @pieces[id] = @fitted(id, Piece { ..piece, place }) else return
+}
+
+pub fn Room.adjust(edit self, id: PieceId, setting: Setting) {
+  if edit @pieces.get(id) is some(piece) { piece.setting = setting }
+}
+
+pub fn Room.remove(edit self, id: PieceId) { _ = @pieces.swap_remove(id) }
+
+// The room that a new kitten arrives in.
+pub fn Room.furnished() -> Room {
+  var room = Room()
+  _ = room.add(Piece { kind: :sill, place: Place { x: 230, depth: 0 } })
+  _ = room.add(Piece { kind: :radiator, place: Place { x: 720, depth: 0 } })
+  _ = room.add(Piece { kind: :cushion, place: Place { x: 680, depth: 230 } })
+  _ = room.add(Piece { kind: :basket, place: Place { x: 300, depth: 220 } })
+  room
+}

@@ -1,0 +1,34 @@
+fn piece_at(kind: Kind, x: Int, depth: Int = 0) -> Piece {
+  Piece { kind, place: Place { x, depth } }
+}
+
+test "a radiator fits under a window, but slides aside for another radiator" {
+  var room = Room()
+  expect room.add(piece_at(:sill, 400)) == 0
+  expect room.add(piece_at(:radiator, 400)) == 1
+  expect room.add(piece_at(:radiator, 410)) == 2
+  expect room.pieces.values().map(piece => piece.place.x) == [400, 400, 570]
+}
+
+test "a piece that's pushed through a wall stops at it" {
+  var room = Room()
+  id = room.add(piece_at(:cushion, 400, depth: 200)) else panic("the room is empty")
+  room.move(id, Place.near(-500, -500))
+  expect room.pieces.get(id)?.place == Place { x: 90, depth: 80 }
+}
+
+test "there's only one Marmalade, who can leave and come back" {
+  var room = Room()
+  expect room.add(piece_at(:basket, 200, depth: 200)) == 0
+  expect room.add(piece_at(:basket, 600, depth: 200)) is none
+  room.remove(0)
+  expect room.add(piece_at(:basket, 600, depth: 200)) == 0
+}
+
+test "a window is refused when the gaps that are left are too narrow" {
+  var room = Room()
+  _ = room.add(piece_at(:sill, 290))
+  _ = room.add(piece_at(:sill, 670))
+  expect room.add(piece_at(:sill, 480)) is none
+  expect room.count(:sill) == 2
+}
