@@ -1,0 +1,90 @@
+// The places where she can sleep, and the poses that she sleeps in.
+import json { Json }
+import ./pigment { Temperature }
+import ./room { Kind, Piece, PieceId, Place, Room, Setting, room_width }
+
+// `softness` adds to her comfort, and `snugness` is how much warmer than the air the bed feels.
+pub table Bedding | label: Str           | phrase: Str          | softness: Int | snugness: Int {
+  floor           | "Bare floor"         | "on the bare floor"  | 0             | -10
+  radiator        | "Radiator"           | "on the radiator"    | 12            | -10
+  sill            | "Windowsill"         | "on the windowsill"  | 14            | 0
+  cushion         | "Cushion"            | "on the cushion"     | 30            | 30
+  sweater         | "Old sweater"        | "in the old sweater" | 26            | 70
+  basket          | "Marmalade's basket" | "beside Marmalade"   | 16            | 60
+}
+
+Bedding is Json
+
+// `snugness` is how much warmer she feels for lying that way.
+pub table Pose | label: Str       | snugness: Int {
+  curl         | "curled up"      | 45
+  loaf         | "in a loaf"      | 15
+  sprawl       | "stretched out"  | -15
+  belly_up     | "belly up"       | -45
+  snuggle      | "snuggled close" | 10
+}
+
+Pose is Json
+
+pub type Side = left | right
+Side is Json
+
+pub fn Side.other(self) -> Side {
+  if self == :left { :right } else { :left }
+}
+
+// The bare floor is the one bed that isn't a piece of furniture.
+pub data Bed { piece: PieceId?, bedding: Bedding, place: Place, setting: Setting = :off }
+Bed is Json
+
+// She lies facing the middle of the room, so that she can keep an eye on it. That turns the same
+// flank to the back wall whenever she uses this bed.
+pub fn Bed.wall_flank(self) -> Side {
+  if @place.x <= room_width / 2 { :left } else { :right }
+}
+
+pub table suits(bedding: Bedding, pose: Pose) -> Bool {
+  :basket  | :snuggle  => true
+  :basket  | _         => false
+  _        | :snuggle  => false
+  :sweater | :belly_up => false
+  _        | _         => true
+}
+
+table bedding_of(kind: Kind) -> Bedding {
+  :radiator => :radiator
+  :sill     => :sill
+  :cushion  => :cushion
+  :sweater  => :sweater
+  :basket   => :basket
+}
+
+pub fn bed_in(id: PieceId, piece: Piece) -> Bed {
+  Bed { piece: id, bedding: bedding_of(piece.kind), place: piece.place, setting: piece.setting }
+}
+
+// The clear stretch of floor that's nearest to the middle of the room.
+pub fn bare_floor(room: Room) -> Bed {
+  middle = Place { x: room_width / 2, depth: 200 }
+  place = room.space_for(Piece { kind: :cushion, place: middle }) else middle
+  Bed { piece: none, bedding: :floor, place }
+}
+
+pub fn beds_in(room: Room) -> List<Bed> {
+  claim result.has(bare_floor(room))
+  claim every id, piece in room.pieces { result.has(bed_in(id, piece)) }
+  claim every bed in result {
+    bed == bare_floor(room) or any id, piece in room.pieces { bed == bed_in(id, piece) }
+  }
+
+  var beds: List<Bed> = [bare_floor(room)]
+  for id, piece in room.pieces { beds.push(bed_in(id, piece)) }
+  beds
+}
+
+// The temperature of a radiator's top, unless it's off.
+pub table radiator_temperature(setting: Setting) -> Temperature? {
+  :off  => none
+  :low  => 350
+  :high => 420
+}

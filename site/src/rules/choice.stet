@@ -1,0 +1,118 @@
+// How the kitten picks her bed and her pose. Only comfort and company count.
+import json { Json }
+import ./beds { Bed, Pose, bare_floor, bed_in, beds_in, radiator_temperature, suits }
+import ./calendar { Day }
+import ./climate { air_at }
+import ./pigment { Temperature }
+import ./room { Room }
+import ./scatter { scatter }
+import ./weather { Seed, Weather, day_number }
+
+const most_comfort_from_warmth = 70
+
+// A bed that's this much too warm or too cool gives half of that comfort.
+const tolerance = 55
+
+const warmth_of_sunshine = 75
+const warmth_of_full_sweater = 50
+const staleness_percent = 9
+const earshot = 300.0
+
+pub const naps_remembered = 3
+
+pub type Percent = Int where 0 <= it <= 100
+
+// How warm she'd like to feel today, and what company is worth to her.
+pub data Mood { wanted: Temperature, loneliness: Percent }
+
+pub fn mood_on(seed: Seed, day: Day) -> Mood {
+  number = day_number(seed, day)
+  Mood { wanted: 190 + Int(scatter(number, 4, 100)), loneliness: Int(scatter(number, 5, 60)) }
+}
+
+pub data Nap { bed: Bed, pose: Pose }
+Nap is Json
+
+// All that she goes by. `wool` is how much of a whole sweater she has on.
+pub data Situation { room: Room, weather: Weather, mood: Mood, wool: Percent, recent: List<Nap> }
+
+pub data Appeal { comfort: Int, company: Int }
+
+pub fn Appeal.total(self) -> Int { @comfort + @company }
+
+pub fn Situation.appeal(self, nap: Nap) -> Appeal {
+  Appeal { comfort: @comfort(nap), company: @company(nap.bed) }
+}
+
+// How warm she would feel.
+fn Situation.felt(self, nap: Nap) -> Int {
+  air = air_at(nap.bed.place, @room, @weather)
+  heating = match nap.bed.bedding {
+    :sill if @weather.sky == :sunny => warmth_of_sunshine
+    :radiator => ((radiator_temperature(nap.bed.setting) else air) - air) / 3
+    else => 0
+  }
+
+  air
+    + heating
+    + nap.bed.bedding.snugness
+    + nap.pose.snugness
+    + warmth_of_full_sweater * @wool / 100
+}
+
+// A bed is less comfortable for each of her last few naps that has flattened it.
+fn Situation.comfort(self, nap: Nap) -> Int {
+  miss = @felt(nap) - @mood.wanted
+  warmth = most_comfort_from_warmth * tolerance * tolerance / (tolerance * tolerance + miss * miss)
+  repeats = @recent.count(earlier => earlier.bed.piece == nap.bed.piece)
+  (warmth + nap.bed.bedding.softness) * (100 - staleness_percent * repeats) / 100
+}
+
+// Marmalade is the best company. The birds at a window will do, or having him within earshot.
+fn Situation.company(self, bed: Bed) -> Int {
+  has_birds = bed.bedding == :sill and @weather.sky != :rainy
+  is_near_him = @room.pieces.any(
+    (_, piece) => piece.kind == :basket and piece.place.distance_to(bed.place) < earshot
+  )
+  if bed.bedding == :basket { return @mood.loneliness }
+  if has_birds { return @mood.loneliness * 3 / 4 }
+  if is_near_him { @mood.loneliness / 4 } else { 0 }
+}
+
+// Her best pose for one bed.
+fn Situation.settle_in(self, bed: Bed) -> Nap {
+  claim result.bed == bed and suits(bed.bedding, result.pose)
+  claim every pose: Pose {
+    if suits(bed.bedding, pose) {
+      @appeal(Nap { bed, pose }).total() <= @appeal(result).total()
+    }
+  }
+
+  poses = Pose.all.filter(pose => suits(bed.bedding, pose))
+  pose =
+    poses.max_by(pose => @appeal(Nap { bed, pose }).total()) else panic("every bed suits a pose")
+  Nap { bed, pose }
+}
+
+// Each bed in the room, with the pose that she'd take in it.
+pub fn Situation.options(self) -> List<Nap> { beds_in(@room).map(bed => @settle_in(bed)) }
+
+pub fn Situation.choose(self) -> Nap {
+  claim suits(result.bed.bedding, result.pose)
+  claim every bed in beds_in(@room) {
+    every pose: Pose {
+      if suits(bed.bedding, pose) {
+        @appeal(Nap { bed, pose }).total() <= @appeal(result).total()
+      }
+    }
+  }
+
+  // She's never in a bed that has been taken away, or snuggled up to a cat who isn't there.
+  claim result.bed == bare_floor(@room)
+    or any id, piece in @room.pieces { result.bed == bed_in(id, piece) }
+  claim if result.pose == :snuggle {
+    any _, piece in @room.pieces { piece.kind == :basket }
+  }
+
+  @options().max_by(nap => @appeal(nap).total()) else panic("there's always the floor")
+}
