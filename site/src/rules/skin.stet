@@ -92,3 +92,29 @@ pub fn Site.along(self) -> F64 { (F64(@ring) + 0.5) / F64(@part.rings) }
 
 // How far round its part a site is, as a fraction of a turn from the top toward her left.
 pub fn Site.around(self) -> F64 { (F64(@spoke - spokes_before_top) + 0.5) / F64(@part.spokes) }
+
+// The four patches that a site trades warmth with. A part's first ring is joined to the part that
+// it grows from, and a site stands in for any neighbor that it lacks.
+pub fn Site.neighbors(self) -> [Patch; 4] {
+  ring_start = @part.first + @ring * @part.spokes
+  here = @patch()
+  [
+    ring_start + (@spoke + 1) % @part.spokes,
+    ring_start + (@spoke + @part.spokes - 1) % @part.spokes,
+    if @ring > 0 { here - @part.spokes } else { joint(@part)?.patch() else here },
+    if @ring + 1 < @part.rings { here + @part.spokes } else { here },
+  ]
+}
+
+table joint(part: Part) -> Site? {
+  :trunk         => none
+  :head          => Site { part: :trunk, ring: 47, spoke: 4 }
+  :muzzle        => Site { part: :head, ring: 22, spoke: 24 }
+  :left_ear      => Site { part: :head, ring: 12, spoke: 9 }
+  :right_ear     => Site { part: :head, ring: 12, spoke: 38 }
+  :left_foreleg  => Site { part: :trunk, ring: 33, spoke: 20 }
+  :right_foreleg => Site { part: :trunk, ring: 33, spoke: 43 }
+  :left_hindleg  => Site { part: :trunk, ring: 13, spoke: 20 }
+  :right_hindleg => Site { part: :trunk, ring: 13, spoke: 43 }
+  :tail          => Site { part: :trunk, ring: 4, spoke: 4 }
+}

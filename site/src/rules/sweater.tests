@@ -1,0 +1,23 @@
+import ./skin { patch_count, region_of, site_of }
+
+test "opening one stitch bares four patches on each flank, and nothing else" (stitch: Stitch) {
+  plain = Pattern.plain.sweater()
+  var holed = copy plain
+  holed.is_open[stitch] = true
+  var bared = List<Site>()
+  for patch in 0..Part.trunk.rings * Part.trunk.spokes {
+    if plain.covers(site_of(patch)) != holed.covers(site_of(patch)) { bared.push(site_of(patch)) }
+  }
+
+  expect bared.size == 8
+  expect bared.count(site => 0.0 < site.around() < 0.5) == 4
+}
+
+test "a sweater has no sleeves or hood" {
+  plain = Pattern.plain.sweater()
+  for patch in 0..patch_count {
+    if plain.covers(site_of(patch)) { expect region_of(patch).part == :trunk }
+  }
+}
+
+expect Pattern.all.map(pattern => pattern.sweater().wool()) == [100, 59, 45, 63, 49]
