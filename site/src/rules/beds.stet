@@ -13,7 +13,7 @@ pub table Bedding | label: Str           | phrase: Str          | softness: Int 
   basket          | "Marmalade's basket" | "beside Marmalade"   | 16            | 60
 }
 
-Bedding is Json
+pub Bedding is Json
 
 // `snugness` is how much warmer she feels for lying that way.
 pub table Pose | label: Str       | snugness: Int {
@@ -24,10 +24,10 @@ pub table Pose | label: Str       | snugness: Int {
   snuggle      | "snuggled close" | 10
 }
 
-Pose is Json
+pub Pose is Json
 
 pub type Side = left | right
-Side is Json
+pub Side is Json
 
 pub fn Side.other(self) -> Side {
   if self == :left { :right } else { :left }
@@ -35,7 +35,7 @@ pub fn Side.other(self) -> Side {
 
 // The bare floor is the one bed that isn't a piece of furniture.
 pub data Bed { piece: PieceId?, bedding: Bedding, place: Place, setting: Setting = :off }
-Bed is Json
+pub Bed is Json
 
 // She lies facing the middle of the room, so that she can keep an eye on it. That turns the same
 // flank to the back wall whenever she uses this bed.

@@ -31,7 +31,7 @@ pub fn mood_on(seed: Seed, day: Day) -> Mood {
 }
 
 pub data Nap { bed: Bed, pose: Pose }
-Nap is Json
+pub Nap is Json
 
 // All that she goes by. `wool` is how much of a whole sweater she has on.
 pub data Situation { room: Room, weather: Weather, mood: Mood, wool: Percent, recent: List<Nap> }

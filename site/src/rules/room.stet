@@ -10,7 +10,7 @@ const search_step = 10
 
 // `x` is measured from the left wall, and `depth` from the back wall.
 pub data Place { x: Int, depth: Int } where 0 <= x <= room_width and 0 <= depth <= room_depth
-Place is Json
+pub Place is Json
 
 pub fn Place.near(x: Int, depth: Int) -> Place {
   Place { x: x.clamp(0, room_width), depth: depth.clamp(0, room_depth) }
@@ -31,14 +31,14 @@ pub table Kind | label: Str           | level: Level  | width: Int | most: Int {
   basket       | "Marmalade's basket" | :floor        | 200        | 1
 }
 
-Kind is Json
+pub Kind is Json
 
 // How far a radiator is turned up, or how much air a window lets in.
 pub type Setting = off | low | high
-Setting is Json
+pub Setting is Json
 
 pub data Piece { kind: Kind, place: Place, setting: Setting = :low }
-Piece is Json
+pub Piece is Json
 
 fn Piece.is_inside(self) -> Bool {
   is_clear_of_side_walls = @kind.width / 2 <= @place.x <= room_width - @kind.width / 2
@@ -61,7 +61,7 @@ pub type Room { pub readonly pieces: Map<PieceId, Piece> }
     every other_id, other in @pieces { id == other_id or not overlap(piece, other) }
   }
 
-Room is Json
+pub Room is Json
 
 pub fn Room.new() -> Room { Room { pieces: Map() } }
 

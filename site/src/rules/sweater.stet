@@ -17,7 +17,7 @@ const spokes_above_chart = 3
 pub type Stitch = Int where 0 <= it < stitch_count
 
 pub data Sweater { is_open: List<Bool> } where is_open.size == stitch_count
-Sweater is Json
+pub Sweater is Json
 
 pub type Pattern = plain | heart | stripes | diamond | fish
 

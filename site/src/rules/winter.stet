@@ -1,0 +1,73 @@
+// One kitten's winter. The cat lover arranges the room, and each day she takes one long nap in it.
+import json { Json }
+import ./calendar { Day, winter_days }
+import ./choice { Nap, Situation, mood_on, naps_remembered }
+import ./coat { Coat, Hair, Warmth, is_due }
+import ./exposure { touches }
+import ./heat { skin_warmth }
+import ./room { Room }
+import ./skin { Patch }
+import ./sweater { Sweater }
+import ./weather { Seed, Weather, weather_on }
+
+pub data DiaryEntry { nap: Nap, wore_sweater: Bool }
+pub DiaryEntry is Json
+
+// Everything that the cat lover is free to change.
+pub data Home { room: Room, sweater: Sweater? = none }
+pub Home is Json
+
+// What the days have left behind, which can only be added to.
+pub type Winter {
+  pub readonly seed: Seed,
+  pub readonly coat: Coat,
+  pub readonly diary: List<DiaryEntry>,
+}
+  claim @diary.size == @coat.days
+
+// How she spends a day, if the home stays as it is.
+pub data Today { nap: Nap, warmth: Warmth }
+
+pub fn Winter.new(seed: Seed) -> Winter { Winter { seed, coat: Coat(), diary: [] } }
+
+pub fn Winter.day(self) -> Day { @coat.days }
+pub fn Winter.is_over(self) -> Bool { @coat.days == winter_days }
+pub fn Winter.weather(self) -> Weather { weather_on(@seed, @day()) }
+
+pub fn Winter.situation(self, home: Home) -> Situation {
+  Situation {
+    room: home.room,
+    weather: @weather(),
+    mood: mood_on(@seed, @day()),
+    wool: home.sweater?.wool() else 0,
+    recent: @diary[max(@diary.size - naps_remembered, 0)..].map(entry => entry.nap),
+  }
+}
+
+pub fn Winter.today(self, home: Home) -> Today {
+  claim result.nap == @situation(home).choose()
+
+  nap = @situation(home).choose()
+  Today { nap, warmth: skin_warmth(touches(nap, home.room, @weather(), home.sweater)) }
+}
+
+// She takes the nap that she has chosen, and the hairs that are due grow in its warmth.
+pub fn Winter.pass_day(edit self, home: Home) {
+  require not @is_over()
+  spec today = (old self).today(home)
+  claim @diary
+    == old @diary + [DiaryEntry { nap: today.nap, wore_sweater: home.sweater is not none }]
+  claim every patch: Patch {
+    grown = if is_due(patch, old @coat.days) {
+      [Hair { warmth: today.warmth[patch], grown_on: old @coat.days }]
+    } else {
+      []
+    }
+
+    @coat.histories[patch] == old @coat.histories[patch] + grown
+  }
+
+  Today { nap, warmth } = @today(home)
+  @coat.grow(warmth)
+  @diary.push(DiaryEntry { nap, wore_sweater: home.sweater is not none })
+}

@@ -1,0 +1,64 @@
+import ./room { Kind, Piece, Place, Setting }
+import ./skin { Region, Site }
+import ./sweater { Pattern }
+
+fn piece(kind: Kind, x: Int, depth: Int = 0, setting: Setting = :low) -> Piece {
+  Piece { kind, place: Place { x, depth }, setting }
+}
+
+fn home_with(pieces: [Piece], sweater: Sweater? = none) -> Home {
+  var room = Room()
+  for each_piece in pieces { _ = room.add(each_piece) }
+  Home { room, sweater }
+}
+
+// Forty days are enough to replace every hair.
+fn raised_in(home: Home, days: Int = 40) -> Winter {
+  var winter = Winter(7)
+  for _ in 0..days { winter.pass_day(home) }
+  winter
+}
+
+fn Winter.shade(self, region: Region) -> Int { @coat.region_shade(region, @day()) }
+
+test "she grows the dark points of a Siamese cat" {
+  winter = raised_in(Home { room: Room.furnished() })
+  for point in [Region.muzzle, Region.left_ear, Region.right_ear, Region.tail] {
+    for body in [Region.back, Region.belly, Region.ruff] {
+      expect winter.shade(point) > winter.shade(body) + 25
+    }
+  }
+}
+
+test "the side that Marmalade snuggles stays pale, whichever side that is" {
+  on_left = raised_in(home_with([piece(:basket, 200, depth: 200)]))
+  expect on_left.shade(:left_flank) + 12 < on_left.shade(:right_flank)
+  on_right = raised_in(home_with([piece(:basket, 760, depth: 200)]))
+  expect on_right.shade(:right_flank) + 12 < on_right.shade(:left_flank)
+}
+
+test "a radiator keeps her paler than a cold room does" {
+  cold = raised_in(home_with([piece(:cushion, 300, depth: 100)]))
+  warm =
+    raised_in(home_with([piece(:cushion, 300, depth: 100), piece(:radiator, 300, setting: :high)]))
+  for region in [Region.back, Region.left_flank, Region.right_flank] {
+    expect warm.shade(region) < cold.shade(region)
+  }
+}
+
+test "the openwork of a sweater develops on her flank" {
+  winter =
+    raised_in(home_with([piece(:cushion, 300, depth: 200)], sweater: Pattern.heart.sweater()))
+  in_heart = Site { part: :trunk, ring: 27, spoke: 50 }
+  beside_heart = Site { part: :trunk, ring: 17, spoke: 56 - 1 }
+  expect winter.coat.shade(in_heart.patch(), 40) > winter.coat.shade(beside_heart.patch(), 40) + 20
+}
+
+test "rearranging the room changes no hair that has grown" {
+  var winter = raised_in(Home { room: Room.furnished() }, days: 5)
+  before = copy winter.coat
+  winter.pass_day(home_with([piece(:sill, 300, setting: :high)]))
+  for patch, history in before.histories {
+    expect winter.coat.histories[patch][..history.size] == history
+  }
+}
