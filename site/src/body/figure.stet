@@ -12,8 +12,8 @@ table build_of(part: Part) -> Build {
   :head                           => Build { length: 0.6, radii: [5.5, 5.5, 5.5, 5.5], width: 1.14, height: 0.96 }
   :muzzle                         => Build { length: 1.0, radii: [1.7, 1.7, 1.6, 1.5], width: 1.35 }
   :left_ear or :right_ear         => Build { length: 6.2, radii: [2.6, 2.3, 1.4, 0.25], height: 0.35 }
-  :left_foreleg or :right_foreleg => Build { length: 11.5, radii: [2.8, 2.2, 1.7, 1.9] }
-  :left_hindleg or :right_hindleg => Build { length: 12.0, radii: [3.9, 3.0, 1.7, 1.9] }
+  :left_foreleg or :right_foreleg => Build { length: 11.5, radii: [2.1, 2.0, 1.6, 1.8] }
+  :left_hindleg or :right_hindleg => Build { length: 12.0, radii: [3.1, 2.9, 1.6, 1.8] }
   :tail                           => Build { length: 19.0, radii: [1.6, 1.5, 1.5, 1.3] }
 }
 

@@ -1,7 +1,8 @@
 // Her poses. Each is written with the back wall on her left, and is mirrored for the other side.
+import math { pi }
 import ../rules/beds { Pose, Side }
 import ./skeleton { Bone, Head, Skeleton }
-import ./vector { Vector, forward, upward }
+import ./vector { Vector, forward, upward, xyz }
 
 type Point = [F64; 3]
 
@@ -30,8 +31,8 @@ fn head(center: Point, gaze: Point, top: Point = [0, 0, 1]) -> Head {
   Head { center: point(center), gaze: point(gaze), top: point(top) }
 }
 
-const standing_foreleg = leg([5, 2.8, 13], [4.8, 3, 9], [5, 2.8, 5.2], [5.7, 2.7, 1.8])
-const standing_hindleg = leg([-9, 2.6, 13], [-8.8, 3.3, 9], [-10.2, 3.3, 5.2], [-9.8, 3.1, 1.8])
+const standing_foreleg = leg([6, 2.2, 13], [6, 2.7, 9], [6.2, 2.7, 5.2], [6.9, 2.7, 1.8])
+const standing_hindleg = leg([-9.6, 2.2, 13], [-9.6, 3, 9], [-11, 3.2, 5.2], [-10.6, 3.1, 1.8])
 
 pub const standing = Skeleton {
   trunk: bone([-9, 0, 14.4], [-3, 0, 14.1], [3, 0, 14.3], [8, 0, 16.4]),
@@ -129,4 +130,32 @@ pub fn lying_down(pose: Pose, wall_flank: Side, share: F64) -> Skeleton {
   } else {
     on_side.toward(end, 2.0 * share - 1.0)
   }
+}
+
+// Standing in mid-step, which shows all four legs. `stride` goes round once in a pair of steps.
+pub fn walking(stride: F64) -> Skeleton {
+  Skeleton {
+    ..standing,
+    left_foreleg: swung(standing.left_foreleg, stride),
+    right_foreleg: swung(standing.right_foreleg, stride + pi),
+    left_hindleg: swung(standing.left_hindleg, stride + pi),
+    right_hindleg: swung(standing.right_hindleg, stride),
+  }
+}
+
+// A paw is off the ground while it's coming forward.
+fn swung(limb: Bone, stride: F64) -> Bone {
+  step = xyz(3.0 * stride.sin(), 0.0, 1.4 * max(stride.cos(), 0.0))
+  Bone {
+    ..limb,
+    upper: limb.upper + step * 0.35,
+    lower: limb.lower + step * 0.7,
+    tip: limb.tip + step,
+  }
+}
+
+// Standing for a picture, and looking round at someone in this direction as far as she can.
+pub fn posing(toward_viewer: Vector) -> Skeleton {
+  gaze = xyz(0.55 + max(toward_viewer.x, 0.0), toward_viewer.y * 1.2, 0.04)
+  Skeleton { ..walking(pi / 2.0), head: Head { ..standing.head, gaze } }
 }

@@ -18,7 +18,7 @@ import ./weather { Weather }
 data Contact { temperature: F64, pull: F64 }
 
 const pull_of_air = 26.0
-const own_fur = Contact { temperature: 345.0, pull: 26.0 }
+const own_fur = Contact { temperature: 305.0, pull: 18.0 }
 const other_cat = Contact { temperature: 380.0, pull: 90.0 }
 const wool = Contact { temperature: 310.0, pull: 14.0 }
 
@@ -64,7 +64,7 @@ fn contact_with(bed: Bed, air: F64) -> Contact {
       temperature: radiator_temperature(bed.setting).map(top => F64(top)) else air,
       pull: 70.0,
     }
-    :cushion | :basket => Contact { temperature: 300.0, pull: 18.0 }
+    :cushion | :basket => Contact { temperature: 280.0, pull: 14.0 }
     :sweater => wool
   }
 }

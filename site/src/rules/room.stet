@@ -142,9 +142,9 @@ pub fn Room.remove(edit self, id: PieceId) { _ = @pieces.swap_remove(id) }
 // The room that a new kitten arrives in.
 pub fn Room.furnished() -> Room {
   var room = Room()
-  _ = room.add(Piece { kind: :sill, place: Place { x: 230, depth: 0 } })
-  _ = room.add(Piece { kind: :radiator, place: Place { x: 720, depth: 0 } })
-  _ = room.add(Piece { kind: :cushion, place: Place { x: 680, depth: 230 } })
-  _ = room.add(Piece { kind: :basket, place: Place { x: 300, depth: 220 } })
+  _ = room.add(Piece { kind: :sill, place: Place { x: 700, depth: 0 } })
+  _ = room.add(Piece { kind: :radiator, place: Place { x: 190, depth: 0 } })
+  _ = room.add(Piece { kind: :cushion, place: Place { x: 690, depth: 170 } })
+  _ = room.add(Piece { kind: :basket, place: Place { x: 340, depth: 240 } })
   room
 }

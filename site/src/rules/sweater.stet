@@ -11,7 +11,7 @@ const patches_per_stitch = 2
 const hem_ring = 13
 const collar_ring = 41
 const first_chart_ring = 16
-const spokes_above_chart = 3
+const spokes_above_chart = 4
 
 // Stitches are numbered row by row from her spine, and each row runs from her tail to her head.
 pub type Stitch = Int where 0 <= it < stitch_count
@@ -27,14 +27,14 @@ pub fn Pattern.sweater(self) -> Sweater {
     :stripes => "oo..oo..oo.".repeat(rows)
     :heart => """
       ...........
-      ..ooo.ooo..
-      .ooooooooo.
+      .ooo...ooo.
+      ooooo.ooooo
+      ooooooooooo
       .ooooooooo.
       ..ooooooo..
       ...ooooo...
       ....ooo....
       .....o.....
-      ...........
       """
     :diamond => """
       .....o.....

@@ -49,8 +49,8 @@ test "a radiator keeps her paler than a cold room does" {
 test "the openwork of a sweater develops on her flank" {
   winter =
     raised_in(home_with([piece(:cushion, 300, depth: 200)], sweater: Pattern.heart.sweater()))
-  in_heart = Site { part: :trunk, ring: 27, spoke: 50 }
-  beside_heart = Site { part: :trunk, ring: 17, spoke: 56 - 1 }
+  in_heart = Site { part: :trunk, ring: 27, spoke: 46 }
+  beside_heart = Site { part: :trunk, ring: 17, spoke: 46 }
   expect winter.coat.shade(in_heart.patch(), 40) > winter.coat.shade(beside_heart.patch(), 40) + 20
 }
 
