@@ -1,8 +1,17 @@
 import ./views/close_up { CloseUp }
+import ./views/room { RoomPicture }
 
 view Page() {
   <main>
-    <h1>"The Cat and the Radiator"</h1>
+    <header class="masthead">
+      <hgroup>
+        <h1>"The Cat and the Radiator"</h1>
+        <p>
+          "Her fur grows dark wherever her skin is cool. Arrange the room, and see what the winter makes of her."
+        </p>
+      </hgroup>
+    </header>
+    <section class="home" aria-label="The room"><RoomPicture/></section>
     <CloseUp/>
   </main>
 }

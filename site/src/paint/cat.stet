@@ -6,6 +6,7 @@ import ../body/skeleton { Skeleton }
 import ../body/vector { ramp }
 import ../rules/scatter { wobble }
 import ../rules/skin { Part, Patch, patch_count }
+import ./brush { Pen }
 import ./camera { Camera, Point }
 import ./colors { Color, rgb }
 import ./face { Eyes, Feature }
@@ -22,7 +23,7 @@ const edge_of_sight = -0.25
 
 const shadow_tint = rgb(0.68, 0.62, 0.64)
 
-pub fn paint_cat(pen: CanvasRenderingContext2D, model: Model, camera: Camera) {
+pub fn paint_cat(pen: Pen, model: Model, camera: Camera) {
   spots = figure(model.skeleton)
   for (_, mark) in far_to_near(model, spots, camera) {
     match mark {
@@ -62,7 +63,7 @@ fn lit(color: Color, spot: Spot, camera: Camera) -> Color {
   color.toward(shaded, shadow)
 }
 
-fn paint_tuft(pen: CanvasRenderingContext2D, patch: Patch, spot: Spot, tuft: Tuft, camera: Camera) {
+fn paint_tuft(pen: Pen, patch: Patch, spot: Spot, tuft: Tuft, camera: Camera) {
   center = camera.project(spot.at)
   radius = 0.72 * spot.size * camera.scale
   pen.fill_style = (lit(tuft.color, spot, camera) * (1.0 + 0.012 * wobble(patch, 6))).css()
@@ -90,7 +91,7 @@ fn fur_length(patch: Patch) -> F64 {
 }
 
 // A round root that divides into three points. Seen end on, it's just the root.
-fn trace_lock(pen: CanvasRenderingContext2D, center: Point, radius: F64, reach: Point) {
+fn trace_lock(pen: Pen, center: Point, radius: F64, reach: Point) {
   length = max(reach.x.hypot(reach.y), 0.001)
   along = reach * (max(length, radius * 1.1) / length)
   across = Point { x: -reach.y, y: reach.x } * (radius / length)

@@ -12,6 +12,10 @@ fn channel(value: F64) -> Int { value.to_int_clamped(0, 255) }
 
 pub fn Color.css(self) -> Text { "rgb({channel(@red)},{channel(@green)},{channel(@blue)})" }
 
+pub fn Color.faded(self, opacity: F64) -> Text {
+  "rgba({channel(@red)},{channel(@green)},{channel(@blue)},{opacity.to_fixed(3)})"
+}
+
 // Reads a color from evenly spaced stops, where `along` goes from 0 to 1.
 pub fn gradient(stops: [Color], along: F64) -> Color {
   position = along.clamp(0.0, 1.0) * F64(stops.size - 1)

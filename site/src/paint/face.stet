@@ -1,8 +1,8 @@
 // Her eyes, nose, whiskers and the pink of her ears, each drawn flat on its own piece of her head.
 import browser
-import math { tau }
 import ../body/skeleton { Head }
 import ../body/vector { Vector, upward, xyz }
+import ./brush { Pen, line, oval, shape }
 import ./camera { Camera }
 
 pub type Eyes = open | shut
@@ -40,13 +40,7 @@ pub fn nearness(feature: Feature, head: Head, camera: Camera) -> F64? {
 }
 
 // Each feature is drawn in centimeters, with x away from the middle of her face and y downward.
-pub fn paint(
-  pen: CanvasRenderingContext2D,
-  feature: Feature,
-  head: Head,
-  eyes: Eyes,
-  camera: Camera,
-) {
+pub fn paint(pen: Pen, feature: Feature, head: Head, eyes: Eyes, camera: Camera) {
   mount = mount_of(feature)
   above = upward.square_to(mount.normal.unit())
   outward = camera.flatten(head.turn(feature.on_head(above.cross(mount.normal.unit()))))
@@ -54,8 +48,6 @@ pub fn paint(
   center = camera.project(head.point(feature.on_head(mount.at)))
   pen.save()
   pen.transform(outward.x, outward.y, downward.x, downward.y, center.x, center.y)
-  pen.line_cap = :round
-  pen.line_join = :round
   match feature {
     :left_eye | :right_eye if eyes == :shut => paint_shut_eye(pen)
     :left_eye => paint_open_eye(pen, glint: -0.35)
@@ -68,7 +60,7 @@ pub fn paint(
   pen.restore()
 }
 
-fn paint_open_eye(pen: CanvasRenderingContext2D, glint: F64) {
+fn paint_open_eye(pen: Pen, glint: F64) {
   iris = pen.create_linear_gradient(0, -1.2, 0, 1.2)
   iris.add_color_stop(0, "#2f6db8")
   iris.add_color_stop(1, "#9fd8f7")
@@ -78,44 +70,31 @@ fn paint_open_eye(pen: CanvasRenderingContext2D, glint: F64) {
   pen.stroke_style = "#2a1c19"
   pen.line_width = 0.2
   pen.stroke(almond)
-  paint_oval(pen, -0.05, 0.0, 0.62, 0.86, "#171319")
-  paint_oval(pen, glint, -0.42, 0.28, 0.28, "#ffffff")
-  paint_oval(pen, -glint, 0.45, 0.12, 0.12, "#ffffffb0")
-}
-
-fn paint_oval(pen: CanvasRenderingContext2D, x: F64, y: F64, width: F64, height: F64, color: Str) {
-  pen.fill_style = color
-  pen.begin_path()
-  pen.ellipse(x, y, width, height, 0, 0, tau)
-  pen.fill()
+  oval(pen, -0.05, 0.0, 0.62, 0.86, "#171319")
+  oval(pen, glint, -0.42, 0.28, 0.28, "#ffffff")
+  oval(pen, -glint, 0.45, 0.12, 0.12, "#ffffffb0")
 }
 
 // A pale line under the dark one keeps the eye in sight once her mask has come in.
-fn paint_shut_eye(pen: CanvasRenderingContext2D) {
-  pen.line_width = 0.3
-  pen.stroke_style = "#f6e7d2a0"
-  pen.stroke(Path2D("M -1.1 0.5 Q 0.2 1.4 1.3 0.2"))
-  pen.stroke_style = "#21150f"
-  pen.stroke(Path2D("M -1.15 0.25 Q 0.2 1.1 1.4 -0.1"))
+fn paint_shut_eye(pen: Pen) {
+  line(pen, "M -1.1 0.5 Q 0.2 1.4 1.3 0.2", "#f6e7d2a0", 0.3)
+  line(pen, "M -1.15 0.25 Q 0.2 1.1 1.4 -0.1", "#21150f", 0.3)
 }
 
-fn paint_nose(pen: CanvasRenderingContext2D) {
-  pen.stroke_style = "#2a1a16c0"
-  pen.line_width = 0.14
-  pen.stroke(Path2D("M 0 0.4 V 0.9 M -1.1 1.15 Q -0.4 1.6 0 0.9 Q 0.4 1.6 1.1 1.15"))
-  pen.fill_style = "#c9827f"
-  pen.fill(Path2D("M -0.7 -0.25 Q 0 -0.55 0.7 -0.25 Q 0.55 0.25 0 0.55 Q -0.55 0.25 -0.7 -0.25"))
-}
-
-fn paint_whiskers(pen: CanvasRenderingContext2D) {
-  pen.stroke_style = "#fffaf0d0"
-  pen.line_width = 0.08
-  pen.stroke(
-    Path2D("M 0 -0.2 Q 3 -1.2 6 -0.7 M 0.1 0.1 Q 3 -0.2 6.2 0.9 M 0 0.4 Q 2.6 0.6 5.2 2.3")
+fn paint_nose(pen: Pen) {
+  line(pen, "M 0 0.4 V 0.9 M -1.1 1.15 Q -0.4 1.6 0 0.9 Q 0.4 1.6 1.1 1.15", "#2a1a16c0", 0.14)
+  shape(
+    pen,
+    "M -0.7 -0.25 Q 0 -0.55 0.7 -0.25 Q 0.55 0.25 0 0.55 Q -0.55 0.25 -0.7 -0.25",
+    "#c9827f",
   )
 }
 
-fn paint_ear(pen: CanvasRenderingContext2D) {
-  pen.fill_style = "#e59a9470"
-  pen.fill(Path2D("M -1.6 0.3 Q -0.6 -1.6 1 -2.5 Q 1.5 -0.4 0.9 1.7 Q -0.2 0.7 -1.6 0.3"))
+fn paint_whiskers(pen: Pen) {
+  whiskers = "M 0 -0.2 Q 3 -1.2 6 -0.7 M 0.1 0.1 Q 3 -0.2 6.2 0.9 M 0 0.4 Q 2.6 0.6 5.2 2.3"
+  line(pen, whiskers, "#fffaf0d0", 0.08)
+}
+
+fn paint_ear(pen: Pen) {
+  shape(pen, "M -1.6 0.3 Q -0.6 -1.6 1 -2.5 Q 1.5 -0.4 0.9 1.7 Q -0.2 0.7 -1.6 0.3", "#e59a9470")
 }

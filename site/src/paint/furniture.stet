@@ -1,0 +1,129 @@
+// The radiators and the beds on the floor. Each is painted round the point where it stands.
+import browser
+import ../rules/room { PieceId, Setting }
+import ./brush { Pen, line, oval, shadow, shape, slab }
+import ./colors { Color, rgb }
+import ./stage { radiator_height }
+
+const cushion_colors = [rgb(216, 158, 52), rgb(92, 112, 176), rgb(178, 62, 66), rgb(128, 84, 140)]
+
+pub fn paint_radiator(pen: Pen, setting: Setting, seconds: F64) {
+  (heat, dial) = match setting {
+    :off => (0.0, "l -4 3")
+    :low => (0.5, "l 0 -5")
+    :high => (1.0, "l 4 3")
+  }
+
+  iron = rgb(206, 208, 204).toward(rgb(255, 186, 128), heat)
+  shadow(pen, 0.0, 12.0, 104.0, 14.0)
+  for y in [-62.0, -8.0] { slab(pen, -82.0, y, 160.0, 8.0, (iron * 0.6).css()) }
+  for x in [-66.0, 60.0] {
+    slab(pen, x, 2.0, 7.0, 13.0, (iron * 0.6).css(), corner: 2.0)
+  }
+
+  for rib in 0..9 {
+    left = -71.0 + F64(rib) * 16.0
+    slab(pen, left, -76.0, 14.0, 84.0, (iron * 0.86).css(), corner: 7.0)
+    slab(pen, left + 2.0, -74.0, 7.0, 78.0, iron.css(), corner: 4.0)
+  }
+
+  oval(pen, -80.0, -52.0, 8.0, 8.0, "#b8402f")
+  line(pen, "M -80 -52 {dial}", "#fff3e0", 2.0)
+  shape(pen, "M -76 {-radiator_height - 14.0} h 152 l 9 30 h -170 z", "#b98a5c")
+  slab(pen, -85.0, 15.0 - radiator_height, 170.0, 6.0, "#8a6038", corner: 2.0)
+  paint_shimmer(pen, heat, seconds)
+}
+
+fn paint_shimmer(pen: Pen, heat: F64, seconds: F64) {
+  for wave in 0..5 {
+    age = (seconds * 0.3 + F64(wave) * 0.41).floor_mod(1.0)
+    color = rgb(255, 205, 150).faded(3.0 * heat * age * (1.0 - age))
+    line(
+      pen,
+      "M {wave * 32 - 64} {-radiator_height - 16.0 - 60.0 * age} q -6 -7 0 -14 t 0 -14",
+      color,
+      2.2,
+    )
+  }
+}
+
+pub fn paint_cushion(pen: Pen, id: PieceId) {
+  cloth = cushion_colors[Int(id) % cushion_colors.size]
+  shadow(pen, 0.0, 14.0, 112.0, 34.0)
+  shape(
+    pen,
+    "M -86 8 Q -92 30 -70 31 Q 0 38 70 31 Q 92 30 86 8 L 70 -30 H -70 Z",
+    (cloth * 0.72).css(),
+  )
+  shape(
+    pen,
+    "M -88 16 Q -88 -14 -70 -38 Q 0 -48 70 -38 Q 88 -14 88 16 Q 0 30 -88 16 Z",
+    cloth.css(),
+  )
+  oval(pen, 0.0, -10.0, 62.0, 21.0, (cloth * 1.08).css())
+  line(pen, "M -88 16 Q 0 30 88 16", "#f3d9a0", 2.0)
+  line(
+    pen,
+    "M -9 -10 l -16 -5 M 9 -10 l 16 -5 M -9 -7 l -18 6 M 9 -7 l 18 6",
+    (cloth * 0.85).css(),
+    1.5,
+  )
+  oval(pen, 0.0, -9.0, 5.0, 3.0, (cloth * 0.65).css())
+  for x in [-88, 88] {
+    line(pen, "M {x} 16 l -3 11 M {x} 16 v 12 M {x} 16 l 3 11", "#f3d9a0", 2.0)
+  }
+}
+
+pub fn paint_old_sweater(pen: Pen) {
+  shadow(pen, 0.0, 10.0, 110.0, 34.0)
+  shape(
+    pen,
+    "M -82 8 Q -92 -26 -56 -36 Q -20 -50 18 -40 Q 70 -48 82 -12 Q 92 22 40 26 H -50 Z",
+    "#5f7d4c",
+  )
+  oval(pen, 0.0, -8.0, 62.0, 21.0, "#4a653b")
+  paint_stitches(pen, -48, 56, -33, "#e9e2c6")
+}
+
+// The fold that she burrows behind, with a sleeve trailing from it.
+pub fn paint_old_sweater_front(pen: Pen) {
+  shape(
+    pen,
+    "M -84 2 Q -76 -22 -44 -14 Q -14 -8 6 6 Q 44 14 84 -2 Q 90 28 40 31 Q -10 36 -56 30 Q -88 26 -84 2",
+    "#73955c",
+  )
+  paint_stitches(pen, -68, 40, 18, "#f1ead0")
+  paint_stitches(pen, -68, -20, 5, "#c65a44")
+  line(pen, "M 44 20 Q 62 24 74 34", "#668650", 17.0)
+  line(pen, "M 72 40 l 9 -10 M 76 43 l 9 -10", "#f1ead0", 3.0)
+}
+
+fn paint_stitches(pen: Pen, from: Int, to: Int, y: Int, color: Str) {
+  var path = ""
+  for x in from..to by 11 { path.add("M {x} {y} l 3.5 5 l 3.5 -5 ") }
+  line(pen, path, color, 2.0)
+}
+
+pub fn paint_basket(pen: Pen) {
+  shadow(pen, 0.0, 22.0, 124.0, 40.0)
+  oval(pen, 0.0, -8.0, 100.0, 42.0, "#c99a5b")
+  oval(pen, 0.0, -7.0, 93.0, 36.0, "#7d552c")
+  oval(pen, 0.0, 2.0, 90.0, 31.0, "#7f9bb5")
+}
+
+pub fn paint_basket_front(pen: Pen) {
+  shape(pen, "M -100 -8 A 100 36 0 0 0 100 -8 L 95 14 A 95 34 0 0 1 -95 14 Z", "#b3834a")
+  pen.set_line_dash([9.0, 7.0])
+  for row in 1..=3 {
+    pen.line_dash_offset = row * 8
+    line(
+      pen,
+      "M {row - 99} {row * 6 - 8} A {99 - row} 35 0 0 0 {99 - row} {row * 6 - 8}",
+      "#8a6033",
+      2.2,
+    )
+  }
+
+  pen.set_line_dash(List<F64>())
+  line(pen, "M -98 -8 A 98 35 0 0 0 98 -8", "#d7ac6e", 6.0)
+}

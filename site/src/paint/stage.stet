@@ -1,0 +1,45 @@
+// Where things in the room are on its picture, which is 960 by 540.
+import ../rules/beds { Bedding }
+import ../rules/room { Piece, Place, room_width }
+import ./camera { Point }
+
+pub const width = F64(room_width)
+pub const height = 540.0
+pub const wall_foot = 340.0
+pub const sill_height = 165.0
+pub const window_top = 26.0
+pub const radiator_height = 86.0
+
+// We look down at the floor from an angle, so a step toward us is half a step down the picture.
+pub const foreshortening = 0.5
+
+pub fn on_stage(x: F64, depth: F64, above: F64) -> Point {
+  Point { x, y: wall_foot + depth * foreshortening - above }
+}
+
+pub fn foot_of(place: Place) -> Point { on_stage(F64(place.x), F64(place.depth), 0.0) }
+
+// How high she is when she lies on a bed.
+pub table lift(bedding: Bedding) -> F64 {
+  :floor    => 0.0
+  :sill     => sill_height
+  :radiator => radiator_height
+  :cushion  => 14.0
+  :sweater  => 4.0
+  :basket   => -4.0
+}
+
+pub data Box { left: F64, top: F64, width: F64, height: F64 }
+
+// The part of the picture by which a piece is picked up.
+pub fn handle_of(piece: Piece) -> Box {
+  (above, below) = match piece.kind {
+    :sill => (wall_foot - window_top + 8.0, 26.0 - sill_height)
+    :radiator => (radiator_height + 16.0, 16.0)
+    :basket => (70.0, 46.0)
+    :cushion | :sweater => (44.0, 34.0)
+  }
+
+  (foot, span) = (foot_of(piece.place), F64(piece.kind.width))
+  Box { left: foot.x - span / 2.0, top: foot.y - above, width: span, height: above + below }
+}
