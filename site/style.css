@@ -10,7 +10,7 @@
   --backcloth: #4d7472;
 }
 
-body { background: var(--paper) }
+:root, body { background: var(--paper) }
 
 main {
   display: grid;

@@ -1,22 +1,47 @@
 // The whole picture of the room.
 import browser
-import ../rules/room { Piece, PieceId }
+import ../body/walker { Walker }
+import ../rules/beds { bed_in }
+import ../rules/sweater { Sweater }
+import ../rules/winter { Winter }
+import ./cast { Cast }
+import ../rules/room { Piece, PieceId, Room, floor_piece_depth }
 import ./backdrop { paint_backdrop, paint_climate }
 import ./brush { Pen }
 import ./furniture
 import ./stage { foot_of, sill_height }
 import ./windows { Outlook, paint_draft, paint_window }
 
-pub data Scene { pieces: Map<PieceId, Piece>, outlook: Outlook }
+pub data Scene { room: Room, outlook: Outlook, walker: Walker }
 
-pub fn paint_scene(pen: Pen, scene: Scene) {
+type Layer = piece(PieceId) | front(PieceId) | kitten
+
+pub fn paint_scene(pen: Pen, scene: Scene, edit cast: Cast, winter: Winter, sweater: Sweater?) {
+  (pieces, seconds) = (scene.room.pieces, scene.outlook.seconds)
   paint_backdrop(pen)
-  for _, piece in scene.pieces { paint_climate(pen, piece) }
-  for id in scene.pieces.keys()
-      .sorted_by(id => (scene.pieces[id].place.depth, Int(scene.pieces[id].kind.level))) {
-    paint_piece(pen, id, scene.pieces[id], scene.outlook)
-    paint_front(pen, scene.pieces[id])
+  for _, piece in pieces { paint_climate(pen, piece) }
+  for layer in back_to_front(scene) {
+    match layer {
+      :piece(id) => {
+        paint_piece(pen, id, pieces[id], scene.outlook)
+        if pieces[id].kind == :basket { cast.paint_marmalade(pen, bed_in(id, pieces[id]), seconds) }
+      }
+      :front(id) => paint_front(pen, pieces[id])
+      :kitten => cast.paint_kitten(pen, scene.walker, winter, sweater, seconds)
+    }
   }
+}
+
+// A piece counts from its back edge, so that she's painted over any that she's standing on.
+fn back_to_front(scene: Scene) -> List<Layer> {
+  var layers: List<(Int, Layer)> = [(scene.walker.depth.to_int_clamped(), :kitten)]
+  for id, piece in scene.room.pieces {
+    behind = if piece.kind == :sill { floor_piece_depth } else { floor_piece_depth / 2 }
+    layers.push((piece.place.depth - behind, :piece(id)))
+    layers.push((piece.place.depth + 1, :front(id)))
+  }
+
+  layers.sorted_by(layer => layer.0).map(layer => layer.1)
 }
 
 fn paint_piece(pen: Pen, id: PieceId, piece: Piece, outlook: Outlook) {

@@ -26,7 +26,7 @@ pub table lift(bedding: Bedding) -> F64 {
   :radiator => radiator_height
   :cushion  => 14.0
   :sweater  => 4.0
-  :basket   => -4.0
+  :basket   => -10.0
 }
 
 pub data Box { left: F64, top: F64, width: F64, height: F64 }

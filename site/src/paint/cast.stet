@@ -1,0 +1,70 @@
+// The two cats, as they appear in the room.
+import browser
+import math { pi }
+import ../body/marmalade
+import ../body/skeleton { Skeleton }
+import ../body/walker { Walker }
+import ../rules/beds { Bed, Side }
+import ../rules/calendar { Day, winter_days }
+import ../rules/sweater { Sweater }
+import ../rules/weather { Seed }
+import ../rules/winter { Winter }
+import ./brush { Pen, shadow }
+import ./camera { Camera, Point }
+import ./cat { Model }
+import ./looks
+import ./sprite { Sprite, tilt }
+import ./stage { foot_of, lift, on_stage }
+
+// The units of the picture that a centimeter of her takes up, when she arrives and by the spring.
+const kitten_scale = 3.7
+const grown_scale = 4.3
+
+data Appearance { skeleton: Skeleton, seed: Seed, day: Day, sweater: Sweater? }
+
+pub type Cast { kitten: Sprite<Appearance>, marmalade: Sprite<Side> }
+
+pub fn Cast.new() -> Cast { Cast { kitten: Sprite.new(), marmalade: Sprite.new() } }
+
+// How many of the screen's pixels a centimeter of a grown cat covers.
+fn sharpness(pen: Pen) -> F64 { grown_scale * F64(pen.canvas.width) / stage.width }
+
+pub fn Cast.paint_kitten(
+  edit self,
+  pen: Pen,
+  walker: Walker,
+  winter: Winter,
+  sweater: Sweater?,
+  seconds: F64,
+) {
+  (skeleton, day) = (walker.skeleton(), winter.day())
+  @kitten.refresh(
+    Appearance { skeleton, seed: winter.seed, day, sweater },
+    walker.turn,
+    sharpness(pen),
+    () => Model {
+      skeleton,
+      tufts: looks.dressed(looks.fur(winter.coat, day), sweater),
+      eyes: if walker.is_asleep() { :shut } else { :open },
+    },
+  )
+
+  foot = on_stage(walker.x, walker.depth, walker.height)
+  scale = kitten_scale + (grown_scale - kitten_scale) * F64(day) / F64(winter_days)
+  shadow(pen, foot.x, foot.y + 2.0, 19.0 * scale, 5.0 * scale)
+  @kitten.stamp(pen, foot, scale, (seconds * 2.6).sin())
+}
+
+pub fn Cast.paint_marmalade(edit self, pen: Pen, basket: Bed, seconds: F64) {
+  side = basket.wall_flank()
+  turn = if side == :left { 0.0 } else { -pi }
+  @marmalade.refresh(side, turn, sharpness(pen) * marmalade.size, () => Model {
+    skeleton: marmalade.skeleton(side),
+    tufts: looks.ginger(),
+    eyes: :shut,
+  })
+
+  her_place = foot_of(basket.place) - Point { x: 0.0, y: lift(:basket) }
+  foot = Camera(turn, tilt, her_place, kitten_scale).project(marmalade.offset(side))
+  @marmalade.stamp(pen, foot, kitten_scale * marmalade.size, (seconds * 1.7).sin())
+}
