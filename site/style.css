@@ -37,6 +37,18 @@ h1 { font-size: 2rem; line-height: 1.1 }
 
 .home { display: grid; grid-template-columns: minmax(0, 1fr); gap: 12px }
 
+h2 { font-size: 1.2rem; line-height: 1.25 }
+
+.panel {
+  display: grid;
+  grid-template-columns: minmax(0, 1fr);
+  gap: 10px;
+  padding: 14px 16px;
+  border-radius: 14px;
+  background: var(--sheet);
+  box-shadow: 0 1px 4px #2a180d22;
+}
+
 @media (max-width: 900px) {
   main { grid-template-columns: minmax(0, 1fr); padding: 14px 12px 40px }
   h1 { font-size: 1.6rem }

@@ -1,3 +1,5 @@
+import ./views/almanac { Almanac }
+import ./views/reasons { Reasons }
 import ./views/close_up { CloseUp }
 import ./views/room { RoomPicture }
 
@@ -10,8 +12,12 @@ view Page() {
           "Her fur grows dark wherever her skin is cool. Arrange the room, and see what the winter makes of her."
         </p>
       </hgroup>
+      <Almanac/>
     </header>
-    <section class="home" aria-label="The room"><RoomPicture/></section>
+    <div class="home">
+      <RoomPicture/>
+      <Reasons/>
+    </div>
     <CloseUp/>
   </main>
 }

@@ -10,3 +10,5 @@ pub var winter = Winter(new_seed())
 pub live today = @winter.today(@home)
 
 fn new_seed() -> Seed { u16.wrap(Random.below(65_536)) }
+
+pub fn pass_day() { @winter.pass_day(@home) }

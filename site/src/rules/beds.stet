@@ -43,6 +43,11 @@ pub fn Bed.wall_flank(self) -> Side {
   if @place.x <= room_width / 2 { :left } else { :right }
 }
 
+pub fn Bed.name_in(self, room: Room) -> Text {
+  id = @piece else return @bedding.label
+  room.name_of(id) else @bedding.label
+}
+
 pub table suits(bedding: Bedding, pose: Pose) -> Bool {
   :basket  | :snuggle  => true
   :basket  | _         => false

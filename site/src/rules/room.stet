@@ -67,6 +67,13 @@ pub fn Room.new() -> Room { Room { pieces: Map() } }
 
 pub fn Room.count(self, kind: Kind) -> Int { @pieces.count((_, piece) => piece.kind == kind) }
 
+// Pieces of one kind are told apart by a number.
+pub fn Room.name_of(self, id: PieceId) -> Text? {
+  kind = (try @pieces.get(id)).kind
+  if @count(kind) == 1 { return kind.label }
+  "{kind.label} {@pieces.count((other_id, other) => other.kind == kind and other_id <= id)}"
+}
+
 // Whether a piece could stand there. The piece that already has this id doesn't get in its way.
 fn Room.fits(self, id: PieceId, piece: Piece) -> Bool {
   piece.is_inside()

@@ -1,0 +1,35 @@
+// The passing of the days.
+import ./game
+import ./rules/calendar { month_of }
+
+const day_length = 3s
+const hurried_day_length = 200ms
+
+// Hurrying lasts until the end of the month.
+pub type Pace = paused | playing | hurrying
+
+pub var pace = Pace.paused
+
+pub fn set_pace(new_pace: Pace) {
+  @pace = if game.winter.is_over() { :paused } else { new_pace }
+}
+
+task pass_days {
+  run while @pace != :paused
+  restart on @pace
+
+  loop {
+    await sleep(if @pace == :hurrying { hurried_day_length } else { day_length })
+
+    // She doesn't grow up while nobody is looking.
+    if Window.is_visible() { end_day() }
+  }
+}
+
+fn end_day() {
+  month = month_of(game.winter.day()) else return set_pace(:paused)
+  game.pass_day()
+  if game.winter.day() == month.end and (@pace == :hurrying or game.winter.is_over()) {
+    @pace = :paused
+  }
+}

@@ -1,0 +1,36 @@
+import test_tabs { wait }
+import ./helpers { open_page, text_of }
+
+with test_tabs
+
+test "a day takes three seconds, and none passes before the start or in a pause" {
+  tab = open_page()
+  wait(4s)
+  expect text_of(tab, ".date") == "October 1"
+  tab.click("Start the winter")
+  wait(6500ms)
+  expect text_of(tab, ".date") == "October 3"
+  tab.click("Pause")
+  wait(4s)
+  expect text_of(tab, ".date") == "October 3"
+  tab.click("Go on")
+  wait(3500ms)
+  expect text_of(tab, ".date") == "October 4"
+}
+
+test "hurrying stops at the end of the month, even if it's asked for twice" {
+  tab = open_page()
+  tab.click("Hurry this month")
+  tab.click("Hurry this month")
+  wait(10s)
+  expect text_of(tab, ".date") == "November 1"
+}
+
+test "no days pass while the tab is hidden" {
+  tab = open_page()
+  tab.click("Start the winter")
+  tab.hide()
+  wait(1m)
+  tab.show()
+  expect text_of(tab, ".date") == "October 1"
+}

@@ -1,0 +1,49 @@
+// The date and the weather, and the buttons that make time pass.
+import icons { Icon }
+import ../clock
+import ../game
+import ../rules/calendar { date_of }
+import ../rules/pigment { degrees }
+import ../rules/weather { Sky }
+
+table icon_of(sky: Sky) -> icons.Drawing {
+  :sunny  => icons.sun
+  :cloudy => icons.cloud
+  :rainy  => icons.cloud_rain
+  :snowy  => icons.snowflake
+}
+
+pub view Almanac() {
+  live weather = game.winter.weather()
+
+  <div class="almanac">
+    <div class="today">
+      <strong class="date">{date_of(game.winter.day())}</strong>
+      <span class="weather muted">
+        <Icon name={icon_of(@weather.sky)}/>"{@weather.sky.label}, {degrees(@weather.outside)}"
+      </span>
+    </div>
+    if not game.winter.is_over() { <Controls/> }
+  </div>
+}
+
+view Controls() {
+  live is_paused = clock.pace == :paused
+
+  <button
+    class="primary play"
+    on.click={clock.set_pace(if @is_paused { :playing } else { :paused })}
+  >
+    <Icon name={if @is_paused { icons.play } else { icons.pause }}/>
+    if not @is_paused {
+      "Pause"
+    } else if game.winter.day() == 0 {
+      "Start the winter"
+    } else {
+      "Go on"
+    }
+  </button>
+  <button aria-pressed={clock.pace == :hurrying} on.click={clock.set_pace(:hurrying)}>
+    <Icon name={icons.fast_forward}/>"Hurry this month"
+  </button>
+}

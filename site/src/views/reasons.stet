@@ -1,0 +1,52 @@
+// Where she's sleeping today, and what she thought of each bed.
+import ../game
+import ../rules/choice { Mood, Nap, Situation }
+import ../rules/pigment { degrees }
+
+// The most that comfort and company can add up to.
+const full_bar = 160
+
+fn wishes(mood: Mood) -> Text {
+  company = match mood.loneliness {
+    0..=19 => "is happy alone"
+    20..=39 => "wouldn't mind company"
+    else => "longs for company"
+  }
+
+  "Today she'd like to feel {degrees(mood.wanted)}, and {company}."
+}
+
+pub view Reasons() {
+  live situation = game.winter.situation(game.home)
+  live nap = game.today.nap
+
+  <section class="panel" aria-label="Her choice">
+    <header>
+      <hgroup>
+        <h2 id="nap">"{game.name} is {@nap.pose.label} {@nap.bed.bedding.phrase}"</h2>
+        <p id="wishes">{wishes(@situation.mood)}</p>
+      </hgroup>
+      <p class="key">
+        <span class="comfort">"Comfort"</span><span class="company">"Company"</span>
+      </p>
+    </header>
+    <ul>
+      for option in @situation.options() key option.bed.piece {
+        <Rating situation={@situation} option={option} is_chosen={option == @nap}/>
+      }
+    </ul>
+  </section>
+}
+
+view Rating(situation: Situation, option: Nap, is_chosen: Bool) {
+  appeal = situation.appeal(option)
+
+  <li class="rating" class.chosen={is_chosen} aria-current={is_chosen}>
+    <span class="bed">{option.bed.name_in(situation.room)}</span>
+    <span class="bar">
+      <span class="comfort" style.width="{100 * appeal.comfort / full_bar}%"></span>
+      <span class="company" style.width="{100 * appeal.company / full_bar}%"></span>
+    </span>
+    <small class="score">"{appeal.comfort} + {appeal.company} = {appeal.total()}"</small>
+  </li>
+}
