@@ -1,3 +1,5 @@
+import widgets/toasts
+import ./views/toolbar { Toolbar }
 import ./views/almanac { Almanac }
 import ./views/reasons { Reasons }
 import ./views/close_up { CloseUp }
@@ -16,8 +18,10 @@ view Page() {
     </header>
     <div class="home">
       <RoomPicture/>
+      <Toolbar/>
       <Reasons/>
     </div>
     <CloseUp/>
+    <toasts.ToastList/>
   </main>
 }

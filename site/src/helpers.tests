@@ -1,4 +1,4 @@
-import test_tabs { BrowserTab, TestColor, css, open_blank_tab }
+import test_tabs { BrowserTab, TestColor, css, open_blank_tab, role }
 
 // The color at a point of the room's picture, which is 960 units wide at any size.
 pub fn room_color(tab: BrowserTab, x: F64, y: F64) -> TestColor {
@@ -15,3 +15,22 @@ pub fn open_page() -> BrowserTab {
 }
 
 pub fn text_of(tab: BrowserTab, selector: Str) -> Text { tab.texts(css(selector)).join(" | ") }
+
+// Moves the pointer to a point of the room's picture, while it's held down.
+pub fn point_in_room(tab: BrowserTab, x: F64, y: F64) {
+  scale = tab.bounding_box(css("#room")).width / 960.0
+  tab.point_at(css("#room"), x * scale, y * scale)
+}
+
+// How far across the room the middle of a piece is.
+pub fn x_of(tab: BrowserTab, piece: Str) -> Int {
+  (room, box) = (tab.bounding_box(css("#room")), tab.bounding_box(role(:button, piece)))
+  ((box.x + box.width / 2.0 - room.x) * 960.0 / room.width).round().to_int_clamped()
+}
+
+pub fn take_away(tab: BrowserTab, pieces: [Str]) {
+  for piece in pieces {
+    tab.click(role(:button, piece))
+    tab.click("Take away")
+  }
+}

@@ -52,7 +52,7 @@ fn approach(value: F64, goal: F64, step: F64) -> F64 {
 // Moves her on toward a nap, whose bed is at this height. The nap may change at any moment.
 pub fn Walker.advance(edit self, nap: Nap, height: F64, seconds: F64) {
   (x, depth) = (F64(nap.bed.place.x), F64(nap.bed.place.depth))
-  is_in_bed = @nap.bed.piece == nap.bed.piece and @nap.bed.bedding == nap.bed.bedding
+  is_in_bed = @nap.bed.is_same_as(nap.bed)
 
   // If her bed is moved while she's in it, she rides along.
   if @lying > 0.0 and is_in_bed and nap.bed.piece is not none { (@x, @depth) = (x, depth) }

@@ -43,6 +43,11 @@ pub fn Bed.wall_flank(self) -> Side {
   if @place.x <= room_width / 2 { :left } else { :right }
 }
 
+// Whether it's the same piece of furniture, wherever that has been moved to.
+pub fn Bed.is_same_as(self, other: Bed) -> Bool {
+  @piece == other.piece and @bedding == other.bedding
+}
+
 pub fn Bed.name_in(self, room: Room) -> Text {
   id = @piece else return @bedding.label
   room.name_of(id) else @bedding.label

@@ -64,7 +64,7 @@ fn Situation.felt(self, nap: Nap) -> Int {
 fn Situation.comfort(self, nap: Nap) -> Int {
   miss = @felt(nap) - @mood.wanted
   warmth = most_comfort_from_warmth * tolerance * tolerance / (tolerance * tolerance + miss * miss)
-  repeats = @recent.count(earlier => earlier.bed.piece == nap.bed.piece)
+  repeats = @recent.count(earlier => earlier.bed.is_same_as(nap.bed))
   (warmth + nap.bed.bedding.softness) * (100 - staleness_percent * repeats) / 100
 }
 

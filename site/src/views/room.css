@@ -1,5 +1,6 @@
 .room {
   position: relative;
+  isolation: isolate;
   overflow: hidden;
   border-radius: 14px;
   background: var(--backcloth);
@@ -7,3 +8,20 @@
 }
 
 canvas { aspect-ratio: 16 / 9 }
+
+/* A button lies over each piece in the picture, so that it can be dragged or reached by the keys. */
+.handle {
+  position: absolute;
+  min-height: 0;
+  padding: 0;
+  border: 2px dashed transparent;
+  border-radius: 14px;
+  background: none;
+  cursor: grab;
+  touch-action: none;
+}
+
+.handle:hover { border-color: #fff6e060 }
+.handle[aria-pressed="true"] { border-color: #fff6e0c0 }
+.handle:focus-visible { outline: 2px solid #fff6e0 }
+.handle:active { cursor: grabbing }

@@ -1,5 +1,8 @@
 // The living picture of the room.
 import browser
+import ../arranging
+import ../rules/beds { bed_in }
+import ../rules/room { Piece, PieceId }
 import ../body/walker { Walker }
 import ../paint/cast { Cast }
 import ../rules/choice { Nap }
@@ -7,6 +10,8 @@ import ../game
 import ../paint/scene { Scene, paint_scene }
 import ../paint/stage
 import ../paint/windows { Outlook, color_of }
+
+const key_step = 20
 
 fn animate(canvas: HTMLCanvasElement) {
   pen = canvas.get_context("2d") else return
@@ -18,7 +23,7 @@ fn animate(canvas: HTMLCanvasElement) {
     seconds = min(now - last_frame, 250.0) / 1000.0
     last_frame = now
 
-    nap = game.today.nap
+    nap = shown_nap()
     if Window.matches_media("(prefers-reduced-motion: reduce)") {
       walker = Walker.asleep_in(nap, stage.lift(nap.bed.bedding))
     } else {
@@ -33,12 +38,19 @@ fn animate(canvas: HTMLCanvasElement) {
     pen.set_transform(scale, 0, 0, scale, 0, 0)
     paint_scene(
       pen,
-      Scene { room: game.home.room, outlook, walker },
+      Scene { room: arranging.shown_room, outlook, walker },
       edit cast,
       game.winter,
       game.home.sweater,
     )
   }
+}
+
+// Today's nap, with its bed wherever that's being dragged.
+fn shown_nap() -> Nap {
+  nap = game.today.nap
+  id = nap.bed.piece else return nap
+  Nap { ..nap, bed: bed_in(id, arranging.shown_room.pieces[id]) }
 }
 
 // She comes in from the left when the page opens.
@@ -59,7 +71,49 @@ fn fit_to_screen(canvas: HTMLCanvasElement) -> F64 {
 }
 
 pub view RoomPicture() {
-  <div class="room">
-    <canvas id="room" role="img" aria-label="The room" on.mount={await animate(element)}></canvas>
+  <div class="room" on.keydown.escape={arranging.put_back()}>
+    <canvas
+      id="room"
+      role="img"
+      aria-label="The room, where {game.name} sleeps {game.today.nap.bed.bedding.phrase}"
+      on.mount={await animate(element)}
+      on.click={arranging.select(none)}
+    ></canvas>
+    for id, piece in arranging.shown_room.pieces key id { <Handle id={id} piece={piece}/> }
   </div>
+}
+
+fn steer(id: PieceId, event: KeyEvent) {
+  match event.key {
+    "ArrowLeft" => arranging.nudge(id, -key_step, 0)
+    "ArrowRight" => arranging.nudge(id, key_step, 0)
+    "ArrowUp" => arranging.nudge(id, 0, -key_step)
+    "ArrowDown" => arranging.nudge(id, 0, key_step)
+    "Delete" | "Backspace" => arranging.remove(id)
+    else => return
+  }
+
+  event.prevent_default()
+}
+
+view Handle(id: PieceId, piece: Piece) {
+  box = stage.handle_of(piece)
+
+  <button
+    class="plain handle"
+    aria-label={arranging.shown_room.name_of(id)}
+    aria-description="The arrow keys move it."
+    aria-pressed={arranging.selected == id}
+    style.left="{100.0 * box.left / stage.width}%"
+    style.top="{100.0 * box.top / stage.height}%"
+    style.width="{100.0 * box.width / stage.width}%"
+    style.height="{100.0 * box.height / stage.height}%"
+    style.z-index="{piece.place.depth}"
+    on.click={arranging.select(id)}
+    on.keydown={steer(id, event)}
+    on.pointerdown={arranging.pick_up(id, event)}
+    on.pointermove={arranging.carry(event)}
+    on.pointerup={arranging.put_down(event)}
+    on.pointercancel={arranging.put_back()}
+  ></button>
 }

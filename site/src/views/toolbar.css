@@ -1,0 +1,3 @@
+.panel { gap: 6px; padding-block: 10px }
+.row { --gap: 6px }
+.picked { --gap: 6px 12px; min-height: 36px; outline: none }

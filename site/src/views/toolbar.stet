@@ -1,0 +1,65 @@
+// The buttons that add things to the room, and those that adjust the piece that's picked.
+import icons { Icon }
+import ../rules/climate { air_at }
+import ../rules/pigment { degrees }
+import ../arranging
+import ../game
+import ../rules/room { Kind, Piece, PieceId, Setting }
+
+table label_of(kind: Kind, setting: Setting) -> Str {
+  :sill | :off  => "Sealed"
+  :sill | :low  => "Drafty"
+  :sill | :high => "Ajar"
+  _     | :off  => "Off"
+  _     | :low  => "Low"
+  _     | :high => "High"
+}
+
+pub view Toolbar() {
+  <section class="panel" aria-label="Furniture">
+    <div class="row">
+      for kind in Kind.all {
+        <button
+          class="small"
+          aria-label="Add {kind.label}"
+          disabled={game.home.room.count(kind) >= kind.most}
+          on.click={arranging.add(kind)}
+        >
+          <Icon name={icons.plus}/>{kind.label}
+        </button>
+      }
+    </div>
+    <div class="row picked" tabindex="-1">
+      if arranging.selected is some(id) and game.home.room.pieces.get(id) is some(piece) {
+        <Adjustments id={id} piece={piece}/>
+      } else {
+        <p class="muted">
+          "Drag anything in the room to move it. Pick it to turn it up, open it or take it away."
+        </p>
+      }
+    </div>
+  </section>
+}
+
+view Adjustments(id: PieceId, piece: Piece) {
+  <strong id="picked">{game.home.room.name_of(id) else ""}</strong>
+  if piece.kind is :radiator | :sill {
+    <div class="segmented" role="group" aria-labelledby="picked">
+      for setting in Setting.all {
+        <button
+          class="small"
+          aria-pressed={piece.setting == setting}
+          on.click={game.adjust_piece(id, setting)}
+        >
+          {label_of(piece.kind, setting)}
+        </button>
+      }
+    </div>
+  }
+  <span id="air" class="muted">
+    "The air here is {degrees(air_at(piece.place, game.home.room, game.winter.weather()))}."
+  </span>
+  <button class="small ghost end" on.click={arranging.remove(id)}>
+    <Icon name={icons.trash_2}/>"Take away"
+  </button>
+}
