@@ -37,7 +37,7 @@ h1 { font-size: 2rem; line-height: 1.1 }
 
 .home { display: grid; grid-template-columns: minmax(0, 1fr); gap: 12px }
 
-h2 { font-size: 1.2rem; line-height: 1.25 }
+h2 { font: 700 1.25rem/1.25 var(--font-heading) }
 
 .panel {
   display: grid;

@@ -1,4 +1,4 @@
-import test_tabs { BrowserTab, TestColor, css, open_blank_tab, role }
+import test_tabs { BrowserTab, TestColor, css, open_blank_tab, role, wait }
 
 // The color at a point of the room's picture, which is 960 units wide at any size.
 pub fn room_color(tab: BrowserTab, x: F64, y: F64) -> TestColor {
@@ -33,4 +33,22 @@ pub fn take_away(tab: BrowserTab, pieces: [Str]) {
     tab.click(role(:button, piece))
     tab.click("Take away")
   }
+}
+
+// Takes a point of the close-up, which is 800 units wide at any size, to the screen's pixels.
+fn in_close_up(tab: BrowserTab, units: F64) -> F64 {
+  units * tab.bounding_box(css("#close-up")).width / 800.0
+}
+
+pub fn close_up_color(tab: BrowserTab, x: F64, y: F64) -> TestColor {
+  tab.color_at(css("#close-up"), in_close_up(tab, x), in_close_up(tab, y))
+}
+
+pub fn point_in_close_up(tab: BrowserTab, x: F64, y: F64) {
+  tab.point_at(css("#close-up"), in_close_up(tab, x), in_close_up(tab, y))
+}
+
+pub fn hurry(tab: BrowserTab) {
+  tab.click("Hurry this month")
+  wait(6500ms)
 }

@@ -155,7 +155,32 @@ fn swung(limb: Bone, stride: F64) -> Bone {
 }
 
 // Standing for a picture, and looking round at someone in this direction as far as she can.
-pub fn posing(toward_viewer: Vector) -> Skeleton {
-  gaze = xyz(0.55 + max(toward_viewer.x, 0.0), toward_viewer.y * 1.2, 0.04)
-  Skeleton { ..walking(pi / 2.0), head: Head { ..standing.head, gaze } }
+fn posing(toward_viewer: Vector) -> Skeleton {
+  Skeleton { ..walking(pi / 2.0), head: Head { ..standing.head, gaze: looking(toward_viewer) } }
+}
+
+// The ways that she can be posed, to have a look at her.
+pub table Posture | label: Str      | asleep_as: Pose? {
+  standing        | "Standing"      | none
+  sitting         | "Sitting"       | none
+  loaf            | "In a loaf"     | :loaf
+  curl            | "Curled up"     | :curl
+  sprawl          | "Stretched out" | :sprawl
+  belly_up        | "Belly up"      | :belly_up
+}
+
+pub fn Posture.is_awake(self) -> Bool { @asleep_as is none }
+
+// Whichever side of her the viewer is on, she turns her face to it.
+pub fn posed(posture: Posture, toward_viewer: Vector) -> Skeleton {
+  if posture.asleep_as is some(pose) {
+    return asleep(pose, if toward_viewer.y > 0.1 { :right } else { :left })
+  }
+
+  if posture == :standing { return posing(toward_viewer) }
+  Skeleton { ..sitting, head: Head { ..sitting.head, gaze: looking(toward_viewer) } }
+}
+
+fn looking(toward_viewer: Vector) -> Vector {
+  xyz(0.55 + max(toward_viewer.x, 0.0), toward_viewer.y * 1.2, 0.04)
 }

@@ -21,6 +21,9 @@ type Mark = patch(Patch) | feature(Feature)
 // Patches just past her outline still show, since their fur sticks out.
 const edge_of_sight = -0.25
 
+// Patches that are within this many centimeters of each other in depth count as one surface.
+const surface_thickness = 1.5
+
 const shadow_tint = rgb(0.68, 0.62, 0.64)
 
 pub fn paint_cat(pen: Pen, model: Model, camera: Camera) {
@@ -101,4 +104,26 @@ fn trace_lock(pen: Pen, center: Point, radius: F64, reach: Point) {
     corner = center + along * ahead + across * aside
     pen.line_to(corner.x, corner.y)
   }
+}
+
+// The patch that's seen at a point of the canvas. Of those on the nearest surface there, it's the
+// one whose middle is closest.
+pub fn patch_under(point: Point, spots: [Spot], camera: Camera) -> Patch? {
+  var hits = List<(Patch, F64, F64)>()
+  for patch in 0..patch_count {
+    offset = (camera.project(spots[patch].at) - point) / camera.scale
+    miss = offset.x.hypot(offset.y)
+    if miss < spots[patch].size { hits.push((patch, camera.nearness(spots[patch].at), miss)) }
+  }
+
+  hits.sort_with((a, b) => a.1 > b.1)
+  (_, nearest, _) = try hits.first()
+  hits.retain(((_, nearness, _)) => nearness > nearest - surface_thickness)
+  hits.sort_with((a, b) => a.2 < b.2)
+  hits[0].0
+}
+
+pub fn is_in_sight(patch: Patch, spots: [Spot], camera: Camera) -> Bool {
+  seen = patch_under(camera.project(spots[patch].at), spots, camera) else patch
+  camera.nearness(spots[seen].at - spots[patch].at) < surface_thickness
 }

@@ -1,5 +1,6 @@
 // The colors that stand for a shade, a temperature and a region.
-import ../rules/pigment { Shade }
+import ../rules/pigment { Shade, Temperature }
+import ../rules/skin { Region }
 
 pub data Color { red: F64, green: F64, blue: F64 }
 pub Color is vector
@@ -29,3 +30,34 @@ const fur_stops = [
 ]
 
 pub fn fur_color(shade: Shade) -> Color { gradient(fur_stops, F64(shade) / 100.0) }
+
+pub const coolest_shown: Temperature = 240
+pub const warmest_shown: Temperature = 390
+
+const warmth_stops = [
+  rgb(36, 44, 120), rgb(92, 52, 158), rgb(176, 56, 132), rgb(236, 104, 66), rgb(252, 186, 66),
+  rgb(255, 246, 190),
+]
+
+pub fn warmth_color(warmth: Temperature) -> Color {
+  gradient(warmth_stops, F64(warmth - coolest_shown) / F64(warmest_shown - coolest_shown))
+}
+
+// What's on her left is in blues, and what's on her right is in reds.
+pub table region_color(region: Region) -> Color {
+  :face          => rgb(250, 222, 130)
+  :muzzle        => rgb(255, 250, 235)
+  :crown         => rgb(190, 160, 220)
+  :ruff          => rgb(140, 200, 150)
+  :back          => rgb(236, 196, 90)
+  :belly         => rgb(248, 236, 214)
+  :tail          => rgb(160, 126, 200)
+  :left_ear      => rgb(96, 160, 220)
+  :left_flank    => rgb(130, 190, 235)
+  :left_foreleg  => rgb(74, 122, 200)
+  :left_hindleg  => rgb(60, 170, 190)
+  :right_ear     => rgb(232, 120, 110)
+  :right_flank   => rgb(244, 150, 130)
+  :right_foreleg => rgb(208, 78, 90)
+  :right_hindleg => rgb(230, 124, 60)
+}

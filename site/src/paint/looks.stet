@@ -1,12 +1,12 @@
 // The ways to color a cat's patches.
 import math { tau }
 import ../rules/calendar { Day }
-import ../rules/coat { Coat }
-import ../rules/skin { Site, patch_count, site_of }
+import ../rules/coat { Coat, Warmth }
+import ../rules/skin { Site, patch_count, region_of, site_of }
 import ../rules/sweater { Sweater }
 import ../body/vector { ramp }
 import ./cat { Tuft }
-import ./colors { fur_color, rgb }
+import ./colors { fur_color, region_color, rgb, warmth_color }
 
 // Her coat as it was once this many days had passed. Hairs are longer than a patch is wide, so each
 // lock has some of its neighbors' in it.
@@ -18,7 +18,15 @@ pub fn fur(coat: Coat, days: Day) -> List<Tuft> {
   })
 }
 
-pub const wool_color = rgb(196, 58, 64)
+pub fn thermal(warmth: Warmth) -> List<Tuft> {
+  warmth.map(temperature => Tuft { color: warmth_color(temperature), is_fur: false })
+}
+
+pub fn regions() -> List<Tuft> {
+  List.filled_by(patch_count, patch => Tuft { color: region_color(region_of(patch)) })
+}
+
+const wool_color = rgb(196, 58, 64)
 
 // Puts a sweater over her fur, with a rib in every other row.
 pub fn dressed(take tufts: List<Tuft>, sweater: Sweater?) -> List<Tuft> {

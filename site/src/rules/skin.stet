@@ -87,6 +87,21 @@ pub fn Region.patches(self) -> List<Patch> {
   patches
 }
 
+// A patch that can stand for its region. On a leg, it's one that's clear of her body.
+pub fn Region.middle(self) -> Patch {
+  claim region_of(result) == self
+
+  Site {
+    part: @part,
+    ring: (@ring + 2 * @end_ring) / 3,
+    spoke: if @end_spoke - @spoke == @part.spokes {
+      spokes_before_top
+    } else {
+      (@spoke + @end_spoke) / 2
+    },
+  }.patch()
+}
+
 // How far a site is along its part, from 0 at the root to 1 at the tip.
 pub fn Site.along(self) -> F64 { (F64(@ring) + 0.5) / F64(@part.rings) }
 

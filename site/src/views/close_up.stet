@@ -1,25 +1,117 @@
-// A close look at the kitten.
+// A close look at the kitten, who can be turned round and posed.
 import browser
-import ../body/poses { posing }
+import widgets/tabs
+import ../body/figure { figure }
+import ../body/poses { Posture, posed }
 import ../game
-import ../paint/camera { Camera, Point }
-import ../paint/cat { Model, paint_cat }
+import ../paint/camera { Point }
+import ../paint/cat { Model, Tuft, patch_under }
 import ../paint/looks
+import ../paint/studio
+import ../rules/skin { Patch, Site }
+import ./legend { Legend, Lens }
+import ./patch { PatchStory }
 
-pub view CloseUp() {
-  fn paint(canvas: HTMLCanvasElement) {
-    pen = canvas.get_context("2d") else return
-    camera = Camera(0.0, 0.2, Point { x: 420.0, y: 570.0 }, 15.0)
-    tufts = looks.fur(game.winter.coat, game.winter.day())
-    paint_cat(pen, Model { skeleton: posing(camera.near), tufts, eyes: :open }, camera)
+// A press that moves fewer pixels than this picks a patch, and doesn't turn her.
+const tap_slack = 5.0
+
+const degrees_per_pixel = 0.7
+
+// `start_turn` is how she was turned when the pointer went down.
+data Press { pointer: Int, x: F64, start_turn: Int, has_moved: Bool = false }
+
+var lens = Lens.coat
+var posture = Posture.standing
+var pinned: Patch = Site { part: :trunk, ring: 26, spoke: 46 }.patch()
+var press: Press? = none
+
+// In degrees. She shows her right side at 0, her face at 90 and her left side at 180.
+var turn = 0
+
+live camera = studio.camera(@posture, F64(@turn))
+live skeleton = posed(@posture, @camera.near)
+
+live tufts: List<Tuft> = match @lens {
+  :coat => looks.fur(game.winter.coat, game.winter.day())
+  :warmth => looks.thermal(game.today.warmth)
+  :regions => looks.regions()
+}
+
+task repaint {
+  restart on @camera, @skeleton, @tufts, @pinned
+
+  await next_draw()
+  canvas = document.element("canvas#close-up")
+  pen = canvas.get_context("2d") else return
+  model = Model {
+    skeleton: @skeleton,
+    tufts: @tufts,
+    eyes: if @posture.is_awake() { :open } else { :shut },
   }
 
-  <canvas
-    id="close-up"
-    width="800"
-    height="640"
-    role="img"
-    aria-label="{game.name}, close up"
-    on.mount={paint(element)}
-  ></canvas>
+  pen.clear_rect(0, 0, studio.width, studio.height)
+  studio.paint_model(pen, model, @camera)
+  studio.paint_pin(pen, figure(@skeleton), @pinned, @camera)
+}
+
+fn start_press(event: PointerEvent) {
+  if event.button == 0 {
+    @press = Press { pointer: event.id, x: event.x, start_turn: @turn }
+  }
+}
+
+fn follow_press(event: PointerEvent) {
+  if edit @press is some(press) and press.pointer == event.id {
+    if (event.x - press.x).abs() > tap_slack { press.has_moved = true }
+    turned = ((press.x - event.x) * degrees_per_pixel).to_int_clamped(-3600, 3600)
+    if press.has_moved { @turn = (press.start_turn + turned + 90).floor_mod(360) - 90 }
+  }
+}
+
+fn end_press(event: PointerEvent) {
+  ended = @press.take() else return
+  if ended.has_moved { return }
+  point = Point { x: event.x, y: event.y } * (studio.width / event.width)
+  @pinned = patch_under(point, figure(@skeleton), @camera) else @pinned
+}
+
+pub view CloseUp() {
+  <section class="panel" aria-label="Close-up">
+    <tabs.Tabs
+      id="lens"
+      aria-label="What to show"
+      items={Lens.all}
+      selected={@lens}
+      on.select={@lens = value}
+    >
+      view label(lens) { {lens.label} }
+    </tabs.Tabs>
+    <tabs.Panel id="lens">
+      <canvas
+        id="close-up"
+        width={studio.width}
+        height={studio.height}
+        role="img"
+        aria-label="{game.name}, close up"
+        on.pointerdown={start_press(event)}
+        on.pointermove={follow_press(event)}
+        on.pointerup={end_press(event)}
+        on.pointercancel={@press = none}
+      ></canvas>
+      <Legend lens={@lens}/>
+    </tabs.Panel>
+    <div class="row">
+      <select aria-label="Pose" value={edit @posture}>
+        for choice in Posture.all { <option value={choice.name}>{choice.label}</option> }
+      </select>
+      <div class="segmented" role="group" aria-label="Turn her">
+        for (label, angle) in [("Left", 180), ("Front", 90), ("Right", 0)] key angle {
+          <button class="small" aria-pressed={@turn == angle} on.click={@turn = angle}>
+            {label}
+          </button>
+        }
+      </div>
+    </div>
+    <PatchStory patch={edit @pinned}/>
+  </section>
 }

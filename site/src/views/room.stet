@@ -77,7 +77,7 @@ pub view RoomPicture() {
       role="img"
       aria-label="The room, where {game.name} sleeps {game.today.nap.bed.bedding.phrase}"
       on.mount={await animate(element)}
-      on.click={arranging.select(none)}
+      on.pointerdown={arranging.select(none)}
     ></canvas>
     for id, piece in arranging.shown_room.pieces key id { <Handle id={id} piece={piece}/> }
   </div>

@@ -1,0 +1,85 @@
+import test_tabs { BrowserTab, css, wait }
+import ../helpers { close_up_color, hurry, open_page, point_in_close_up, take_away, text_of }
+
+with test_tabs
+
+fn click_her(tab: BrowserTab, x: F64, y: F64) {
+  point_in_close_up(tab, x, y)
+  tab.pointer_down()
+  tab.pointer_up()
+}
+
+fn hairs(tab: BrowserTab) -> List<Text> {
+  List.filled_by(tab.count(css(".hair")), i => tab.name_of(css(".hair:nth-of-type({i + 1})")))
+}
+
+test "she arrives pale, and after a month beside Marmalade her tail is dark and one flank is paler" {
+  tab = open_page()
+  expect close_up_color(tab, 360.0, 330.0).b > 215 and close_up_color(tab, 108.0, 180.0).b > 200
+  take_away(tab, ["Cushion", "Radiator", "Windowsill"])
+  hurry(tab)
+  expect close_up_color(tab, 108.0, 180.0).b < 120
+  right = close_up_color(tab, 360.0, 330.0)
+  tab.click("Left")
+  expect close_up_color(tab, 440.0, 330.0).b > right.b + 40
+}
+
+test "a click picks the patch that's in front, and a drag turns her without picking" {
+  tab = open_page()
+  click_her(tab, 108.0, 180.0)
+  expect tab.value("Region") == "tail"
+  click_her(tab, 20.0, 20.0)
+  expect tab.value("Region") == "tail"
+
+  point_in_close_up(tab, 700.0, 330.0)
+  tab.pointer_down()
+  point_in_close_up(tab, 100.0, 330.0)
+  tab.pointer_up()
+  expect tab.value("Region") == "tail"
+  click_her(tab, 440.0, 330.0)
+  expect tab.value("Region") == "left_flank"
+  tab.click("Right")
+  click_her(tab, 360.0, 330.0)
+  expect tab.value("Region") == "right_flank"
+}
+
+test "a patch has the same region and the same hairs in every pose" {
+  tab = open_page()
+  hurry(tab)
+  tab.type("Region", "Left ear")
+  before = hairs(tab)
+  expect before.size is 7 | 8
+  for posture in Posture.all {
+    tab.type("Pose", posture.label)
+    expect tab.value("Region") == "left_ear" and hairs(tab) == before
+  }
+}
+
+test "a new hair records the skin and the nap of its day, and the oldest is shed" {
+  tab = open_page()
+  tab.click("Start the winter")
+  var story = ""
+  while tab.count(css(".hair")) == 4 {
+    skin = text_of(tab, "#skin").replace("Its skin is ", "").replace(" today.", "")
+    nap = text_of(tab, "#nap").replace("Mochi is ", "")
+    story = "It grew on {text_of(tab, ".date")} at {skin}, while she was {nap}."
+    wait(3s)
+  }
+
+  expect text_of(tab, "#hair") == "This hair is in her coat. {story}"
+  tab.click("Hair 1, 0% dark")
+  expect text_of(tab, "#hair").starts_with("This hair has been shed. She was born with it")
+  tab.click("Hair 2, 0% dark")
+  expect text_of(tab, "#hair").starts_with("This hair is in her coat. She was born with it")
+}
+
+test "the warmth lens shows a cold tail on a warm body, and the regions lens tells her sides apart" {
+  tab = open_page()
+  tab.click("Her warmth")
+  (tail, flank) = (close_up_color(tab, 108.0, 180.0), close_up_color(tab, 360.0, 330.0))
+  expect tail.b > tail.r and flank.r > flank.b
+  tab.click("Regions")
+  expect close_up_color(tab, 360.0, 330.0).r > close_up_color(tab, 360.0, 330.0).b
+  tab.click("Left")
+  expect close_up_color(tab, 440.0, 330.0).r < close_up_color(tab, 440.0, 330.0).b
+}

@@ -1,0 +1,1 @@
+.swatch { display: block; flex: 1; height: 100% }
