@@ -24,6 +24,11 @@ main {
 
 canvas { display: block; width: 100% }
 
+.studio {
+  border-radius: 10px;
+  background: radial-gradient(circle at 50% 42%, #7c9f9a, var(--backcloth) 78%);
+}
+
 .masthead {
   grid-column: 1 / -1;
   display: flex;

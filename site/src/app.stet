@@ -1,4 +1,6 @@
 import widgets/toasts
+import ./dialogs
+import ./views/knitting { Knitting }
 import ./views/toolbar { Toolbar }
 import ./views/almanac { Almanac }
 import ./views/reasons { Reasons }
@@ -22,6 +24,7 @@ view Page() {
       <Reasons/>
     </div>
     <CloseUp/>
+    if dialogs.current == :knitting { <Knitting/> }
     <toasts.ToastList/>
   </main>
 }

@@ -1,4 +1,5 @@
 // The passing of the days.
+import ./dialogs
 import ./game
 import ./rules/calendar { month_of }
 
@@ -15,7 +16,7 @@ pub fn set_pace(new_pace: Pace) {
 }
 
 task pass_days {
-  run while @pace != :paused
+  run while @pace != :paused and dialogs.current is none
   restart on @pace
 
   loop {

@@ -1,4 +1,5 @@
 // The kitten who's being raised, and the home that she's raised in.
+import ./rules/sweater { Sweater }
 import ./rules/room { Piece, PieceId, Place, Room, Setting }
 import ./rules/weather { Seed }
 import ./rules/winter { Home, Winter }
@@ -17,3 +18,4 @@ pub fn add_piece(piece: Piece) -> PieceId? { @home.room.add(piece) }
 pub fn move_piece(id: PieceId, place: Place) { @home.room.move(id, place) }
 pub fn adjust_piece(id: PieceId, setting: Setting) { @home.room.adjust(id, setting) }
 pub fn remove_piece(id: PieceId) { @home.room.remove(id) }
+pub fn dress(sweater: Sweater?) { @home.sweater = sweater }

@@ -19,7 +19,13 @@ pub type Stitch = Int where 0 <= it < stitch_count
 pub data Sweater { is_open: List<Bool> } where is_open.size == stitch_count
 pub Sweater is Json
 
-pub type Pattern = plain | heart | stripes | diamond | fish
+pub table Pattern | label: Str {
+  plain           | "No holes"
+  heart           | "Heart"
+  stripes         | "Stripes"
+  diamond         | "Diamond"
+  fish            | "Fish"
+}
 
 pub fn Pattern.sweater(self) -> Sweater {
   chart = match self {
@@ -27,9 +33,9 @@ pub fn Pattern.sweater(self) -> Sweater {
     :stripes => "oo..oo..oo.".repeat(rows)
     :heart => """
       ...........
-      .ooo...ooo.
-      ooooo.ooooo
-      ooooooooooo
+      ..oo...oo..
+      .oooo.oooo.
+      .ooooooooo.
       .ooooooooo.
       ..ooooooo..
       ...ooooo...

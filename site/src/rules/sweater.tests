@@ -20,4 +20,4 @@ test "a sweater has no sleeves or hood" {
   }
 }
 
-expect Pattern.all.map(pattern => pattern.sweater().wool()) == [100, 47, 45, 63, 49]
+expect Pattern.all.map(pattern => pattern.sweater().wool()) == [100, 53, 45, 63, 49]

@@ -89,6 +89,7 @@ pub view CloseUp() {
     <tabs.Panel id="lens">
       <canvas
         id="close-up"
+        class="studio"
         width={studio.width}
         height={studio.height}
         role="img"

@@ -1,5 +1,6 @@
 // The buttons that add things to the room, and those that adjust the piece that's picked.
 import icons { Icon }
+import ../dialogs
 import ../rules/climate { air_at }
 import ../rules/pigment { degrees }
 import ../arranging
@@ -28,6 +29,10 @@ pub view Toolbar() {
           <Icon name={icons.plus}/>{kind.label}
         </button>
       }
+      <button class="small end" on.click={dialogs.open(:knitting)}>
+        <Icon name={icons.shirt}/>
+        if game.home.sweater is none { "Knit her a sweater" } else { "Change her sweater" }
+      </button>
     </div>
     <div class="row picked" tabindex="-1">
       if arranging.selected is some(id) and game.home.room.pieces.get(id) is some(piece) {

@@ -1,0 +1,145 @@
+// The dialog in which her sweater is knitted.
+import browser
+import widgets/dialog
+import ../body/poses { posed }
+import ../dialogs
+import ../game
+import ../paint/cat { Model }
+import ../paint/looks
+import ../paint/studio
+import ../rules/sweater { Pattern, Stitch, Sweater, columns, rows, stitch_count }
+
+// Unfinished knitting is kept when the dialog closes.
+var draft: Sweater? = none
+
+live chart = @draft else game.home.sweater else Pattern.heart.sweater()
+
+fn set_open(stitch: Stitch, is_open: Bool) {
+  var sweater = copy @chart
+  sweater.is_open[stitch] = is_open
+  @draft = sweater
+}
+
+fn dress(sweater: Sweater?) {
+  @draft = @chart
+  game.dress(sweater)
+  dialogs.close()
+}
+
+pub view Knitting() {
+  task paint_fitting {
+    restart on @chart
+
+    await next_draw()
+    pen = document.element("canvas#fitting").get_context("2d") else return
+    camera = studio.camera(:standing, 0.0)
+    tufts = looks.dressed(looks.fur(game.winter.coat, game.winter.day()), @chart)
+    pen.clear_rect(0, 0, studio.width, studio.height)
+    studio.paint_model(
+      pen,
+      Model { skeleton: posed(:standing, camera.near), tufts, eyes: :open },
+      camera,
+    )
+  }
+
+  <dialog.Dialog class="knitting" aria-labelledby="knitting-title" on.close={dialogs.close()}>
+    <h2 id="knitting-title">"Knit {game.name} a sweater"</h2>
+    <p class="muted">
+      "Wool keeps her pale, and every hole lets the cold in. Draw on the chart, leave the sweater on"
+      " for a month or so, and the pattern will grow into her fur."
+    </p>
+    <div class="bench">
+      <Chart/>
+      <canvas
+        id="fitting"
+        class="studio"
+        width={studio.width}
+        height={studio.height}
+        role="img"
+        aria-label="{game.name} trying it on"
+      ></canvas>
+    </div>
+    <div class="segmented" role="group" aria-label="Patterns">
+      for pattern in Pattern.all {
+        <button
+          class="small"
+          aria-pressed={@chart == pattern.sweater()}
+          on.click={@draft = pattern.sweater()}
+        >
+          {pattern.label}
+        </button>
+      }
+    </div>
+    <footer class="row">
+      if game.home.sweater is not none { <button on.click={dress(none)}>"Take hers off"</button> }
+      <button class="ghost end" on.click={dialogs.close()}>"Close"</button>
+      <button class="primary" disabled={game.home.sweater == @chart} on.click={dress(@chart)}>
+        "Put it on her"
+      </button>
+    </footer>
+  </dialog.Dialog>
+}
+
+fn stitch_under(event: PointerEvent) -> Stitch? {
+  column = try (event.x / event.width * F64(columns)).floor().to_int(0, columns - 1)
+  row = try (event.y / event.height * F64(rows)).floor().to_int(0, rows - 1)
+  row * columns + column
+}
+
+view Chart() {
+  // While the pointer is down, this says whether it's opening stitches or closing them.
+  var stroke: Bool? = none
+
+  // The Tab key stops at only this stitch, and the arrow keys go to the others.
+  var cursor: Stitch = 0
+
+  fn start_stroke(event: PointerEvent) {
+    stitch = stitch_under(event) else return
+    if event.button == 0 { @stroke = not @chart.is_open[stitch] }
+    follow_stroke(event)
+  }
+
+  fn follow_stroke(event: PointerEvent) {
+    if @stroke is some(is_open) and stitch_under(event) is some(stitch) {
+      set_open(stitch, is_open)
+    }
+  }
+
+  fn move_cursor(event: KeyEvent) {
+    step = match event.key {
+      "ArrowLeft" => -1
+      "ArrowRight" => 1
+      "ArrowUp" => -columns
+      "ArrowDown" => columns
+      else => return
+    }
+
+    event.prevent_default()
+    @cursor = Stitch.of(@cursor + step) else return
+    Window.focus("stitch-{@cursor}")
+  }
+
+  <div
+    class="chart"
+    role="group"
+    aria-label="The chart"
+    on.pointerdown={start_stroke(event)}
+    on.pointermove={follow_stroke(event)}
+    on.pointerup={@stroke = none}
+    on.pointercancel={@stroke = none}
+    on.keydown={move_cursor(event)}
+  >
+    for stitch in 0..stitch_count {
+      <button
+        id="stitch-{stitch}"
+        class="plain stitch"
+        tabindex={if stitch == @cursor { 0 } else { -1 }}
+        aria-label="Hole in row {stitch / columns + 1}, column {stitch % columns + 1}"
+        aria-pressed={@chart.is_open[stitch]}
+        on.focus={@cursor = stitch}
+        // A pointer's click has already been counted as a stroke.
+        on.click={if event.click_count == 0 { set_open(stitch, not @chart.is_open[stitch]) }}
+      ></button>
+    }
+  </div>
+}

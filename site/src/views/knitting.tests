@@ -1,0 +1,60 @@
+import test_tabs { BrowserTab, css, wait }
+import ../helpers { close_up_color, hurry, open_page, take_away, text_of }
+
+with test_tabs
+
+fn holes(tab: BrowserTab) -> Int { tab.count(css(".stitch[aria-pressed=true]")) }
+
+fn open_blank_chart() -> BrowserTab {
+  tab = open_page()
+  tab.click("Knit her a sweater")
+  tab.click("No holes")
+  tab
+}
+
+test "a stroke opens each stitch that it crosses, and ends when the pointer is lifted" {
+  tab = open_blank_chart()
+  tab.hover("Hole in row 2, column 2")
+  tab.pointer_down()
+  for column in [3, 2, 3, 4] { tab.hover("Hole in row 2, column {column}") }
+  tab.pointer_up()
+  tab.hover("Hole in row 5, column 5")
+  expect holes(tab) == 3
+  tab.click("Hole in row 2, column 3")
+  expect holes(tab) == 2 and tab.attribute("Hole in row 2, column 4", "aria-pressed") == "true"
+}
+
+test "the chart can be knitted with the keys" {
+  tab = open_blank_chart()
+  tab.focus("Hole in row 1, column 1")
+  for key in ["up", "down", "right", "enter"] { tab.press(key) }
+  expect holes(tab) == 1 and tab.attribute("Hole in row 2, column 2", "aria-pressed") == "true"
+}
+
+test "time stands still while knitting, and closing keeps the work without dressing her" {
+  tab = open_page()
+  tab.click("Start the winter")
+  tab.click("Knit her a sweater")
+  tab.click("Stripes")
+  wait(10s)
+  tab.press("escape")
+  expect text_of(tab, ".date") == "October 1"
+  wait(3500ms)
+  expect text_of(tab, ".date") == "October 2"
+  tab.click("Knit her a sweater")
+  expect holes(tab) == 54
+}
+
+test "a heart that she wears for a month shows in her fur, and stays when the sweater comes off" {
+  tab = open_page()
+  take_away(tab, ["Radiator", "Windowsill", "Cushion"])
+  tab.click("Knit her a sweater")
+  tab.click("Put it on her")
+  hurry(tab)
+  expect text_of(tab, "#hair").ends_with("with her sweater on.")
+  tab.click("Change her sweater")
+  expect tab.is_disabled("Put it on her")
+  tab.click("Take hers off")
+  expect tab.is_visible("Knit her a sweater")
+  expect close_up_color(tab, 395.0, 350.0).b + 30 < close_up_color(tab, 290.0, 350.0).b
+}
