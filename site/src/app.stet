@@ -1,4 +1,6 @@
 import widgets/toasts
+import ./views/album { Album }
+import ./views/portrait { PortraitDialog }
 import ./dialogs
 import ./views/knitting { Knitting }
 import ./views/toolbar { Toolbar }
@@ -24,7 +26,9 @@ view Page() {
       <Reasons/>
     </div>
     <CloseUp/>
+    <Album/>
     if dialogs.current == :knitting { <Knitting/> }
+    if dialogs.current is some(:portrait(portrait)) { <PortraitDialog portrait={portrait}/> }
     <toasts.ToastList/>
   </main>
 }

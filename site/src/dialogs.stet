@@ -1,6 +1,7 @@
 // Which dialog is open. The days stand still behind any of them.
+import ./rules/portrait { Portrait }
 
-pub type Dialog = knitting
+pub type Dialog = knitting | portrait(Portrait)
 
 pub var current: Dialog? = none
 

@@ -48,7 +48,13 @@ pub fn point_in_close_up(tab: BrowserTab, x: F64, y: F64) {
   tab.point_at(css("#close-up"), in_close_up(tab, x), in_close_up(tab, y))
 }
 
-pub fn hurry(tab: BrowserTab) {
+// Hurries to the end of the month, where its portrait opens.
+pub fn hurry_to_portrait(tab: BrowserTab) {
   tab.click("Hurry this month")
   wait(6500ms)
+}
+
+pub fn hurry(tab: BrowserTab) {
+  hurry_to_portrait(tab)
+  tab.click("Close")
 }

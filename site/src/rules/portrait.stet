@@ -1,0 +1,97 @@
+// Her monthly portraits, and what they tell of her habits. A portrait stores nothing. It's read
+// from the coat's history and the diary, which never change.
+import ./beds { Bedding, Side }
+import ./calendar { Day, Month }
+import ./pigment { Shade }
+import ./skin { Region }
+import ./winter { DiaryEntry, Winter }
+
+// Flanks that differ by less than this look alike.
+const noticeable = 4
+
+pub type Portrait = arrival | end_of(Month)
+
+pub fn Portrait.all() -> List<Portrait> {
+  [Portrait.arrival] + Month.all.map(month => Portrait.end_of(month))
+}
+
+pub fn Portrait.title(self) -> Str {
+  if self is :end_of(month) { month.label } else { "Arrival" }
+}
+
+// It's taken once this many days have passed, and covers those since `since`.
+pub fn Portrait.day(self) -> Day {
+  if self is :end_of(month) { month.end } else { 0 }
+}
+
+pub fn Portrait.since(self) -> Day {
+  if self is :end_of(month) { month.start } else { 0 }
+}
+
+pub fn taken_by(day: Day) -> List<Portrait> {
+  Portrait.all().filter(portrait => portrait.day() <= day)
+}
+
+fn Portrait.entries(self, winter: Winter) -> [DiaryEntry] { winter.diary[@since()..@day()] }
+
+pub data Habit { key bedding: Bedding, naps: Int }
+
+// The kinds of bed that she used in the month, with her favorite first.
+pub fn Portrait.habits(self, winter: Winter) -> List<Habit> {
+  entries = @entries(winter)
+  habits = Bedding.all.map(bedding => Habit {
+    bedding,
+    naps: entries.count(entry => entry.nap.bed.bedding == bedding),
+  })
+
+  habits.filter(habit => habit.naps > 0).sorted_by(habit => -habit.naps)
+}
+
+pub fn Portrait.caption(self, winter: Winter) -> Text {
+  favorite = @habits(winter).first() else return "Pale all over"
+  "Most often {favorite.bedding.phrase}"
+}
+
+pub fn Portrait.shade(self, winter: Winter, region: Region) -> Shade {
+  winter.coat.region_shade(region, @day())
+}
+
+// How much darker a region has grown since the portrait before.
+pub fn Portrait.change(self, winter: Winter, region: Region) -> Int {
+  @shade(winter, region) - winter.coat.region_shade(region, @since())
+}
+
+pub fn Portrait.remarks(self, winter: Winter) -> List<Text> {
+  if self == :arrival {
+    return [
+      "All of her first coat grew in the warmth of her mother, so none of it has any pigment.",
+    ]
+  }
+
+  entries = @entries(winter)
+  var remarks: List<Text> = [
+    compare_flanks(@shade(winter, :left_flank), @shade(winter, :right_flank)),
+  ]
+  for side in Side.all {
+    days = entries.count(entry => entry.nap.pose == :snuggle and entry.nap.bed.wall_flank() == side)
+    if days > 0 {
+      remarks.push("Marmalade kept her {side.name} side warm on {days.with_noun("day", "days")}.")
+    }
+  }
+
+  dressed = entries.count(entry => entry.wore_sweater)
+  if dressed > 0 {
+    remarks.push("She wore her sweater on {dressed.with_noun("day", "days")}.")
+  }
+
+  remarks
+}
+
+fn compare_flanks(left: Shade, right: Shade) -> Text {
+  if (left - right).abs() < noticeable {
+    return "Her flanks are much alike, at {left}% dark on the left and {right}% on the right."
+  }
+
+  paler: Side = if left < right { :left } else { :right }
+  "Her {paler.name} flank is the paler, at {min(left, right)}% dark against {max(left, right)}% on her {paler.other().name}."
+}

@@ -1,0 +1,44 @@
+import ./room { Kind, Piece, Place, Room }
+import ./sweater { Pattern }
+import ./winter { Home }
+
+fn spend(edit winter: Winter, days: Int, kind: Kind, x: Int, is_dressed: Bool = false) {
+  var room = Room()
+  _ = room.add(Piece { kind, place: Place { x, depth: 200 } })
+  home = Home { room, sweater: if is_dressed { Pattern.stripes.sweater() } else { none } }
+  for _ in 0..days { winter.pass_day(home) }
+}
+
+test "a portrait counts only its own month, and the side that Marmalade was on" {
+  var winter = Winter(7)
+  spend(edit winter, 31, :cushion, 200)
+  spend(edit winter, 1, :basket, 200, is_dressed: true)
+  spend(edit winter, 20, :basket, 800)
+  spend(edit winter, 12, :cushion, 800, is_dressed: true)
+
+  // On one of the nine days when there's a cushion, she has flattened it and prefers the floor.
+  november = Portrait.end_of(:november)
+  expect november.habits(winter).map(habit => (habit.bedding.name, habit.naps))
+    == [("basket", 21), ("cushion", 8), ("floor", 1)]
+  expect november.caption(winter) == "Most often beside Marmalade"
+  expect november.remarks(winter)[0].starts_with("Her right flank is the paler")
+  expect november.remarks(winter)[1..] == [
+    "Marmalade kept her left side warm on 1 day.",
+    "Marmalade kept her right side warm on 20 days.",
+    "She wore her sweater on 10 days.",
+  ]
+
+  october = Portrait.end_of(:october)
+  expect october.caption(winter) == "Most often on the cushion"
+  expect october.change(winter, :tail) + november.change(winter, :tail)
+    == november.shade(winter, :tail)
+}
+
+expect taken_by(30) == [Portrait.arrival]
+expect taken_by(31) == [Portrait.arrival, Portrait.end_of(:october)]
+
+expect compare_flanks(10, 40)
+  == "Her left flank is the paler, at 10% dark against 40% on her right."
+
+expect compare_flanks(23, 20)
+  == "Her flanks are much alike, at 23% dark on the left and 20% on the right."

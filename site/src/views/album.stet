@@ -1,0 +1,55 @@
+// The row of her portraits, with an empty frame for each that's still to come.
+import browser
+import ../dialogs
+import ../game
+import ../paint/portraits { paint_snapshot, snapshot_height, snapshot_width }
+import ../rules/portrait { Portrait }
+
+pub view Album() {
+  <section class="album" aria-labelledby="album-title">
+    <header class="row">
+      <h2 id="album-title">"{game.name}'s first winter"</h2>
+    </header>
+    <ol key={game.winter.seed}>
+      for portrait in Portrait.all() key portrait.day() {
+        <li>
+          if portrait.day() <= game.winter.day() {
+            <Snapshot portrait={portrait}/>
+          } else {
+            <EmptyFrame portrait={portrait}/>
+          }
+        </li>
+      }
+    </ol>
+  </section>
+}
+
+view Snapshot(portrait: Portrait) {
+  fn paint(canvas: HTMLCanvasElement) {
+    if canvas.get_context("2d") is some(pen) { paint_snapshot(pen, portrait, game.winter) }
+  }
+
+  <button
+    class="plain snapshot"
+    aria-label="Open the {portrait.title()} portrait"
+    on.click={dialogs.open(:portrait(portrait))}
+  >
+    <canvas
+      width={snapshot_width}
+      height={snapshot_height}
+      aria-hidden="true"
+      on.mount={paint(element)}
+    ></canvas>
+    <strong>{portrait.title()}</strong>
+    <small class="caption">{portrait.caption(game.winter)}</small>
+  </button>
+}
+
+view EmptyFrame(portrait: Portrait) {
+  days_left = portrait.day() - game.winter.day()
+
+  <div class="waiting">
+    <strong>{portrait.title()}</strong>
+    <small>"in {days_left.with_noun("day", "days")}"</small>
+  </div>
+}

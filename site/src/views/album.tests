@@ -1,0 +1,82 @@
+import test_tabs { BrowserTab, TestColor, becomes_true, css, wait }
+import ../helpers { hurry_to_portrait, open_page, take_away, text_of }
+
+with test_tabs
+
+// The print is 1800 units wide. Her right flank is at 340, and her left is at 1460.
+fn flank_in_print(tab: BrowserTab, x: F64) -> TestColor {
+  scale = tab.bounding_box(css("#print")).width / 1800.0
+  tab.color_at(css("#print"), x * scale, 380.0 * scale)
+}
+
+test "a month beside Marmalade gives a portrait that shows and tells of her pale side" {
+  set_time_limit(120s)
+  tab = open_page()
+  expect tab.texts(css(".waiting small")).first() == "in 31 days"
+  take_away(tab, ["Cushion", "Radiator", "Windowsill"])
+  tab.click("Hurry this month")
+  var naps = Map<Text, Text>()
+  while text_of(tab, ".date") != "November 1" {
+    naps[text_of(tab, ".date")] = text_of(tab, "#nap")
+    wait(150ms)
+  }
+
+  snuggles = naps.count((_, nap) => nap.ends_with("beside Marmalade"))
+  expect naps.size == 31 and text_of(tab, "#portrait-title") == "The October portrait"
+  expect text_of(tab, ".habit > span:first-child") == "Marmalade's basket | Bare floor"
+  expect text_of(tab, ".habit .number")
+    == "{snuggles} days | {(31 - snuggles).with_noun("day", "days")}"
+  expect flank_in_print(tab, 1460.0).b > flank_in_print(tab, 340.0).b + 40
+
+  // The sentence and the table agree, and in her first month all of her shade is new.
+  tab.click("Region by region")
+  ["Left flank", left, left_change] =
+    tab.texts(css("tr:nth-child(9) td")) else panic("no left flank")
+  ["Right flank", right, _] = tab.texts(css("tr:nth-child(10) td")) else panic("no right flank")
+  expect "{left_change}%" == "+{left}"
+  expect tab.texts(css(".remark")) == [
+    "Her left flank is the paler, at {left} dark against {right} on her right.",
+    "Marmalade kept her left side warm on {snuggles} days.",
+  ]
+
+  tab.click("Close")
+  expect tab.texts(css(".caption")) == ["Pale all over", "Most often beside Marmalade"]
+}
+
+test "an old portrait stays as it was while her coat goes on changing" {
+  set_time_limit(120s)
+  tab = open_page()
+  hurry_to_portrait(tab)
+  october = (flank_in_print(tab, 340.0), text_of(tab, ".remark"), text_of(tab, ".habit"))
+  expect tab.is_disabled("Later portrait")
+  tab.click("Close")
+  take_away(tab, ["Cushion", "Radiator", "Marmalade's basket"])
+  hurry_to_portrait(tab)
+  expect flank_in_print(tab, 340.0) != october.0
+  tab.click("Earlier portrait")
+  expect (flank_in_print(tab, 340.0), text_of(tab, ".remark"), text_of(tab, ".habit")) == october
+  tab.click("Earlier portrait")
+  expect flank_in_print(tab, 340.0).b > 215 and tab.is_disabled("Earlier portrait")
+}
+
+test "a portrait can be saved as a picture" {
+  tab = open_page()
+  tab.click("Open the Arrival portrait")
+  tab.click("Save")
+  expect becomes_true(5s, () => not tab.downloads().is_empty())
+  [picture] = tab.downloads() else panic("there should be one file")
+  expect picture.name == "Mochi - Arrival.png" and picture.body[1..4] == "PNG".bytes
+}
+
+test "at the usual pace, a new portrait is offered without stopping the days" {
+  set_time_limit(120s)
+  tab = open_page()
+  tab.click("Hurry this month")
+  wait(5900ms)
+  tab.click("Pause")
+  tab.click("Go on")
+  wait(10s)
+  expect text_of(tab, ".date") == "November 2"
+  tab.click("Look")
+  expect text_of(tab, "#portrait-title") == "The October portrait"
+}
