@@ -1,3 +1,4 @@
+import widgets/dialog
 import widgets/toasts
 import ./views/album { Album }
 import ./views/portrait { PortraitDialog }
@@ -29,6 +30,7 @@ view Page() {
     <Album/>
     if dialogs.current == :knitting { <Knitting/> }
     if dialogs.current is some(:portrait(portrait)) { <PortraitDialog portrait={portrait}/> }
+    <dialog.ConfirmDialog/>
     <toasts.ToastList/>
   </main>
 }

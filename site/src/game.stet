@@ -1,21 +1,55 @@
-// The kitten who's being raised, and the home that she's raised in.
-import ./rules/sweater { Sweater }
+// The kitten who's being raised, and the home that she's raised in. All of it is kept in the
+// browser, and is the same in every tab.
+import storage
+import ./clock
+import ./dialogs
+import ./rules/record { Record }
 import ./rules/room { Piece, PieceId, Place, Room, Setting }
-import ./rules/weather { Seed }
+import ./rules/sweater { Sweater }
 import ./rules/winter { Home, Winter }
 
-pub var name = "Mochi"
-pub var home = Home { room: Room.furnished() }
-pub var winter = Winter(new_seed())
+live saved_name = storage.slot<Text>("name", "Mochi")
+live saved_home = storage.slot("home", Home { room: Room.furnished() })
+live saved_winter = storage.slot<Record?>("winter", none, on.outside_change: follow_other_tab())
 
+pub live typed_name = @saved_name.value
+pub live name = if @typed_name.is_blank() { "The kitten" } else { @typed_name.trim() }
+pub live home = @saved_home.value
+pub var winter = restored(@saved_winter.value)
 pub live today = @winter.today(@home)
 
-fn new_seed() -> Seed { u16.wrap(Random.below(65_536)) }
+fn newborn() -> Winter { Winter(u16.wrap(Random.below(65_536))) }
 
-pub fn pass_day() { @winter.pass_day(@home) }
+fn restored(record: Record?) -> Winter { record?.winter() else newborn() }
 
-pub fn add_piece(piece: Piece) -> PieceId? { @home.room.add(piece) }
-pub fn move_piece(id: PieceId, place: Place) { @home.room.move(id, place) }
-pub fn adjust_piece(id: PieceId, setting: Setting) { @home.room.adjust(id, setting) }
-pub fn remove_piece(id: PieceId) { @home.room.remove(id) }
-pub fn dress(sweater: Sweater?) { @home.sweater = sweater }
+// Only one tab at a time lets the days pass, so that she has just one history.
+fn follow_other_tab() {
+  clock.set_pace(:paused)
+  dialogs.close()
+  @winter = restored(@saved_winter.value)
+}
+
+pub fn pass_day() {
+  @winter.pass_day(@home)
+  @saved_winter.set(Record.of(@winter))
+}
+
+// The room stays as it is, but the new kitten arrives without a sweater.
+pub fn start_over() {
+  clock.set_pace(:paused)
+  dress(none)
+  @winter = newborn()
+  @saved_winter.set(Record.of(@winter))
+}
+
+pub fn rename(typed: Str) { @saved_name.set(typed) }
+
+pub fn add_piece(piece: Piece) -> PieceId? { @saved_home.change(it => it.room.add(piece)) }
+pub fn move_piece(id: PieceId, place: Place) { @saved_home.change(it => it.room.move(id, place)) }
+
+pub fn adjust_piece(id: PieceId, setting: Setting) {
+  @saved_home.change(it => it.room.adjust(id, setting))
+}
+
+pub fn remove_piece(id: PieceId) { @saved_home.change(it => it.room.remove(id)) }
+pub fn dress(sweater: Sweater?) { @saved_home.change(it => it.sweater = copy sweater) }

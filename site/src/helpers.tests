@@ -7,9 +7,9 @@ pub fn room_color(tab: BrowserTab, x: F64, y: F64) -> TestColor {
 }
 
 // Opens the page with few frames a second, so that days pass quickly in a test.
-pub fn open_page() -> BrowserTab {
+pub fn open_page(frame_rate: Int = 4) -> BrowserTab {
   tab = open_blank_tab()
-  tab.set_frame_rate(4)
+  tab.set_frame_rate(frame_rate)
   tab.visit("/")
   tab
 }

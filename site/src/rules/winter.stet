@@ -30,6 +30,12 @@ pub data Today { nap: Nap, warmth: Warmth }
 
 pub fn Winter.new(seed: Seed) -> Winter { Winter { seed, coat: Coat(), diary: [] } }
 
+pub fn Winter.resumed(seed: Seed, take coat: Coat, take diary: List<DiaryEntry>) -> Winter {
+  require diary.size == coat.days
+
+  Winter { seed, coat, diary }
+}
+
 pub fn Winter.day(self) -> Day { @coat.days }
 pub fn Winter.is_over(self) -> Bool { @coat.days == winter_days }
 pub fn Winter.weather(self) -> Weather { weather_on(@seed, @day()) }

@@ -1,5 +1,6 @@
 // The row of her portraits, with an empty frame for each that's still to come.
 import browser
+import ./adoption { NameField, StartOver }
 import ../dialogs
 import ../game
 import ../paint/portraits { paint_snapshot, snapshot_height, snapshot_width }
@@ -9,6 +10,8 @@ pub view Album() {
   <section class="album" aria-labelledby="album-title">
     <header class="row">
       <h2 id="album-title">"{game.name}'s first winter"</h2>
+      <NameField/>
+      if not game.winter.is_over() { <StartOver/> }
     </header>
     <ol key={game.winter.seed}>
       for portrait in Portrait.all() key portrait.day() {

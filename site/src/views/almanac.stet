@@ -1,5 +1,6 @@
 // The date and the weather, and the buttons that make time pass.
 import icons { Icon }
+import ./adoption { StartOver }
 import ../clock
 import ../game
 import ../rules/calendar { date_of }
@@ -23,7 +24,12 @@ pub view Almanac() {
         <Icon name={icon_of(@weather.sky)}/>"{@weather.sky.label}, {degrees(@weather.outside)}"
       </span>
     </div>
-    if not game.winter.is_over() { <Controls/> }
+    if game.winter.is_over() {
+      <p class="spring">"Spring is here, and her album is full."</p>
+      <StartOver is_primary/>
+    } else {
+      <Controls/>
+    }
   </div>
 }
 

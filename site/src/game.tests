@@ -1,0 +1,102 @@
+import json
+import test_tabs { BrowserTab, css, role, wait }
+import ./helpers { close_up_color, open_page, take_away, text_of, x_of }
+import ./rules/calendar { winter_days }
+
+with test_tabs
+
+// Opens the page on a kitten who has already spent this many days in the room.
+fn open_after(days: Int) -> BrowserTab {
+  var earlier = Winter(3)
+  for _ in 0..days { earlier.pass_day(Home { room: Room.furnished() }) }
+  tab = open_page()
+  tab.store(:local, "winter", json.encode(Record.of(earlier)))
+  tab.reload()
+  tab
+}
+
+test "a reload keeps her name, her room, her sweater and her coat" {
+  tab = open_page()
+  tab.type("Her name", "Pilchard")
+  take_away(tab, ["Cushion"])
+  tab.press_in(role(:button, "Radiator"), "right")
+  tab.click("Knit her a sweater")
+  tab.click("Put it on her")
+  tab.click("Hurry this month")
+  wait(2500ms)
+  tab.click("Pause")
+  before = (tab.screen(), close_up_color(tab, 108.0, 180.0))
+  tab.reload()
+  expect (tab.screen(), close_up_color(tab, 108.0, 180.0)) == before
+  expect text_of(tab, ".date") == "October 13" and x_of(tab, "Radiator") == 210
+  expect tab.is_visible("Pilchard's first winter") and tab.is_visible("Change her sweater")
+}
+
+test "a kitten with no name is still spoken of" {
+  tab = open_page()
+  tab.type("Her name", "  ")
+  expect tab.is_visible("The kitten's first winter")
+}
+
+test "two tabs that are both playing give her one history" {
+  (first, second) = (open_page(), open_page())
+  first.click("Start the winter")
+  wait(1s)
+  second.click("Start the winter")
+  wait(9s)
+  expect text_of(first, ".date") == "October 4" and text_of(second, ".date") == "October 4"
+  expect first.is_visible("Pause") and second.is_visible("Go on")
+  take_away(second, ["Cushion"])
+  wait(500ms)
+  expect text_of(first, ".rating") == text_of(second, ".rating")
+    and first.count(css(".rating")) == 4
+}
+
+test "the winter ends with March's portrait, and another kitten starts pale" {
+  set_time_limit(120s)
+  tab = open_after(winter_days - 1)
+  tab.click("Go on")
+  wait(7s)
+  expect text_of(tab, "#portrait-title") == "The March portrait"
+  tab.click("Close")
+  expect text_of(tab, ".date") == "April 1" and tab.count(css(".snapshot")) == 7
+  expect not tab.is_visible("Hurry this month")
+
+  tab.click("Raise another kitten")
+  tab.click("Cancel")
+  expect text_of(tab, ".date") == "April 1"
+  tab.click("Raise another kitten")
+  tab.click("Start over")
+  expect close_up_color(tab, 108.0, 180.0).b > 200
+  tab.reload()
+  expect text_of(tab, ".date") == "October 1" and tab.count(css(".snapshot")) == 1
+  expect tab.is_visible("Hurry this month")
+}
+
+test "a portrait closes when another tab starts over" {
+  set_time_limit(120s)
+  (first, second) = (open_after(31), open_page())
+  first.click("Open the October portrait")
+  expect first.count(css("#print")) == 1
+  second.click("Raise another kitten")
+  second.click("Start over")
+  wait(500ms)
+  expect first.count(css("#print")) == 0 and text_of(first, ".date") == "October 1"
+}
+
+test "a save that's damaged gives a new kitten in a furnished room" {
+  tab = open_page()
+  tab.store(:local, "winter", `{"seed":1,"diary":[],"hairs":[[300]]}`)
+  tab.store(:local, "home", "not a home")
+  tab.reload()
+  expect text_of(tab, ".date") == "October 1" and tab.count(css(".handle")) == 4
+}
+
+test "the days still pass when nothing can be saved" {
+  tab = open_page()
+  tab.set_storage_full(true)
+  take_away(tab, ["Cushion"])
+  tab.click("Start the winter")
+  wait(6500ms)
+  expect text_of(tab, ".date") == "October 3" and tab.count(css(".handle")) == 3
+}
