@@ -30,6 +30,16 @@ pub fn paint_radiator(pen: Pen, setting: Setting, seconds: F64) {
   oval(pen, -80.0, -52.0, 8.0, 8.0, "#b8402f")
   line(pen, "M -80 -52 {dial}", "#fff3e0", 2.0)
   shape(pen, "M -76 {-radiator_height - 14.0} h 152 l 9 30 h -170 z", "#b98a5c")
+  for slat in -4..4 {
+    x = (F64(slat) + 0.5) * 18.0
+    line(
+      pen,
+      "M {x * 0.92} {-radiator_height - 10.0} L {x} {11.0 - radiator_height}",
+      "#6b4526",
+      5.0,
+    )
+  }
+
   slab(pen, -85.0, 15.0 - radiator_height, 170.0, 6.0, "#8a6038", corner: 2.0)
   paint_shimmer(pen, heat, seconds)
 }

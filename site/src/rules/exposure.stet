@@ -1,5 +1,6 @@
 // Works out what's against each patch of her skin during a nap. It goes by the real shape of her
 // pose: which patches lie on the bed, face a radiator or a draft, or are pressed against fur.
+import math { tau }
 import ../body/figure { Ball, Spot, balls, figure }
 import ../body/marmalade
 import ../body/poses { asleep }
@@ -31,8 +32,8 @@ const pull_of_draft = 50.0
 // Even a sealed window is cold to lie beside.
 const chill_of_glass = 0.2
 
-// The old sweater comes this far up her when she burrows into it.
-pub const burrow_height = 6.5
+// The centimeters from one slat of a radiator's shelf to the next.
+const slat_spacing = 4.6
 
 // Something that acts on the skin that faces it, as a lamp lights one side of a ball.
 data Source { direction: Vector, strength: F64 }
@@ -43,7 +44,6 @@ data Scene {
   glows: List<Source>,
   drafts: List<Source>,
   bed: Contact,
-  bed_height: F64,
   companion: List<Ball>,
 }
 
@@ -111,7 +111,6 @@ fn scene_of(bed: Bed, room: Room, weather: Weather) -> Scene {
     glows,
     drafts,
     bed: contact_with(bed, air),
-    bed_height: if bed.bedding == :sweater { burrow_height } else { 1.4 },
     companion: if bed.bedding == :basket { marmalade.bulk(bed.wall_flank()) } else { [] },
   }
 }
@@ -125,6 +124,23 @@ fn open_air(spot: Spot, scene: Scene) -> Contact {
   draft = strength_on(spot, scene.drafts)
   pull = still.pull + draft
   Contact { temperature: (still.pull * still.temperature + draft * scene.outside) / pull, pull }
+}
+
+// How many centimeters up her side a bed reaches, as she sinks or burrows into it.
+table reach_of(bedding: Bedding) -> F64 {
+  :sweater  => 6.5
+  :radiator => 4.5
+  else      => 1.4
+}
+
+// How much of a spot is against the bed. A radiator touches her only with its slats.
+fn bedded(spot: Spot, bedding: Bedding) -> F64 {
+  sunk = ramp(spot.at.z, reach_of(bedding) + 0.8, reach_of(bedding) - 0.8)
+  if bedding == :radiator {
+    sunk * ramp((tau * spot.at.x / slat_spacing).cos(), -0.3, 0.3)
+  } else {
+    sunk
+  }
 }
 
 // How closely the fur of a spot is pressed against any of these, if it's within `reach` of them.
@@ -151,7 +167,7 @@ pub fn touches(nap: Nap, room: Room, weather: Weather, sweater: Sweater?) -> Lis
   List.filled_by(patch_count, patch => {
     (spot, site) = (spots[patch], site_of(patch))
     contact = open_air(spot, scene)
-      .covered(scene.bed, ramp(spot.at.z, scene.bed_height + 0.8, scene.bed_height - 0.8))
+      .covered(scene.bed, bedded(spot, nap.bed.bedding))
       .covered(own_fur, closeness(spot, rests[Int(site.part)], 0.8))
       .covered(other_cat, closeness(spot, scene.companion, 3.0))
       .covered(wool, if sweater?.covers(site) else false { 1.0 } else { 0.0 })

@@ -1,7 +1,7 @@
 import ./beds { bed_in }
 import ./heat { skin_warmth }
-import ./room { Place }
-import ./skin { Region }
+import ./room { Kind, Place }
+import ./skin { Region, Site }
 
 // How much warmer her left flank is than her right, as she loafs on the first of these pieces.
 fn left_over_right(pieces: [Piece]) -> Int {
@@ -24,4 +24,16 @@ test "the flank that faces a radiator is warmer, and the one that faces a draft 
   expect toward_wall * left_over_right([cushion, radiator]) > 12
   expect toward_wall * left_over_right([cushion, sill]) < -20
   expect toward_wall * left_over_right([sill]) < -30
+}
+
+test "a radiator's slats warm her tail in bands, where a cushion warms it evenly" {
+  (kind, bands) = each((Kind.radiator, 3), (Kind.cushion, 0))
+  piece = Piece { kind, place: Place { x: 300, depth: 0 } }
+  nap = Nap { bed: bed_in(0, piece), pose: :curl }
+  touched = touches(nap, Room(), Weather { sky: :cloudy, outside: 0 }, none)
+  is_hot = List.filled_by(
+    20,
+    ring => touched[Site { part: :tail, ring: ring + 10, spoke: 4 }.patch()].temperature > 300,
+  )
+  expect List.filled_by(19, ring => is_hot[ring + 1] and not is_hot[ring]).count(it => it) == bands
 }
