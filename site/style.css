@@ -5,8 +5,8 @@
 :root {
   --font-heading: "Iowan Old Style", "Palatino Linotype", Palatino, Georgia, "Liberation Serif", serif;
   --radius: 10px;
-  --paper: light-dark(#f7f0e4, #1f1b18);
-  --sheet: light-dark(#fffbf3, #2b2622);
+  --paper: light-dark(#f7f0e4, #141110);
+  --sheet: light-dark(#fffbf3, #1f1b18);
   --backcloth: #4d7472;
 }
 
@@ -57,4 +57,8 @@ h2 { font: 700 1.25rem/1.25 var(--font-heading) }
 @media (max-width: 900px) {
   main { grid-template-columns: minmax(0, 1fr); padding: 14px 12px 40px }
   h1 { font-size: 1.6rem }
+
+  /* In one column, the close-up comes before the reasons for her choice. */
+  .home { display: contents }
+  .reasons, .album { order: 1 }
 }

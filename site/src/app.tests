@@ -1,11 +1,39 @@
-import test_tabs { css, open_tab, wait }
-import ./helpers { room_color }
+import test_tabs { css, role, wait }
+import ./helpers { hurry, open_page, room_color }
 
 with test_tabs
 
 test "the room shows each piece where it stands" {
-  tab = open_tab("/")
-  wait(100ms)
+  tab = open_page()
+  wait(500ms)
   expect room_color(tab, 690.0, 402.0).r > 2 * room_color(tab, 690.0, 402.0).g  // The red cushion.
   expect room_color(tab, 890.0, 402.0).r < 2 * room_color(tab, 890.0, 402.0).g
+}
+
+test "the picture on the wall is her latest portrait" {
+  set_time_limit(120s)
+  tab = open_page()
+  wait(500ms)
+  expect room_color(tab, 445.0, 94.0).b > 170
+  hurry(tab)
+  wait(500ms)
+  expect room_color(tab, 445.0, 94.0).b < 120
+}
+
+test "the page fits a phone, and so do its dialogs" {
+  tab = open_page()
+  tab.resize(360, 740)
+  tab.click(role(:button, "Radiator"))
+  expect not tab.overflows_horizontally(css("html"))
+  for opener in ["Knit her a sweater", "Open the Arrival portrait"] {
+    tab.click(opener)
+    expect not tab.overflows_horizontally(css("dialog"))
+      and tab.bounding_box(css("dialog")).width <= 360.0
+    tab.click("Close")
+  }
+}
+
+test "no run of clicks and keys makes it panic" {
+  set_time_limit(120s)
+  open_page().run_random_steps(120)
 }

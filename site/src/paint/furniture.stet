@@ -84,28 +84,27 @@ pub fn paint_cushion(pen: Pen, id: PieceId) {
   }
 }
 
+// It lies on the floor with its collar to the wall and its sleeves out.
 pub fn paint_old_sweater(pen: Pen) {
-  shadow(pen, 0.0, 10.0, 110.0, 34.0)
-  shape(
-    pen,
-    "M -82 8 Q -92 -26 -56 -36 Q -20 -50 18 -40 Q 70 -48 82 -12 Q 92 22 40 26 H -50 Z",
-    "#5f7d4c",
-  )
-  oval(pen, 0.0, -8.0, 62.0, 21.0, "#4a653b")
-  paint_stitches(pen, -48, 56, -33, "#e9e2c6")
+  shadow(pen, 0.0, 6.0, 112.0, 38.0)
+  line(pen, "M -48 -28 Q -80 -26 -84 6 M 48 -28 Q 78 -30 84 -2", "#587546", 20.0)
+  line(pen, "M -93 10 l 17 2 M -93 15 l 16 2 M 76 3 l 17 -3 M 77 8 l 16 -3", "#f1ead0", 3.0)
+  shape(pen, "M -56 -36 Q 0 -48 56 -36 Q 66 -6 66 22 H -66 Q -66 -6 -56 -36", "#668650")
+  oval(pen, 0.0, -37.0, 23.0, 9.0, "#f1ead0")
+  oval(pen, 0.0, -38.0, 16.0, 5.0, "#3d5430")
+  paint_stitches(pen, -48, 50, -22, "#f1ead0")
+  paint_stitches(pen, -53, 55, -12, "#d9674e")
 }
 
-// The fold that she burrows behind, with a sleeve trailing from it.
+// The hem is rucked up into a fold, which she burrows behind.
 pub fn paint_old_sweater_front(pen: Pen) {
   shape(
     pen,
-    "M -84 2 Q -76 -22 -44 -14 Q -14 -8 6 6 Q 44 14 84 -2 Q 90 28 40 31 Q -10 36 -56 30 Q -88 26 -84 2",
-    "#73955c",
+    "M -68 2 Q -56 -16 -28 -8 Q 14 8 66 4 Q 74 18 68 30 Q 0 38 -68 30 Q -74 16 -68 2",
+    "#779a5f",
   )
-  paint_stitches(pen, -68, 40, 18, "#f1ead0")
-  paint_stitches(pen, -68, -20, 5, "#c65a44")
-  line(pen, "M 44 20 Q 62 24 74 34", "#668650", 17.0)
-  line(pen, "M 72 40 l 9 -10 M 76 43 l 9 -10", "#f1ead0", 3.0)
+  paint_stitches(pen, -59, 60, 13, "#f1ead0")
+  line(pen, "M -66 28 Q 0 36 66 28", "#f1ead0", 5.0)
 }
 
 fn paint_stitches(pen: Pen, from: Int, to: Int, y: Int, color: Str) {

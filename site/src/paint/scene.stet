@@ -19,6 +19,7 @@ type Layer = piece(PieceId) | front(PieceId) | kitten
 pub fn paint_scene(pen: Pen, scene: Scene, edit cast: Cast, winter: Winter, sweater: Sweater?) {
   (pieces, seconds) = (scene.room.pieces, scene.outlook.seconds)
   paint_backdrop(pen)
+  cast.picture.paint(pen, scene.room, winter)
   for _, piece in pieces { paint_climate(pen, piece) }
   for layer in back_to_front(scene) {
     match layer {

@@ -1,4 +1,6 @@
 // Where things in the room are on its picture, which is 960 by 540.
+import browser
+import ./brush { Pen }
 import ../rules/beds { Bedding }
 import ../rules/room { Piece, Place, room_width }
 import ./camera { Point }
@@ -12,6 +14,9 @@ pub const radiator_height = 86.0
 
 // We look down at the floor from an angle, so a step toward us is half a step down the picture.
 pub const foreshortening = 0.5
+
+// How many of a canvas's pixels there are to a unit of the picture.
+pub fn zoom(pen: Pen) -> F64 { F64(pen.canvas.width) / width }
 
 pub fn on_stage(x: F64, depth: F64, above: F64) -> Point {
   Point { x, y: wall_foot + depth * foreshortening - above }

@@ -14,7 +14,10 @@ pub const height = 620.0
 // `turn` is in degrees, from her right side at 0, by way of her face, to her left side at 180.
 pub fn camera(posture: Posture, turn: F64) -> Camera {
   (tilt, floor) = if posture.is_awake() { (0.16, 560.0) } else { (0.55, 380.0) }
-  Camera(-turn.to_radians(), tilt, Point { x: width / 2.0, y: floor }, 15.0)
+
+  // On her back, her sides have changed places.
+  angle = if posture == :belly_up { 180.0 - turn } else { turn }
+  Camera(-angle.to_radians(), tilt, Point { x: width / 2.0, y: floor }, 15.0)
 }
 
 pub fn paint_model(pen: Pen, model: Model, view_of_her: Camera) {

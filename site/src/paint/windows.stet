@@ -123,7 +123,7 @@ pub fn paint_draft(pen: Pen, setting: Setting, seconds: F64) {
 
   for wisp in 0..wisps {
     age = (seconds * 0.35 + F64(wisp) * 0.38).floor_mod(1.0)
-    x = (F64(wisp * 4 % 9) - 4.0) * 19.0 * (0.8 + 0.7 * age)
+    x = (F64(wisp * 4 % 9) - 4.5) * 19.0 * (0.8 + 0.7 * age)
     color = rgb(215, 238, 255).faded(2.4 * age * (1.0 - age))
     line(pen, "M {x} {10.0 + 130.0 * age} q {x * 0.1} 16 {x * 0.04} 26 t {x * 0.16} 20", color, 1.8)
   }

@@ -9,7 +9,7 @@ import ../rules/winter { Winter }
 import ./swatch { Swatch }
 
 fn story_of(hair: Hair, winter: Winter) -> Text {
-  day = hair.grown_on else return "She was born with it, after the warmth of her mother."
+  day = hair.grown_on else return "She was born with it, and it grew in the warmth of her mother."
   entry = winter.diary[day]
   wearing = if entry.wore_sweater { ", with her sweater on" } else { "" }
   where_she_was = "{entry.nap.pose.label} {entry.nap.bed.bedding.phrase}{wearing}"

@@ -20,7 +20,7 @@ pub view Reasons() {
   live situation = game.winter.situation(game.home)
   live nap = game.today.nap
 
-  <section class="panel" aria-label="Her choice">
+  <section class="panel reasons" aria-label="Her choice">
     <header>
       <hgroup>
         <h2 id="nap">"{game.name} is {@nap.pose.label} {@nap.bed.bedding.phrase}"</h2>

@@ -1,5 +1,6 @@
 // The living picture of the room.
 import browser
+import ../clock
 import ../arranging
 import ../rules/beds { bed_in }
 import ../rules/room { Piece, PieceId }
@@ -24,11 +25,14 @@ fn animate(canvas: HTMLCanvasElement) {
     last_frame = now
 
     nap = shown_nap()
-    if Window.matches_media("(prefers-reduced-motion: reduce)") {
+    is_still = Window.matches_media("(prefers-reduced-motion: reduce)")
+    if not is_still { age += seconds }
+
+    // A hurried day is too short to walk anywhere in, so those days are shown as a time lapse.
+    if is_still or clock.pace == :hurrying {
       walker = Walker.asleep_in(nap, stage.lift(nap.bed.bedding))
     } else {
       walker.advance(nap, stage.lift(nap.bed.bedding), seconds)
-      age += seconds
     }
 
     weather = game.winter.weather()
