@@ -1,5 +1,6 @@
 import widgets/dialog
 import widgets/toasts
+import ./arranging
 import ./views/album { Album }
 import ./views/portrait { PortraitDialog }
 import ./dialogs
@@ -11,7 +12,7 @@ import ./views/close_up { CloseUp }
 import ./views/room { RoomPicture }
 
 view Page() {
-  <main>
+  <main on.keydown.escape={arranging.put_back()}>
     <header class="masthead">
       <hgroup>
         <h1>"The Cat and the Radiator"</h1>

@@ -92,3 +92,22 @@ test "turning a radiator from off to high warms the air at it by 11.2 degrees" {
   after = text_of(tab, "#air").words().list()[4].to_float() else panic("no temperature")
   expect (after - before).is_near(11.2, 0.11)
 }
+
+test "a portrait that opens in the middle of a drag doesn't leave the piece stuck to the pointer" {
+  set_time_limit(120s)
+  tab = open_page(frame_rate: 1)
+  tab.click("Hurry this month")
+  start_dragging_cushion(tab)
+  wait(7s)
+  tab.pointer_up()
+  tab.click("Close")
+  tab.point_at(role(:button, "Cushion"), 10.0, 30.0)
+  expect x_of(tab, "Cushion") == 850
+}
+
+test "Escape puts a piece back wherever the focus is" {
+  tab = open_page()
+  start_dragging_cushion(tab)
+  tab.press_in("Start the winter", "escape")
+  expect x_of(tab, "Cushion") == 690
+}

@@ -83,3 +83,29 @@ test "the warmth lens shows a cold tail on a warm body, and the regions lens tel
   tab.click("Left")
   expect close_up_color(tab, 440.0, 330.0).r < close_up_color(tab, 440.0, 330.0).b
 }
+
+test "a portrait that opens while she's being turned ends the turning" {
+  set_time_limit(120s)
+  tab = open_page(frame_rate: 1)
+  tab.click("Hurry this month")
+  point_in_close_up(tab, 780.0, 330.0)
+  tab.pointer_down()
+  wait(7s)
+  tab.pointer_up()
+  tab.press("escape")
+  point_in_close_up(tab, 100.0, 330.0)
+  expect tab.attribute("Right", "aria-pressed") == "true"
+}
+
+test "Left and Right show that flank in every pose" {
+  tab = open_page()
+  tab.click("Regions")
+  for (pose, y) in [("Standing", 330.0), ("In a loaf", 320.0), ("Belly up", 380.0)] {
+    tab.type("Pose", pose)
+    for side in ["Left", "Right"] {
+      tab.click(side)
+      click_her(tab, 400.0, y)
+      expect tab.value("Region") == "{side.lower_ascii()}_flank"
+    }
+  }
+}

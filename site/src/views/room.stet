@@ -75,7 +75,7 @@ fn fit_to_screen(canvas: HTMLCanvasElement) -> F64 {
 }
 
 pub view RoomPicture() {
-  <div class="room" on.keydown.escape={arranging.put_back()}>
+  <div class="room">
     <canvas
       id="room"
       role="img"
