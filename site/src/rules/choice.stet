@@ -107,6 +107,15 @@ pub fn Situation.choose(self) -> Nap {
     }
   }
 
+  // She never passes over a nap that would be both more comfortable and in better company.
+  claim every bed in beds_in(@room) {
+    every pose: Pose {
+      not suits(bed.bedding, pose)
+        or @comfort(Nap { bed, pose }) <= @comfort(result)
+        or @company(bed) <= @company(result.bed)
+    }
+  }
+
   // She's never in a bed that has been taken away, or snuggled up to a cat who isn't there.
   claim result.bed == bare_floor(@room)
     or any id, piece in @room.pieces { result.bed == bed_in(id, piece) }

@@ -83,6 +83,9 @@ pub fn Coat.grow(edit self, warmth: Warmth) {
 pub fn Coat.worn(self, patch: Patch, days: Day) -> [Hair] {
   require days <= @days
   claim result.size == hairs_per_patch
+  claim if days == @days {
+    result == @histories[patch][@histories[patch].size - hairs_per_patch..]
+  }
 
   shed = shed_count(patch, days)
   @histories[patch][shed..shed + hairs_per_patch]
@@ -103,6 +106,13 @@ pub proof fn a_hair_stays_until_it_is_shed(coat: Coat, patch: Patch, day: Day) {
     after[..hairs_per_patch - 1] == before[1..]
   } else {
     after == before
+  }
+}
+
+// No patch is left out of the molt, and none is replaced faster than the others.
+pub proof fn every_patch_takes_its_turn(patch: Patch, day: Day, later: Day) {
+  claim if later == day + days_between_hairs {
+    shed_count(patch, later) == shed_count(patch, day) + 1
   }
 }
 

@@ -38,6 +38,13 @@ pub data Habit { key bedding: Bedding, naps: Int }
 
 // The kinds of bed that she used in the month, with her favorite first.
 pub fn Portrait.habits(self, winter: Winter) -> List<Habit> {
+  claim every habit in result {
+    habit.naps
+      == winter.diary[@since()..@day()].count(entry => entry.nap.bed.bedding == habit.bedding)
+  }
+
+  claim every i in 1..result.size { result[i - 1].naps >= result[i].naps }
+
   entries = @entries(winter)
   habits = Bedding.all.map(bedding => Habit {
     bedding,

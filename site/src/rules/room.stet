@@ -125,6 +125,9 @@ pub fn Room.add(edit self, piece: Piece) -> PieceId? {
   }
 
   claim every id, other in old @pieces { @pieces.get(id) == other }
+  claim if old @count(piece.kind) < piece.kind.most and old @fits(old @unused_id(), piece) {
+    result is some(id) and @pieces.get(id) == piece
+  }
 
   if @count(piece.kind) >= piece.kind.most { return none }
   id = @unused_id()

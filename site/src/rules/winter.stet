@@ -24,6 +24,14 @@ pub type Winter {
   pub readonly diary: List<DiaryEntry>,
 }
   claim @diary.size == @coat.days
+  claim every method {
+    every day, entry in old @diary { @diary.get(day) == entry }
+  }
+  claim every method {
+    every patch: Patch {
+      every age, hair in old @coat.histories[patch] { @coat.histories[patch].get(age) == hair }
+    }
+  }
 
 // How she spends a day, if the home stays as it is.
 pub data Today { nap: Nap, warmth: Warmth }
