@@ -1,5 +1,5 @@
 import test_tabs { BrowserTab, css, wait }
-import ../helpers { close_up_color, hurry, open_page, take_away, text_of }
+import ../helpers { close_up_color, hurry, open_page, room_color, take_away, text_of }
 
 with test_tabs
 
@@ -57,4 +57,16 @@ test "a heart that she wears for a month shows in her fur, and stays when the sw
   tab.click("Take hers off")
   expect tab.is_visible("Knit her a sweater")
   expect close_up_color(tab, 395.0, 350.0).b + 30 < close_up_color(tab, 290.0, 350.0).b
+}
+
+test "she's drawn in her sweater in the room, but not in the close-up" {
+  tab = open_page()
+  take_away(tab, ["Radiator", "Windowsill", "Cushion", "Marmalade's basket"])
+  wait(3s)
+  expect room_color(tab, 476.0, 404.0).g > 180
+  tab.click("Knit her a sweater")
+  tab.click("No holes")
+  tab.click("Put it on her")
+  wait(3s)
+  expect room_color(tab, 476.0, 404.0).g < 90 and close_up_color(tab, 360.0, 330.0).g > 200
 }
