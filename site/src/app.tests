@@ -1,5 +1,5 @@
 import test_tabs { css, role, wait }
-import ./helpers { hurry, open_page, room_color }
+import ./helpers { hurry, open_page, room_color, take_away }
 
 with test_tabs
 
@@ -36,4 +36,14 @@ test "the page fits a phone, and so do its dialogs" {
 test "no run of clicks and keys makes it panic" {
   set_time_limit(120s)
   open_page().run_random_steps(120)
+}
+
+test "the kitten in the room wears the coat that she has grown" {
+  set_time_limit(120s)
+  tab = open_page()
+  take_away(tab, ["Radiator", "Windowsill", "Cushion", "Marmalade's basket"])
+  hurry(tab)
+  wait(3s)
+  back = room_color(tab, 476.0, 404.0)
+  expect 90 < back.b < 190 and back.r > back.b
 }

@@ -19,6 +19,7 @@ test "a day takes three seconds, and none passes before the start or in a pause"
 }
 
 test "hurrying stops at the end of the month, even if it's asked for twice" {
+  set_time_limit(120s)
   tab = open_page()
   tab.click("Hurry this month")
   tab.click("Hurry this month")

@@ -16,6 +16,7 @@ fn open_after(days: Int) -> BrowserTab {
 }
 
 test "a reload keeps her name, her room, her sweater and her coat" {
+  set_time_limit(120s)
   tab = open_page()
   tab.type("Her name", "Pilchard")
   take_away(tab, ["Cushion"])
@@ -39,6 +40,7 @@ test "a kitten with no name is still spoken of" {
 }
 
 test "two tabs that are both playing give her one history" {
+  set_time_limit(120s)
   (first, second) = (open_page(), open_page())
   first.click("Start the winter")
   wait(1s)

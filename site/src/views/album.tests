@@ -80,3 +80,19 @@ test "at the usual pace, a new portrait is offered without stopping the days" {
   tab.click("Look")
   expect text_of(tab, "#portrait-title") == "The October portrait"
 }
+
+// A snapshot is 360 units wide, and the tail of its lower cat is at this point.
+fn tail_in_snapshot(tab: BrowserTab, position: Int) -> TestColor {
+  canvas = css("li:nth-child({position}) .snapshot canvas")
+  scale = tab.bounding_box(canvas).width / 360.0
+  tab.color_at(canvas, 61.0 * scale, 292.0 * scale)
+}
+
+test "each snapshot shows the coat of its own day, even after a reload" {
+  set_time_limit(120s)
+  tab = open_page(frame_rate: 1)
+  hurry_to_portrait(tab)
+  tab.reload()
+  expect tail_in_snapshot(tab, 1).r > 200 and tail_in_snapshot(tab, 2).r < 160
+  expect tail_in_snapshot(tab, 2).r > tail_in_snapshot(tab, 2).b
+}

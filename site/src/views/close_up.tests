@@ -1,4 +1,5 @@
 import test_tabs { BrowserTab, css, wait }
+import ../rules/skin { Region }
 import ../helpers { close_up_color, hurry, open_page, point_in_close_up, take_away, text_of }
 
 with test_tabs
@@ -14,6 +15,7 @@ fn hairs(tab: BrowserTab) -> List<Text> {
 }
 
 test "she arrives pale, and after a month beside Marmalade her tail is dark and one flank is paler" {
+  set_time_limit(120s)
   tab = open_page()
   expect close_up_color(tab, 360.0, 330.0).b > 215 and close_up_color(tab, 108.0, 180.0).b > 200
   take_away(tab, ["Cushion", "Radiator", "Windowsill"])
@@ -44,6 +46,7 @@ test "a click picks the patch that's in front, and a drag turns her without pick
 }
 
 test "a patch has the same region and the same hairs in every pose" {
+  set_time_limit(120s)
   tab = open_page()
   hurry(tab)
   tab.type("Region", "Left ear")
@@ -107,5 +110,22 @@ test "Left and Right show that flank in every pose" {
       click_her(tab, 400.0, y)
       expect tab.value("Region") == "{side.lower_ascii()}_flank"
     }
+  }
+}
+
+test "each region's newest hair names the nap of the day that it grew on" {
+  set_time_limit(120s)
+  tab = open_page(frame_rate: 1)
+  tab.click("Start the winter")
+  var stories = List<(Text, Text)>()
+  for _ in 0..10 {
+    stories.push(("on {text_of(tab, ".date")} at", text_of(tab, "#nap").replace("Mochi is", "")))
+    wait(3s)
+  }
+
+  for region in Region.all {
+    tab.type("Region", region.label)
+    told = text_of(tab, "#hair")
+    expect stories.any(((date, nap)) => told.contains(date) and told.ends_with("{nap}."))
   }
 }

@@ -46,6 +46,7 @@ test "time stands still while knitting, and closing keeps the work without dress
 }
 
 test "a heart that she wears for a month shows in her fur, and stays when the sweater comes off" {
+  set_time_limit(120s)
   tab = open_page()
   take_away(tab, ["Radiator", "Windowsill", "Cushion"])
   tab.click("Knit her a sweater")

@@ -33,3 +33,13 @@ test "with Marmalade and the window gone, no bed offers any company" {
   take_away(tab, ["Marmalade's basket", "Windowsill"])
   expect scores(tab).map(score => score[1]) == [0, 0, 0]
 }
+
+test "the bars are drawn to the numbers under them" {
+  tab = open_page()
+  full = tab.bounding_boxes(css(".rating .bar"))[0].width
+  for column, kind in ["comfort", "company"] {
+    for row, bar in tab.bounding_boxes(css(".rating .{kind}")) {
+      expect (160.0 * bar.width / full).is_near(F64(scores(tab)[row][column]), 2.0)
+    }
+  }
+}
