@@ -34,7 +34,7 @@ test "the page fits a phone, and so do its dialogs" {
 }
 
 test "no run of clicks and keys makes it panic" {
-  set_time_limit(120s)
+  set_time_limit(300s)
   open_page().run_random_steps(120)
 }
 

@@ -21,9 +21,12 @@ pub proof fn cooler_skin_is_never_paler(cooler: Temperature, warmer: Temperature
   claim if cooler <= warmer { pigment(cooler) >= pigment(warmer) }
 }
 
-pub fn degrees(temperature: Temperature) -> Text { "{(F64(temperature) / 10.0).to_fixed(1)} °C" }
+// The space is one that a line can't break at.
+pub fn degrees(temperature: Temperature) -> Text {
+  "{(F64(temperature) / 10.0).to_fixed(1)}\u{a0}°C"
+}
 
 expect pigment(blood_temperature) == 0
 expect pigment(335) == 35
-expect degrees(335) == "33.5 °C"
-expect degrees(-5) == "-0.5 °C"
+expect degrees(335) == "33.5\u{a0}°C"
+expect degrees(-5) == "-0.5\u{a0}°C"

@@ -60,6 +60,7 @@ pub fn Winter.situation(self, home: Home) -> Situation {
 
 pub fn Winter.today(self, home: Home) -> Today {
   claim result.nap == @situation(home).choose()
+  claim result.warmth == skin_warmth(touches(result.nap, home.room, @weather(), home.sweater))
 
   nap = @situation(home).choose()
   Today { nap, warmth: skin_warmth(touches(nap, home.room, @weather(), home.sweater)) }

@@ -2,6 +2,7 @@
 .today { display: grid; min-width: 9.5rem }
 .date { font: 700 1.3rem/1.2 var(--font-heading) }
 .weather { display: flex; gap: 5px; align-items: center; font-variant-numeric: tabular-nums }
+.spring { max-width: 9rem; margin: 0; line-height: 1.25 }
 .play { min-width: 9.5rem }
 
 @media (max-width: 480px) {
