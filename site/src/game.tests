@@ -94,6 +94,19 @@ test "a save that's damaged gives a new kitten in a furnished room" {
   expect text_of(tab, ".date") == "October 1" and tab.count(css(".handle")) == 4
 }
 
+test "a saved room with two baskets doesn't bring two Marmalades" {
+  tab = open_page()
+  near = `[0,{"kind":"basket","place":{"x":200,"depth":200}}]`
+  far = `[1,{"kind":"basket","place":{"x":700,"depth":200}}]`
+  tab.store(:local, "home", `{"room":{"pieces":[` + near + "]}}")
+  tab.reload()
+  expect text_of(tab, ".rating .bed") == "Bare floor | Marmalade's basket"
+  tab.store(:local, "home", `{"room":{"pieces":[` + near + "," + far + "]}}")
+  tab.reload()
+  expect text_of(tab, ".rating .bed")
+    == "Bare floor | Windowsill | Radiator | Cushion | Marmalade's basket"
+}
+
 test "the days still pass when nothing can be saved" {
   tab = open_page()
   tab.set_storage_full(true)

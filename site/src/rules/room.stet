@@ -60,6 +60,7 @@ pub type Room { pub readonly pieces: Map<PieceId, Piece> }
   claim every id, piece in @pieces {
     every other_id, other in @pieces { id == other_id or not overlap(piece, other) }
   }
+  claim every kind in Kind.all { @pieces.count((_, piece) => piece.kind == kind) <= kind.most }
 
 pub Room is Json
 

@@ -32,3 +32,21 @@ test "a window is refused when the gaps that are left are too narrow" {
   expect room.add(piece_at(:sill, 480)) is none
   expect room.count(:sill) == 2
 }
+
+// A Room's saved form, with none of its rules.
+data Saved { pieces: Map<PieceId, Piece> }
+Saved is Json
+
+// The pieces all stand well clear of each other.
+fn saved_room(kind: Kind, count: Int) -> Text {
+  depth = if kind.level == :floor { 200 } else { 0 }
+  pieces = List.filled_by(count, i => piece_at(kind, 120 + 240 * i, depth: depth))
+  json.encode(Saved { pieces: Map.of(pieces, piece => (u32(piece.place.x), piece)) })
+}
+
+test "a saved room loads with as many of a kind as it may have, and not with one more" {
+  (kind, most) =
+    each((Kind.radiator, 3), (Kind.sill, 3), (Kind.cushion, 3), (Kind.sweater, 2), (Kind.basket, 1))
+  expect json.decode<Room>(saved_room(kind, most)).count(kind) == most
+  expect json.try_decode<Room>(saved_room(kind, most + 1)) is none
+}
