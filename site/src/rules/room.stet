@@ -20,6 +20,11 @@ pub fn Place.distance_to(self, other: Place) -> F64 {
   F64(@x - other.x).hypot(F64(@depth - other.depth))
 }
 
+// It puts places in the same order as their distance does, and is exact.
+fn Place.squared_distance_to(self, other: Place) -> Int {
+  (@x - other.x) * (@x - other.x) + (@depth - other.depth) * (@depth - other.depth)
+}
+
 // Pieces only get in each other's way on the same level, so a radiator fits under a window.
 pub type Level = high_on_wall | low_on_wall | floor
 
@@ -88,19 +93,44 @@ fn Room.fitted(self, id: PieceId, piece: Piece) -> Piece? {
   }
 
   claim if @fits(id, piece) { result == piece }
+  claim every place: Place {
+    if is_on_grid(place) and @fits(id, Piece { ..piece, place }) {
+      result is some(moved) and is_as_near(moved.place, place, piece.place)
+    }
+  }
 
   if @fits(id, piece) { return piece }
   places = grid().filter(place => @fits(id, Piece { ..piece, place }))
-  Piece {
-    ..piece,
-    place: try places.min_by(place => place.distance_to(piece.place).to_int_clamped()),
-  }
+  Piece { ..piece, place: try places.min_by(place => place.squared_distance_to(piece.place)) }
 }
 
+// Whether `a` is at least as near to the goal as `b` is.
+spec fn is_as_near(a: Place, b: Place, goal: Place) -> Bool {
+  (a.x - goal.x) * (a.x - goal.x) + (a.depth - goal.depth) * (a.depth - goal.depth)
+    <= (b.x - goal.x) * (b.x - goal.x) + (b.depth - goal.depth) * (b.depth - goal.depth)
+}
+
+// The search for space tries only these places.
+spec fn is_on_grid(place: Place) -> Bool { place.x % 10 == 0 and place.depth % 10 == 0 }
+
 fn grid() -> List<Place> {
+  claim every place: Place { result.has(place) == is_on_grid(place) }
+
   var places = List<Place>()
-  for x in 0..=room_width by search_step {
-    for depth in 0..=room_depth by search_step { places.push(Place { x, depth }) }
+  for column in 0..room_width / search_step + 1 {
+    invariant every place: Place {
+      places.has(place) == (is_on_grid(place) and place.x < 10 * column)
+    }
+
+    x = column * search_step
+    for row in 0..room_depth / search_step + 1 {
+      invariant every place: Place {
+        places.has(place)
+          == (is_on_grid(place) and (place.x < x or (place.x == x and place.depth < 10 * row)))
+      }
+
+      places.push(Place { x, depth: row * search_step })
+    }
   }
 
   places
@@ -120,7 +150,10 @@ pub fn Room.space_for(self, piece: Piece) -> Place? { @fitted(@unused_id(), piec
 // Adds a piece as near to its place as it fits. Returns none if the room can't take another.
 pub fn Room.add(edit self, piece: Piece) -> PieceId? {
   claim if result is some(id) {
-    not (old @pieces).has(id) and @pieces.get(id)?.kind == piece.kind
+    not (old @pieces).has(id)
+      and @pieces.get(id) is some(added)
+      and added == Piece { ..piece, place: added.place }
+      and changes_only(id, self, old self)
   } else {
     identical(self, old self)
   }
@@ -130,6 +163,14 @@ pub fn Room.add(edit self, piece: Piece) -> PieceId? {
     result is some(id) and @pieces.get(id) == piece
   }
 
+  claim every place: Place {
+    if old @count(piece.kind) < piece.kind.most
+        and is_on_grid(place)
+        and (old self).fits(old @unused_id(), Piece { ..piece, place }) {
+      result is some(id) and is_as_near(@pieces[id].place, place, piece.place)
+    }
+  }
+
   if @count(piece.kind) >= piece.kind.most { return none }
   id = @unused_id()
   @pieces[id] = try @fitted(id, piece)
@@ -137,18 +178,53 @@ pub fn Room.add(edit self, piece: Piece) -> PieceId? {
 }
 
 // Moves a piece as near to a place as it fits. The others stay where they are.
-pub fn Room.move(edit self, id: PieceId, place: Place) {
-  claim every other_id, other in old @pieces { other_id == id or @pieces.get(other_id) == other }
+pub fn Room.move(edit self, id: PieceId, goal: Place) {
+  claim changes_only(id, self, old self)
+  claim @pieces.has(id) == (old @pieces).has(id)
+  claim if (old @pieces).get(id) is some(piece) {
+    @pieces[id] == Piece { ..piece, place: @pieces[id].place }
+  }
+
+  claim if (old @pieces).get(id) is some(piece) {
+    every place: Place {
+      if (place == goal or is_on_grid(place)) and (old self).fits(id, Piece { ..piece, place }) {
+        is_as_near(@pieces[id].place, place, goal)
+      }
+    }
+  }
+
+  // It never ends up farther from where it was sent than it began.
+  claim if (old @pieces).get(id) is some(piece) { is_as_near(@pieces[id].place, piece.place, goal) }
 
   piece = @pieces.get(id) else return
-  @pieces[id] = @fitted(id, Piece { ..piece, place }) else return
+  moved = @fitted(id, Piece { ..piece, place: goal }) else return
+
+  // The search may have missed the place where it stands, such as a gap that only just holds it.
+  if moved.place.squared_distance_to(goal) <= piece.place.squared_distance_to(goal) {
+    @pieces[id] = moved
+  }
 }
 
 pub fn Room.adjust(edit self, id: PieceId, setting: Setting) {
+  claim changes_only(id, self, old self)
+  claim @pieces.get(id) == (old @pieces).get(id).map(piece => Piece { ..piece, setting })
+
   if edit @pieces.get(id) is some(piece) { piece.setting = setting }
 }
 
-pub fn Room.remove(edit self, id: PieceId) { _ = @pieces.swap_remove(id) }
+pub fn Room.remove(edit self, id: PieceId) {
+  claim changes_only(id, self, old self)
+  claim not @pieces.has(id)
+
+  _ = @pieces.swap_remove(id)
+}
+
+// Whether no other piece has come, gone or changed.
+spec fn changes_only(id: PieceId, after: Room, before: Room) -> Bool {
+  every other: PieceId {
+    other == id or after.pieces.get(other) == before.pieces.get(other)
+  }
+}
 
 // The room that a new kitten arrives in.
 pub fn Room.furnished() -> Room {

@@ -50,3 +50,35 @@ test "a saved room loads with as many of a kind as it may have, and not with one
   expect json.decode<Room>(saved_room(kind, most)).count(kind) == most
   expect json.try_decode<Room>(saved_room(kind, most + 1)) is none
 }
+
+test "a piece with nowhere nearer to go stays where it is" {
+  var room = Room()
+  for x in [105, 305, 505] { _ = room.add(piece_at(:sill, x)) }
+  _ = room.add(piece_at(:radiator, 85))
+  before = copy room
+  room.move(1, Place { x: 285, depth: 0 })
+  room.move(3, Place { x: 65, depth: 0 })
+  expect room == before
+}
+
+test "a piece that's pushed straight at a wall doesn't slide along it" {
+  var room = Room()
+  _ = room.add(piece_at(:cushion, 400, depth: 200))
+  room.move(0, Place { x: 0, depth: 200 })
+  expect room.pieces[0].place == Place { x: 90, depth: 200 }
+}
+
+// The claims go by `overlap` and `is_inside`, so those have their edges worked out by hand.
+test overlap {
+  piece_at(:cushion, 300, depth: 100), piece_at(:basket, 489, depth: 219) => true
+  piece_at(:cushion, 300, depth: 100), piece_at(:basket, 490, depth: 100) => false
+  piece_at(:cushion, 300, depth: 100), piece_at(:basket, 300, depth: 220) => false
+  piece_at(:basket, 489, depth: 219), piece_at(:sweater, 300, depth: 100) => true
+  piece_at(:basket, 490, depth: 100), piece_at(:sweater, 300, depth: 100) => false
+  piece_at(:basket, 300, depth: 220), piece_at(:sweater, 300, depth: 100) => false
+  piece_at(:radiator, 300), piece_at(:cushion, 300, depth: 80)            => false
+}
+
+expect [99, 100, 860, 861].map(x => piece_at(:sill, x).is_inside()) == [false, true, true, false]
+expect [79, 80].map(depth => piece_at(:cushion, 400, depth: depth).is_inside()) == [false, true]
+expect [0, 1].map(depth => piece_at(:radiator, 400, depth: depth).is_inside()) == [true, false]
