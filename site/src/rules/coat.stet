@@ -21,8 +21,21 @@ pub type Coat { pub readonly days: Day, pub readonly histories: List<List<Hair>>
   claim every patch: Patch {
     @histories[patch].size == hairs_per_patch + shed_count(patch, @days)
   }
+  claim every patch: Patch {
+    every age, hair in @histories[patch] { is_dated(hair, patch, age) }
+  }
   // A history only ever gets longer. No hair in it is changed, moved or lost.
   claim every method { extends(self, old self) }
+
+// A history starts with the hairs that she arrived with, and then has one for every tenth day.
+spec fn is_dated(hair: Hair, patch: Patch, age: Int) -> Bool {
+  if age < hairs_per_patch {
+    return hair == Hair { warmth: blood_temperature, grown_on: none }
+  }
+
+  hair.grown_on is some(day)
+    and day + 1 + head_start(patch) == (age + 1 - hairs_per_patch) * days_between_hairs
+}
 
 spec fn extends(later: Coat, earlier: Coat) -> Bool {
   later.days >= earlier.days and every patch: Patch {
@@ -79,6 +92,10 @@ pub fn Coat.grow(edit self, warmth: Warmth) {
   @days += 1
 }
 
+spec fn had_grown(hair: Hair, days: Day) -> Bool {
+  if hair.grown_on is some(day) { day < days } else { true }
+}
+
 // The hairs that a patch wore once this many days had passed, with the oldest first.
 pub fn Coat.worn(self, patch: Patch, days: Day) -> [Hair] {
   require days <= @days
@@ -87,7 +104,18 @@ pub fn Coat.worn(self, patch: Patch, days: Day) -> [Hair] {
     result == @histories[patch][@histories[patch].size - hairs_per_patch..]
   }
 
+  // They're the newest of those that had grown by then.
+  spec grown = @histories[patch].filter(hair => had_grown(hair, days))
+  claim result == grown[grown.size - hairs_per_patch..]
+
   shed = shed_count(patch, days)
+  spec (then, since) =
+    (@histories[patch][..shed + hairs_per_patch], @histories[patch][shed + hairs_per_patch..])
+  proof filter_all(then, hair => had_grown(hair, days))
+  proof filter_none(since, hair => had_grown(hair, days))
+  proof filter_join(then, since, hair => had_grown(hair, days))
+  prove @histories[patch] == then + since
+  prove grown == then
   @histories[patch][shed..shed + hairs_per_patch]
 }
 
@@ -118,10 +146,42 @@ pub proof fn every_patch_takes_its_turn(patch: Patch, day: Day, later: Day) {
 
 // The shade that a patch looks, which is the average of its hairs.
 pub fn Coat.shade(self, patch: Patch, days: Day) -> Shade {
+  require days <= @days
+  spec hairs = @worn(patch, days)
+  claim result
+    == (
+      pigment(hairs[0].warmth) + pigment(hairs[1].warmth) + pigment(hairs[2].warmth)
+        + pigment(hairs[3].warmth)
+    ) / 4
+
+  // It never looks darker than its darkest hair, or paler than its palest.
+  claim any hair in hairs { result <= hair.shade() }
+  claim any hair in hairs { result >= hair.shade() }
+
   @worn(patch, days).sum(hair => hair.shade()) / hairs_per_patch
 }
 
+// The average shade of a region's patches, to the nearest whole number.
 pub fn Coat.region_shade(self, region: Region, days: Day) -> Shade {
+  require days <= @days
+  spec shades = region.patches().map(patch => @shade(patch, days))
+  claim 2 * (result * shades.size - shades.sum()).abs() <= shades.size
+
   patches = region.patches()
   (patches.sum(patch => @shade(patch, days)) + patches.size / 2) / patches.size
+}
+
+// So the pictures and the numbers of an earlier day stay as they were too.
+pub proof fn past_shades_are_fixed(earlier: Coat, later: Coat, region: Region, days: Day) {
+  require extends(later, earlier) and days <= earlier.days
+  claim every patch: Patch { later.shade(patch, days) == earlier.shade(patch, days) }
+  claim later.region_shade(region, days) == earlier.region_shade(region, days)
+}
+
+// A hair is worn from the day after it grows, for forty days, and never again.
+pub proof fn a_hair_is_worn_for_forty_days(coat: Coat, patch: Patch, days: Day) {
+  require days <= coat.days
+  claim every hair in coat.histories[patch] {
+    if hair.grown_on is some(day) { coat.worn(patch, days).has(hair) == (day < days <= day + 40) }
+  }
 }

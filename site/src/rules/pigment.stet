@@ -14,6 +14,9 @@ pub fn pigment(warmth: Temperature) -> Shade {
   claim (result == 0) == (warmth >= palest_from)
   claim (result == 100) == (warmth <= darkest_from)
 
+  // In between, each tenth of a degree makes it one percent darker.
+  claim if darkest_from <= warmth <= palest_from { result == palest_from - warmth }
+
   (100 * (palest_from - warmth) / (palest_from - darkest_from)).clamp(0, 100)
 }
 

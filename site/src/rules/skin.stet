@@ -78,10 +78,27 @@ pub fn region_of(patch: Patch) -> Region {
 // No two places on her body share a patch.
 pub proof fn sites_have_their_own_patches(site: Site) { claim site_of(site.patch()) == site }
 
+// Each patch of the region, just once.
 pub fn Region.patches(self) -> List<Patch> {
+  claim every patch: Patch { result.count_of(patch) == Int(region_of(patch) == self) }
+  claim result.size > 0
+
   var patches = List<Patch>()
   for ring in @ring..@end_ring {
-    for spoke in @spoke..@end_spoke { patches.push(Site { part: @part, ring, spoke }.patch()) }
+    invariant every patch: Patch {
+      patches.count_of(patch) == Int(@has(site_of(patch)) and site_of(patch).ring < ring)
+    }
+
+    for spoke in @spoke..@end_spoke {
+      invariant every patch: Patch {
+        site = site_of(patch)
+        patches.count_of(patch)
+          == Int(@has(site) and (site.ring < ring or (site.ring == ring and site.spoke < spoke)))
+      }
+
+      proof sites_have_their_own_patches(Site { part: @part, ring, spoke })
+      patches.push(Site { part: @part, ring, spoke }.patch())
+    }
   }
 
   patches
