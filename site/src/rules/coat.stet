@@ -37,7 +37,7 @@ spec fn is_dated(hair: Hair, patch: Patch, age: Int) -> Bool {
     and day + 1 + head_start(patch) == (age + 1 - hairs_per_patch) * days_between_hairs
 }
 
-spec fn extends(later: Coat, earlier: Coat) -> Bool {
+pub spec fn extends(later: Coat, earlier: Coat) -> Bool {
   later.days >= earlier.days and every patch: Patch {
     every age, hair in earlier.histories[patch] { later.histories[patch].get(age) == hair }
   }

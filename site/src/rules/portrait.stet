@@ -1,10 +1,11 @@
 // Her monthly portraits, and what they tell of her habits. A portrait stores nothing. It's read
 // from the coat's history and the diary, which never change.
 import ./beds { Bedding, Side }
-import ./calendar { Day, Month }
+import ./calendar { Day, Month, winter_days }
+import ./coat { past_shades_are_fixed }
 import ./pigment { Shade }
 import ./skin { Region }
-import ./winter { DiaryEntry, Winter }
+import ./winter { DiaryEntry, Winter, continues }
 
 // Flanks that differ by less than this look alike.
 const noticeable = 4
@@ -28,7 +29,15 @@ pub fn Portrait.since(self) -> Day {
   if self is :end_of(month) { month.start } else { 0 }
 }
 
+// No day is left out of the album, or counted in two portraits.
+pub proof fn each_day_is_in_one_portrait(day: Day) {
+  require day < winter_days
+  claim Portrait.all().count(portrait => portrait.since() <= day < portrait.day()) == 1
+}
+
 pub fn taken_by(day: Day) -> List<Portrait> {
+  claim every portrait: Portrait { result.has(portrait) == (portrait.day() <= day) }
+
   Portrait.all().filter(portrait => portrait.day() <= day)
 }
 
@@ -38,6 +47,7 @@ pub data Habit { key bedding: Bedding, naps: Int }
 
 // The kinds of bed that she used in the month, with her favorite first.
 pub fn Portrait.habits(self, winter: Winter) -> List<Habit> {
+  require @day() <= winter.day()
   claim every habit in result {
     habit.naps
       == winter.diary[@since()..@day()].count(entry => entry.nap.bed.bedding == habit.bedding)
@@ -45,16 +55,61 @@ pub fn Portrait.habits(self, winter: Winter) -> List<Habit> {
 
   claim every i in 1..result.size { result[i - 1].naps >= result[i].naps }
 
+  // No bed that she used is left out or listed twice, and every day of the month is accounted for.
+  claim every entry in winter.diary[@since()..@day()] {
+    result.count(habit => habit.bedding == entry.nap.bed.bedding) == 1
+  }
+
+  claim every habit in result { habit.naps > 0 }
+  claim result.sum(habit => habit.naps) == @day() - @since()
+
   entries = @entries(winter)
   habits = Bedding.all.map(bedding => Habit {
     bedding,
     naps: entries.count(entry => entry.nap.bed.bedding == bedding),
   })
 
-  habits.filter(habit => habit.naps > 0).sorted_by(habit => -habit.naps)
+  proof each_nap_has_one_bedding(entries)
+  prove habits.sum(habit => habit.naps) == entries.size
+  prove every bedding: Bedding { habits.count(habit => habit.bedding == bedding) == 1 }
+  spec used = habits.filter(habit => habit.naps > 0)
+  ranked = habits.filter(habit => habit.naps > 0).sorted_by(habit => -habit.naps)
+  prove every bedding: Bedding {
+    ranked.count(habit => habit.bedding == bedding)
+      == Int(entries.count(entry => entry.nap.bed.bedding == bedding) > 0)
+  } by {
+    prove ranked.count(habit => habit.bedding == bedding)
+      == used.count(habit => habit.bedding == bedding)
+  }
+
+  prove every entry in entries {
+    entries.count(other => other.nap.bed.bedding == entry.nap.bed.bedding) > 0
+  }
+
+  ranked
+}
+
+proof fn each_nap_has_one_bedding(entries: [DiaryEntry]) {
+  claim Bedding.all.sum(bedding => entries.count(entry => entry.nap.bed.bedding == bedding))
+    == entries.size
+
+  if entries.size > 0 { each_nap_has_one_bedding(entries[1..]) }
 }
 
 pub fn Portrait.caption(self, winter: Winter) -> Text {
+  require @day() <= winter.day()
+  spec entries = winter.diary[@since()..@day()]
+  claim if self == :arrival {
+    result == "Pale all over"
+  } else {
+    any favorite: Bedding {
+      result == "Most often {favorite.phrase}" and every other: Bedding {
+        entries.count(entry => entry.nap.bed.bedding == other)
+          <= entries.count(entry => entry.nap.bed.bedding == favorite)
+      }
+    }
+  }
+
   favorite = @habits(winter).first() else return "Pale all over"
   "Most often {favorite.bedding.phrase}"
 }
@@ -101,4 +156,26 @@ fn compare_flanks(left: Shade, right: Shade) -> Text {
 
   paler: Side = if left < right { :left } else { :right }
   "Her {paler.name} flank is the paler, at {min(left, right)}% dark against {max(left, right)}% on her {paler.other().name}."
+}
+
+// No later day changes a number or a word in a portrait that has been taken.
+pub proof fn a_portrait_stays_as_it_was(portrait: Portrait, earlier: Winter, later: Winter) {
+  require continues(later, earlier) and portrait.day() <= earlier.day()
+  claim every region: Region {
+    portrait.shade(later, region) == portrait.shade(earlier, region)
+      and portrait.change(later, region) == portrait.change(earlier, region)
+  }
+
+  claim portrait.habits(later) == portrait.habits(earlier)
+  claim portrait.caption(later) == portrait.caption(earlier)
+  claim portrait.remarks(later) == portrait.remarks(earlier)
+
+  prove portrait.entries(later) == portrait.entries(earlier)
+  prove every region: Region {
+    portrait.shade(later, region) == portrait.shade(earlier, region)
+      and portrait.change(later, region) == portrait.change(earlier, region)
+  } by {
+    past_shades_are_fixed(earlier.coat, later.coat, region, portrait.day())
+    past_shades_are_fixed(earlier.coat, later.coat, region, portrait.since())
+  }
 }

@@ -1,4 +1,8 @@
+import ./beds { bare_floor }
+import ./choice { Nap }
+import ./coat { Coat }
 import ./room { Kind, Piece, Place, Room }
+import ./skin { patch_count }
 import ./sweater { Pattern }
 import ./winter { Home }
 
@@ -42,3 +46,19 @@ expect compare_flanks(10, 40)
 
 expect compare_flanks(23, 20)
   == "Her flanks are much alike, at 23% dark on the left and 20% on the right."
+
+test "a portrait's numbers are those of its own day" {
+  var coat = Coat()
+  for day in 0..70 {
+    coat.grow(List.filled(patch_count, if day < 31 { 290 } else { 330 }))
+  }
+
+  nap = Nap { bed: bare_floor(Room()), pose: :curl }
+  winter = Winter.resumed(1, coat, List.filled(70, DiaryEntry { nap, wore_sweater: false }))
+
+  // October's hairs are 80% dark, and November's 40%. By October's end nine patches in ten have
+  // three of its hairs, and the rest have four. By November's, each has one left.
+  (october, november) = (Portrait.end_of(:october), Portrait.end_of(:november))
+  expect (october.shade(winter, :tail), october.change(winter, :tail)) == (62, 62)
+  expect (november.shade(winter, :tail), november.change(winter, :tail)) == (50, -12)
+}

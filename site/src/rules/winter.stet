@@ -2,7 +2,7 @@
 import json { Json }
 import ./calendar { Day, winter_days }
 import ./choice { Nap, Situation, mood_on, naps_remembered }
-import ./coat { Coat, Hair, Warmth, is_due }
+import ./coat { Coat, Hair, Warmth, extends, is_due }
 import ./exposure { touches }
 import ./heat { skin_warmth }
 import ./room { Room }
@@ -24,14 +24,14 @@ pub type Winter {
   pub readonly diary: List<DiaryEntry>,
 }
   claim @diary.size == @coat.days
-  claim every method {
-    every day, entry in old @diary { @diary.get(day) == entry }
-  }
-  claim every method {
-    every patch: Patch {
-      every age, hair in old @coat.histories[patch] { @coat.histories[patch].get(age) == hair }
-    }
-  }
+  claim every method { continues(self, old self) }
+
+// Whether it's the same kitten, with every hair and every page of the diary that she had before.
+pub spec fn continues(later: Winter, earlier: Winter) -> Bool {
+  later.seed == earlier.seed
+    and extends(later.coat, earlier.coat)
+    and every day, entry in earlier.diary { later.diary.get(day) == entry }
+}
 
 // How she spends a day, if the home stays as it is.
 pub data Today { nap: Nap, warmth: Warmth }
