@@ -2,9 +2,9 @@
 // comes back the same even if the way that warmth spreads has been changed since.
 import json { Json }
 import ./calendar { Day, winter_days }
-import ./coat { Coat, is_due }
+import ./coat { Coat, Warmth, hairs_per_patch, is_due, shed_count }
 import ./pigment { Temperature, blood_temperature }
-import ./skin { patch_count }
+import ./skin { Patch, patch_count }
 import ./weather { Seed }
 import ./winter { DiaryEntry, Winter }
 
@@ -14,10 +14,48 @@ pub type Record { seed: Seed, diary: List<DiaryEntry>, hairs: List<List<Temperat
 
 pub Record is Json
 
+// How many of the patches below `end` grow a hair on a day.
+spec fn due_below(end: Int, day: Day) -> Int {
+  require 0 <= end <= patch_count
+  claim 0 <= result <= end
+
+  if end == 0 { 0 } else { due_below(end - 1, day) + Int(is_due(end - 1, day)) }
+}
+
+// Whether the list is the warmth of each hair that the patches below `end` grew on a day.
+spec fn lists(hairs: [Temperature], coat: Coat, day: Day, end: Int) -> Bool {
+  require 0 <= end <= patch_count and day < coat.days
+
+  hairs.size == due_below(end, day) and every patch in 0..end {
+    if is_due(patch, day) {
+      hairs.get(due_below(patch, day))
+        == coat.histories[patch][hairs_per_patch + shed_count(patch, day)].warmth
+    }
+  }
+}
+
+spec fn Record.describes(self, winter: Winter) -> Bool {
+  @seed == winter.seed
+    and @diary == winter.diary
+    and every day, hairs in @hairs { lists(hairs, winter.coat, day, patch_count) }
+}
+
 pub fn Record.of(winter: Winter) -> Record {
+  claim never panics
+  claim result.describes(winter)
+
   var hairs = List.filled(winter.day(), List<Temperature>())
-  for history in winter.coat.histories {
-    for hair in history {
+  for patch, history in winter.coat.histories {
+    invariant hairs.size == winter.day()
+    invariant every day, listed in hairs { lists(listed, winter.coat, day, patch) }
+
+    for age, hair in history {
+      invariant hairs.size == winter.day()
+      invariant every day, listed in hairs {
+        is_done = hairs_per_patch + shed_count(patch, day) < age
+        lists(listed, winter.coat, day, if is_done { patch + 1 } else { patch })
+      }
+
       if hair.grown_on is some(day) { hairs[day].push(hair.warmth) }
     }
   }
@@ -27,19 +65,77 @@ pub fn Record.of(winter: Winter) -> Record {
 
 // Returns none if some day has too many hairs or too few.
 pub fn Record.winter(self) -> Winter? {
+  claim never panics
+  claim (result is not none)
+    == every day, hairs in @hairs { hairs.size == due_below(patch_count, day) }
+  claim if result is some(winter) { @describes(winter) }
+
   var coat = Coat()
-  for day, hairs in @hairs { coat.grow(try spread_out(hairs, day)) }
+  for day, hairs in @hairs {
+    invariant coat.days == day
+    invariant every earlier in 0..day { lists(@hairs[earlier], coat, earlier, patch_count) }
+
+    coat.grow(try spread_out(hairs, day))
+  }
+
   Winter.resumed(@seed, coat, @diary)
 }
 
 // Gives each of a day's hairs to its patch. The warmth of the other patches is never used.
-fn spread_out(hairs: [Temperature], day: Day) -> List<Temperature>? {
+fn spread_out(hairs: [Temperature], day: Day) -> Warmth? {
+  claim (result is not none) == (hairs.size == due_below(patch_count, day))
+  claim if result is some(warmth) {
+    every patch: Patch {
+      if is_due(patch, day) { hairs.get(due_below(patch, day)) == warmth[patch] }
+    }
+  }
+
   var warmth = List.filled(patch_count, blood_temperature), used = 0
   for patch in 0..patch_count {
+    invariant used == due_below(patch, day) and used <= hairs.size
+    invariant every done in 0..patch {
+      if is_due(done, day) { hairs.get(due_below(done, day)) == warmth[done] }
+    }
+
     if not is_due(patch, day) { continue }
+    proof due_below_grows(patch + 1, patch_count, day)
     warmth[patch] = try hairs.get(used)
     used += 1
   }
 
   if used == hairs.size { warmth } else { none }
+}
+
+proof fn due_below_grows(low: Int, high: Int, day: Day) {
+  require 0 <= low <= high <= patch_count
+  claim due_below(low, day) <= due_below(high, day)
+}
+
+// Any winter at all comes back from its record with every hair and every nap.
+pub proof fn a_winter_comes_back(winter: Winter) {
+  claim Record.of(winter).winter() == winter
+
+  record = Record.of(winter)
+  if record.winter() is some(restored) { one_winter_fits(record, winter, restored) }
+}
+
+proof fn one_winter_fits(record: Record, a: Winter, b: Winter) {
+  require record.describes(a) and record.describes(b)
+  claim a == b
+
+  prove every patch: Patch { a.coat.histories[patch] == b.coat.histories[patch] } by {
+    prove every age, hair in a.coat.histories[patch] { b.coat.histories[patch][age] == hair } by {
+      if hair.grown_on is some(day) {
+        prove day < a.coat.days
+          and is_due(patch, day)
+          and age == hairs_per_patch + shed_count(patch, day)
+        prove lists(record.hairs[day], a.coat, day, patch_count)
+          and lists(record.hairs[day], b.coat, day, patch_count)
+      }
+    }
+  }
+}
+
+pub proof fn a_record_comes_back_from_its_text(record: Record?) {
+  claim json.try_decode<Record?>(json.encode(record)) == some(record)
 }

@@ -1,4 +1,7 @@
-import ./room { Room }
+import ./beds { Bedding, Pose }
+import ./coat { Hair }
+import ./room { Piece, Room }
+import ./sweater { Pattern }
 import ./winter { Home }
 
 fn after(days: Int) -> Winter {
@@ -16,4 +19,59 @@ test "a record that has lost or gained a hair is refused" {
   var record = Record.of(after(3))
   if each(true, false) { _ = record.hairs[1].pop() } else { record.hairs[1].push(300) }
   expect record.winter() is none
+}
+
+// A few days in one arrangement of the room.
+data Spell { pieces: List<Piece>, pattern: Pattern?, days: SpellLength }
+type SpellLength = Int where 1 <= it <= 4
+type Spells = List<Spell> where it.size <= 4
+
+test "any kitten comes back, and goes on as she would have, whatever her room and sweater" (
+  seed: Seed,
+  spells: Spells,
+) {
+  var kept = Winter(seed), reloaded = Winter(seed)
+  for spell in spells {
+    var home = Home { room: Room(), sweater: spell.pattern?.sweater() }
+    for piece in spell.pieces { _ = home.room.add(piece) }
+    reloaded_home = json.decode<Home>(json.encode(home))
+    expect reloaded_home == home
+    for _ in 0..spell.days {
+      kept.pass_day(home)
+      reloaded.pass_day(reloaded_home)
+    }
+
+    reloaded =
+      json.decode<Record>(json.encode(Record.of(reloaded))).winter() else panic("it was refused")
+    expect reloaded == kept
+  }
+}
+
+test "a record whose diary and hairs don't cover the same days is refused" {
+  expect json.try_decode<Record>(`{"seed":1,"diary":[],"hairs":[]}`) is not none
+  expect json.try_decode<Record>(`{"seed":1,"diary":[],"hairs":[[]]}`) is none
+}
+
+// A record doesn't say which patch grew each hair. So if the patches took their turns in another
+// order, every round trip would still work, but kittens who are already saved would be scrambled.
+test "a kitten that an earlier version saved has each hair on the patch that grew it" {
+  bed = `{"piece":3,"bedding":"basket","place":{"x":340,"depth":240},"setting":"low"}`
+  entry = `{"nap":{"bed":` + bed + `,"pose":"snuggle"},"wore_sweater":true}`
+  sizes = [542, 542, 542, 542, 542, 541, 541, 541, 541, 542]
+  diary = sizes.map(_ => entry).join(",")
+  hairs = json.encode(sizes.map(size => List.filled_by(size, position => position)))
+  text = `{"seed":77,"diary":[` + diary + `],"hairs":` + hairs + "}"
+  winter = json.decode<Record>(text).winter() else panic("it was refused")
+
+  DiaryEntry { nap, wore_sweater } = winter.diary[9]
+  expect (winter.seed, nap.bed.bedding, nap.pose) == (77, Bedding.basket, Pose.snuggle)
+  expect wore_sweater
+  newest = winter.coat.histories.map(history => history[4])
+  for (patch, day, warmth) in [(0, 5, 0), (9, 6, 0), (10, 7, 1), (2700, 4, 270), (5415, 9, 541)] {
+    expect newest[patch] == Hair { warmth, grown_on: day }
+  }
+
+  // This sum changes if any patch moves to another day.
+  expect List.filled_by(patch_count, patch => (patch + 1) * (newest[patch].grown_on else 0)).sum()
+    == 65_968_764
 }
