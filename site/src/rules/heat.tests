@@ -39,3 +39,29 @@ test "her body's warmth reaches into the root of her tail" {
   for patch in Region.back.patches() { touches[patch] = Touch { temperature: 450, pull: 1000 } }
   expect skin_warmth(touches)[Part.tail.first] > before[Part.tail.first] + 10
 }
+
+// A slow model, in which all the patches change at once, with no rounding, until they're at rest.
+fn at_rest(touches: [Touch]) -> List<F64> {
+  sites = List.filled_by(patch_count, patch => site_of(patch))
+  bloods = sites.map(site => F64(pull_of_blood(site.part, site.ring)))
+  neighbors = sites.map(site => site.neighbors())
+  var warmth = List.filled(patch_count, 385.0)
+  for _ in 0..100 {
+    warmth = List.filled_by(patch_count, patch => {
+      (blood, pull) = (bloods[patch], F64(touches[patch].pull))
+      nearby = neighbors[patch].sum(other => warmth[other])
+      (blood * 385.0 + pull * F64(touches[patch].temperature) + 40.0 * nearby)
+        / (blood + pull + 160.0)
+    })
+  }
+
+  warmth
+}
+
+test "the sweeps are enough to bring her within 1.5 degrees of rest" {
+  bed = each(cool_air, Touch { temperature: 420, pull: 70 }, Touch { temperature: 120, pull: 50 })
+  touches =
+    List.filled_by(patch_count, patch => if site_of(patch).around() > 0.5 { bed } else { cool_air })
+  (warmth, model) = (skin_warmth(touches), at_rest(touches))
+  for patch in 0..patch_count { expect F64(warmth[patch]).is_near(model[patch], 15.0) }
+}
