@@ -10,6 +10,23 @@ import ./views/almanac { Almanac }
 import ./views/reasons { Reasons }
 import ./views/close_up { CloseUp }
 import ./views/room { RoomPicture }
+import ./clock
+import ./game
+import ./rules/record { Record }
+import ./rules/winter { Winter }
+
+// Only the clock makes a day pass, and only while someone is looking.
+claim never uses Winter.pass_day except [game.pass_day]
+claim never uses game.pass_day except [clock.end_day]
+claim before game.pass_day() { Window.is_visible returned true }
+
+// Any other winter is either the one that's saved, or a new kitten's that the cat lover asked for.
+claim never uses Winter.resumed except [game.restored, game.is_saved]
+claim never uses Winter.new except [game.restored, game.start_over]
+claim before game.start_over() { dialog.confirm returned true }
+
+// Nothing else makes a record to save.
+claim never uses Record.of except [game.pass_day, game.start_over, game.is_saved]
 
 view Page() {
   <main on.keydown.escape={arranging.put_back()}>

@@ -15,23 +15,32 @@ live saved_winter = storage.slot<Record?>("winter", none, on.outside_change: fol
 pub live typed_name = @saved_name.value
 pub live name = if @typed_name.is_blank() { "The kitten" } else { @typed_name.trim() }
 pub live home = @saved_home.value
-pub var winter = restored(@saved_winter.value)
+pub var winter = restored()
 pub live today = @winter.today(@home)
+
+// The kitten who's shown is the one who's saved, unless saving has failed or there's none to load.
+tested claim @saved_winter.has_failed or is_saved(@winter, @saved_winter.value)
+
+fn is_saved(shown: Winter, record: Record?) -> Bool {
+  record == Record.of(shown) or (shown.day() == 0 and record?.winter() is none)
+}
 
 fn newborn() -> Winter { Winter(u16.wrap(Random.below(65_536))) }
 
-fn restored(record: Record?) -> Winter { record?.winter() else newborn() }
+fn restored() -> Winter { @saved_winter.value?.winter() else newborn() }
+
+fn save() { @saved_winter.set(Record.of(@winter)) }
 
 // Only one tab at a time lets the days pass, so that she has just one history.
 fn follow_other_tab() {
   clock.set_pace(:paused)
   dialogs.close()
-  @winter = restored(@saved_winter.value)
+  @winter = restored()
 }
 
 pub fn pass_day() {
   @winter.pass_day(@home)
-  @saved_winter.set(Record.of(@winter))
+  save()
 }
 
 // The room stays as it is, but the new kitten arrives without a sweater.
@@ -39,7 +48,7 @@ pub fn start_over() {
   clock.set_pace(:paused)
   dress(none)
   @winter = newborn()
-  @saved_winter.set(Record.of(@winter))
+  save()
 }
 
 pub fn rename(typed: Str) { @saved_name.set(typed) }

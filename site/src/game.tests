@@ -115,3 +115,71 @@ test "the days still pass when nothing can be saved" {
   wait(6500ms)
   expect text_of(tab, ".date") == "October 3" and tab.count(css(".handle")) == 3
 }
+
+fn saved_in(tab: BrowserTab) -> Winter {
+  text = tab.stored(:local, "winter") else panic("nothing is saved")
+  json.decode<Record>(text).winter() else panic("the record was refused")
+}
+
+// After each of these steps, the claim in game.stet compares what's shown with what's saved.
+test "while the days are paused, no control changes a hair or a page of the diary" {
+  set_time_limit(120s)
+  tab = open_after(35)
+  before = saved_in(tab)
+  tab.type("Her name", "Pilchard")
+  tab.click("Add Radiator")
+  tab.click("High")
+  tab.press_in(role(:button, "Cushion"), "left")
+  tab.drag(role(:button, "Cushion"), role(:button, "Marmalade's basket"))
+  take_away(tab, ["Windowsill"])
+  tab.type("Pose", "Belly up")
+  tab.type("Region", "Tail")
+  for label in [
+    "Knit her a sweater", "Fish", "Put it on her", "Change her sweater", "Take hers off",
+    "Her warmth", "Left", "Hair 1, 0% dark", "Open the October portrait", "Earlier portrait",
+    "Save", "Close", "Raise another kitten", "Cancel", "Go on", "Pause",
+  ] {
+    tab.click(label)
+  }
+
+  wait(4s)
+  expect saved_in(tab) == before and text_of(tab, ".date") == "November 5"
+}
+
+test "no day passes while she's being given up, and Escape keeps her" {
+  tab = open_after(3)
+  tab.click("Go on")
+  tab.click("Raise another kitten")
+  wait(7s)
+  tab.press("escape")
+  expect text_of(tab, ".date") == "October 4" and saved_in(tab).day() == 3
+}
+
+test "two tabs that pass a day at the same moment end up with one history" {
+  set_time_limit(120s)
+  (first, second) = (open_after(12), open_page())
+  before = saved_in(first)
+  first.click("Go on")
+  second.click("Go on")
+  wait(10s)
+  after = saved_in(first)
+  expect after.day() > 12 and after.diary[..12] == before.diary
+  for patch, history in before.coat.histories {
+    expect after.coat.histories[patch][..history.size] == history
+  }
+
+  expect [first, second].all(tab => text_of(tab, ".date") == "October {after.day() + 1}")
+  expect first.is_visible("Go on") or second.is_visible("Go on")
+}
+
+test "days that couldn't be saved are saved with the next one that can be" {
+  tab = open_after(2)
+  tab.set_storage_full(true)
+  tab.click("Go on")
+  wait(6500ms)
+  expect saved_in(tab).day() == 2
+  tab.set_storage_full(false)
+  wait(3s)
+  tab.reload()
+  expect text_of(tab, ".date") == "October 6"
+}
