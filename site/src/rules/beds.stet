@@ -70,6 +70,9 @@ table bedding_of(kind: Kind) -> Bedding {
 }
 
 pub fn bed_in(id: PieceId, piece: Piece) -> Bed {
+  claim result.piece == id and result.bedding.label == piece.kind.label
+  claim result.place == piece.place and result.setting == piece.setting
+
   Bed { piece: id, bedding: bedding_of(piece.kind), place: piece.place, setting: piece.setting }
 }
 

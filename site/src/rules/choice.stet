@@ -70,6 +70,14 @@ fn Situation.comfort(self, nap: Nap) -> Int {
 
 // Marmalade is the best company. The birds at a window will do, or having him within earshot.
 fn Situation.company(self, bed: Bed) -> Int {
+  claim 0 <= result <= @mood.loneliness
+  claim if bed.bedding == :basket { result == @mood.loneliness }
+
+  // There's no company where nobody is.
+  claim if result > 0 and bed.bedding is not :basket | :sill {
+    any _, piece in @room.pieces { piece.kind == :basket }
+  }
+
   has_birds = bed.bedding == :sill and @weather.sky != :rainy
   is_near_him = @room.pieces.any(
     (_, piece) => piece.kind == :basket and piece.place.distance_to(bed.place) < earshot

@@ -1,5 +1,6 @@
 import ./beds { Bedding }
-import ./room { Piece, Place }
+import ./room { Piece, Place, Setting }
+import ./weather { Sky }
 
 const freezing = Weather { sky: :cloudy, outside: 0 }
 
@@ -54,4 +55,64 @@ test "of two beds that are alike, she takes the one that she hasn't flattened" {
   first = fresh.choose()
   second = Situation { ..fresh, recent: [first] }.choose()
   expect second.bed.bedding == :cushion and second.bed != first.bed
+}
+
+test "Marmalade is worth all her loneliness, birds three quarters, and hearing him a quarter" {
+  (sky, birds) = each((Sky.sunny, 30), (Sky.cloudy, 30), (Sky.snowy, 30), (Sky.rainy, 0))
+  far_sill = Piece { ..sill, place: Place { x: 800, depth: 0 } }
+  lonely = Situation {
+    ..situation([basket], 250, loneliness: 40),
+    weather: Weather { ..freezing, sky },
+  }
+
+  cushions = [449, 450].map(x => Piece { ..cushion, place: Place { x, depth: 200 } })
+  expect cushions.map(piece => lonely.company(bed_in(1, piece))) == [10, 0]
+  expect lonely.company(bed_in(0, basket)) == 40
+  expect lonely.company(bed_in(1, far_sill)) == birds
+
+  // A window that's within earshot of him gives the better of the two, and not both.
+  expect lonely.company(bed_in(1, sill)) == max(birds, 10)
+}
+
+// The air is 13 degrees, and a loaf adds 1.5. A radiator adds a third of what it's hotter by.
+test "how warm each bed feels" {
+  cold = situation([], 250)
+  beds = [
+    bare_floor(cold.room),
+    bed_in(0, sill),
+    bed_in(0, cushion),
+    bed_in(0, Piece { ..cushion, kind: :sweater }),
+    bed_in(0, basket),
+  ]
+  expect beds.map(bed => cold.felt(Nap { bed, pose: :loaf })) == [135, 145, 175, 215, 205]
+  radiators = Setting.all.map(setting => bed_in(0, Piece { ..radiator, setting }))
+  expect radiators.map(bed => cold.felt(Nap { bed, pose: :loaf })) == [135, 135 + 73, 135 + 96]
+}
+
+test "sunshine warms only the sill, and a sweater warms her by how much of it is knitted" {
+  cloudy = situation([], 250)
+  sunny = Situation { ..cloudy, weather: Weather { ..freezing, sky: :sunny } }
+  naps = [sill, cushion].map(piece => Nap { bed: bed_in(0, piece), pose: :loaf })
+  expect naps.map(nap => sunny.felt(nap) - cloudy.felt(nap)) == [75, 0]
+  expect naps.map(nap => Situation { ..cloudy, wool: 60 }.felt(nap) - cloudy.felt(nap)) == [30, 30]
+}
+
+test "each recent nap flattens its own bed by 9%, even if that has been moved since" {
+  nap = Nap { bed: bed_in(0, cushion), pose: :curl }
+  moved = Nap { bed: bed_in(0, Piece { ..cushion, place: basket.place }), pose: :loaf }
+  other = Nap { bed: bed_in(1, cushion), pose: :curl }
+  replaced = Nap { bed: bed_in(0, radiator), pose: :curl }
+  fresh = situation([cushion], 205)
+  expect Situation { ..fresh, recent: [nap, moved, nap] }.comfort(nap) == 73
+  expect Situation { ..fresh, recent: [other, replaced, nap] }.comfort(nap) == 91
+}
+
+test "she only snuggles in the basket, and can't lie belly up in the old sweater" {
+  poses = Bedding.all.map(bedding => Pose.all.filter(pose => suits(bedding, pose)))
+  for bedding in [Bedding.floor, Bedding.radiator, Bedding.sill, Bedding.cushion] {
+    expect poses[Int(bedding)] == [Pose.curl, Pose.loaf, Pose.sprawl, Pose.belly_up]
+  }
+
+  expect poses[Int(Bedding.sweater)] == [Pose.curl, Pose.loaf, Pose.sprawl]
+  expect poses[Int(Bedding.basket)] == [Pose.snuggle]
 }

@@ -49,6 +49,10 @@ pub fn Winter.is_over(self) -> Bool { @coat.days == winter_days }
 pub fn Winter.weather(self) -> Weather { weather_on(@seed, @day()) }
 
 pub fn Winter.situation(self, home: Home) -> Situation {
+  claim identical(result.room, home.room)
+  claim result.recent.size == min(@day(), naps_remembered)
+  claim every i, nap in result.recent { nap == @diary[@day() - result.recent.size + i].nap }
+
   Situation {
     room: home.room,
     weather: @weather(),

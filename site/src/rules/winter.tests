@@ -62,3 +62,10 @@ test "rearranging the room changes no hair that has grown" {
     expect winter.coat.histories[patch][..history.size] == history
   }
 }
+
+test "she goes by that day's weather and mood, and by the sweater that she has on" {
+  winter = raised_in(home_with([]), days: 5)
+  dressed = winter.situation(home_with([], sweater: Pattern.heart.sweater()))
+  expect (dressed.weather, dressed.mood, dressed.wool) == (weather_on(7, 5), mood_on(7, 5), 53)
+  expect winter.situation(home_with([])).wool == 0
+}
