@@ -1,7 +1,10 @@
-import ./beds { bed_in }
+import ./beds { Pose, bare_floor, bed_in, beds_in, suits }
+import ./calendar { Day }
 import ./heat { skin_warmth }
-import ./room { Kind, Place }
+import ./room { Kind, Place, Setting }
 import ./skin { Region, Site }
+import ./sweater { Pattern }
+import ./weather { Seed, weather_on }
 
 // How much warmer her left flank is than her right, as she loafs on the first of these pieces.
 fn left_over_right(pieces: [Piece]) -> Int {
@@ -36,4 +39,102 @@ test "a radiator's slats warm her tail in bands, where a cushion warms it evenly
     ring => touched[Site { part: :tail, ring: ring + 10, spoke: 4 }.patch()].temperature > 300,
   )
   expect List.filled_by(19, ring => is_hot[ring + 1] and not is_hot[ring]).count(it => it) == bands
+}
+
+// In an unheated room, this makes the air 13 degrees.
+const freezing = Weather { sky: :cloudy, outside: 0 }
+const spine = Site { part: :trunk, ring: 24, spoke: 4 }.patch()
+const navel = Site { part: :trunk, ring: 24, spoke: 32 }.patch()
+
+fn bed_of(kind: Kind, setting: Setting = :off) -> Bed {
+  bed_in(0, Piece { kind, place: Place { x: 300, depth: 0 }, setting })
+}
+
+test "in a loaf, her belly is against the bed and her back is in the air" {
+  (bed, temperature, pull) = each(
+    (bare_floor(Room()), 120, 50),
+    (bed_of(:sill), 130, 40),
+    (bed_of(:cushion), 280, 14),
+    (bed_of(:sweater), 310, 14),
+  )
+  touched = touches(Nap { bed, pose: :loaf }, Room(), freezing, none)
+  expect touched[navel] == Touch { temperature, pull }
+  expect touched[spine] == Touch { temperature: 130, pull: 26 }
+}
+
+test "belly up, it's the other way round" {
+  touched = touches(Nap { bed: bed_of(:cushion), pose: :belly_up }, Room(), freezing, none)
+  expect (touched[navel].temperature, touched[spine].temperature) == (130, 280)
+}
+
+test "a radiator's slats are as hot as it's turned up" {
+  (setting, hottest) = each((Setting.low, 350), (Setting.high, 420))
+  touched =
+    touches(Nap { bed: bed_of(:radiator, setting: setting), pose: :loaf }, Room(), freezing, none)
+  expect touched.map(touch => touch.temperature).max() == hottest
+}
+
+test "her own fur covers more of her when she curls up than when she stretches out" {
+  tucked = [Pose.curl, Pose.sprawl].map(
+    pose => touches(Nap { bed: bare_floor(Room()), pose }, Room(), freezing, none)
+      .count(touch => touch == Touch { temperature: 305, pull: 18 })
+  )
+  expect tucked[0] > tucked[1] > 0
+}
+
+test "the sun warms her back by nine degrees, but only on the sill" {
+  (kind, warmed) = each((Kind.sill, 219), (Kind.cushion, 130))
+  sunny = Weather { ..freezing, sky: :sunny }
+  expect touches(Nap { bed: bed_of(kind), pose: :loaf }, Room(), sunny, none)[spine].temperature
+    == warmed
+}
+
+test "even a sealed window chills the flank that lies against it" {
+  expect left_over_right([Piece { kind: :sill, place: Place { x: 300, depth: 0 }, setting: :off }])
+    < -10
+}
+
+test "a sweater changes what touches the patches that it covers, and no others" {
+  (nap, sweater) = (Nap { bed: bare_floor(Room()), pose: :sprawl }, Pattern.fish.sweater())
+  bare = touches(nap, Room(), freezing, none)
+  for patch, touch in touches(nap, Room(), freezing, sweater) {
+    expect touch
+      == if sweater.covers(site_of(patch)) {
+        Touch { temperature: 310, pull: 14 }
+      } else {
+        bare[patch]
+      }
+  }
+}
+
+test "in any room and nap, turning up a radiator leaves no patch colder, and warms some" (
+  radiator_x: u8,
+  others: List<Piece>,
+  seed: Seed,
+  day: Day,
+  choice: (u8, u8),
+) {
+  var room = Room()
+  _ = room.add(Piece { kind: :radiator, place: Place { x: 3 * Int(radiator_x), depth: 0 } })
+  for piece in others { _ = room.add(piece) }
+  warmths = Setting.all.map(setting => {
+    room.adjust(0, setting)
+    beds = beds_in(room)
+    bed = beds[Int(choice.0) % beds.size]
+    poses = Pose.all.filter(pose => suits(bed.bedding, pose))
+    skin_warmth(
+      touches(
+        Nap { bed, pose: poses[Int(choice.1) % poses.size] },
+        room,
+        weather_on(seed, day),
+        none,
+      )
+    )
+  })
+
+  for patch in 0..patch_count {
+    expect warmths[0][patch] <= warmths[1][patch] <= warmths[2][patch]
+  }
+
+  expect warmths[0] != warmths[2]
 }

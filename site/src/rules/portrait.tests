@@ -62,3 +62,6 @@ test "a portrait's numbers are those of its own day" {
   expect (october.shade(winter, :tail), october.change(winter, :tail)) == (62, 62)
   expect (november.shade(winter, :tail), november.change(winter, :tail)) == (50, -12)
 }
+
+expect compare_flanks(24, 20)
+  == "Her right flank is the paler, at 20% dark against 24% on her left."

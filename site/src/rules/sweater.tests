@@ -21,3 +21,10 @@ test "a sweater has no sleeves or hood" {
 }
 
 expect Pattern.all.map(pattern => pattern.sweater().wool()) == [100, 53, 45, 63, 49]
+
+test "the chart's first stitch is by her spine and tail, and its last by her belly and head" {
+  (stitch, ring, spokes) = each((0, 16, [8, 55]), (stitch_count - 1, 37, [25, 38]))
+  var holed = Pattern.plain.sweater()
+  holed.is_open[stitch] = true
+  for spoke in spokes { expect not holed.covers(Site { part: :trunk, ring, spoke }) }
+}
