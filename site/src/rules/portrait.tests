@@ -18,9 +18,10 @@ test "a portrait counts only its own month, and the side that Marmalade was on" 
   spend(edit winter, 31, :cushion, 200)
   spend(edit winter, 1, :basket, 200, is_dressed: true)
   spend(edit winter, 20, :basket, 800)
-  spend(edit winter, 12, :cushion, 800, is_dressed: true)
+  spend(edit winter, 4, :cushion, 800, is_dressed: true)
+  winter.pass_day(Home { room: Room(), sweater: Pattern.stripes.sweater() })
+  spend(edit winter, 7, :cushion, 800, is_dressed: true)
 
-  // On one of the nine days when there's a cushion, she has flattened it and prefers the floor.
   november = Portrait.end_of(:november)
   expect november.habits(winter).map(habit => (habit.bedding.name, habit.naps))
     == [("basket", 21), ("cushion", 8), ("floor", 1)]

@@ -6,7 +6,7 @@ import ./scatter { scatter, wobble }
 
 const autumn_temperature = 130.0
 const midwinter_drop = 170.0
-const largest_swing = 50.0
+const largest_swing = 47.0
 const days_per_spell = 4
 
 pub type Seed = u16
@@ -48,7 +48,11 @@ fn swing(seed: Seed, day: Day) -> F64 {
   largest_swing * (wobble(spell, 3) * (1.0 - progress) + wobble(spell + 1, 3) * progress)
 }
 
-test "October is mild and January freezes" (seed: Seed) {
-  expect weather_on(seed, 0).outside >= 80
-  expect List.filled_by(31, day => weather_on(seed, 92 + day).outside).sum() < 0
+// It tries every seed, since the mildest January, seed 56357's, is one that sampling seldom finds.
+test "October is mild and January freezes" {
+  set_time_limit(120s)
+  for seed in 0..=65_535 {
+    expect weather_on(u16(seed), 0).outside >= 80
+    expect List.filled_by(31, day => weather_on(u16(seed), 92 + day).outside).sum() < 0
+  }
 }
