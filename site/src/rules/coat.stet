@@ -109,13 +109,12 @@ pub fn Coat.worn(self, patch: Patch, days: Day) -> [Hair] {
   claim result == grown[grown.size - hairs_per_patch..]
 
   shed = shed_count(patch, days)
+
+  // A history is in order of date, so those that had grown are the start of it.
   spec (then, since) =
     (@histories[patch][..shed + hairs_per_patch], @histories[patch][shed + hairs_per_patch..])
   proof filter_all(then, hair => had_grown(hair, days))
   proof filter_none(since, hair => had_grown(hair, days))
-  proof filter_join(then, since, hair => had_grown(hair, days))
-  prove @histories[patch] == then + since
-  prove grown == then
   @histories[patch][shed..shed + hairs_per_patch]
 }
 

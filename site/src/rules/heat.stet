@@ -39,6 +39,10 @@ fn balance(blood: Pull, touch: Touch, neighbors: [Temperature; 4]) -> Temperatur
     + pull_of_neighbor * (neighbors.sum() - 4 * result)
   spec pulls = blood + touch.pull + 4 * pull_of_neighbor
   claim -pulls <= 2 * gain < pulls
+  claim result >= min(blood_temperature, touch.temperature)
+    or any i in 0..4 { result >= neighbors[i] }
+  claim result <= max(blood_temperature, touch.temperature)
+    or any i in 0..4 { result <= neighbors[i] }
 
   pulled =
     blood * blood_temperature + touch.pull * touch.temperature + pull_of_neighbor * neighbors.sum()
@@ -46,7 +50,7 @@ fn balance(blood: Pull, touch: Touch, neighbors: [Temperature; 4]) -> Temperatur
   (pulled + total / 2).floor_div(total)
 }
 
-// Whether no patch is cooler than all that touches her, or warmer than all of that and her blood.
+// Whether no patch is cooler than both her blood and all that touches her, or warmer than both.
 spec fn is_explained(warmth: [Temperature], touches: [Touch]) -> Bool {
   sources = touches.map(touch => touch.temperature)
   coldest = min(sources.min() else blood_temperature, blood_temperature)
@@ -121,6 +125,8 @@ fn settle_ring(edit warmth: [Temperature], part: Part, ring: Int, touches: [Touc
 
   blood = pull_of_blood(part, ring)
   for spoke in 0..part.spokes {
+    // Said here, so that the prover needn't search for it.
+    invariant is_explained(warmth, touches)
     invariant warmth == swept(old warmth, touches, first, first + spoke)
 
     site = Site { part, ring, spoke }

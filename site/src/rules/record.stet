@@ -46,11 +46,9 @@ pub fn Record.of(winter: Winter) -> Record {
 
   var hairs = List.filled(winter.day(), List<Temperature>())
   for patch, history in winter.coat.histories {
-    invariant hairs.size == winter.day()
     invariant every day, listed in hairs { lists(listed, winter.coat, day, patch) }
 
     for age, hair in history {
-      invariant hairs.size == winter.day()
       invariant every day, listed in hairs {
         is_done = hairs_per_patch + shed_count(patch, day) < age
         lists(listed, winter.coat, day, if is_done { patch + 1 } else { patch })
@@ -92,23 +90,15 @@ fn spread_out(hairs: [Temperature], day: Day) -> Warmth? {
 
   var warmth = List.filled(patch_count, blood_temperature), used = 0
   for patch in 0..patch_count {
-    invariant used == due_below(patch, day) and used <= hairs.size
-    invariant every done in 0..patch {
-      if is_due(done, day) { hairs.get(due_below(done, day)) == warmth[done] }
-    }
+    // So a patch's hair is read from the position where `Record.of` put it.
+    invariant used == due_below(patch, day)
 
     if not is_due(patch, day) { continue }
-    proof due_below_grows(patch + 1, patch_count, day)
     warmth[patch] = try hairs.get(used)
     used += 1
   }
 
   if used == hairs.size { warmth } else { none }
-}
-
-proof fn due_below_grows(low: Int, high: Int, day: Day) {
-  require 0 <= low <= high <= patch_count
-  claim due_below(low, day) <= due_below(high, day)
 }
 
 // Any winter at all comes back from its record with every hair and every nap.
@@ -129,8 +119,6 @@ proof fn one_winter_fits(record: Record, a: Winter, b: Winter) {
         prove day < a.coat.days
           and is_due(patch, day)
           and age == hairs_per_patch + shed_count(patch, day)
-        prove lists(record.hairs[day], a.coat, day, patch_count)
-          and lists(record.hairs[day], b.coat, day, patch_count)
       }
     }
   }

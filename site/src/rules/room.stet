@@ -118,10 +118,6 @@ fn grid() -> List<Place> {
 
   var places = List<Place>()
   for column in 0..room_width / search_step + 1 {
-    invariant every place: Place {
-      places.has(place) == (is_on_grid(place) and place.x < 10 * column)
-    }
-
     x = column * search_step
     for row in 0..room_depth / search_step + 1 {
       invariant every place: Place {

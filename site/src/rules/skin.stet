@@ -85,10 +85,6 @@ pub fn Region.patches(self) -> List<Patch> {
 
   var patches = List<Patch>()
   for ring in @ring..@end_ring {
-    invariant every patch: Patch {
-      patches.count_of(patch) == Int(@has(site_of(patch)) and site_of(patch).ring < ring)
-    }
-
     for spoke in @spoke..@end_spoke {
       invariant every patch: Patch {
         site = site_of(patch)
