@@ -106,6 +106,7 @@ fn Situation.settle_in(self, bed: Bed) -> Nap {
 pub fn Situation.options(self) -> List<Nap> { beds_in(@room).map(bed => @settle_in(bed)) }
 
 pub fn Situation.choose(self) -> Nap {
+  claim never panics
   claim suits(result.bed.bedding, result.pose)
   claim every bed in beds_in(@room) {
     every pose: Pose {

@@ -136,7 +136,14 @@ fn Room.unused_id(self) -> PieceId {
   claim not @pieces.has(result)
 
   var id: PieceId = 0
-  while @pieces.has(id) { id += 1 }
+  while @pieces.has(id) {
+    invariant every lower in 0..id { @pieces.has(lower) }
+
+    // The ids can't run out, since there are more of them than a Map can hold.
+    proof pigeonhole(range_list(0, id + 1), lower => lower, @pieces.keys().map(key => Int(key)))
+    id += 1
+  }
+
   id
 }
 

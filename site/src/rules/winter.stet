@@ -36,7 +36,11 @@ pub spec fn continues(later: Winter, earlier: Winter) -> Bool {
 // How she spends a day, if the home stays as it is.
 pub data Today { nap: Nap, warmth: Warmth }
 
-pub fn Winter.new(seed: Seed) -> Winter { Winter { seed, coat: Coat(), diary: [] } }
+pub fn Winter.new(seed: Seed) -> Winter {
+  claim result.seed == seed and result.day() == 0
+
+  Winter { seed, coat: Coat(), diary: [] }
+}
 
 pub fn Winter.resumed(seed: Seed, take coat: Coat, take diary: List<DiaryEntry>) -> Winter {
   require diary.size == coat.days
