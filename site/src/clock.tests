@@ -35,3 +35,15 @@ test "no days pass while the tab is hidden" {
   tab.show()
   expect text_of(tab, ".date") == "October 1"
 }
+
+test "the days stop when the tab is hidden later on, and go on when it's shown again" {
+  tab = open_page()
+  tab.click("Start the winter")
+  wait(3500ms)
+  tab.hide()
+  wait(1m)
+  tab.show()
+  expect text_of(tab, ".date") == "October 2"
+  wait(3s)
+  expect text_of(tab, ".date") == "October 3"
+}
