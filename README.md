@@ -32,33 +32,67 @@ oldest and grows a new one.
 
 **A hair's shade is fixed when it grows, and stays until that hair is shed.**
 - Proved: a day adds one hair to each patch whose turn it is, with that patch's warmth in that day's
-  nap. It changes no hair that has grown and no earlier page of the diary. A patch sheds only its oldest
-  hair, and the coat of an earlier day, which is what a portrait shows, never changes. Cooler skin never
+  nap. It changes no hair that has grown and no earlier page of the diary. On any day a patch wears the
+  four newest hairs that had grown by then, so each one that grows is worn for forty days. A patch's
+  shade is the average of those four, and a region's is the average of its patches. Cooler skin never
   grows a paler hair, and she arrives with no pigment.
-- Only tested: that a reload brings back every hair, and that the pictures show the coat. In a picture,
-  each lock is a blend of a patch's hairs and its neighbors', and is lit softly.
+- Only tested: that the pictures show the coat. In a picture, each lock is a blend of a patch's hairs
+  and its neighbors', and is lit softly.
+
+**Nothing on the page rewrites her winter.**
+- Proved, for every handler and task: only the clock passes a day, and she's only given up after a yes
+  in a dialog. The only other way to make a winter is to load the saved one, as the page does when it
+  opens or follows another tab. That gives a new kitten if there's none that can be read.
+- Proved: any winter comes back from its saved text with the same seed, hairs and diary.
+- Where that stops: no claim can be proved about an assignment to a var. Only game.stet can assign to
+  `winter` or write its slot, and the proofs wouldn't notice if it put back an old copy or left out a
+  save. So tests and development builds check, after each event, that the kitten who's shown is the one
+  who's saved, unless saving failed. A release doesn't check that.
+- Only tested: the browser's storage, loading what an earlier version saved, two tabs, and that days stop
+  while the page is hidden or a dialog is open.
+
+**A portrait tells the truth about its month.**
+- Proved: each day belongs to one portrait. "Where she slept" lists each kind of bed that she used just
+  once, the most used first, with counts that match the diary and add up to the month's days. The caption
+  names a bed that she used at least as often as any other. No later day changes a portrait's shades,
+  counts, caption or remarks.
+- Only tested: what the remarks say, and that the table of regions goes by the portrait's own day.
 
 **She chooses her bed and pose by comfort and company.**
 - Proved: of all the beds in the room and the poses that suit them, she takes one with the most comfort
-  and company together. She never takes a bed that isn't there, or snuggles when Marmalade's basket is
-  gone.
-- Only tested: the scores themselves. Comfort goes by warmth, softness and how lately she has slept
-  there, and company by Marmalade and the birds at the window.
+  and company together, and choosing never panics. She never takes a bed that isn't there, or snuggles
+  when Marmalade's basket is gone. No bed offers more company than his, and without him only a window
+  offers any.
+- Only tested: the rest of the scores, and which poses suit which bed. Comfort goes by warmth, softness
+  and how lately she has slept there, and company by Marmalade and the birds at the window.
 
 **Every patch belongs to exactly one region, and keeps its history in every pose.**
-- Proved: exactly one region holds each patch, and no two places on her body share a patch. A history is
-  kept under its patch's number, and nothing but a passing day adds to it.
+- Proved: exactly one region holds each patch, a region's list has just its own patches, once each, and
+  no two places on her body share a patch. A history is kept under its patch's number, and nothing but a
+  passing day adds to it.
 - Only tested: that each pose keeps a patch beside its neighbors, and that a click finds the right one.
 
 **Warmth spreads through her.**
-- Proved: no patch is ever colder than the coldest thing that touches her, or warmer than both her blood
-  and the warmest such thing.
-- Only tested: what touches each patch, that warmth spreads between patches, and the marks that this
-  leaves, such as her dark points, Marmalade's pale side and a sweater's pattern.
+- Proved: eight times over, each patch in turn comes to the balance of her blood, its touch and its four
+  neighbors. No patch is ever colder than both her blood and the coldest thing that touches her, or
+  warmer than both her blood and the warmest. If touches get colder and stay just as firm, no patch gets
+  warmer. Unless something hotter than her blood touches her, each patch is cooled by at least its own
+  touch's share of that balance, so even a sweater leaves it below her blood.
+- Only tested: what touches each patch, which patches are neighbors, how much blood reaches each, that
+  eight rounds bring her near to rest, and that turning up a radiator never chills her in the same nap.
+  So are the marks that all this leaves, such as her dark points, Marmalade's pale side and a sweater's
+  pattern.
 
-It's also proved that no piece of furniture is outside the room or takes up another's space, and that
-each count under "Where she slept" matches the diary. The page's controls, the rest of a portrait's
-words and the drawing are only tested.
+**The furniture goes where it's put.**
+- Proved: no piece is outside the room or takes up another's space, and there are never too many of a
+  kind. A saved room is checked for these as it's loaded, and one that breaks them gives way to the
+  furnished room. Adding, moving, adjusting or removing a piece does just that, and touches no other.
+  A piece goes exactly where it's sent if it fits there, and otherwise at least as near as any free place
+  on a grid of ten units. A move never leaves it farther from its goal than it began.
+- Only tested: the edges of what counts as inside or overlapping, and dragging and the keys.
+
+The proofs about the page rest on Stet's experimental model of pages. Most of the others are about calls
+that return, and don't rule out a panic. The page's controls and all that it draws are only tested.
 
     stet prove --thorough
     stet test --thorough --scripts    # the page's tests need Chromium
@@ -68,10 +102,11 @@ words and the drawing are only tested.
 | In site/src | |
 |-|-|
 | rules/ | The skin, the coat, the room, her choice and her warmth, with their claims. Start at winter.stet |
+| rules/proofs/ | The inductions behind the claims on her warmth |
 | body/ | Her skeleton and poses in three dimensions, which both the warmth and the pictures go by |
 | paint/ | Everything that's drawn on a canvas |
 | views/ | The page's markup and styles |
-| The top | The state: the kitten, the clock, dragging and the dialogs |
+| The top | The state: the kitten, the clock, dragging and the dialogs. The claims on the whole page are in app.stet |
 
 The page uses Stet's look, icons, dialogs, toasts, tabs and data table. It leaves out extra/sortable,
 since furniture is placed freely and has no order, and extra/zoomable and extra/gestures, since a drag
