@@ -5,12 +5,16 @@ import ./rules/calendar { winter_days }
 
 with test_tabs
 
-// Opens the page on a kitten who has already spent this many days in the room.
-fn open_after(days: Int) -> BrowserTab {
-  var earlier = Winter(3)
+// What's saved of a kitten who has spent this many days in the furnished room.
+fn saved_after(days: Int, seed: u16 = 3) -> Text {
+  var earlier = Winter(seed)
   for _ in 0..days { earlier.pass_day(Home { room: Room.furnished() }) }
+  json.encode(Record.of(earlier))
+}
+
+fn open_after(days: Int) -> BrowserTab {
   tab = open_page()
-  tab.store(:local, "winter", json.encode(Record.of(earlier)))
+  tab.store(:local, "winter", saved_after(days))
   tab.reload()
   tab
 }
@@ -182,4 +186,12 @@ test "days that couldn't be saved are saved with the next one that can be" {
   wait(3s)
   tab.reload()
   expect text_of(tab, ".date") == "October 6"
+}
+
+test "a tab that missed another's days catches up, and doesn't save over them" {
+  tab = open_after(2)
+  tab.store(:local, "winter", saved_after(20), is_heard: false)
+  tab.click("Go on")
+  wait(3500ms)
+  expect saved_in(tab).day() == 20 and text_of(tab, ".date") == "October 21"
 }
