@@ -195,3 +195,25 @@ test "a tab that missed another's days catches up, and doesn't save over them" {
   wait(3500ms)
   expect saved_in(tab).day() == 20 and text_of(tab, ".date") == "October 21"
 }
+
+test "whatever another tab has saved unheard, a passing day takes nothing from it" {
+  set_time_limit(120s)
+  var chilled = Winter(3)
+  for _ in 0..2 { chilled.pass_day(Home { room: Room() }) }
+  (ahead, another, parted) =
+    (saved_after(5), saved_after(1, seed: 4), json.encode(Record.of(chilled)))
+  tab = open_after(2)
+  tab.set_frame_rate(1)
+  tab.store(:local, "winter", each(ahead, another, parted), is_heard: false)
+  theirs = saved_in(tab)
+  tab.click("Go on")
+  wait(3500ms)
+  expect saved_in(tab) == theirs
+
+  // From there on, this tab raises the kitten that it found.
+  tab.click("Go on")
+  wait(3500ms)
+  var expected = copy theirs
+  expected.pass_day(Home { room: Room.furnished() })
+  expect saved_in(tab) == expected
+}
