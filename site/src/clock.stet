@@ -31,7 +31,7 @@ task pass_days {
 fn end_day() {
   month = month_of(game.winter.day()) else return set_pace(:paused)
   game.pass_day()
-  if game.winter.day() < month.end { return }
+  if game.winter.day() != month.end { return }
   if @pace == :hurrying or game.winter.is_over() {
     @pace = :paused
     dialogs.open(:portrait(:end_of(month)))

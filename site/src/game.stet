@@ -29,7 +29,11 @@ fn newborn() -> Winter { Winter(u16.wrap(Random.below(65_536))) }
 
 fn restored() -> Winter { @saved_winter.value?.winter() else newborn() }
 
-fn save() { @saved_winter.set(Record.of(@winter)) }
+// A tab may not have heard of another's save, as when it was frozen. It then gives way to that tab.
+fn save() {
+  record = Record.of(@winter)
+  if not @saved_winter.change(it => record.save_over(edit it)) { follow_other_tab() }
+}
 
 // Only one tab at a time lets the days pass, so that she has just one history.
 fn follow_other_tab() {
@@ -48,7 +52,7 @@ pub fn start_over() {
   clock.set_pace(:paused)
   dress(none)
   @winter = newborn()
-  save()
+  @saved_winter.set(Record.of(@winter))
 }
 
 pub fn rename(typed: Str) { @saved_name.set(typed) }

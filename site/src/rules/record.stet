@@ -22,6 +22,23 @@ spec fn due_below(end: Int, day: Day) -> Int {
   if end == 0 { 0 } else { due_below(end - 1, day) + Int(is_due(end - 1, day)) }
 }
 
+fn due_count(day: Day) -> Int {
+  claim result == due_below(patch_count, day)
+
+  var count = 0
+  for patch in 0..patch_count {
+    invariant count == due_below(patch, day)
+
+    if is_due(patch, day) { count += 1 }
+  }
+
+  count
+}
+
+fn Record.is_whole(self) -> Bool {
+  List.filled_by(@hairs.size, day => due_count(day)) == @hairs.map(hairs => hairs.size)
+}
+
 // Whether the list is the warmth of each hair that the patches below `end` grew on a day.
 spec fn lists(hairs: [Temperature], coat: Coat, day: Day, end: Int) -> Bool {
   require 0 <= end <= patch_count and day < coat.days
@@ -77,6 +94,29 @@ pub fn Record.winter(self) -> Winter? {
   }
 
   Winter.resumed(@seed, coat, @diary)
+}
+
+// Takes the place of what's saved, unless that has another kitten or a day that this one lacks.
+pub fn Record.save_over(self, edit saved: Record?) -> Bool {
+  claim saved == if result { some(self) } else { old saved }
+  claim if old saved is some(earlier) and earlier.is_whole() {
+    result == (@seed == earlier.seed and every day, hairs in earlier.hairs {
+      @hairs.get(day) == hairs and @diary.get(day) == earlier.diary[day]
+    })
+  } else {
+    result
+  }
+
+  if saved is some(earlier) and not @continues(earlier) and earlier.is_whole() {
+    return false
+  }
+
+  saved = self
+  true
+}
+
+fn Record.continues(self, earlier: Record) -> Bool {
+  @seed == earlier.seed and @diary.starts_with(earlier.diary) and @hairs.starts_with(earlier.hairs)
 }
 
 // Gives each of a day's hairs to its patch. The warmth of the other patches is never used.
