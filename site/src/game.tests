@@ -98,6 +98,18 @@ test "a save that's damaged gives a new kitten in a furnished room" {
   expect text_of(tab, ".date") == "October 1" and tab.count(css(".handle")) == 4
 }
 
+test "a save that has a hair too many is set aside with a warning, and isn't just written over" {
+  damaged = saved_after(3).replace(`"hairs":[[`, `"hairs":[[300,`)
+  tab = open_page()
+  tab.store(:local, "winter", damaged)
+  tab.reload()
+  was_warned = tab.screen().contains("The saved kitten couldn't be read")
+  tab.click("Start the winter")
+  wait(3500ms)
+  expect saved_in(tab).day() == 1 and tab.stored(:local, "winter.unread") == damaged
+  expect was_warned
+}
+
 test "a saved room with two baskets doesn't bring two Marmalades" {
   tab = open_page()
   near = `[0,{"kind":"basket","place":{"x":200,"depth":200}}]`
