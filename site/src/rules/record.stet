@@ -141,6 +141,9 @@ fn spread_out(hairs: [Temperature], day: Day) -> Warmth? {
   if used == hairs.size { warmth } else { none }
 }
 
+// The slot keeps a copy only of text that isn't a record, so no record may be refused after that.
+pub proof fn every_record_is_a_winter(record: Record) { claim record.winter() is some(_) }
+
 // Any winter at all comes back from its record with every hair and every nap.
 pub proof fn a_winter_comes_back(winter: Winter) {
   claim Record.of(winter).winter() == winter
