@@ -1,6 +1,7 @@
 // The kitten who's being raised, and the home that she's raised in. All of it is kept in the
 // browser, and is the same in every tab.
 import storage
+import widgets/toasts
 import ./clock
 import ./dialogs
 import ./rules/record { Record }
@@ -22,12 +23,23 @@ pub live today = @winter.today(@home)
 tested claim @saved_winter.has_failed or is_saved(@winter, @saved_winter.value)
 
 fn is_saved(shown: Winter, record: Record?) -> Bool {
-  record == Record.of(shown) or (shown.day() == 0 and record?.winter() is none)
+  record == Record.of(shown) or (shown.day() == 0 and record is none)
 }
 
 fn newborn() -> Winter { Winter(u16.wrap(Random.below(65_536))) }
 
 fn restored() -> Winter { @saved_winter.value?.winter() else newborn() }
+
+// The slot copies that text to another key when it's first saved over.
+task warn_of_unreadable_save {
+  run while @saved_winter.is_unreadable
+
+  toasts.show(
+    "The saved kitten couldn't be read, so this is a new one.",
+    kind: :warning,
+    duration: 0s,
+  )
+}
 
 // A tab may not have heard of another's save, as when it was frozen. It then gives way to that tab.
 fn save() {

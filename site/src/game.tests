@@ -134,7 +134,7 @@ test "the days still pass when nothing can be saved" {
 
 fn saved_in(tab: BrowserTab) -> Winter {
   text = tab.stored(:local, "winter") else panic("nothing is saved")
-  json.decode<Record>(text).winter() else panic("the record was refused")
+  json.decode<Record>(text).winter()
 }
 
 // After each of these steps, the claim in game.stet compares what's shown with what's saved.

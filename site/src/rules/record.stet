@@ -11,6 +11,7 @@ import ./winter { DiaryEntry, Winter }
 // `hairs` has a list for each day, with the warmth of each hair that grew, in order of patch.
 pub type Record { seed: Seed, diary: List<DiaryEntry>, hairs: List<List<Temperature>> }
   where diary.size == hairs.size <= winter_days
+  claim every day, hairs in @hairs { hairs.size == due_count(day) }
 
 pub Record is Json
 
@@ -33,10 +34,6 @@ fn due_count(day: Day) -> Int {
   }
 
   count
-}
-
-fn Record.is_whole(self) -> Bool {
-  List.filled_by(@hairs.size, day => due_count(day)) == @hairs.map(hairs => hairs.size)
 }
 
 // Whether the list is the warmth of each hair that the patches below `end` grew on a day.
@@ -78,19 +75,16 @@ pub fn Record.of(winter: Winter) -> Record {
   Record { seed: winter.seed, diary: winter.diary, hairs }
 }
 
-// Returns none if some day has too many hairs or too few.
-pub fn Record.winter(self) -> Winter? {
+pub fn Record.winter(self) -> Winter {
   claim never panics
-  claim (result is not none)
-    == every day, hairs in @hairs { hairs.size == due_below(patch_count, day) }
-  claim if result is some(winter) { @describes(winter) }
+  claim @describes(result)
 
   var coat = Coat()
   for day, hairs in @hairs {
     invariant coat.days == day
     invariant every earlier in 0..day { lists(@hairs[earlier], coat, earlier, patch_count) }
 
-    coat.grow(try spread_out(hairs, day))
+    coat.grow(spread_out(hairs, day))
   }
 
   Winter.resumed(@seed, coat, @diary)
@@ -99,17 +93,16 @@ pub fn Record.winter(self) -> Winter? {
 // Takes the place of what's saved, unless that has another kitten or a day that this one lacks.
 pub fn Record.save_over(self, edit saved: Record?) -> Bool {
   claim saved == if result { some(self) } else { old saved }
-  claim if old saved is some(earlier) and earlier.is_whole() {
-    result == (@seed == earlier.seed and every day, hairs in earlier.hairs {
-      @hairs.get(day) == hairs and @diary.get(day) == earlier.diary[day]
-    })
+  claim if old saved is some(earlier) {
+    result
+      == (@seed == earlier.seed and every day, hairs in earlier.hairs {
+        @hairs.get(day) == hairs and @diary.get(day) == earlier.diary[day]
+      })
   } else {
     result
   }
 
-  if saved is some(earlier) and not @continues(earlier) and earlier.is_whole() {
-    return false
-  }
+  if saved is some(earlier) and not @continues(earlier) { return false }
 
   saved = self
   true
@@ -120,12 +113,10 @@ fn Record.continues(self, earlier: Record) -> Bool {
 }
 
 // Gives each of a day's hairs to its patch. The warmth of the other patches is never used.
-fn spread_out(hairs: [Temperature], day: Day) -> Warmth? {
-  claim (result is not none) == (hairs.size == due_below(patch_count, day))
-  claim if result is some(warmth) {
-    every patch: Patch {
-      if is_due(patch, day) { hairs.get(due_below(patch, day)) == warmth[patch] }
-    }
+fn spread_out(hairs: [Temperature], day: Day) -> Warmth {
+  proved require hairs.size == due_below(patch_count, day)
+  claim every patch: Patch {
+    if is_due(patch, day) { hairs.get(due_below(patch, day)) == result[patch] }
   }
 
   var warmth = List.filled(patch_count, blood_temperature), used = 0
@@ -134,22 +125,19 @@ fn spread_out(hairs: [Temperature], day: Day) -> Warmth? {
     invariant used == due_below(patch, day)
 
     if not is_due(patch, day) { continue }
-    warmth[patch] = try hairs.get(used)
+    warmth[patch] = hairs[used]
     used += 1
   }
 
-  if used == hairs.size { warmth } else { none }
+  warmth
 }
-
-// The slot keeps a copy only of text that isn't a record, so no record may be refused after that.
-pub proof fn every_record_is_a_winter(record: Record) { claim record.winter() is some(_) }
 
 // Any winter at all comes back from its record with every hair and every nap.
 pub proof fn a_winter_comes_back(winter: Winter) {
   claim Record.of(winter).winter() == winter
 
   record = Record.of(winter)
-  if record.winter() is some(restored) { one_winter_fits(record, winter, restored) }
+  one_winter_fits(record, winter, record.winter())
 }
 
 proof fn one_winter_fits(record: Record, a: Winter, b: Winter) {

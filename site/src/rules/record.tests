@@ -15,10 +15,16 @@ test "a winter comes back from its text with every hair and every nap" {
   expect json.decode<Record>(json.encode(Record.of(winter))).winter() == winter
 }
 
+// A Record's saved form, with none of its rules.
+data Saved { seed: Seed, diary: List<DiaryEntry>, hairs: List<List<Temperature>> }
+Saved is Json
+
 test "a record that has lost or gained a hair is refused" {
-  var record = Record.of(after(3))
-  if each(true, false) { _ = record.hairs[1].pop() } else { record.hairs[1].push(300) }
-  expect record.winter() is none
+  var saved = json.decode<Saved>(json.encode(Record.of(after(3))))
+  expect json.try_decode<Record>(json.encode(saved)) is not none
+  day = each(0..3)
+  if each(true, false) { _ = saved.hairs[day].pop() } else { saved.hairs[day].push(300) }
+  expect json.try_decode<Record>(json.encode(saved)) is none
 }
 
 // A few days in one arrangement of the room.
@@ -41,8 +47,7 @@ test "any kitten comes back, and goes on as she would have, whatever her room an
       reloaded.pass_day(reloaded_home)
     }
 
-    reloaded =
-      json.decode<Record>(json.encode(Record.of(reloaded))).winter() else panic("it was refused")
+    reloaded = json.decode<Record>(json.encode(Record.of(reloaded))).winter()
     expect reloaded == kept
   }
 }
@@ -61,7 +66,7 @@ test "a kitten that an earlier version saved has each hair on the patch that gre
   diary = sizes.map(_ => entry).join(",")
   hairs = json.encode(sizes.map(size => List.filled_by(size, position => position)))
   text = `{"seed":77,"diary":[` + diary + `],"hairs":` + hairs + "}"
-  winter = json.decode<Record>(text).winter() else panic("it was refused")
+  winter = json.decode<Record>(text).winter()
 
   DiaryEntry { nap, wore_sweater } = winter.diary[9]
   expect (winter.seed, nap.bed.bedding, nap.pose) == (77, Bedding.basket, Pose.snuggle)
