@@ -229,3 +229,12 @@ test "whatever another tab has saved unheard, a passing day takes nothing from i
   expected.pass_day(Home { room: Room.furnished() })
   expect saved_in(tab) == expected
 }
+
+test "a yes that was about one kitten doesn't give up the next" {
+  tab = open_after(3)
+  tab.click("Raise another kitten")
+  tab.store(:local, "winter", saved_after(20, seed: 9))
+  wait(500ms)
+  tab.click("Start over")
+  expect saved_in(tab).day() == 20 and text_of(tab, ".date") == "October 21"
+}
