@@ -238,3 +238,16 @@ test "a yes that was about one kitten doesn't give up the next" {
   tab.click("Start over")
   expect saved_in(tab).day() == 20 and text_of(tab, ".date") == "October 21"
 }
+
+test "whatever is saved while the question is open, a yes gives up that kitten and no other" {
+  set_time_limit(120s)
+  (seed, is_heard) = (each(u16(3), u16(9)), each(true, false))
+  tab = open_after(1)
+  tab.set_frame_rate(1)
+  tab.click("Raise another kitten")
+  tab.store(:local, "winter", saved_after(2, seed: seed), is_heard: is_heard)
+  wait(500ms)
+  tab.click("Start over")
+  days = if seed == 3 { 0 } else { 2 }
+  expect saved_in(tab).day() == days and text_of(tab, ".date") == "October {days + 1}"
+}
