@@ -25,7 +25,7 @@ claim before game.pass_day() { Window.is_visible returned true }
 // `is_saved` only compares winters, and returns a Bool.
 claim never uses Winter.resumed except [game.restored, game.is_saved]
 claim never uses Winter.new except [game.restored, game.start_over]
-claim before game.start_over() { dialog.confirm returned true }
+claim before game.start_over(_) { dialog.confirm returned true }
 
 // Nothing else makes a record to save.
 claim never uses Record.of except [game.pass_day, game.start_over, game.is_saved]

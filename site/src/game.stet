@@ -7,6 +7,7 @@ import ./dialogs
 import ./rules/record { Record }
 import ./rules/room { Piece, PieceId, Place, Room, Setting }
 import ./rules/sweater { Sweater }
+import ./rules/weather { Seed }
 import ./rules/winter { Home, Winter }
 
 live saved_name = storage.slot<Text>("name", "Mochi")
@@ -41,12 +42,6 @@ task warn_of_unreadable_save {
   )
 }
 
-// A tab may not have heard of another's save, as when it was frozen. It then gives way to that tab.
-fn save() {
-  record = Record.of(@winter)
-  if not @saved_winter.change(it => record.save_over(edit it)) { follow_other_tab() }
-}
-
 // Only one tab at a time lets the days pass, so that she has just one history.
 fn follow_other_tab() {
   clock.set_pace(:paused)
@@ -54,17 +49,25 @@ fn follow_other_tab() {
   @winter = restored()
 }
 
+// This tab may have missed another's save, as a frozen one does. Then `change` runs
+// `follow_other_tab` first, so `winter` is only assigned afterward, if the save was accepted.
 pub fn pass_day() {
-  @winter.pass_day(@home)
-  save()
+  var later = copy @winter
+  later.pass_day(@home)
+  record = Record.of(later)
+  if @saved_winter.change(it => record.save_over(edit it)) { @winter = later }
 }
 
-// The room stays as it is, but the new kitten arrives without a sweater.
-pub fn start_over() {
+// The room stays as it is, but the new kitten arrives without a sweater. Returns false if another
+// tab has already put a new kitten in place of the one with this seed.
+pub fn start_over(given_up: Seed) -> Bool {
   clock.set_pace(:paused)
+  kitten = newborn()
+  record = Record.of(kitten)
+  if not @saved_winter.change(it => record.save_in_place_of(given_up, edit it)) { return false }
+  @winter = kitten
   dress(none)
-  @winter = newborn()
-  @saved_winter.set(Record.of(@winter))
+  true
 }
 
 pub fn rename(typed: Str) { @saved_name.set(typed) }

@@ -237,6 +237,7 @@ test "a yes that was about one kitten doesn't give up the next" {
   wait(500ms)
   tab.click("Start over")
   expect saved_in(tab).day() == 20 and text_of(tab, ".date") == "October 21"
+  expect tab.is_visible("Another tab has already started over, so this kitten stays.")
 }
 
 test "whatever is saved while the question is open, a yes gives up that kitten and no other" {
@@ -250,4 +251,18 @@ test "whatever is saved while the question is open, a yes gives up that kitten a
   tab.click("Start over")
   days = if seed == 3 { 0 } else { 2 }
   expect saved_in(tab).day() == days and text_of(tab, ".date") == "October {days + 1}"
+}
+
+test "a new kitten who couldn't be saved at first doesn't give way to the old one" {
+  set_time_limit(120s)
+  tab = open_after(5)
+  tab.set_frame_rate(1)
+  tab.set_storage_full(true)
+  tab.click("Raise another kitten")
+  tab.click("Start over")
+  tab.click("Start the winter")
+  wait(3500ms)
+  tab.set_storage_full(false)
+  wait(3s)
+  expect saved_in(tab).day() == 2 and text_of(tab, ".date") == "October 3"
 }

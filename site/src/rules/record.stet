@@ -108,6 +108,16 @@ pub fn Record.save_over(self, edit saved: Record?) -> Bool {
   true
 }
 
+// Takes the place of the kitten who was given up, and of no other.
+pub fn Record.save_in_place_of(self, given_up: Seed, edit saved: Record?) -> Bool {
+  claim saved == if result { some(self) } else { old saved }
+  claim result == if old saved is some(earlier) { earlier.seed == given_up }
+
+  if saved is some(earlier) and earlier.seed != given_up { return false }
+  saved = self
+  true
+}
+
 fn Record.continues(self, earlier: Record) -> Bool {
   @seed == earlier.seed and @diary.starts_with(earlier.diary) and @hairs.starts_with(earlier.hairs)
 }

@@ -1,6 +1,7 @@
 // Naming the kitten, and starting again with another.
 import icons { Icon }
 import widgets/dialog
+import widgets/toasts
 import ../clock
 import ../game
 
@@ -14,13 +15,15 @@ pub view NameField() {
 fn ask_to_start_over() {
   clock.set_pace(:paused)
   detail = "{game.name}'s coat and album will be gone, so save any portraits that you want first. The room stays as it is."
-  if await dialog.confirm(
+  asked_about = game.winter.seed
+  is_sure = await dialog.confirm(
     "Raise another kitten?",
     detail: detail,
     accept: "Start over",
     is_destructive: true,
-  ) {
-    game.start_over()
+  )
+  if is_sure and not game.start_over(asked_about) {
+    toasts.show("Another tab has already started over, so this kitten stays.")
   }
 }
 
