@@ -37,6 +37,14 @@ test "a reload keeps her name, her room, her sweater and her coat" {
   expect tab.is_visible("Pilchard's first winter") and tab.is_visible("Change her sweater")
 }
 
+test "the first kitten is the same after a reload and in another tab, before any day has passed" {
+  first = open_page()
+  before = first.screen()
+  expect open_page().screen() == before
+  first.reload()
+  expect first.screen() == before
+}
+
 test "a kitten with no name is still spoken of" {
   tab = open_page()
   tab.type("Her name", "  ")
