@@ -20,12 +20,13 @@ pub live home = @saved_home.value
 pub var winter = restored()
 pub live today = @winter.today(@home)
 
-// The kitten who's shown is the one who's saved, unless saving has failed or there's none to load.
-tested claim @saved_winter.has_failed or is_saved(@winter, @saved_winter.value)
+// The kitten who's shown is the one who's saved, unless saving has failed, or she has only just
+// arrived in place of one who can't be read.
+tested claim @saved_winter.has_failed
+  or is_saved(@winter, @saved_winter.value)
+  or (@saved_winter.is_unreadable and @winter.day() == 0)
 
-fn is_saved(shown: Winter, record: Record?) -> Bool {
-  record == Record.of(shown) or (shown.day() == 0 and record is none)
-}
+fn is_saved(shown: Winter, record: Record?) -> Bool { record == Record.of(shown) }
 
 fn newborn() -> Winter { Winter(u16.wrap(Random.below(65_536))) }
 
