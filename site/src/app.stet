@@ -28,7 +28,7 @@ claim never uses Winter.new except [game.restored, game.start_over]
 claim before game.start_over(_) { dialog.confirm returned true }
 
 // Nothing else makes a record to save.
-claim never uses Record.of except [game.pass_day, game.start_over, game.is_saved]
+claim never uses Record.of except [game.save, game.start_over, game.is_saved]
 
 view Page() {
   <main on.keydown.escape={arranging.put_back()}>

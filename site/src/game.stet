@@ -32,6 +32,12 @@ fn newborn() -> Winter { Winter(u16.wrap(Random.below(65_536))) }
 
 fn restored() -> Winter { @saved_winter.value?.winter() else newborn() }
 
+task keep_first_kitten {
+  run while @saved_winter.value is none and not @saved_winter.is_unreadable
+
+  _ = save(@winter)
+}
+
 // The slot copies that text to another key when it's first saved over.
 task warn_of_unreadable_save {
   run while @saved_winter.is_unreadable
@@ -52,11 +58,15 @@ fn follow_other_tab() {
 
 // This tab may have missed another's save, as a frozen one does. Then `change` runs
 // `follow_other_tab` first, so `winter` is only assigned afterward, if the save was accepted.
+fn save(later: Winter) -> Bool {
+  record = Record.of(later)
+  @saved_winter.change(it => record.save_over(edit it))
+}
+
 pub fn pass_day() {
   var later = copy @winter
   later.pass_day(@home)
-  record = Record.of(later)
-  if @saved_winter.change(it => record.save_over(edit it)) { @winter = later }
+  if save(later) { @winter = later }
 }
 
 // The room stays as it is, but the new kitten arrives without a sweater. Returns false if another

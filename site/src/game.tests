@@ -111,11 +111,11 @@ test "a save that has a hair too many is set aside with a warning, and isn't jus
   tab = open_page()
   tab.store(:local, "winter", damaged)
   tab.reload()
-  was_warned = tab.screen().contains("The saved kitten couldn't be read")
+  expect tab.is_visible("The saved kitten couldn't be read, so this is a new one.")
+  expect tab.stored(:local, "winter") == damaged
   tab.click("Start the winter")
   wait(3500ms)
   expect saved_in(tab).day() == 1 and tab.stored(:local, "winter.unread") == damaged
-  expect was_warned
 }
 
 test "a saved room with two baskets doesn't bring two Marmalades" {
