@@ -98,6 +98,15 @@ test "a portrait closes when another tab starts over" {
   expect first.count(css("#print")) == 0 and text_of(first, ".date") == "October 1"
 }
 
+test "a sweater can be knitted in one window while the days pass in another" {
+  set_time_limit(120s)
+  (first, second) = (open_page(frame_rate: 1), open_page(frame_rate: 1))
+  first.click("Start the winter")
+  second.click("Knit her a sweater")
+  wait(3500ms)
+  expect text_of(second, ".date") == "October 2" and second.is_visible("Put it on her")
+}
+
 test "a save that's damaged gives a new kitten in a furnished room" {
   tab = open_page()
   tab.store(:local, "winter", `{"seed":1,"diary":[],"hairs":[[300]]}`)
