@@ -107,6 +107,17 @@ test "a sweater can be knitted in one window while the days pass in another" {
   expect text_of(second, ".date") == "October 2" and second.is_visible("Put it on her")
 }
 
+test "whatever another tab saves, a portrait stays open just if it's still in the album" {
+  set_time_limit(120s)
+  (days, seed, stays) = each((32, u16(3), true), (30, u16(3), false), (32, u16(4), false))
+  tab = open_after(31)
+  tab.set_frame_rate(1)
+  tab.click("Open the October portrait")
+  tab.store(:local, "winter", saved_after(days, seed: seed))
+  wait(500ms)
+  expect tab.count(css("#print")) == Int(stays)
+}
+
 test "a save that's damaged gives a new kitten in a furnished room" {
   tab = open_page()
   tab.store(:local, "winter", `{"seed":1,"diary":[],"hairs":[[300]]}`)
