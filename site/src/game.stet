@@ -52,8 +52,11 @@ task warn_of_unreadable_save {
 // Only one tab at a time lets the days pass, so that she has just one history.
 fn follow_other_tab() {
   clock.set_pace(:paused)
-  dialogs.close()
+  (seed, day) = (@winter.seed, @winter.day())
   @winter = restored()
+
+  // A dialog may be showing a kitten or a day that's gone.
+  if @winter.seed != seed or @winter.day() < day { dialogs.close() }
 }
 
 // This tab may have missed another's save, as a frozen one does. Then `change` runs
