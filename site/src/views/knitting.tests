@@ -45,6 +45,23 @@ test "time stands still while knitting, and closing keeps the work without dress
   expect holes(tab) == 54
 }
 
+test "unfinished knitting is still there after a reload" {
+  tab = open_blank_chart()
+  tab.click("Hole in row 2, column 3")
+  tab.reload()
+  tab.click("Knit her a sweater")
+  expect holes(tab) == 1
+}
+
+test "a look at a ready-made pattern doesn't wipe out a chart that was drawn by hand" {
+  tab = open_blank_chart()
+  tab.click("Hole in row 2, column 3")
+  tab.click("Fish")
+  expect holes(tab) == 50
+  tab.click("Your own")
+  expect holes(tab) == 1
+}
+
 test "a heart that she wears for a month shows in her fur, and stays when the sweater comes off" {
   set_time_limit(120s)
   tab = open_page()
