@@ -4,19 +4,22 @@ import storage
 import widgets/toasts
 import ./clock
 import ./dialogs
+import ./rules/knitting { Knitting }
 import ./rules/record { Record }
 import ./rules/room { Piece, PieceId, Place, Room, Setting }
-import ./rules/sweater { Sweater }
+import ./rules/sweater { Pattern, Sweater }
 import ./rules/weather { Seed }
 import ./rules/winter { Home, Winter }
 
 live saved_name = storage.slot<Text>("name", "Mochi")
 live saved_home = storage.slot("home", Home { room: Room.furnished() })
+live saved_knitting = storage.slot<Knitting?>("knitting", none)
 live saved_winter = storage.slot<Record?>("winter", none, on.outside_change: follow_other_tab())
 
 pub live typed_name = @saved_name.value
 pub live name = if @typed_name.is_blank() { "The kitten" } else { @typed_name.trim() }
 pub live home = @saved_home.value
+pub live knitting = @saved_knitting.value else Knitting(@home.sweater else Pattern.heart.sweater())
 pub var winter = restored()
 pub live today = @winter.today(@home)
 
@@ -94,4 +97,18 @@ pub fn adjust_piece(id: PieceId, setting: Setting) {
 }
 
 pub fn remove_piece(id: PieceId) { @saved_home.change(it => it.room.remove(id)) }
-pub fn dress(sweater: Sweater?) { @saved_home.change(it => it.sweater = copy sweater) }
+
+pub fn knit(chart: Sweater) {
+  shown = copy @knitting
+  @saved_knitting.change(it => {
+    var newest = it else shown
+    newest.lay_out(chart)
+    it = newest
+  })
+}
+
+pub fn dress(sweater: Sweater?) {
+  // Until the knitting is first saved, the sweater that she has on is the only copy of its chart.
+  if @saved_knitting.value is none { knit(@knitting.chart) }
+  @saved_home.change(it => it.sweater = copy sweater)
+}

@@ -1,5 +1,6 @@
 .knitting { width: min(46rem, 100vw - 24px); max-width: none }
 .bench { display: grid; grid-template-columns: 1fr 1.055fr; gap: 14px; margin-block: 14px }
+.segmented { flex-wrap: wrap }
 footer { margin-top: 16px }
 
 .chart {

@@ -9,19 +9,16 @@ import ../paint/looks
 import ../paint/studio
 import ../rules/sweater { Pattern, Stitch, Sweater, columns, rows, stitch_count }
 
-// Unfinished knitting is kept when the dialog closes.
-var draft: Sweater? = none
-
-live chart = @draft else game.home.sweater else Pattern.heart.sweater()
+live chart = game.knitting.chart
 
 fn set_open(stitch: Stitch, is_open: Bool) {
+  if @chart.is_open[stitch] == is_open { return }
   var sweater = copy @chart
   sweater.is_open[stitch] = is_open
-  @draft = sweater
+  game.knit(sweater)
 }
 
 fn dress(sweater: Sweater?) {
-  @draft = @chart
   game.dress(sweater)
   dialogs.close()
 }
@@ -61,14 +58,9 @@ pub view Knitting() {
     </div>
     <div class="segmented" role="group" aria-label="Patterns">
       for pattern in Pattern.all {
-        <button
-          class="small"
-          aria-pressed={@chart == pattern.sweater()}
-          on.click={@draft = pattern.sweater()}
-        >
-          {pattern.label}
-        </button>
+        <Choice label={pattern.label} sweater={pattern.sweater()}/>
       }
+      <Choice label="Your own" sweater={game.knitting.own}/>
     </div>
     <footer class="row">
       if game.home.sweater is not none { <button on.click={dress(none)}>"Take hers off"</button> }
@@ -78,6 +70,17 @@ pub view Knitting() {
       </button>
     </footer>
   </dialog.Dialog>
+}
+
+view Choice(label: Str, sweater: Sweater?) {
+  <button
+    class="small"
+    disabled={sweater is none}
+    aria-pressed={sweater == @chart}
+    on.click={if sweater is some(chosen) { game.knit(chosen) }}
+  >
+    {label}
+  </button>
 }
 
 fn stitch_under(event: PointerEvent) -> Stitch? {

@@ -58,6 +58,7 @@ test "unfinished knitting is still there after a reload" {
 
 test "a look at a ready-made pattern doesn't wipe out a chart that was drawn by hand" {
   tab = open_blank_chart()
+  expect tab.is_disabled("Your own")
   tab.click("Hole in row 2, column 3")
   tab.click("Fish")
   expect holes(tab) == 50
