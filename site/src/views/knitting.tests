@@ -27,6 +27,15 @@ test "a stroke opens each stitch that it crosses, and ends when the pointer is l
   expect holes(tab) == 2 and tab.attribute("Hole in row 2, column 4", "aria-pressed") == "true"
 }
 
+test "a quick stroke leaves no gaps" {
+  tab = open_blank_chart()
+  tab.hover("Hole in row 2, column 2")
+  tab.pointer_down()
+  tab.hover("Hole in row 2, column 8")
+  tab.pointer_up()
+  expect holes(tab) == 7
+}
+
 test "the chart can be knitted with the keys" {
   tab = open_blank_chart()
   tab.focus("Hole in row 1, column 1")
