@@ -36,6 +36,27 @@ test "a quick stroke leaves no gaps" {
   expect holes(tab) == 7
 }
 
+test "in any direction, one jump of the pointer opens just the stitches on its way" {
+  set_time_limit(120s)
+  (across, down) = each((0, 1), (0, -1), (-1, 0), (1, 1), (-1, 1))
+  tab = open_blank_chart()
+  line = List.filled_by(5, i => "Hole in row {5 + i * down}, column {6 + i * across}")
+  tab.hover(line[0])
+  tab.pointer_down()
+  tab.hover(line[4])
+  tab.pointer_up()
+  expect line.all(stitch => tab.attribute(stitch, "aria-pressed") == "true") and holes(tab) == 5
+}
+
+test "a stroke that runs off the chart opens the stitches up to its edge" {
+  tab = open_blank_chart()
+  tab.hover("Hole in row 5, column 8")
+  tab.pointer_down()
+  tab.hover(css("#fitting"))
+  tab.pointer_up()
+  expect holes(tab) == 4
+}
+
 test "the chart can be knitted with the keys" {
   tab = open_blank_chart()
   tab.focus("Hole in row 1, column 1")
