@@ -4,6 +4,7 @@ import widgets/dialog
 import ../body/poses { posed }
 import ../dialogs
 import ../game
+import ../paint/camera { Point }
 import ../paint/cat { Model }
 import ../paint/looks
 import ../paint/studio
@@ -11,11 +12,10 @@ import ../rules/sweater { Pattern, Stitch, Sweater, columns, rows, stitch_count 
 
 live chart = game.knitting.chart
 
-fn set_open(stitch: Stitch, is_open: Bool) {
-  if @chart.is_open[stitch] == is_open { return }
+fn set_open(stitches: [Stitch], is_open: Bool) {
   var sweater = copy @chart
-  sweater.is_open[stitch] = is_open
-  game.knit(sweater)
+  for stitch in stitches { sweater.is_open[stitch] = is_open }
+  if sweater != @chart { game.knit(sweater) }
 }
 
 fn dress(sweater: Sweater?) {
@@ -83,29 +83,45 @@ view Choice(label: Str, sweater: Sweater?) {
   </button>
 }
 
-fn stitch_under(event: PointerEvent) -> Stitch? {
-  column = try (event.x / event.width * F64(columns)).floor().to_int(0, columns - 1)
-  row = try (event.y / event.height * F64(rows)).floor().to_int(0, rows - 1)
+// Where the pointer is, in stitches from the chart's top left corner.
+fn point_of(event: PointerEvent) -> Point {
+  Point { x: event.x / event.width * F64(columns), y: event.y / event.height * F64(rows) }
+}
+
+fn stitch_at(point: Point) -> Stitch? {
+  column = try point.x.floor().to_int(0, columns - 1)
+  row = try point.y.floor().to_int(0, rows - 1)
   row * columns + column
 }
 
+// A quick pointer is reported only every few stitches, so the line between is walked in steps.
+fn stitches_between(from: Point, to: Point) -> List<Stitch> {
+  steps = max((to.x - from.x).abs(), (to.y - from.y).abs()).ceil().to_int_clamped(1, 1000)
+  List
+    .filled_by(steps + 1, step => from + (to - from) * (F64(step) / F64(steps)))
+    .filter_map(stitch_at)
+}
+
+// `opens` says whether it's opening stitches or closing them.
+data Stroke { opens: Bool, reached: Point }
+
 view Chart() {
-  // While the pointer is down, this says whether it's opening stitches or closing them.
-  var stroke: Bool? = none
+  var stroke: Stroke? = none
 
   // The Tab key stops at only this stitch, and the arrow keys go to the others.
   var cursor: Stitch = 0
 
   fn start_stroke(event: PointerEvent) {
-    stitch = stitch_under(event) else return
-    if event.button == 0 { @stroke = not @chart.is_open[stitch] }
+    stitch = stitch_at(point_of(event)) else return
+    if event.button != 0 { return }
+    @stroke = Stroke { opens: not @chart.is_open[stitch], reached: point_of(event) }
     follow_stroke(event)
   }
 
   fn follow_stroke(event: PointerEvent) {
-    if @stroke is some(is_open) and stitch_under(event) is some(stitch) {
-      set_open(stitch, is_open)
-    }
+    Stroke { opens, reached } = @stroke else return
+    set_open(stitches_between(reached, point_of(event)), opens)
+    @stroke = Stroke { opens, reached: point_of(event) }
   }
 
   fn move_cursor(event: KeyEvent) {
@@ -141,7 +157,7 @@ view Chart() {
         aria-pressed={@chart.is_open[stitch]}
         on.focus={@cursor = stitch}
         // A pointer's click has already been counted as a stroke.
-        on.click={if event.click_count == 0 { set_open(stitch, not @chart.is_open[stitch]) }}
+        on.click={if event.click_count == 0 { set_open([stitch], not @chart.is_open[stitch]) }}
       ></button>
     }
   </div>
