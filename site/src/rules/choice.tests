@@ -1,5 +1,5 @@
 import ./beds { Bedding }
-import ./room { Piece, Place, Setting }
+import ./room { Kind, Piece, Place, Setting }
 import ./weather { Sky }
 
 const freezing = Weather { sky: :cloudy, outside: 0 }
@@ -18,6 +18,19 @@ const sill = Piece { kind: :sill, place: Place { x: 100, depth: 0 }, setting: :o
 test "in an empty room she curls up on the floor" {
   nap = situation([], 250).choose()
   expect (nap.bed.bedding, nap.pose) == (Bedding.floor, Pose.curl)
+}
+
+test "when the furniture covers the floor, she isn't offered it" {
+  spots = [(480, 180), (200, 100), (760, 100), (480, 300), (200, 280), (760, 280)]
+  kinds: List<Kind> = [:cushion, :cushion, :cushion, :sweater, :sweater, :basket]
+  pieces = List.filled_by(6, i => Piece {
+    kind: kinds[i],
+    place: Place { x: spots[i].0, depth: spots[i].1 },
+  })
+
+  expect situation(pieces[..5], 0).options().any(nap => nap.bed.bedding == :floor)
+  expect situation(pieces, 0).options().map(nap => nap.bed.bedding.name)
+    == kinds.map(kind => kind.name)
 }
 
 // The air is 13 degrees, the cushion adds 3, and curling up adds 4.5.
