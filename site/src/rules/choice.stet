@@ -128,6 +128,7 @@ pub fn Situation.choose(self) -> Nap {
   // She's never in a bed that has been taken away, or snuggled up to a cat who isn't there.
   claim result.bed == bare_floor(@room)
     or any id, piece in @room.pieces { result.bed == bed_in(id, piece) }
+  claim if result.bed.bedding == :floor { @room.is_clear_at(result.bed.place) }
   claim if result.pose == :snuggle {
     any _, piece in @room.pieces { piece.kind == :basket }
   }

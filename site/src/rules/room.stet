@@ -86,6 +86,11 @@ fn Room.fits(self, id: PieceId, piece: Piece) -> Bool {
     and @pieces.all((other_id, other) => other_id == id or not overlap(piece, other))
 }
 
+// Whether there's a cushion's worth of floor there, with nothing on it.
+pub spec fn Room.is_clear_at(self, place: Place) -> Bool {
+  every _, piece in @pieces { not overlap(Piece { kind: :cushion, place }, piece) }
+}
+
 // The piece, moved no farther than it has to be to fit. It's none if there's no space anywhere.
 fn Room.fitted(self, id: PieceId, piece: Piece) -> Piece? {
   claim if result is some(moved) {
