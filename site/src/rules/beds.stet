@@ -76,21 +76,20 @@ pub fn bed_in(id: PieceId, piece: Piece) -> Bed {
   Bed { piece: id, bedding: bedding_of(piece.kind), place: piece.place, setting: piece.setting }
 }
 
-// The clear stretch of floor that's nearest to the middle of the room.
-pub fn bare_floor(room: Room) -> Bed {
-  middle = Place { x: room_width / 2, depth: 200 }
-  place = room.space_for(Piece { kind: :cushion, place: middle }) else middle
-  Bed { piece: none, bedding: :floor, place }
+pub fn bare_floor(room: Room) -> Bed? {
+  Bed { piece: none, bedding: :floor, place: try room.clear_floor() }
 }
 
 pub fn beds_in(room: Room) -> List<Bed> {
-  claim result.has(bare_floor(room))
+  claim result.size > 0
+  claim if bare_floor(room) is some(floor) { result.has(floor) }
   claim every id, piece in room.pieces { result.has(bed_in(id, piece)) }
   claim every bed in result {
     bed == bare_floor(room) or any id, piece in room.pieces { bed == bed_in(id, piece) }
   }
 
-  var beds: List<Bed> = [bare_floor(room)]
+  var beds = List<Bed>()
+  if bare_floor(room) is some(floor) { beds.push(floor) }
   for id, piece in room.pieces { beds.push(bed_in(id, piece)) }
   beds
 }

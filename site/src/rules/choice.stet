@@ -133,5 +133,6 @@ pub fn Situation.choose(self) -> Nap {
     any _, piece in @room.pieces { piece.kind == :basket }
   }
 
-  @options().max_by(nap => @appeal(nap).total()) else panic("there's always the floor")
+  @options().max_by(nap => @appeal(nap).total())
+    else panic("there's the floor, or else what covers it")
 }

@@ -91,7 +91,7 @@ test "Marmalade is worth all her loneliness, birds three quarters, and hearing h
 test "how warm each bed feels" {
   cold = situation([], 250)
   beds = [
-    bare_floor(cold.room),
+    bare_floor(cold.room) else panic("the room is empty"),
     bed_in(0, sill),
     bed_in(0, cushion),
     bed_in(0, Piece { ..cushion, kind: :sweater }),

@@ -1,4 +1,4 @@
-import ./beds { Pose, bare_floor, bed_in, beds_in, suits }
+import ./beds { Pose, bed_in, beds_in, suits }
 import ./calendar { Day }
 import ./heat { skin_warmth }
 import ./room { Kind, Place, Setting }
@@ -43,6 +43,7 @@ test "a radiator's slats warm her tail in bands, where a cushion warms it evenly
 
 // In an unheated room, this makes the air 13 degrees.
 const freezing = Weather { sky: :cloudy, outside: 0 }
+const floor = Bed { piece: none, bedding: :floor, place: Place { x: 480, depth: 200 } }
 const spine = Site { part: :trunk, ring: 24, spoke: 4 }.patch()
 const navel = Site { part: :trunk, ring: 24, spoke: 32 }.patch()
 
@@ -52,7 +53,7 @@ fn bed_of(kind: Kind, setting: Setting = :off) -> Bed {
 
 test "in a loaf, her belly is against the bed and her back is in the air" {
   (bed, temperature, pull) = each(
-    (bare_floor(Room()), 120, 50),
+    (floor, 120, 50),
     (bed_of(:sill), 130, 40),
     (bed_of(:cushion), 280, 14),
     (bed_of(:sweater), 310, 14),
@@ -76,7 +77,7 @@ test "a radiator's slats are as hot as it's turned up" {
 
 test "her own fur covers more of her when she curls up than when she stretches out" {
   tucked = [Pose.curl, Pose.sprawl].map(
-    pose => touches(Nap { bed: bare_floor(Room()), pose }, Room(), freezing, none)
+    pose => touches(Nap { bed: floor, pose }, Room(), freezing, none)
       .count(touch => touch == Touch { temperature: 305, pull: 18 })
   )
   expect tucked[0] > tucked[1] > 0
@@ -95,7 +96,7 @@ test "even a sealed window chills the flank that lies against it" {
 }
 
 test "a sweater changes what touches the patches that it covers, and no others" {
-  (nap, sweater) = (Nap { bed: bare_floor(Room()), pose: :sprawl }, Pattern.fish.sweater())
+  (nap, sweater) = (Nap { bed: floor, pose: :sprawl }, Pattern.fish.sweater())
   bare = touches(nap, Room(), freezing, none)
   for patch, touch in touches(nap, Room(), freezing, sweater) {
     expect touch

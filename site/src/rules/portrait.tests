@@ -54,7 +54,7 @@ test "a portrait's numbers are those of its own day" {
     coat.grow(List.filled(patch_count, if day < 31 { 290 } else { 330 }))
   }
 
-  nap = Nap { bed: bare_floor(Room()), pose: :curl }
+  nap = Nap { bed: bare_floor(Room()) else panic("the room is empty"), pose: :curl }
   winter = Winter.resumed(1, coat, List.filled(70, DiaryEntry { nap, wore_sweater: false }))
 
   // October's hairs are 80% dark, and November's 40%. By October's end nine patches in ten have

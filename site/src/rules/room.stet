@@ -152,8 +152,13 @@ fn Room.unused_id(self) -> PieceId {
   id
 }
 
-// Where a piece would go if it were added. It's none if there's no space for it.
-pub fn Room.space_for(self, piece: Piece) -> Place? { @fitted(@unused_id(), piece)?.place }
+// The clear stretch of floor that's nearest to the middle of the room, unless it's all covered.
+pub fn Room.clear_floor(self) -> Place? {
+  claim if result is some(place) { @is_clear_at(place) } else { not @pieces.is_empty() }
+
+  middle = Place { x: room_width / 2, depth: 200 }
+  @fitted(@unused_id(), Piece { kind: :cushion, place: middle })?.place
+}
 
 // Adds a piece as near to its place as it fits. Returns none if the room can't take another.
 pub fn Room.add(edit self, piece: Piece) -> PieceId? {
