@@ -45,6 +45,20 @@ test "a click picks the patch that's in front, and a drag turns her without pick
   expect tab.value("Region") == "right_flank"
 }
 
+test "the keys move the ring from patch to patch, and turn her all the way round" {
+  tab = open_page(frame_rate: 1)
+  tab.focus(css("#close-up"))
+  for _ in 0..9 { tab.press("up") }
+  expect tab.value("Region") == "right_flank"
+  tab.press("up")
+  expect tab.value("Region") == "back"
+
+  for (key, presses, side) in [("shift+left", 6, "Front"), ("shift+right", 18, "Left")] {
+    for _ in 0..presses { tab.press(key) }
+    expect tab.attribute(side, "aria-pressed") == "true"
+  }
+}
+
 test "a patch has the same region and the same hairs in every pose" {
   set_time_limit(120s)
   tab = open_page()
