@@ -1,5 +1,9 @@
+import json
 import test_tabs { BrowserTab, css, wait }
-import ../rules/skin { Region }
+import ../rules/record { Record }
+import ../rules/room { Room }
+import ../rules/skin { Region, region_of, site_of }
+import ../rules/winter { Home }
 import ../helpers { close_up_color, hurry, open_page, point_in_close_up, take_away, text_of }
 
 with test_tabs
@@ -56,6 +60,29 @@ test "the keys move the ring from patch to patch, and turn her all the way round
   for (key, presses, side) in [("shift+left", 6, "Front"), ("shift+right", 18, "Left")] {
     for _ in 0..presses { tab.press(key) }
     expect tab.attribute(side, "aria-pressed") == "true"
+  }
+}
+
+test "the keys reach any patch, from the middle of its region" {
+  set_time_limit(120s)
+  tab = open_page(frame_rate: 1)
+  winter = json.decode<Record>(tab.stored(:local, "winter") else "").winter()
+  warmth = winter.today(Home { room: Room.furnished() }).warmth
+
+  for goal in [2688 + 15 * 40, 3839, 4495, 5056 + 14 * 12] {
+    tab.type("Region", region_of(goal).label)
+    (from, to) = (site_of(region_of(goal).middle()), site_of(goal))
+    tab.focus(css("#close-up"))
+    for _ in 0..(to.ring - from.ring).abs() {
+      tab.press(if to.ring > from.ring { "right" } else { "left" })
+    }
+
+    for _ in 0..(to.spoke - from.spoke).abs() {
+      tab.press(if to.spoke > from.spoke { "up" } else { "down" })
+    }
+
+    expect tab.value("Region") == region_of(goal).name
+    expect text_of(tab, "#skin") == "Its skin is {warmth[goal] / 10}.{warmth[goal] % 10} °C today."
   }
 }
 
