@@ -8,7 +8,7 @@ import ../paint/camera { Point }
 import ../paint/cat { Model, Tuft, patch_under }
 import ../paint/looks
 import ../paint/studio
-import ../rules/skin { Patch, Site }
+import ../rules/skin { Patch, Site, site_of }
 import ./legend { Legend, Lens }
 import ./patch { PatchStory }
 
@@ -16,6 +16,7 @@ import ./patch { PatchStory }
 const tap_slack = 5.0
 
 const degrees_per_pixel = 0.7
+const degrees_per_key = 15
 
 // `start_turn` is how she was turned when the pointer went down.
 data Press { pointer: Int, x: F64, start_turn: Int, has_moved: Bool = false }
@@ -54,6 +55,8 @@ task repaint {
   studio.paint_pin(pen, figure(@skeleton), @pinned, @camera)
 }
 
+fn turn_to(angle: Int) { @turn = (angle + 90).floor_mod(360) - 90 }
+
 fn start_press(event: PointerEvent) {
   if event.button == 0 {
     @press = Press { pointer: event.id, x: event.x, start_turn: @turn }
@@ -64,7 +67,7 @@ fn follow_press(event: PointerEvent) {
   if edit @press is some(press) and press.pointer == event.id {
     if (event.x - press.x).abs() > tap_slack { press.has_moved = true }
     turned = ((press.x - event.x) * degrees_per_pixel).to_int_clamped(-3600, 3600)
-    if press.has_moved { @turn = (press.start_turn + turned + 90).floor_mod(360) - 90 }
+    if press.has_moved { turn_to(press.start_turn + turned) }
   }
 }
 
@@ -73,6 +76,22 @@ fn end_press(event: PointerEvent) {
   if ended.has_moved { return }
   point = Point { x: event.x, y: event.y } * (studio.width / event.width)
   @pinned = patch_under(point, figure(@skeleton), @camera) else @pinned
+}
+
+// The ring moves over her skin and not over the picture, so it can reach every patch in any pose.
+fn steer(event: KeyEvent) {
+  [round, round_back, rootward, tipward] = site_of(@pinned).neighbors()
+  match event.key {
+    "ArrowLeft" if event.shift => turn_to(@turn + degrees_per_key)
+    "ArrowRight" if event.shift => turn_to(@turn - degrees_per_key)
+    "ArrowLeft" => @pinned = rootward
+    "ArrowRight" => @pinned = tipward
+    "ArrowUp" => @pinned = round
+    "ArrowDown" => @pinned = round_back
+    else => return
+  }
+
+  event.prevent_default()
 }
 
 pub view CloseUp() {
@@ -92,8 +111,11 @@ pub view CloseUp() {
         class="studio"
         width={studio.width}
         height={studio.height}
-        role="img"
+        role="application"
+        tabindex="0"
         aria-label="{game.name}, close up"
+        aria-description="The arrow keys move the ring, and with Shift they turn her."
+        on.keydown={steer(event)}
         on.pointerdown={start_press(event)}
         on.pointermove={follow_press(event)}
         on.pointerup={end_press(event)}

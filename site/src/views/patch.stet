@@ -37,7 +37,7 @@ pub view PatchStory(edit patch: Patch) {
     </div>
     <p class="muted">
       <span id="skin">"Its skin is {degrees(game.today.warmth[@patch])} today."</span>
-      " Click her to pick another patch, or drag to turn her."
+      " Click her or use the arrow keys to pick another patch. Drag or hold Shift to turn her."
     </p>
     <div class="hairs" role="group" aria-label="Its hairs, from the oldest to the newest">
       for age, hair in @history key age {
