@@ -111,3 +111,17 @@ test "Escape puts a piece back wherever the focus is" {
   tab.press_in("Start the winter", "escape")
   expect x_of(tab, "Cushion") == 690
 }
+
+test "a piece that another tab takes away in the middle of a drag doesn't block the next one" {
+  set_time_limit(120s)
+  (tab, other) = (open_page(frame_rate: 1), open_page(frame_rate: 1))
+  start_dragging_cushion(tab)
+  take_away(other, ["Cushion"])
+  wait(500ms)
+  tab.pointer_up()
+  tab.hover(role(:button, "Radiator"))
+  tab.pointer_down()
+  point_in_room(tab, 400.0, 300.0)
+  tab.pointer_up()
+  expect x_of(tab, "Radiator") == 400
+}
