@@ -19,6 +19,9 @@ data Drag {
 pub var selected: PieceId? = none
 var drag: Drag? = none
 
+// Only a piece's own handle hears the pointer being lifted, so a drag can't outlast its piece.
+tested claim if @drag is some(drag) { game.home.room.pieces.has(drag.id) }
+
 // The room as it would be if the piece in hand were put down. Until it is, nothing has changed.
 pub live shown_room = {
   var room = copy game.home.room
