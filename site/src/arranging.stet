@@ -22,6 +22,12 @@ var drag: Drag? = none
 // Only a piece's own handle hears the pointer being lifted, so a drag can't outlast its piece.
 tested claim if @drag is some(drag) { game.home.room.pieces.has(drag.id) }
 
+task let_go {
+  run while @drag is some(drag) and not game.home.room.pieces.has(drag.id)
+
+  @drag = none
+}
+
 // The room as it would be if the piece in hand were put down. Until it is, nothing has changed.
 pub live shown_room = {
   var room = copy game.home.room
@@ -42,7 +48,6 @@ pub fn add(kind: Kind) {
 pub fn remove(id: PieceId) {
   game.remove_piece(id)
   @selected = none
-  @drag = none
 }
 
 pub fn nudge(id: PieceId, across: Int, toward_us: Int) {

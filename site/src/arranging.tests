@@ -1,4 +1,4 @@
-import test_tabs { BrowserTab, role, wait }
+import test_tabs { BrowserTab, css, role, wait }
 import ./helpers { open_page, point_in_room, room_color, take_away, text_of, x_of }
 
 with test_tabs
@@ -124,4 +124,15 @@ test "a piece that another tab takes away in the middle of a drag doesn't block 
   point_in_room(tab, 400.0, 300.0)
   tab.pointer_up()
   expect x_of(tab, "Radiator") == 400
+}
+
+test "a piece that's deleted in the middle of a drag doesn't block the next one" {
+  tab = open_page(frame_rate: 1)
+  start_dragging_cushion(tab)
+  tab.press("delete")
+  tab.pointer_up()
+  tab.hover(role(:button, "Radiator"))
+  tab.pointer_down()
+  point_in_room(tab, 400.0, 300.0)
+  expect x_of(tab, "Radiator") == 400 and tab.count(css(".handle")) == 3
 }
