@@ -1,4 +1,4 @@
-import test_tabs { css, role, wait }
+import test_tabs { css, open_blank_tab, role, wait }
 import ./helpers { hurry, open_page, room_color, take_away }
 
 with test_tabs
@@ -32,6 +32,18 @@ test "the page fits a phone, and so do its dialogs" {
     tab.click("Close")
   }
 }
+
+// Whether the cushion is drawn where its handle is, in a page that opens at this size.
+fn is_cushion_in_place(width: Int, pixel_ratio: F64) -> Bool {
+  tab = open_blank_tab()
+  tab.set_frame_rate(4)
+  tab.resize(width, 700, pixel_ratio: pixel_ratio)
+  tab.visit("/")
+  wait(500ms)
+  [404.0, 440.0].all(y => room_color(tab, 690.0, y).r > 2 * room_color(tab, 690.0, y).g)
+}
+
+test "a room that's 300 pixels wide isn't stretched" { expect is_cushion_in_place(324, 1.0) }
 
 test "no run of clicks and keys makes it panic" {
   set_time_limit(300s)
