@@ -43,7 +43,12 @@ fn is_cushion_in_place(width: Int, pixel_ratio: F64) -> Bool {
   [404.0, 440.0].all(y => room_color(tab, 690.0, y).r > 2 * room_color(tab, 690.0, y).g)
 }
 
-test "a room that's 300 pixels wide isn't stretched" { expect is_cushion_in_place(324, 1.0) }
+// At 324, the room is as wide as a canvas is before it's been given a size.
+test "the pieces are drawn under their handles, at any width and sharpness" {
+  set_time_limit(120s)
+  (width, pixel_ratio) = each((323, 1.0), (324, 1.0), (324, 2.0), (390, 3.0), (1600, 1.0))
+  expect is_cushion_in_place(width, pixel_ratio)
+}
 
 test "no run of clicks and keys makes it panic" {
   set_time_limit(300s)
