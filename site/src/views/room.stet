@@ -66,9 +66,10 @@ fn entrance(nap: Nap) -> Walker {
 fn fit_to_screen(canvas: HTMLCanvasElement) -> F64 {
   width = (F64(canvas.client_width) * window.device_pixel_ratio).to_int_clamped(1, 2400)
   scale = F64(width) / stage.width
-  if canvas.width != width {
+  height = (stage.height * scale).ceil().to_int_clamped()
+  if canvas.width != width or canvas.height != height {
     canvas.width = width
-    canvas.height = (stage.height * scale).ceil()
+    canvas.height = height
   }
 
   scale
