@@ -33,6 +33,13 @@ test "the page fits a phone, and so do its dialogs" {
   }
 }
 
+test "the widest name doesn't push the page off a phone's screen" {
+  tab = open_page(frame_rate: 1)
+  tab.resize(360, 740)
+  tab.type("Her name", "W".repeat(20))
+  expect not tab.overflows_horizontally(css("html"))
+}
+
 // Whether the cushion is drawn where its handle is, in a page that opens at this size.
 fn is_cushion_in_place(width: Int, pixel_ratio: F64) -> Bool {
   tab = open_blank_tab()
