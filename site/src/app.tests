@@ -33,11 +33,21 @@ test "the page fits a phone, and so do its dialogs" {
   }
 }
 
-test "the widest name doesn't push the page off a phone's screen" {
+test "the widest name fits a phone, on the page and in every dialog" {
   tab = open_page(frame_rate: 1)
   tab.resize(360, 740)
   tab.type("Her name", "W".repeat(20))
-  expect not tab.overflows_horizontally(css("html"))
+  tab.click("Start the winter")
+  wait(3500ms)
+  var spilled = List<Text>()
+  if tab.overflows_horizontally(css("html")) { spilled.push("the page") }
+  for opener in ["Knit her a sweater", "Open the Arrival portrait", "Raise another kitten"] {
+    tab.click(opener)
+    if tab.overflows_horizontally(css("dialog, dialog :is(h2, p)")) { spilled.push(opener) }
+    tab.press("escape")
+  }
+
+  expect spilled == []
 }
 
 // Whether the cushion is drawn where its handle is, in a page that opens at this size.
