@@ -42,7 +42,8 @@ h1 { font-size: 2rem; line-height: 1.1 }
 
 .home { display: grid; grid-template-columns: minmax(0, 1fr); gap: 12px }
 
-h2 { font: 700 1.25rem/1.25 var(--font-heading) }
+/* Her name is in several of these, and may be one long word. */
+h2 { font: 700 1.25rem/1.25 var(--font-heading); overflow-wrap: anywhere }
 
 .panel {
   display: grid;

@@ -1,5 +1,5 @@
 .album { grid-column: 1 / -1; display: grid; gap: 14px; margin-top: 8px }
-h2 { margin-inline-end: auto; font-size: 1.5rem; overflow-wrap: anywhere }
+h2 { margin-inline-end: auto; font-size: 1.5rem }
 
 ol {
   display: grid;
