@@ -111,7 +111,7 @@ pub fn Situation.choose(self) -> Nap {
   claim every bed in beds_in(@room) {
     every pose: Pose {
       if suits(bed.bedding, pose) {
-        @appeal(Nap { bed, pose }).total() <= @appeal(result).total()
+        @comfort(Nap { bed, pose }) + @company(bed) <= @comfort(result) + @company(result.bed)
       }
     }
   }
