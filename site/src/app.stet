@@ -15,11 +15,10 @@ import ./game
 import ./rules/record { Record }
 import ./rules/winter { Winter }
 
-// Only the clock makes a day pass, and not before it has seen that someone is looking. That it
-// looks again each day is only tested.
-claim never uses Winter.pass_day except [game.pass_day]
+// Only the clock makes a day pass, and `a_day_later` claims that someone is looking each time.
+claim never uses Winter.pass_day except [game.a_day_later]
+claim never uses game.a_day_later except [game.pass_day]
 claim never uses game.pass_day except [clock.end_day]
-claim before game.pass_day() { Window.is_visible returned true }
 
 // Any other winter is either the one that's saved, or a new kitten's that the cat lover asked for.
 // `is_saved` only compares winters, and returns a Bool.

@@ -22,9 +22,7 @@ task pass_days {
 
   loop {
     await sleep(if @pace == :hurrying { hurried_day_length } else { day_length })
-
-    // She doesn't grow up while nobody is looking.
-    if Window.is_visible() { end_day() }
+    end_day()
   }
 }
 

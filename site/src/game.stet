@@ -9,7 +9,7 @@ import ./rules/record { Record }
 import ./rules/room { Piece, PieceId, Place, Room, Setting }
 import ./rules/sweater { Pattern, Sweater }
 import ./rules/weather { Seed }
-import ./rules/winter { Home, Winter }
+import ./rules/winter { Home, Winter, continues }
 
 live saved_name = storage.slot<Text>("name", "Mochi")
 live saved_home = storage.slot("home", Home { room: Room.furnished() })
@@ -69,9 +69,21 @@ fn save(later: Winter) -> Bool {
   @saved_winter.change(it => record.save_over(edit it))
 }
 
+// She doesn't grow up while nobody is looking, so each day needs a look of its own.
+fn a_day_later(earlier: Winter, lived_in: Home) -> Winter? {
+  claim (result is not none) == Window.is_visible returned true
+  claim if result is some(later) {
+    later.day() == earlier.day() + 1 and continues(later, earlier)
+  }
+
+  if not Window.is_visible() { return none }
+  var later = copy earlier
+  later.pass_day(lived_in)
+  later
+}
+
 pub fn pass_day() {
-  var later = copy @winter
-  later.pass_day(@home)
+  later = a_day_later(@winter, @home) else return
   if save(later) { @winter = later }
 }
 
