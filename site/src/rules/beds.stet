@@ -77,6 +77,8 @@ pub fn bed_in(id: PieceId, piece: Piece) -> Bed {
 }
 
 pub fn bare_floor(room: Room) -> Bed? {
+  claim result?.place == room.clear_floor()
+
   Bed { piece: none, bedding: :floor, place: try room.clear_floor() }
 }
 

@@ -155,6 +155,11 @@ fn Room.unused_id(self) -> PieceId {
 // The clear stretch of floor that's nearest to the middle of the room, unless it's all covered.
 pub fn Room.clear_floor(self) -> Place? {
   claim if result is some(place) { @is_clear_at(place) } else { not @pieces.is_empty() }
+  claim every place: Place {
+    if is_on_grid(place) and Piece { kind: :cushion, place }.is_inside() and @is_clear_at(place) {
+      result is not none
+    }
+  }
 
   middle = Place { x: room_width / 2, depth: 200 }
   @fitted(@unused_id(), Piece { kind: :cushion, place: middle })?.place
