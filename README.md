@@ -7,6 +7,19 @@ from October to March, and her favorite sleeping places slowly develop on her co
 
 It's written in Stet, whose pages are experimental. It has been tried only in Chromium.
 
+## Open questions
+
+The spec doesn't settle these.
+
+- **Should a piece that's added always be fresh?** A bed is less comfortable for her last three naps in
+  it. A new piece may count as one of its kind that was just taken away, and be flattened for up to three
+  days. If it never did, taking a bed away and adding it again would plump it up.
+- **Is one drawn chart enough?** "Your own" is the latest, so drawing on a ready-made pattern replaces
+  it. The alternative is a shelf of named designs.
+- **Should a new kitten keep the last one's name?** She does, until it's changed.
+- **Should the page offer a damaged save back?** It warns, and keeps the text under `winter.unread` in
+  the browser's storage, where only a programmer would find it.
+
 ## How to use it
 
 - **Arrange the room.** Add radiators, windowsills, cushions and old sweaters, and drag them about or
@@ -14,16 +27,18 @@ It's written in Stet, whose pages are experimental. It has been tried only in Ch
 - **Start the winter,** or hurry to the end of the month. Each day she takes one long nap, and the bars
   under the room show what she thought of each bed. You can't put her anywhere.
 - **Look closely.** Turn her, pose her, or see the warmth of her skin. Click any patch to read every
-  hair that it has grown, and where she was that day.
-- **Knit her a sweater** with holes in it, and the pattern grows into her fur.
+  hair that it has grown, and where she was that day. In the close-up, the arrow keys go from patch to
+  patch, and with Shift they turn her.
+- **Knit her a sweater** with holes in it, and the pattern grows into her fur. The chart is kept as
+  you left it, and "Your own" brings back the last one that you drew.
 - **Open the album** for each month's portrait, which can be saved as a picture.
 
 She always lies facing the middle of the room, so the half that a bed is in decides which flank she
-turns to the wall, and to Marmalade, the old ginger cat. Try leaving her only his basket, or only a
-radiator, whose slats put rings on her tail.
+turns to the wall, and to Marmalade, the old ginger cat. On her back, it's the other flank. Try leaving
+her only his basket, or only a radiator, whose slats put rings on her tail.
 
-The kitten is kept in your browser. Days pass in one tab at a time, and not while the page is hidden or
-a dialog is open. The temperatures are chosen to make a good coat, and aren't veterinary data.
+The kitten is kept in your browser. Days pass in one tab at a time, and not while that tab is hidden or
+has a dialog open. The temperatures are chosen to make a good coat, and aren't veterinary data.
 
 ## The rules that it keeps
 
@@ -40,16 +55,27 @@ oldest and grows a new one.
   and its neighbors', and is lit softly.
 
 **Nothing on the page rewrites her winter.**
-- Proved, for every handler and task: only the clock passes a day, and she's only given up after a yes
-  in a dialog. The only other way to make a winter is to load the saved one, as the page does when it
-  opens or follows another tab. That gives a new kitten if there's none that can be read.
-- Proved: any winter comes back from its saved text with the same seed, hairs and diary.
+- Proved, for every handler and task: only the clock passes a day, each day only after a look that finds
+  the page visible, and she's only given up after a yes in a dialog. The only other way to make a winter
+  is to load the saved one, as the page does when it opens or follows another tab. That gives a new
+  kitten if there's none that can be read.
+- Proved: any winter comes back from its saved text with the same seed, hairs and diary, and any record
+  that can be read is a whole winter.
+- Proved, of the two functions that save her: a day is saved only over the same kitten's earlier days,
+  and a new kitten only over the one who was given up. That the page saves through them is only tested,
+  and so is that it gives up the kitten who was asked about.
 - Where that stops: no claim can be proved about an assignment to a var. Only game.stet can assign to
   `winter` or write its slot, and the proofs wouldn't notice if it put back an old copy or left out a
   save. So tests and development builds check, after each event, that the kitten who's shown is the one
-  who's saved, unless saving failed. A release doesn't check that.
+  who's saved, unless saving failed or she has just arrived in place of a damaged save. A release doesn't
+  check that. A browser has no lock on its storage, so if two tabs save within a few milliseconds, the
+  later one wins. Days that couldn't be saved are lost if the tab is closed, or another tab saves first.
 - Only tested: the browser's storage, loading what an earlier version saved, two tabs, and that days stop
-  while the page is hidden or a dialog is open.
+  while a dialog is open.
+
+**A chart that you drew is kept until you draw another.**
+- Proved: choosing a ready-made pattern leaves "Your own" as it was, and any other chart becomes it.
+- Only tested: that it outlasts a reload, taking the sweater off and starting over.
 
 **A portrait tells the truth about its month.**
 - Proved: each day belongs to one portrait. "Where she slept" lists each kind of bed that she used just
@@ -61,8 +87,9 @@ oldest and grows a new one.
 **She chooses her bed and pose by comfort and company.**
 - Proved: of all the beds in the room and the poses that suit them, she takes one with the most comfort
   and company together, and choosing never panics. She never takes a bed that isn't there, or snuggles
-  when Marmalade's basket is gone. No bed offers more company than his, and without him only a window
-  offers any.
+  when Marmalade's basket is gone. The bare floor is a bed only where a cushion would fit, and is one
+  whenever that's so somewhere on a grid of ten units. No bed offers more company than his, and without
+  him only a window offers any.
 - Only tested: the rest of the scores, and which poses suit which bed. Comfort goes by warmth, softness
   and how lately she has slept there, and company by Marmalade and the birds at the window.
 
@@ -70,16 +97,17 @@ oldest and grows a new one.
 - Proved: exactly one region holds each patch, a region's list has just its own patches, once each, and
   no two places on her body share a patch. A history is kept under its patch's number, and nothing but a
   passing day adds to it.
-- Only tested: that each pose keeps a patch beside its neighbors, and that a click finds the right one.
+- Only tested: that each pose keeps a patch beside its neighbors, and that a click or the keys find the
+  right one.
 
 **Warmth spreads through her.**
-- Proved: eight times over, each patch in turn comes to the balance of her blood, its touch and its four
+- Proved: in each round, each patch in turn comes to the balance of her blood, its touch and its four
   neighbors. No patch is ever colder than both her blood and the coldest thing that touches her, or
   warmer than both her blood and the warmest. If touches get colder and stay just as firm, no patch gets
   warmer. Unless something hotter than her blood touches her, each patch is cooled by at least its own
   touch's share of that balance, so even a sweater leaves it below her blood.
 - Only tested: what touches each patch, which patches are neighbors, how much blood reaches each, that
-  eight rounds bring her near to rest, and that turning up a radiator never chills her in the same nap.
+  the eight rounds bring her near to rest, and that turning up a radiator never chills her in the same nap.
   So are the marks that all this leaves, such as her dark points, Marmalade's pale side and a sweater's
   pattern.
 

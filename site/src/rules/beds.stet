@@ -38,7 +38,7 @@ pub data Bed { piece: PieceId?, bedding: Bedding, place: Place, setting: Setting
 pub Bed is Json
 
 // She lies facing the middle of the room, so that she can keep an eye on it. That turns the same
-// flank to the back wall whenever she uses this bed.
+// flank to the back wall whenever she uses this bed, unless she has rolled onto her back.
 pub fn Bed.wall_flank(self) -> Side {
   if @place.x <= room_width / 2 { :left } else { :right }
 }
