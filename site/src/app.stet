@@ -21,12 +21,11 @@ claim never uses game.a_day_later except [game.pass_day]
 claim never uses game.pass_day except [clock.end_day]
 
 // Any other winter is either the one that's saved, or a new kitten's that the cat lover asked for.
-// `is_saved` only compares winters, and returns a Bool.
-claim never uses Winter.resumed except [game.restored, game.is_saved]
+claim never uses Winter.resumed except [game.restored]
 claim never uses Winter.new except [game.restored, game.start_over]
 claim before game.start_over(_) { dialog.confirm returned true }
 
-// Nothing else makes a record to save.
+// Nothing else makes a record to save. `is_saved` only compares one, and returns a Bool.
 claim never uses Record.of except [game.save, game.start_over, game.is_saved]
 
 view Page() {
