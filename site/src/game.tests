@@ -1,5 +1,5 @@
 import json
-import test_tabs { BrowserTab, css, role, wait }
+import test_tabs { BrowserTab, css, open_blank_tab, role, wait }
 import ./helpers { close_up_color, open_page, take_away, text_of, x_of }
 import ./rules/calendar { winter_days }
 
@@ -158,6 +158,19 @@ test "the days still pass when nothing can be saved" {
   tab.click("Start the winter")
   wait(6500ms)
   expect text_of(tab, ".date") == "October 3" and tab.count(css(".handle")) == 3
+}
+
+test "a first kitten who can't be saved as she arrives still grows, and is saved later" {
+  tab = open_blank_tab()
+  tab.set_frame_rate(1)
+  tab.set_storage_full(true)
+  tab.visit("/")
+  tab.click("Start the winter")
+  wait(3500ms)
+  expect text_of(tab, ".date") == "October 2" and tab.stored(:local, "winter") is none
+  tab.set_storage_full(false)
+  wait(3s)
+  expect saved_in(tab).day() == 2
 }
 
 fn saved_in(tab: BrowserTab) -> Winter {
