@@ -9,16 +9,14 @@ It's written in Stet, whose pages are experimental. It has been tried only in Ch
 
 ## Open questions
 
-The spec doesn't settle these.
+The spec and its tickets don't settle these.
 
-- **Should a piece that's added always be fresh?** A bed is less comfortable for her last three naps in
-  it. A new piece may count as one of its kind that was just taken away, and be flattened for up to three
-  days. If it never did, taking a bed away and adding it again would plump it up.
-- **Is one drawn chart enough?** "Your own" is the latest, so drawing on a ready-made pattern replaces
-  it. The alternative is a shelf of named designs.
-- **Should a new kitten keep the last one's name?** She does, until it's changed.
-- **Should the page offer a damaged save back?** It warns, and keeps the text under `winter.unread` in
-  the browser's storage, where only a programmer would find it.
+- **Does a cat whose save can't be read take one of the eight places?** She does, until she's found a
+  new home, since her text is still kept.
+- **Should a view of the present kitten close when another tab moves her into the family?** It does, as
+  it did when she was given up, though she could now stay on view.
+- **Should a kitten who hasn't lived a day be able to join the family?** She can't, since "Raise another
+  kitten" has always waited for her first day. So a wrong choice of winter costs a day and a place.
 
 ## How to use it
 
@@ -32,12 +30,26 @@ The spec doesn't settle these.
 - **Knit her a sweater** with holes in it, and the pattern grows into her fur. The chart is kept as
   you left it, and "Your own" brings back the last one that you drew.
 - **Open the album** for each month's portrait, which can be saved as a picture.
+- **Raise another kitten,** and the present one moves into "The family", even if her winter is
+  unfinished. The newcomer has a new winter, or is a littermate, with the weather and moods of a cat that
+  you choose. Either way she arrives pale on October 1, in the room as it stands, without a sweater.
+- **Visit the family.** Pick a cat to open her album, turn her last day's coat and read her hairs. Her
+  winter never goes on. The family holds eight, and then one has to be found a new home, which removes her.
+- **Compare** any portrait with a second, of any cat. A third picture is tinted where the second is darker
+  or paler, a table has each region's second shade minus its first, and a sentence names the region that
+  differs most. Of those that tie, that's the earliest in the table's usual order.
 
 She always lies facing the middle of the room, so the half that a bed is in decides which flank she
 turns to the wall, and to Marmalade, the old ginger cat. On her back, it's the other flank. Try leaving
 her only his basket, or only a radiator, whose slats put rings on her tail.
 
-The kitten is kept in your browser. Days pass in one tab at a time, and not while that tab is hidden or
+Cats are numbered from 1 as they arrive, and no number is used twice. A kitten who was saved before there
+were numbers is No. 1. A piece that's added may count as one of its kind that was just taken away, and so
+be flattened for up to three days.
+
+The cats are kept in your browser. If it can't store one in the family, she stays the present kitten. A
+save that can't be read gets a warning, and its text is kept, though the page doesn't offer it back.
+Days pass in one tab at a time, and not while that tab is hidden or
 has a dialog open. The temperatures are chosen to make a good coat, and aren't veterinary data.
 
 ## The rules that it keeps
@@ -72,6 +84,13 @@ oldest and grows a new one.
   later one wins. Days that couldn't be saved are lost if the tab is closed, or another tab saves first.
 - Only tested: the browser's storage, loading what an earlier version saved, two tabs, and that days stop
   while a dialog is open.
+
+**Every cat is the present kitten or in the family, exactly once, until you say yes to a new home for
+that very cat.** No reload, second tab or full storage loses or doubles her.
+
+**Nothing changes a cat in the family.**
+
+**A comparison shows just what its two portraits show.**
 
 **A chart that you drew is kept until you draw another.**
 - Proved: choosing a ready-made pattern leaves "Your own" as it was, and any other chart becomes it.
