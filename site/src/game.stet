@@ -5,11 +5,12 @@ import widgets/toasts
 import ./clock
 import ./dialogs
 import ./rules/knitting { Knitting }
+import ./rules/papers { CatId, Number, Papers }
 import ./rules/record { Record }
 import ./rules/room { Piece, PieceId, Place, Room, Setting }
 import ./rules/sweater { Pattern, Sweater }
-import ./rules/weather { Seed }
 import ./rules/winter { Home, Winter, continues }
+import ./shelf
 
 live saved_name = storage.slot<Text>("name", "Mochi")
 live saved_home = storage.slot("home", Home { room: Room.furnished() })
@@ -29,11 +30,19 @@ tested claim @saved_winter.has_failed
   or is_saved(@winter, @saved_winter.value)
   or (@saved_winter.is_unreadable and @winter.day() == 0)
 
-fn is_saved(shown: Winter, record: Record?) -> Bool { record == Record.of(shown) }
+fn is_saved(shown: Winter, record: Record?) -> Bool { record?.is_of(shown) else false }
 
-fn newborn() -> Winter { Winter(u16.wrap(Random.below(65_536))) }
+fn newborn(number: Number) -> Winter {
+  Winter(u16.wrap(Random.below(65_536)), papers: Papers { number })
+}
 
-fn restored() -> Winter { @saved_winter.value?.winter() else newborn() }
+fn restored() -> Winter {
+  latest = shelf.latest_number()
+  if @saved_winter.value is some(record) { return record.winter(latest: latest else 1) }
+
+  // A kitten who can't be read had a number too, even if that was never noted.
+  newborn((latest else Int(@saved_winter.is_unreadable)) + 1)
+}
 
 task keep_first_kitten {
   run while @saved_winter.value is none and not @saved_winter.is_unreadable
@@ -55,18 +64,21 @@ task warn_of_unreadable_save {
 // Only one tab at a time lets the days pass, so that she has just one history.
 fn follow_other_tab() {
   clock.set_pace(:paused)
-  (seed, day) = (@winter.seed, @winter.day())
+  (id, day) = (@winter.id(), @winter.day())
   @winter = restored()
 
   // A dialog may be showing a kitten or a day that's gone.
-  if @winter.seed != seed or @winter.day() < day { dialogs.close() }
+  if @winter.id() != id or @winter.day() < day { dialogs.close() }
 }
 
 // This tab may have missed another's save, as a frozen one does. Then `change` runs
 // `follow_other_tab` first, so `winter` is only assigned afterward, if the save was accepted.
 fn save(later: Winter) -> Bool {
-  record = Record.of(later)
-  @saved_winter.change(it => record.save_over(edit it))
+  (record, number) = (Record.of(later), later.papers.number)
+  latest = shelf.latest_number() else 1
+  is_accepted = @saved_winter.change(it => record.save_over(edit it, latest))
+  if is_accepted and not @saved_winter.has_failed { shelf.note_arrival(number) }
+  is_accepted
 }
 
 // She doesn't grow up while nobody is looking, so each day needs a look of its own.
@@ -88,12 +100,17 @@ pub fn pass_day() {
 }
 
 // The room stays as it is, but the new kitten arrives without a sweater. Returns false if another
-// tab has already put a new kitten in place of the one with this seed.
-pub fn start_over(given_up: Seed) -> Bool {
+// tab has already put a new kitten in place of this one.
+pub fn start_over(given_up: CatId) -> Bool {
   clock.set_pace(:paused)
-  kitten = newborn()
+  kitten = newborn(given_up.number + 1)
   record = Record.of(kitten)
-  if not @saved_winter.change(it => record.save_in_place_of(given_up, edit it)) { return false }
+  latest = shelf.latest_number() else 1
+  if not @saved_winter.change(it => record.save_in_place_of(given_up, edit it, latest)) {
+    return false
+  }
+
+  shelf.note_arrival(kitten.papers.number)
   @winter = kitten
   dress(none)
   true

@@ -307,3 +307,42 @@ test "a new kitten who couldn't be saved at first doesn't give way to the old on
   wait(3s)
   expect saved_in(tab).day() == 2 and text_of(tab, ".date") == "October 3"
 }
+
+// What the page saved before cats had numbers.
+fn without_papers(saved: Str) -> Text {
+  (_, some(rest)) = saved.cut_text(`"seed":`) else panic("every record has a seed")
+  `{"seed":` + rest
+}
+
+test "a kitten who was saved before there were numbers is No. 1, and goes on growing" {
+  tab = open_page(frame_rate: 1)
+  tab.store(:local, "latest_number", none)
+  tab.store(:local, "winter", without_papers(saved_after(2)))
+  tab.reload()
+  expect text_of(tab, ".papers") == "No. 1"
+  tab.click("Go on")
+  wait(3500ms)
+  expect tab.stored(:local, "winter") == saved_after(3)
+}
+
+test "a kitten keeps her number when a tab with the earlier version saves her day" {
+  tab = open_page(frame_rate: 1)
+  tab.store(:local, "latest_number", "4")
+  tab.store(:local, "winter", without_papers(saved_after(2)))
+  tab.click("Go on")
+  wait(3500ms)
+  expect text_of(tab, ".papers") == "No. 4" and saved_in(tab).id() == CatId { number: 4, seed: 3 }
+}
+
+test "the number of a kitten whose save is damaged isn't used again" {
+  set_time_limit(120s)
+  tab = open_page(frame_rate: 1)
+  if each(true, false) { tab.store(:local, "latest_number", none) }
+  for number in 2..=3 {
+    tab.store(:local, "winter", "not a kitten")
+    tab.reload()
+    tab.click("Start the winter")
+    wait(3500ms)
+    expect text_of(tab, ".papers") == "No. {number}" and saved_in(tab).papers.number == number
+  }
+}

@@ -9,8 +9,8 @@ import ../body/skeleton { Skeleton }
 import ../body/walker { Walker }
 import ../rules/beds { Bed, Side }
 import ../rules/calendar { Day, winter_days }
+import ../rules/papers { CatId }
 import ../rules/sweater { Sweater }
-import ../rules/weather { Seed }
 import ../rules/winter { Winter }
 import ./brush { Pen, line, shadow, shape }
 import ./camera { Camera, Point }
@@ -23,7 +23,7 @@ import ./stage { foot_of, lift, on_stage }
 const kitten_scale = 3.7
 const grown_scale = 4.3
 
-data Appearance { skeleton: Skeleton, seed: Seed, day: Day, sweater: Sweater? }
+data Appearance { skeleton: Skeleton, cat: CatId, day: Day, sweater: Sweater? }
 
 pub type Cast { kitten: Sprite<Appearance>, marmalade: Sprite<Side>, pub picture: WallPicture }
 
@@ -41,7 +41,7 @@ pub fn Cast.paint_kitten(
 ) {
   (skeleton, day) = (walker.skeleton(), winter.day())
   @kitten.refresh(
-    Appearance { skeleton, seed: winter.seed, day, sweater },
+    Appearance { skeleton, cat: winter.id(), day, sweater },
     walker.turn,
     grown_scale * stage.zoom(pen),
     () => Model {

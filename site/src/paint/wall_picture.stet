@@ -3,9 +3,9 @@ import browser
 import ./stage
 import ../body/poses { posed }
 import ../rules/calendar { Day }
+import ../rules/papers { CatId }
 import ../rules/portrait { taken_by }
 import ../rules/room { Room }
-import ../rules/weather { Seed }
 import ../rules/winter { Winter }
 import ./brush { Pen, line, oval }
 import ./camera { Camera, Point }
@@ -19,7 +19,7 @@ const middle = 108.0
 const scale = 2.7
 const turn = -1.2
 
-pub type WallPicture { sitter: Sprite<(Seed, Day)> }
+pub type WallPicture { sitter: Sprite<(CatId, Day)> }
 
 pub fn WallPicture.new() -> WallPicture { WallPicture { sitter: Sprite.new() } }
 
@@ -34,7 +34,7 @@ fn free_hook(room: Room) -> Int? {
 pub fn WallPicture.paint(edit self, pen: Pen, room: Room, winter: Winter) {
   x = F64(free_hook(room) else return)
   day = taken_by(winter.day()).last()?.day() else 0
-  @sitter.refresh((winter.seed, day), turn, scale * stage.zoom(pen), () => Model {
+  @sitter.refresh((winter.id(), day), turn, scale * stage.zoom(pen), () => Model {
     skeleton: posed(:sitting, Camera(turn, tilt, Point { x: 0.0, y: 0.0 }, scale).near),
     tufts: looks.fur(winter.coat, day),
     eyes: :open,

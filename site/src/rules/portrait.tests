@@ -1,6 +1,7 @@
 import ./beds { bare_floor }
 import ./choice { Nap }
 import ./coat { Coat }
+import ./papers { Papers }
 import ./room { Kind, Piece, Place, Room }
 import ./skin { patch_count }
 import ./sweater { Pattern }
@@ -55,7 +56,10 @@ test "a portrait's numbers are those of its own day" {
   }
 
   nap = Nap { bed: bare_floor(Room()) else panic("the room is empty"), pose: :curl }
-  winter = Winter.resumed(1, coat, List.filled(70, DiaryEntry { nap, wore_sweater: false }))
+  winter = Winter.resumed(Papers { number: 1 }, 1, coat, List.filled(70, DiaryEntry {
+    nap,
+    wore_sweater: false,
+  }))
 
   // October's hairs are 80% dark, and November's 40%. By October's end nine patches in ten have
   // three of its hairs, and the rest have four. By November's, each has one left.

@@ -3,17 +3,30 @@
 import json { Json }
 import ./calendar { Day, winter_days }
 import ./coat { Coat, Warmth, hairs_per_patch, is_due, shed_count }
+import ./papers { CatId, Number, Papers }
 import ./pigment { Temperature, blood_temperature }
 import ./skin { Patch, patch_count }
 import ./weather { Seed }
 import ./winter { DiaryEntry, Winter }
 
 // `hairs` has a list for each day, with the warmth of each hair that grew, in order of patch.
-pub type Record { seed: Seed, diary: List<DiaryEntry>, hairs: List<List<Temperature>> }
-  where diary.size == hairs.size <= winter_days
+pub type Record {
+  papers: Papers? = none,
+  seed: Seed,
+  diary: List<DiaryEntry>,
+  hairs: List<List<Temperature>>,
+} where diary.size == hairs.size <= winter_days
   claim every day, hairs in @hairs { hairs.size == due_count(day) }
 
 pub Record is Json
+
+// An earlier version of the page saves no papers, so such a kitten is the latest to have arrived.
+// That's No. 1, unless a tab with that version was left open and has saved a later kitten's day.
+fn Record.papers_or(self, latest: Number) -> Papers { @papers else Papers { number: latest } }
+
+pub fn Record.id(self, latest: Number) -> CatId {
+  CatId { number: @papers_or(latest).number, seed: @seed }
+}
 
 // How many of the patches below `end` grow a hair on a day.
 spec fn due_below(end: Int, day: Day) -> Int {
@@ -49,14 +62,15 @@ spec fn lists(hairs: [Temperature], coat: Coat, day: Day, end: Int) -> Bool {
 }
 
 spec fn Record.describes(self, winter: Winter) -> Bool {
-  @seed == winter.seed
+  @papers_or(winter.papers.number) == winter.papers
+    and @seed == winter.seed
     and @diary == winter.diary
     and every day, hairs in @hairs { lists(hairs, winter.coat, day, patch_count) }
 }
 
 pub fn Record.of(winter: Winter) -> Record {
   claim never panics
-  claim result.describes(winter)
+  claim result.describes(winter) and result.papers == winter.papers
 
   var hairs = List.filled(winter.day(), List<Temperature>())
   for patch, history in winter.coat.histories {
@@ -72,12 +86,16 @@ pub fn Record.of(winter: Winter) -> Record {
     }
   }
 
-  Record { seed: winter.seed, diary: winter.diary, hairs }
+  Record { papers: winter.papers, seed: winter.seed, diary: winter.diary, hairs }
 }
 
-pub fn Record.winter(self) -> Winter {
+pub fn Record.is_of(self, winter: Winter) -> Bool {
+  Record { ..self, papers: @papers_or(winter.papers.number) } == Record.of(winter)
+}
+
+pub fn Record.winter(self, latest: Number = 1) -> Winter {
   claim never panics
-  claim @describes(result)
+  claim @describes(result) and result.id() == @id(latest)
 
   var coat = Coat()
   for day, hairs in @hairs {
@@ -87,39 +105,41 @@ pub fn Record.winter(self) -> Winter {
     coat.grow(spread_out(hairs, day))
   }
 
-  Winter.resumed(@seed, coat, @diary)
+  Winter.resumed(@papers_or(latest), @seed, coat, @diary)
 }
 
 // Takes the place of what's saved, unless that has another kitten or a day that this one lacks.
-pub fn Record.save_over(self, edit saved: Record?) -> Bool {
+pub fn Record.save_over(self, edit saved: Record?, latest: Number) -> Bool {
   claim saved == if result { some(self) } else { old saved }
   claim if old saved is some(earlier) {
     result
-      == (@seed == earlier.seed and every day, hairs in earlier.hairs {
+      == (@id(latest) == earlier.id(latest) and every day, hairs in earlier.hairs {
         @hairs.get(day) == hairs and @diary.get(day) == earlier.diary[day]
       })
   } else {
     result
   }
 
-  if saved is some(earlier) and not @continues(earlier) { return false }
+  if saved is some(earlier) and not @continues(earlier, latest) { return false }
 
   saved = self
   true
 }
 
 // Takes the place of the kitten who was given up, and of no other.
-pub fn Record.save_in_place_of(self, given_up: Seed, edit saved: Record?) -> Bool {
+pub fn Record.save_in_place_of(self, given_up: CatId, edit saved: Record?, latest: Number) -> Bool {
   claim saved == if result { some(self) } else { old saved }
-  claim result == if old saved is some(earlier) { earlier.seed == given_up }
+  claim result == if old saved is some(earlier) { earlier.id(latest) == given_up }
 
-  if saved is some(earlier) and earlier.seed != given_up { return false }
+  if saved is some(earlier) and earlier.id(latest) != given_up { return false }
   saved = self
   true
 }
 
-fn Record.continues(self, earlier: Record) -> Bool {
-  @seed == earlier.seed and @diary.starts_with(earlier.diary) and @hairs.starts_with(earlier.hairs)
+fn Record.continues(self, earlier: Record, latest: Number) -> Bool {
+  @id(latest) == earlier.id(latest)
+    and @diary.starts_with(earlier.diary)
+    and @hairs.starts_with(earlier.hairs)
 }
 
 // Gives each of a day's hairs to its patch. The warmth of the other patches is never used.
@@ -143,15 +163,15 @@ fn spread_out(hairs: [Temperature], day: Day) -> Warmth {
 }
 
 // Any winter at all comes back from its record with every hair and every nap.
-pub proof fn a_winter_comes_back(winter: Winter) {
-  claim Record.of(winter).winter() == winter
+pub proof fn a_winter_comes_back(winter: Winter, latest: Number) {
+  claim Record.of(winter).winter(latest: latest) == winter
 
   record = Record.of(winter)
-  one_winter_fits(record, winter, record.winter())
+  one_winter_fits(record, winter, record.winter(latest: latest))
 }
 
 proof fn one_winter_fits(record: Record, a: Winter, b: Winter) {
-  require record.describes(a) and record.describes(b)
+  require record.describes(a) and record.describes(b) and record.papers is not none
   claim a == b
 
   prove every patch: Patch { a.coat.histories[patch] == b.coat.histories[patch] } by {

@@ -5,6 +5,7 @@ import ./choice { Nap, Situation, mood_on, naps_remembered }
 import ./coat { Coat, Hair, Warmth, extends, is_due }
 import ./exposure { touches }
 import ./heat { skin_warmth }
+import ./papers { CatId, Papers }
 import ./room { Room }
 import ./skin { Patch }
 import ./sweater { Sweater }
@@ -19,6 +20,7 @@ pub Home is Json
 
 // What the days have left behind, which can only be added to.
 pub type Winter {
+  pub readonly papers: Papers,
   pub readonly seed: Seed,
   pub readonly coat: Coat,
   pub readonly diary: List<DiaryEntry>,
@@ -28,7 +30,8 @@ pub type Winter {
 
 // Whether it's the same kitten, with every hair and every page of the diary that she had before.
 pub spec fn continues(later: Winter, earlier: Winter) -> Bool {
-  later.seed == earlier.seed
+  later.papers == earlier.papers
+    and later.seed == earlier.seed
     and extends(later.coat, earlier.coat)
     and every day, entry in earlier.diary { later.diary.get(day) == entry }
 }
@@ -36,18 +39,24 @@ pub spec fn continues(later: Winter, earlier: Winter) -> Bool {
 // How she spends a day, if the home stays as it is.
 pub data Today { nap: Nap, warmth: Warmth }
 
-pub fn Winter.new(seed: Seed) -> Winter {
-  claim result.seed == seed and result.day() == 0
+pub fn Winter.new(seed: Seed, papers: Papers = Papers { number: 1 }) -> Winter {
+  claim result.papers == papers and result.seed == seed and result.day() == 0
 
-  Winter { seed, coat: Coat(), diary: [] }
+  Winter { papers, seed, coat: Coat(), diary: [] }
 }
 
-pub fn Winter.resumed(seed: Seed, take coat: Coat, take diary: List<DiaryEntry>) -> Winter {
+pub fn Winter.resumed(
+  papers: Papers,
+  seed: Seed,
+  take coat: Coat,
+  take diary: List<DiaryEntry>,
+) -> Winter {
   require diary.size == coat.days
 
-  Winter { seed, coat, diary }
+  Winter { papers, seed, coat, diary }
 }
 
+pub fn Winter.id(self) -> CatId { CatId { number: @papers.number, seed: @seed } }
 pub fn Winter.day(self) -> Day { @coat.days }
 pub fn Winter.is_over(self) -> Bool { @coat.days == winter_days }
 pub fn Winter.weather(self) -> Weather { weather_on(@seed, @day()) }

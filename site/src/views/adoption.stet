@@ -15,7 +15,7 @@ pub view NameField() {
 fn ask_to_start_over() {
   clock.set_pace(:paused)
   detail = "{game.name}'s coat and album will be gone, so save any portraits that you want first. The room stays as it is."
-  asked_about = game.winter.seed
+  asked_about = game.winter.id()
   is_sure = await dialog.confirm(
     "Raise another kitten?",
     detail: detail,

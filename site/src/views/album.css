@@ -1,5 +1,6 @@
 .album { grid-column: 1 / -1; display: grid; gap: 14px; margin-top: 8px }
-h2 { margin-inline-end: auto; font-size: 1.5rem }
+hgroup { margin-inline-end: auto }
+h2 { font-size: 1.5rem }
 
 ol {
   display: grid;

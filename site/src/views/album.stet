@@ -9,11 +9,14 @@ import ../rules/portrait { Portrait }
 pub view Album() {
   <section class="album" aria-labelledby="album-title">
     <header class="row">
-      <h2 id="album-title">"{game.name}'s first winter"</h2>
+      <hgroup>
+        <h2 id="album-title">"{game.name}'s first winter"</h2>
+        <p class="papers">"No. {game.winter.papers.number}"</p>
+      </hgroup>
       <NameField/>
       if not game.winter.is_over() { <StartOver/> }
     </header>
-    <ol key={game.winter.seed}>
+    <ol key={game.winter.id()}>
       for portrait in Portrait.all() key portrait.day() {
         <li>
           if portrait.day() <= game.winter.day() {

@@ -1,0 +1,12 @@
+// Who a cat is. Her papers are made as she arrives, and never change.
+import json { Json }
+import ./weather { Seed }
+
+// Cats are numbered as they arrive.
+pub type Number = Int where it >= 1
+
+pub data Papers { number: Number }
+pub Papers is Json
+
+// Tells one cat from another. Two tabs that can't save may each make a kitten with the same number.
+pub data CatId { number: Number, seed: Seed }
