@@ -15,7 +15,7 @@ import ./shelf
 live saved_name = storage.slot<Text>("name", "Mochi")
 live saved_home = storage.slot("home", Home { room: Room.furnished() })
 live saved_knitting = storage.slot<Knitting?>("knitting", none)
-live saved_winter = storage.slot<Record?>("winter", none, on.outside_change: follow_other_tab())
+live saved_winter = storage.slot<Record?>(shelf.kitten_key, none, on.outside_change: follow_other_tab())
 
 pub live typed_name = @saved_name.value
 pub live name = if @typed_name.is_blank() { "The kitten" } else { @typed_name.trim() }
@@ -37,11 +37,10 @@ fn newborn(number: Number) -> Winter {
 }
 
 fn restored() -> Winter {
-  latest = shelf.latest_number()
-  if @saved_winter.value is some(record) { return record.winter(latest: latest else 1) }
+  if @saved_winter.value is some(record) { return record.winter(latest: shelf.latest_number() else 1) }
 
   // A kitten who can't be read had a number too, even if that was never noted.
-  newborn((latest else Int(@saved_winter.is_unreadable)) + 1)
+  newborn(shelf.unused_number(if @saved_winter.is_unreadable { 1 } else { none }))
 }
 
 task keep_first_kitten {

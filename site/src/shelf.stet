@@ -1,8 +1,29 @@
-// What's kept in the browser beside the present kitten. It's read afresh each time, so a tab that
-// has missed another's saves can't go by an old copy.
-import ./rules/papers { Number }
+// The family in the browser's storage. It's read afresh each time, so a tab that has missed
+// another's saves can't go by an old copy.
+import json
+import ./rules/family { Refusal, StoredCat, number_after, why_not_join }
+import ./rules/papers { CatId, Number }
+import ./rules/record { Record }
 
+pub const kitten_key = "winter"
+pub const family_prefix = "family/"
 const latest_key = "latest_number"
+
+fn key_of(number: Number) -> Text { "{family_prefix}{number}" }
+
+fn number_in(key: Str) -> Number? {
+  number = try Number.of(try (try key.strip_prefix(family_prefix)).to_int())
+  if key == key_of(number) { number } else { none }
+}
+
+pub fn stored_numbers() -> List<Number> { Storage.keys(:local).filter_map(key => number_in(key)) }
+pub fn text_of(number: Number) -> Text? { Storage.get(:local, key_of(number)) }
+
+fn store(number: Number, cat: StoredCat) -> Bool {
+  Storage.set(:local, key_of(number), json.encode(cat))
+}
+
+pub fn remove(number: Number) -> Bool { Storage.set(:local, key_of(number), none) }
 
 // The highest number that a saved kitten has had. It outlasts a save of hers that's damaged.
 pub fn latest_number() -> Number? {
@@ -12,4 +33,40 @@ pub fn latest_number() -> Number? {
 // If this is refused, it's tried again with her next day.
 pub fn note_arrival(number: Number) {
   if number > (latest_number() else 0) { _ = Storage.set(:local, latest_key, "{number}") }
+}
+
+// A number for the kitten who takes the place of `present`.
+pub fn unused_number(present: Number?) -> Number {
+  number_after(stored_numbers() + [present, latest_number()].filter_map(number => number))
+}
+
+fn replace_kitten(saved: Str, newcomer: Record) -> Bool {
+  Storage.set_if_unchanged(:local, kitten_key, saved, json.encode(newcomer))
+}
+
+// Moves the saved kitten into the family, and saves the newcomer in her place.
+pub fn hand_over(leaving: CatId, name: Str, newcomer: Record) -> Refusal? {
+  // She's stored under her own number, and only while she's the present kitten and there's a place
+  // for her. So no cat in the family is written over.
+  claim before store(number, cat) {
+    any why_not_join(_, present, _) returned none { number == present.number }
+      and any latest_number() returned latest { cat.record.id(latest else 1) == leaving }
+  }
+
+  // She isn't replaced until she's stored, and her copy is only removed if she wasn't replaced.
+  claim before replace_kitten(_, _) { store(leaving.number) returned true }
+  claim before remove(number) { number == leaving.number and replace_kitten returned false }
+  claim (result is none) == replace_kitten returned true
+
+  saved = Storage.get(:local, kitten_key) else return :replaced
+  record = json.try_decode<Record>(saved) else return :replaced
+  present = record.id(latest_number() else 1)
+  if why_not_join(leaving, present, stored_numbers()) is some(refusal) { return refusal }
+  if not store(leaving.number, StoredCat { name, record }) { return :storage_full }
+  if replace_kitten(saved, newcomer) { return none }
+
+  // If another tab has just moved her, the copy is all that there is of her.
+  if Storage.get(:local, kitten_key) != saved { return :replaced }
+  _ = remove(leaving.number)
+  :storage_full
 }

@@ -1,0 +1,63 @@
+// The cats who have been raised. Each is stored under her number, and is never changed.
+import json { Json }
+import ./papers { CatId, Number }
+import ./record { Record }
+import ./winter { Winter }
+
+pub const most_in_family = 8
+
+pub data Cat { name: Text, winter: Winter }
+
+// A cat as she's stored, with the name that she had on joining.
+pub data StoredCat { name: Text, record: Record }
+pub StoredCat is Json { is_saved = true }
+
+// Why a kitten didn't join: another has taken her place, or the family or the storage is full.
+pub type Refusal = replaced | family_full | storage_full
+
+// A kitten is stored before the next takes her place, and is in the family only once that has
+// happened. So wherever the move stops, she's in just one place.
+pub fn family_of(stored: [Number], present: Number) -> List<Number> {
+  claim every number: Number {
+    result.count_of(number) == if number == present { 0 } else { stored.count_of(number) }
+  }
+
+  claim every i in 1..result.size { result[i - 1] >= result[i] }
+
+  stored.filter(number => number != present).sorted_by(number => -number)
+}
+
+pub fn why_not_join(leaving: CatId, present: CatId, stored: [Number]) -> Refusal? {
+  claim (result is none) == (leaving == present and family_of(stored, present.number).size < 8)
+
+  if leaving != present { return :replaced }
+  if family_of(stored, present.number).size >= most_in_family { return :family_full }
+  none
+}
+
+pub fn number_after(used: [Number]) -> Number {
+  claim every number in used { number < result }
+  claim result == 1 or used.has(result - 1)
+
+  (used.max() else 0) + 1
+}
+
+// It's none if the text is damaged, or is another cat's.
+pub fn read_cat(number: Number, text: Str) -> Cat? {
+  claim if result is some(cat) { cat.winter.papers.number == number }
+
+  stored = try json.try_decode<StoredCat>(text)
+  if stored.record.id(number).number != number { return none }
+  Cat { name: stored.name, winter: stored.record.winter(latest: number) }
+}
+
+pub proof fn a_stored_cat_comes_back(name: Text, winter: Winter) {
+  claim read_cat(winter.papers.number, json.encode(StoredCat { name, record: Record.of(winter) }))
+    == Cat { name, winter }
+
+  record.a_winter_comes_back(winter, winter.papers.number)
+}
+
+expect family_of([2, 10, 1, 9], 10) == [9, 2, 1]
+expect number_after([]) == 1
+expect number_after([3, 9, 1]) == 10
