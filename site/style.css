@@ -61,5 +61,5 @@ h2 { font: 700 1.25rem/1.25 var(--font-heading); overflow-wrap: anywhere }
 
   /* In one column, the close-up comes before the reasons for her choice. */
   .home { display: contents }
-  .reasons, .album { order: 1 }
+  .reasons, .album, .family { order: 1 }
 }

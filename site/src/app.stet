@@ -1,7 +1,9 @@
 import widgets/dialog
 import widgets/toasts
 import ./arranging
+import ./views/adoption { QuestionDialog }
 import ./views/album { Album }
+import ./views/members { Family }
 import ./views/portrait { PortraitDialog }
 import ./dialogs
 import ./views/knitting { Knitting }
@@ -11,22 +13,25 @@ import ./views/reasons { Reasons }
 import ./views/close_up { CloseUp }
 import ./views/room { RoomPicture }
 import ./clock
+import ./family
 import ./game
 import ./rules/record { Record }
 import ./rules/winter { Winter }
+import ./shelf
 
 // Only the clock makes a day pass, and `a_day_later` claims that someone is looking each time.
 claim never uses Winter.pass_day except [game.a_day_later]
 claim never uses game.a_day_later except [game.pass_day]
 claim never uses game.pass_day except [clock.end_day]
 
-// Any other winter is either the one that's saved, or a new kitten's that the cat lover asked for.
-claim never uses Winter.resumed except [game.restored]
-claim never uses Winter.new except [game.restored, game.start_over]
-claim before game.start_over(_) { dialog.confirm returned true }
+// Any other winter is either one that's saved, or a new kitten's that the cat lover asked for.
+claim never uses Winter.resumed except [game.restored, family.load]
+claim never uses Winter.new except [game.restored, game.raise_another]
+claim never uses game.raise_another except [adoption.QuestionDialog]
+claim never uses shelf.hand_over except [game.raise_another]
 
 // Nothing else makes a record to save. `is_saved` only compares one, and returns a Bool.
-claim never uses Record.of except [game.save, game.start_over, game.is_saved]
+claim never uses Record.of except [game.save, game.raise_another, game.is_saved]
 
 view Page() {
   <main on.keydown.escape={arranging.put_back()}>
@@ -46,6 +51,8 @@ view Page() {
     </div>
     <CloseUp/>
     <Album/>
+    <Family/>
+    if dialogs.current is some(:question(question)) { <QuestionDialog question={question}/> }
     if dialogs.current == :knitting { <Knitting/> }
     if dialogs.current is some(:portrait(portrait)) { <PortraitDialog portrait={portrait}/> }
     <dialog.ConfirmDialog/>

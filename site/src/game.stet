@@ -4,6 +4,8 @@ import storage
 import widgets/toasts
 import ./clock
 import ./dialogs
+import ./family
+import ./rules/cats { Refusal }
 import ./rules/knitting { Knitting }
 import ./rules/papers { CatId, Number, Papers }
 import ./rules/record { Record }
@@ -15,7 +17,9 @@ import ./shelf
 live saved_name = storage.slot<Text>("name", "Mochi")
 live saved_home = storage.slot("home", Home { room: Room.furnished() })
 live saved_knitting = storage.slot<Knitting?>("knitting", none)
-live saved_winter = storage.slot<Record?>(shelf.kitten_key, none, on.outside_change: follow_other_tab())
+
+live saved_winter =
+  storage.slot<Record?>(shelf.kitten_key, none, on.outside_change: follow_other_tab())
 
 pub live typed_name = @saved_name.value
 pub live name = if @typed_name.is_blank() { "The kitten" } else { @typed_name.trim() }
@@ -37,7 +41,9 @@ fn newborn(number: Number) -> Winter {
 }
 
 fn restored() -> Winter {
-  if @saved_winter.value is some(record) { return record.winter(latest: shelf.latest_number() else 1) }
+  if @saved_winter.value is some(record) {
+    return record.winter(latest: shelf.latest_number() else 1)
+  }
 
   // A kitten who can't be read had a number too, even if that was never noted.
   newborn(shelf.unused_number(if @saved_winter.is_unreadable { 1 } else { none }))
@@ -65,9 +71,10 @@ fn follow_other_tab() {
   clock.set_pace(:paused)
   (id, day) = (@winter.id(), @winter.day())
   @winter = restored()
+  family.read_again()
 
   // A dialog may be showing a kitten or a day that's gone.
-  if @winter.id() != id or @winter.day() < day { dialogs.close() }
+  if @winter.id() != id or @winter.day() < day { dialogs.close_views() }
 }
 
 // This tab may have missed another's save, as a frozen one does. Then `change` runs
@@ -98,21 +105,21 @@ pub fn pass_day() {
   if save(later) { @winter = later }
 }
 
-// The room stays as it is, but the new kitten arrives without a sweater. Returns false if another
-// tab has already put a new kitten in place of this one.
-pub fn start_over(given_up: CatId) -> Bool {
-  clock.set_pace(:paused)
-  kitten = newborn(given_up.number + 1)
-  record = Record.of(kitten)
-  latest = shelf.latest_number() else 1
-  if not @saved_winter.change(it => record.save_in_place_of(given_up, edit it, latest)) {
-    return false
-  }
+// Moves the kitten into the family, or says why she stays. The room stays as it is, but the
+// newcomer arrives without a sweater.
+pub fn raise_another(leaving: CatId, newcomer_name: Str) -> Refusal? {
+  // This catches up with another tab, or else saves any days that couldn't be saved before.
+  if save(copy @winter) and @saved_winter.has_failed { return :storage_full }
+  @saved_name.read_again()
+  number = shelf.unused_number(leaving.number)
+  if shelf.hand_over(leaving, @name, Record.of(newborn(number))) is some(refusal) { return refusal }
 
-  shelf.note_arrival(kitten.papers.number)
-  @winter = kitten
+  // The page takes her up as any other tab does.
+  @saved_winter.read_again()
+  shelf.note_arrival(number)
+  rename(newcomer_name)
   dress(none)
-  true
+  none
 }
 
 pub fn rename(typed: Str) { @saved_name.set(typed) }

@@ -1,23 +1,12 @@
 import json
 import test_tabs { BrowserTab, css, open_blank_tab, role, wait }
-import ./helpers { close_up_color, open_page, take_away, text_of, x_of }
+import ./helpers {
+  close_up_color, open_after, open_page, saved_after, saved_in, without_papers, take_away, text_of,
+  x_of,
+}
 import ./rules/calendar { winter_days }
 
 with test_tabs
-
-// What's saved of a kitten who has spent this many days in the furnished room.
-fn saved_after(days: Int, seed: u16 = 3) -> Text {
-  var earlier = Winter(seed)
-  for _ in 0..days { earlier.pass_day(Home { room: Room.furnished() }) }
-  json.encode(Record.of(earlier))
-}
-
-fn open_after(days: Int) -> BrowserTab {
-  tab = open_page()
-  tab.store(:local, "winter", saved_after(days))
-  tab.reload()
-  tab
-}
 
 test "a reload keeps her name, her room, her sweater and her coat" {
   set_time_limit(120s)
@@ -80,20 +69,20 @@ test "the winter ends with March's portrait, and another kitten starts pale" {
   tab.click("Cancel")
   expect text_of(tab, ".date") == "April 1"
   tab.click("Raise another kitten")
-  tab.click("Start over")
+  tab.click("Raise her")
   expect close_up_color(tab, 108.0, 180.0).b > 200
   tab.reload()
   expect text_of(tab, ".date") == "October 1" and tab.count(css(".snapshot")) == 1
   expect tab.is_visible("Hurry this month")
 }
 
-test "a portrait closes when another tab starts over" {
+test "a portrait closes when another tab raises another kitten" {
   set_time_limit(120s)
   (first, second) = (open_after(31), open_page())
   first.click("Open the October portrait")
   expect first.count(css("#print")) == 1
   second.click("Raise another kitten")
-  second.click("Start over")
+  second.click("Raise her")
   wait(500ms)
   expect first.count(css("#print")) == 0 and text_of(first, ".date") == "October 1"
 }
@@ -171,11 +160,6 @@ test "a first kitten who can't be saved as she arrives still grows, and is saved
   tab.set_storage_full(false)
   wait(3s)
   expect saved_in(tab).day() == 2
-}
-
-fn saved_in(tab: BrowserTab) -> Winter {
-  text = tab.stored(:local, "winter") else panic("nothing is saved")
-  json.decode<Record>(text).winter()
 }
 
 // After each of these steps, the claim in game.stet compares what's shown with what's saved.
@@ -276,9 +260,9 @@ test "a yes that was about one kitten doesn't give up the next" {
   tab.click("Raise another kitten")
   tab.store(:local, "winter", saved_after(20, seed: 9))
   wait(500ms)
-  tab.click("Start over")
+  tab.click("Raise her")
   expect saved_in(tab).day() == 20 and text_of(tab, ".date") == "October 21"
-  expect tab.is_visible("Another tab has already started over, so this kitten stays.")
+  expect tab.is_visible("Another tab has already raised another kitten, so nothing has changed.")
 }
 
 test "whatever is saved while the question is open, a yes gives up that kitten and no other" {
@@ -289,29 +273,9 @@ test "whatever is saved while the question is open, a yes gives up that kitten a
   tab.click("Raise another kitten")
   tab.store(:local, "winter", saved_after(2, seed: seed), is_heard: is_heard)
   wait(500ms)
-  tab.click("Start over")
+  tab.click("Raise her")
   days = if seed == 3 { 0 } else { 2 }
   expect saved_in(tab).day() == days and text_of(tab, ".date") == "October {days + 1}"
-}
-
-test "a new kitten who couldn't be saved at first doesn't give way to the old one" {
-  set_time_limit(120s)
-  tab = open_after(5)
-  tab.set_frame_rate(1)
-  tab.set_storage_full(true)
-  tab.click("Raise another kitten")
-  tab.click("Start over")
-  tab.click("Start the winter")
-  wait(3500ms)
-  tab.set_storage_full(false)
-  wait(3s)
-  expect saved_in(tab).day() == 2 and text_of(tab, ".date") == "October 3"
-}
-
-// What the page saved before cats had numbers.
-fn without_papers(saved: Str) -> Text {
-  (_, some(rest)) = saved.cut_text(`"seed":`) else panic("every record has a seed")
-  `{"seed":` + rest
 }
 
 test "a kitten who was saved before there were numbers is No. 1, and goes on growing" {

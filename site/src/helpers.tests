@@ -1,4 +1,9 @@
+import json
 import test_tabs { BrowserTab, TestColor, css, open_blank_tab, role, wait }
+import ./rules/papers { Number, Papers }
+import ./rules/record { Record }
+import ./rules/room { Room }
+import ./rules/winter { Home, Winter }
 
 // The color at a point of the room's picture, which is 960 units wide at any size.
 pub fn room_color(tab: BrowserTab, x: F64, y: F64) -> TestColor {
@@ -57,4 +62,45 @@ pub fn hurry_to_portrait(tab: BrowserTab) {
 pub fn hurry(tab: BrowserTab) {
   hurry_to_portrait(tab)
   tab.click("Close")
+}
+
+// A kitten who has spent this many days in the furnished room.
+pub fn lived(days: Int, seed: u16 = 3, number: Number = 1) -> Winter {
+  var winter = Winter(seed, papers: Papers { number })
+  for _ in 0..days { winter.pass_day(Home { room: Room.furnished() }) }
+  winter
+}
+
+pub fn saved_after(days: Int, seed: u16 = 3, number: Number = 1) -> Text {
+  json.encode(Record.of(lived(days, seed: seed, number: number)))
+}
+
+// What the page saved before cats had numbers.
+pub fn without_papers(saved: Str) -> Text {
+  (_, some(rest)) = saved.cut_text(`"seed":`) else panic("every record has a seed")
+  `{"seed":` + rest
+}
+
+pub fn open_after(days: Int, frame_rate: Int = 4) -> BrowserTab {
+  tab = open_page(frame_rate: frame_rate)
+  tab.store(:local, "winter", saved_after(days))
+  tab.reload()
+  tab
+}
+
+pub fn saved_in(tab: BrowserTab) -> Winter {
+  text = tab.stored(:local, "winter") else panic("nothing is saved")
+  json.decode<Record>(text).winter()
+}
+
+pub fn raise_another(tab: BrowserTab, name: Str) {
+  tab.click("Raise another kitten")
+  tab.type("The newcomer's name", name)
+  tab.click("Raise her")
+}
+
+pub fn live_days(tab: BrowserTab, days: Int) {
+  tab.click(css(".play"))
+  wait(3s * days + 500ms)
+  tab.click("Pause")
 }

@@ -1,7 +1,7 @@
 // The family in the browser's storage. It's read afresh each time, so a tab that has missed
 // another's saves can't go by an old copy.
 import json
-import ./rules/family { Refusal, StoredCat, number_after, why_not_join }
+import ./rules/cats { Refusal, StoredCat, number_after, why_not_join }
 import ./rules/papers { CatId, Number }
 import ./rules/record { Record }
 

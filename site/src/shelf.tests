@@ -1,5 +1,5 @@
 import page { StorageArea }
-import ./rules/family { family_of, read_cat }
+import ./rules/cats { family_of, read_cat }
 import ./rules/papers { Papers }
 import ./rules/room { Room }
 import ./rules/winter { Home, Winter }

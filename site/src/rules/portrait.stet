@@ -41,6 +41,13 @@ pub fn taken_by(day: Day) -> List<Portrait> {
   Portrait.all().filter(portrait => portrait.day() <= day)
 }
 
+pub fn latest_by(day: Day) -> Portrait {
+  claim result.day() <= day
+  claim every portrait: Portrait { if portrait.day() <= day { portrait.day() <= result.day() } }
+
+  taken_by(day).last() else panic("the first is taken as she arrives")
+}
+
 fn Portrait.entries(self, winter: Winter) -> [DiaryEntry] { winter.diary[@since()..@day()] }
 
 pub data Habit { key bedding: Bedding, naps: Int }

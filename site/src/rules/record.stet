@@ -126,16 +126,6 @@ pub fn Record.save_over(self, edit saved: Record?, latest: Number) -> Bool {
   true
 }
 
-// Takes the place of the kitten who was given up, and of no other.
-pub fn Record.save_in_place_of(self, given_up: CatId, edit saved: Record?, latest: Number) -> Bool {
-  claim saved == if result { some(self) } else { old saved }
-  claim result == if old saved is some(earlier) { earlier.id(latest) == given_up }
-
-  if saved is some(earlier) and earlier.id(latest) != given_up { return false }
-  saved = self
-  true
-}
-
 fn Record.continues(self, earlier: Record, latest: Number) -> Bool {
   @id(latest) == earlier.id(latest)
     and @diary.starts_with(earlier.diary)

@@ -1,2 +1,4 @@
 .name { display: flex; gap: 8px; align-items: center; white-space: nowrap }
-input { width: 9rem }
+.name input { width: 9rem }
+
+.question { width: min(30rem, 100vw - 24px); overflow-wrap: anywhere }

@@ -1,9 +1,11 @@
-// Naming the kitten, and starting again with another.
+// Naming the kitten, and raising another.
 import icons { Icon }
 import widgets/dialog
 import widgets/toasts
 import ../clock
+import ../dialogs { Question }
 import ../game
+import ../rules/cats { Refusal }
 
 pub view NameField() {
   <label class="name">
@@ -12,26 +14,57 @@ pub view NameField() {
   </label>
 }
 
-fn ask_to_start_over() {
+fn ask() {
   clock.set_pace(:paused)
-  detail = "{game.name}'s coat and album will be gone, so save any portraits that you want first. The room stays as it is."
-  asked_about = game.winter.id()
-  is_sure = await dialog.confirm(
-    "Raise another kitten?",
-    detail: detail,
-    accept: "Start over",
-    is_destructive: true,
-  )
-  if is_sure and not game.start_over(asked_about) {
-    toasts.show("Another tab has already started over, so this kitten stays.")
+  dialogs.open(:question(Question { cat: game.winter.id(), name: game.name }))
+}
+
+fn explain(refusal: Refusal, name: Str) {
+  why: Text = match refusal {
+    :replaced => "Another tab has already raised another kitten, so nothing has changed."
+    :family_full =>
+      "The family is full, so {name} stays. Find one of them a new home first."
+    :storage_full => "This browser has no room to store {name} in the family, so she stays."
   }
+
+  toasts.show(why, kind: :warning, duration: 15s)
+}
+
+pub view QuestionDialog(question: Question) {
+  var newcomer_name = copy game.typed_name
+
+  fn say_yes() {
+    if game.raise_another(question.cat, @newcomer_name) is some(refusal) {
+      explain(refusal, question.name)
+    }
+
+    dialogs.close()
+  }
+
+  <dialog.AlertDialog class="question" aria-labelledby="question-title" on.close={dialogs.close()}>
+    <form on.submit={say_yes()}>
+      <h2 id="question-title">"Raise another kitten?"</h2>
+      <p>
+        "No. {question.cat.number} {question.name} will move into the family with her album, and her"
+        " winter won't go on. The room stays as it is."
+      </p>
+      <label>
+        "The newcomer's name"
+        <input maxlength="20" autocomplete="off" value={edit @newcomer_name}/>
+      </label>
+      <footer>
+        <button type="button" on.click={dialogs.close()}>"Cancel"</button>
+        <button class="primary">"Raise her"</button>
+      </footer>
+    </form>
+  </dialog.AlertDialog>
 }
 
 pub view StartOver(is_primary: Bool = false) {
   <button
     class.primary={is_primary}
     disabled={game.winter.day() == 0}
-    on.click={await ask_to_start_over()}
+    on.click={ask()}
   >
     <Icon name={icons.rotate_ccw}/>"Raise another kitten"
   </button>

@@ -32,7 +32,7 @@ strong { font: 700 1.05rem var(--font-heading) }
 
 li:nth-child(even) .snapshot { rotate: 1deg }
 li .snapshot:hover { rotate: 0deg; scale: 1.03 }
-.snapshot canvas { margin-bottom: 6px }
+canvas { margin-bottom: 6px }
 .caption { color: #6b5a4c; line-height: 1.25 }
 
 .waiting {

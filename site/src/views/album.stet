@@ -5,6 +5,7 @@ import ../dialogs
 import ../game
 import ../paint/portraits { paint_snapshot, snapshot_height, snapshot_width }
 import ../rules/portrait { Portrait }
+import ../rules/winter { Winter }
 
 pub view Album() {
   <section class="album" aria-labelledby="album-title">
@@ -31,24 +32,30 @@ pub view Album() {
 }
 
 view Snapshot(portrait: Portrait) {
-  fn paint(canvas: HTMLCanvasElement) {
-    if canvas.get_context("2d") is some(pen) { paint_snapshot(pen, portrait, game.winter) }
-  }
-
   <button
     class="plain snapshot"
     aria-label="Open the {portrait.title()} portrait"
     on.click={dialogs.open(:portrait(portrait))}
   >
-    <canvas
-      width={snapshot_width}
-      height={snapshot_height}
-      aria-hidden="true"
-      on.mount={paint(element)}
-    ></canvas>
+    <Thumbnail portrait={portrait} winter={game.winter}/>
     <strong>{portrait.title()}</strong>
     <small class="caption">{portrait.caption(game.winter)}</small>
   </button>
+}
+
+// It's painted just once, since a portrait never changes.
+pub view Thumbnail(portrait: Portrait, winter: Winter) {
+  fn paint(canvas: HTMLCanvasElement) {
+    if canvas.get_context("2d") is some(pen) { paint_snapshot(pen, portrait, winter) }
+  }
+
+  <canvas
+    key={(winter.id(), portrait)}
+    width={snapshot_width}
+    height={snapshot_height}
+    aria-hidden="true"
+    on.mount={paint(element)}
+  ></canvas>
 }
 
 view EmptyFrame(portrait: Portrait) {

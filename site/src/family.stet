@@ -1,0 +1,34 @@
+// The cats who were raised before the present kitten. They're the same in every tab.
+import storage
+import ./game
+import ./rules/cats { Cat, family_of, read_cat }
+import ./rules/papers { Number }
+import ./shelf
+
+// `cat` is none if the text can't be read.
+data Loaded { text: Text, cat: Cat? }
+
+var loaded = load(Map())
+
+live other_tabs = storage.watch(shelf.family_prefix, on.outside_change: read_again())
+
+// The newest is first.
+pub live numbers = family_of(@loaded.keys(), game.winter.papers.number)
+
+pub fn cat(number: Number) -> Cat? { try (try @loaded.get(number)).cat }
+
+pub fn read_again() { @loaded = load(replace(edit @loaded, Map())) }
+
+// A whole winter is slow to read, so that's only done for a text that's new.
+fn load(take earlier: Map<Number, Loaded>) -> Map<Number, Loaded> {
+  var found = Map<Number, Loaded>()
+  for number in shelf.stored_numbers() {
+    text = shelf.text_of(number) else continue
+    found[number] = match take earlier.swap_remove(number) {
+      some(known) if known.text == text => known
+      else => Loaded { cat: read_cat(number, text), text }
+    }
+  }
+
+  found
+}
