@@ -30,6 +30,10 @@ claim never uses Winter.new except [game.restored, game.raise_another]
 claim never uses game.raise_another except [adoption.QuestionDialog]
 claim never uses shelf.hand_over except [game.raise_another]
 
+// A cat only leaves after a yes. `hand_over` claims that it removes nothing but its own spare copy.
+claim before family.find_new_home(_) { dialog.confirm returned true }
+claim never uses shelf.remove except [family.find_new_home, shelf.hand_over]
+
 // Nothing else makes a record to save. `is_saved` only compares one, and returns a Bool.
 claim never uses Record.of except [game.save, game.raise_another, game.is_saved]
 

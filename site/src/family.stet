@@ -1,8 +1,9 @@
 // The cats who were raised before the present kitten. They're the same in every tab.
 import storage
+import widgets/toasts
 import ./game
-import ./rules/cats { Cat, family_of, read_cat }
-import ./rules/papers { Number }
+import ./rules/cats { Cat, family_of, read_cat, read_name }
+import ./rules/papers { Number, title_of }
 import ./shelf
 
 // `cat` is none if the text can't be read.
@@ -16,6 +17,20 @@ live other_tabs = storage.watch(shelf.family_prefix, on.outside_change: read_aga
 pub live numbers = family_of(@loaded.keys(), game.winter.papers.number)
 
 pub fn cat(number: Number) -> Cat? { try (try @loaded.get(number)).cat }
+
+pub fn title(number: Number) -> Text {
+  found = @loaded.get(number) else return "No. {number}"
+  title_of(number, found.cat?.name else read_name(found.text) else return "No. {number}")
+}
+
+// A number is never used again, so this can't remove any other cat, whatever the tab has missed.
+pub fn find_new_home(number: Number) {
+  if not shelf.remove(number) {
+    toasts.show("This browser wouldn't let her go, so she stays.", kind: :error)
+  }
+
+  read_again()
+}
 
 pub fn read_again() { @loaded = load(replace(edit @loaded, Map())) }
 

@@ -59,6 +59,10 @@ task keep_first_kitten {
 task warn_of_unreadable_save {
   run while @saved_winter.is_unreadable
 
+  warn()
+}
+
+fn warn() {
   toasts.show(
     "The saved kitten couldn't be read, so this is a new one.",
     kind: :warning,
@@ -82,6 +86,15 @@ fn follow_other_tab() {
 fn save(later: Winter) -> Bool {
   (record, number) = (Record.of(later), later.papers.number)
   latest = shelf.latest_number() else 1
+
+  // A slot keeps its last value when its text is damaged, and she may have joined the family since.
+  @saved_winter.read_again()
+  if @saved_winter.is_unreadable and number < latest {
+    warn()
+    @saved_winter.set(none)
+    follow_other_tab()
+  }
+
   is_accepted = @saved_winter.change(it => record.save_over(edit it, latest))
   if is_accepted and not @saved_winter.has_failed { shelf.note_arrival(number) }
   is_accepted

@@ -1,5 +1,6 @@
 import json
 import test_tabs { BrowserTab, TestColor, css, open_blank_tab, role, wait }
+import ./rules/cats { StoredCat }
 import ./rules/papers { Number, Papers }
 import ./rules/record { Record }
 import ./rules/room { Room }
@@ -103,4 +104,32 @@ pub fn live_days(tab: BrowserTab, days: Int) {
   tab.click(css(".play"))
   wait(3s * days + 500ms)
   tab.click("Pause")
+}
+
+pub fn store_cat(tab: BrowserTab, name: Str, winter: Winter) {
+  text = json.encode(StoredCat { name, record: Record.of(winter) })
+  tab.store(:local, "family/{winter.papers.number}", text)
+}
+
+// No. 1 is Mochi, No. 2 is Tofu and No. 3 is Bean. The last of them is the present kitten.
+pub fn open_with(winters: [Winter]) -> BrowserTab {
+  tab = open_blank_tab()
+  tab.set_frame_rate(1)
+  for i, winter in winters {
+    name = ["Mochi", "Tofu", "Bean"].get(i) else "Pip"
+    if i + 1 < winters.size {
+      store_cat(tab, name, winter)
+    } else {
+      tab.store(:local, "winter", json.encode(Record.of(winter)))
+      tab.store(:local, "name", json.encode(Text(name)))
+    }
+  }
+
+  tab.visit("/")
+  tab
+}
+
+pub fn send_away(tab: BrowserTab, title: Str) {
+  tab.click("Find her a new home: {title}")
+  tab.click("Yes, she can go")
 }

@@ -51,6 +51,12 @@ pub fn read_cat(number: Number, text: Str) -> Cat? {
   Cat { name: stored.name, winter: stored.record.winter(latest: number) }
 }
 
+data Named { name: Text }
+Named is Json
+
+// Her name can often be read even when her winter can't.
+pub fn read_name(text: Str) -> Text? { json.try_decode<Named>(text)?.name }
+
 pub proof fn a_stored_cat_comes_back(name: Text, winter: Winter) {
   claim read_cat(winter.papers.number, json.encode(StoredCat { name, record: Record.of(winter) }))
     == Cat { name, winter }

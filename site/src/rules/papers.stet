@@ -5,6 +5,8 @@ import ./weather { Seed }
 // Cats are numbered as they arrive.
 pub type Number = Int where it >= 1
 
+pub fn title_of(number: Number, name: Str) -> Text { "No. {number} {name}" }
+
 pub data Papers { number: Number }
 pub Papers is Json
 

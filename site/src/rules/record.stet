@@ -109,6 +109,7 @@ pub fn Record.winter(self, latest: Number = 1) -> Winter {
 }
 
 // Takes the place of what's saved, unless that has another kitten or a day that this one lacks.
+// Nor does a cat come back in place of a later kitten whose save is damaged.
 pub fn Record.save_over(self, edit saved: Record?, latest: Number) -> Bool {
   claim saved == if result { some(self) } else { old saved }
   claim if old saved is some(earlier) {
@@ -117,10 +118,11 @@ pub fn Record.save_over(self, edit saved: Record?, latest: Number) -> Bool {
         @hairs.get(day) == hairs and @diary.get(day) == earlier.diary[day]
       })
   } else {
-    result
+    result == (@id(latest).number >= latest)
   }
 
   if saved is some(earlier) and not @continues(earlier, latest) { return false }
+  if saved is none and @id(latest).number < latest { return false }
 
   saved = self
   true

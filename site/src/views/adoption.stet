@@ -4,8 +4,10 @@ import widgets/dialog
 import widgets/toasts
 import ../clock
 import ../dialogs { Question }
+import ../family
 import ../game
-import ../rules/cats { Refusal }
+import ../rules/cats { Refusal, most_in_family }
+import ../rules/papers { title_of }
 
 pub view NameField() {
   <label class="name">
@@ -16,6 +18,8 @@ pub view NameField() {
 
 fn ask() {
   clock.set_pace(:paused)
+  family.read_again()
+  if family.numbers.size >= most_in_family { return explain(:family_full, game.name) }
   dialogs.open(:question(Question { cat: game.winter.id(), name: game.name }))
 }
 
@@ -45,7 +49,7 @@ pub view QuestionDialog(question: Question) {
     <form on.submit={say_yes()}>
       <h2 id="question-title">"Raise another kitten?"</h2>
       <p>
-        "No. {question.cat.number} {question.name} will move into the family with her album, and her"
+        "{title_of(question.cat.number, question.name)} will move into the family with her album, and her"
         " winter won't go on. The room stays as it is."
       </p>
       <label>

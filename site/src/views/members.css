@@ -8,9 +8,10 @@ ul {
   margin: 0;
   padding: 0;
   list-style: none;
+  outline: none;
 }
 
-li { display: grid; grid-template-rows: 1fr auto; gap: 4px; margin: 0 }
+li { display: grid; grid-template-columns: minmax(0, 1fr); grid-template-rows: 1fr auto; gap: 4px; margin: 0 }
 strong { font: 700 1.05rem var(--font-heading); overflow-wrap: anywhere }
 
 .member {
@@ -27,3 +28,4 @@ strong { font: 700 1.05rem var(--font-heading); overflow-wrap: anywhere }
 }
 
 small { color: var(--muted-foreground) }
+.damaged { align-content: center; min-height: 110px; border: 2px dashed var(--warning) }

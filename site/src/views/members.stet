@@ -1,7 +1,10 @@
 // The row of cats who have been raised.
+import widgets/dialog
 import ./album { Thumbnail }
+import ../clock
 import ../family
 import ../rules/cats { Cat, most_in_family }
+import ../rules/papers { Number, title_of }
 import ../rules/portrait { latest_by }
 
 pub view Family() {
@@ -16,18 +19,54 @@ pub view Family() {
         }
       </p>
     </hgroup>
-    <ul>
+    <ul tabindex="-1">
       for number in family.numbers {
-        <li>if family.cat(number) is some(cat) { <Member cat={cat}/> }</li>
+        <Place number={number}/>
       }
     </ul>
   </section>
 }
 
+view Place(number: Number) {
+  live cat = family.cat(number)
+  live title = family.title(number)
+
+  var is_asking = false
+
+  // As a task, this takes its question away if she leaves in another tab.
+  task ask_about_new_home {
+    run while @is_asking
+
+    clock.set_pace(:paused)
+    is_sure = await dialog.confirm(
+      "Find {@title} a new home?",
+      detail: "Her coat and album will be gone for good, so save any portraits that you want first.",
+      accept: "Yes, she can go",
+      is_destructive: true,
+    )
+    if is_sure { family.find_new_home(number) }
+    @is_asking = false
+  }
+
+  <li>
+    if @cat is some(cat) {
+      <Member cat={cat}/>
+    } else {
+      <div class="member damaged" role="alert">
+        <strong>{@title}</strong>
+        <small>"Her save couldn't be read. Its text is kept."</small>
+      </div>
+    }
+    <button class="small ghost" aria-label="Find her a new home: {@title}" on.click={@is_asking = true}>
+      "Find her a new home"
+    </button>
+  </li>
+}
+
 view Member(cat: Cat) {
   <div class="member">
     <Thumbnail portrait={latest_by(cat.winter.day())} winter={cat.winter}/>
-    <strong>"No. {cat.winter.papers.number} {cat.name}"</strong>
+    <strong>{title_of(cat.winter.papers.number, cat.name)}</strong>
     <small>{cat.winter.day().with_noun("day", "days")}</small>
   </div>
 }
