@@ -1,9 +1,12 @@
+import json
 import test_tabs { BrowserTab, css, open_blank_tab, wait }
 import ./helpers {
   send_away, live_days, open_with, store_cat, lived, open_after, open_page, raise_another,
   saved_after, saved_in, text_of, without_papers,
 }
+import ./rules/cats { StoredCat }
 import ./rules/papers { Papers }
+import ./rules/record { Record }
 import ./rules/winter { Winter }
 
 with test_tabs
@@ -22,6 +25,7 @@ test "raising another kitten moves this one into the family, in every tab" {
   first.click("Raise another kitten")
   expect first.has_text(css("dialog"), "No. 1 Mochi will move into the family")
   expect first.value("The newcomer's name") == "Mochi"
+  expect first.is_checked("A new winter")
   first.type("The newcomer's name", "Tofu")
   first.click("Cancel")
   expect first.is_visible("Mochi's first winter") and family_in(first) == []
@@ -153,4 +157,59 @@ test "a damaged kitten's place goes to a new number, and not to a cat that a sta
   expect text_of(tab, ".papers") == "No. 3" and family_in(tab) == ["No. 1 Mochi 2 days"]
   expect tab.is_visible("The saved kitten couldn't be read, so this is a new one.")
   expect saved_in(tab).papers.number == 3 and tab.stored(:local, "winter.unread") == "not a kitten"
+}
+
+test "a littermate of a cat in the family has her days, and says so even once she has gone" {
+  set_time_limit(120s)
+  tab = open_with([lived(2, seed: 8), lived(1, number: 2)])
+  raise_another(tab, "Bean", littermate: "No. 1 Mochi")
+  live_days(tab, 2)
+  expect (saved_in(tab).coat, saved_in(tab).diary)
+    == (lived(2, seed: 8).coat, lived(2, seed: 8).diary)
+  send_away(tab, "No. 1 Mochi")
+  tab.reload()
+  expect text_of(tab, ".papers") == "No. 3, who shares the winter of No. 1 Mochi"
+}
+
+test "a yes to the winter of a cat who has just gone asks for another" {
+  tab = open_with([lived(1, seed: 8), lived(1, number: 2)])
+  tab.click("Raise another kitten")
+  tab.click("The same winter as No. 1 Mochi")
+  tab.store(:local, "family/1", none, is_heard: each(true, false))
+  tab.click("Raise her")
+  expect tab.is_visible("That cat has gone to a new home, so choose another winter.")
+  expect text_of(tab, ".papers") == "No. 2" and tab.count(css("dialog input[type=radio]")) == 2
+}
+
+test "when two tabs ask about one kitten, the second yes changes nothing" {
+  set_time_limit(120s)
+  (first, second) = (open_after(2, frame_rate: 1), open_page(frame_rate: 1))
+  second.click("Raise another kitten")
+  second.type("The newcomer's name", "Bean")
+  raise_another(first, "Tofu", littermate: "No. 1 Mochi")
+  live_days(first, 5)
+  second.click("Raise her")
+  expect second.is_visible("Another tab has already raised another kitten, so nothing has changed.")
+  for tab in [first, second] {
+    expect family_in(tab) == ["No. 1 Mochi 2 days"] and text_of(tab, ".date") == "October 6"
+    expect tab.is_visible("Tofu's first winter") and saved_in(tab).coat == lived(5).coat
+  }
+}
+
+// Her littermate's days are the same as hers, so only their numbers tell them apart.
+test "a tab that still shows No. 1 can't save a day over her littermate, or move her again" {
+  set_time_limit(120s)
+  tab = open_after(2, frame_rate: 1)
+  mochi = json.encode(StoredCat { name: "Mochi", record: Record.of(lived(2)) })
+  tab.store(:local, "family/1", mochi, is_heard: false)
+  tab.store(:local, "winter", saved_after(1, number: 2), is_heard: false)
+  if each(true, false) {
+    tab.click("Go on")
+    wait(3500ms)
+  } else {
+    raise_another(tab, "Bean")
+  }
+
+  expect saved_in(tab) == lived(1, number: 2) and tab.stored(:local, "family/1") == mochi
+  expect text_of(tab, ".papers") == "No. 2" and family_in(tab) == ["No. 1 Mochi 2 days"]
 }

@@ -5,9 +5,9 @@ import widgets/toasts
 import ./clock
 import ./dialogs
 import ./family
-import ./rules/cats { Refusal }
+import ./rules/cats { Cat, Refusal }
 import ./rules/knitting { Knitting }
-import ./rules/papers { CatId, Number, Papers }
+import ./rules/papers { CatId, Number, Papers, title_of }
 import ./rules/record { Record }
 import ./rules/room { Piece, PieceId, Place, Room, Setting }
 import ./rules/sweater { Pattern, Sweater }
@@ -27,6 +27,15 @@ pub live home = @saved_home.value
 pub live knitting = @saved_knitting.value else Knitting(@home.sweater else Pattern.heart.sweater())
 pub var winter = restored()
 pub live today = @winter.today(@home)
+
+// The present kitten, or one of the family who can be read.
+pub fn cat(number: Number) -> Cat? {
+  if number == @winter.papers.number { Cat { name: @name, winter: @winter } } else { family.cat(number) }
+}
+
+pub fn title(number: Number) -> Text {
+  if number == @winter.papers.number { title_of(number, @name) } else { family.title(number) }
+}
 
 // The kitten who's shown is the one who's saved, unless saving has failed, or she has only just
 // arrived in place of one who can't be read.
@@ -120,12 +129,18 @@ pub fn pass_day() {
 
 // Moves the kitten into the family, or says why she stays. The room stays as it is, but the
 // newcomer arrives without a sweater.
-pub fn raise_another(leaving: CatId, newcomer_name: Str) -> Refusal? {
+pub fn raise_another(leaving: CatId, newcomer_name: Str, littermate: Number?) -> Refusal? {
   // This catches up with another tab, or else saves any days that couldn't be saved before.
   if save(copy @winter) and @saved_winter.has_failed { return :storage_full }
   @saved_name.read_again()
+  family.read_again()
   number = shelf.unused_number(leaving.number)
-  if shelf.hand_over(leaving, @name, Record.of(newborn(number))) is some(refusal) { return refusal }
+  newcomer = match littermate {
+    some(chosen) => cat(chosen)?.new_littermate(number) else return :littermate_gone
+    none => newborn(number)
+  }
+
+  if shelf.hand_over(leaving, @name, Record.of(newcomer)) is some(refusal) { return refusal }
 
   // The page takes her up as any other tab does.
   @saved_winter.read_again()

@@ -94,8 +94,9 @@ pub fn saved_in(tab: BrowserTab) -> Winter {
   json.decode<Record>(text).winter()
 }
 
-pub fn raise_another(tab: BrowserTab, name: Str) {
+pub fn raise_another(tab: BrowserTab, name: Str, littermate: Str? = none) {
   tab.click("Raise another kitten")
+  if littermate is some(title) { tab.click("The same winter as {title}") }
   tab.type("The newcomer's name", name)
   tab.click("Raise her")
 }

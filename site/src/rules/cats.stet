@@ -1,19 +1,41 @@
 // The cats who have been raised. Each is stored under her number, and is never changed.
 import json { Json }
-import ./papers { CatId, Number }
+import ./calendar { Day }
+import ./choice { mood_on }
+import ./papers { CatId, Littermate, Number, Papers }
 import ./record { Record }
-import ./winter { Winter }
+import ./weather { weather_on }
+import ./winter { Home, Winter }
 
 pub const most_in_family = 8
 
 pub data Cat { name: Text, winter: Winter }
 
+pub fn Cat.new_littermate(self, number: Number) -> Winter {
+  claim result.day() == 0 and result.papers.number == number
+  claim result.papers.littermate == Littermate { number: @winter.papers.number, name: @name }
+  claim every day: Day {
+    weather_on(result.seed, day) == weather_on(@winter.seed, day)
+      and mood_on(result.seed, day) == mood_on(@winter.seed, day)
+  }
+
+  littermate = Littermate { number: @winter.papers.number, name: @name }
+  Winter(@winter.seed, papers: Papers { number, littermate })
+}
+
+// Nothing but the room and the sweater can set littermates apart.
+pub proof fn littermates_spend_a_day_alike(one: Winter, other: Winter, home: Home) {
+  require one.seed == other.seed and one.diary == other.diary
+  claim one.today(home) == other.today(home)
+}
+
 // A cat as she's stored, with the name that she had on joining.
 pub data StoredCat { name: Text, record: Record }
 pub StoredCat is Json { is_saved = true }
 
-// Why a kitten didn't join: another has taken her place, or the family or the storage is full.
-pub type Refusal = replaced | family_full | storage_full
+// Why a kitten didn't join: another has taken her place, the family or the storage is full, or the
+// cat whose winter the newcomer was to share has gone.
+pub type Refusal = replaced | family_full | storage_full | littermate_gone
 
 // A kitten is stored before the next takes her place, and is in the family only once that has
 // happened. So wherever the move stops, she's in just one place.

@@ -7,7 +7,7 @@ import ../dialogs { Question }
 import ../family
 import ../game
 import ../rules/cats { Refusal, most_in_family }
-import ../rules/papers { title_of }
+import ../rules/papers { Number, title_of }
 
 pub view NameField() {
   <label class="name">
@@ -29,6 +29,7 @@ fn explain(refusal: Refusal, name: Str) {
     :family_full =>
       "The family is full, so {name} stays. Find one of them a new home first."
     :storage_full => "This browser has no room to store {name} in the family, so she stays."
+    :littermate_gone => "That cat has gone to a new home, so choose another winter."
   }
 
   toasts.show(why, kind: :warning, duration: 15s)
@@ -36,13 +37,12 @@ fn explain(refusal: Refusal, name: Str) {
 
 pub view QuestionDialog(question: Question) {
   var newcomer_name = copy game.typed_name
+  var littermate: Number? = none
 
   fn say_yes() {
-    if game.raise_another(question.cat, @newcomer_name) is some(refusal) {
-      explain(refusal, question.name)
-    }
-
-    dialogs.close()
+    refusal = game.raise_another(question.cat, @newcomer_name, @littermate)
+    if refusal is some(why) { explain(why, question.name) }
+    if refusal != :littermate_gone { dialogs.close() }
   }
 
   <dialog.AlertDialog class="question" aria-labelledby="question-title" on.close={dialogs.close()}>
@@ -56,12 +56,26 @@ pub view QuestionDialog(question: Question) {
         "The newcomer's name"
         <input maxlength="20" autocomplete="off" value={edit @newcomer_name}/>
       </label>
+      <fieldset>
+        <legend>"Her weather and moods"</legend>
+        <Choice chosen={edit @littermate} number={none}>"A new winter"</Choice>
+        for number in [game.winter.papers.number] + family.readable_numbers {
+          <Choice chosen={edit @littermate} number={number}>"The same winter as {game.title(number)}"</Choice>
+        }
+      </fieldset>
       <footer>
         <button type="button" on.click={dialogs.close()}>"Cancel"</button>
         <button class="primary">"Raise her"</button>
       </footer>
     </form>
   </dialog.AlertDialog>
+}
+
+view Choice(edit chosen: Number?, number: Number?, children: view()) {
+  <label>
+    <input type="radio" name="winter" checked={@chosen == number} on.change={@chosen = number}/>
+    <span>children()</span>
+  </label>
 }
 
 pub view StartOver(is_primary: Bool = false) {

@@ -1,5 +1,5 @@
 .album { grid-column: 1 / -1; display: grid; gap: 14px; margin-top: 8px }
-hgroup { margin-inline-end: auto }
+hgroup { margin-inline-end: auto; overflow-wrap: anywhere }
 h2 { font-size: 1.5rem }
 
 ol {

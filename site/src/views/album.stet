@@ -4,6 +4,7 @@ import ./adoption { NameField, StartOver }
 import ../dialogs
 import ../game
 import ../paint/portraits { paint_snapshot, snapshot_height, snapshot_width }
+import ../rules/papers { Papers, title_of }
 import ../rules/portrait { Portrait }
 import ../rules/winter { Winter }
 
@@ -12,7 +13,7 @@ pub view Album() {
     <header class="row">
       <hgroup>
         <h2 id="album-title">"{game.name}'s first winter"</h2>
-        <p class="papers">"No. {game.winter.papers.number}"</p>
+        <PapersLine papers={game.winter.papers}/>
       </hgroup>
       <NameField/>
       if not game.winter.is_over() { <StartOver/> }
@@ -29,6 +30,13 @@ pub view Album() {
       }
     </ol>
   </section>
+}
+
+view PapersLine(papers: Papers) {
+  <p class="papers">
+    "No. {papers.number}"
+    if papers.littermate is some(other) { ", who shares the winter of {title_of(other.number, other.name)}" }
+  </p>
 }
 
 view Snapshot(portrait: Portrait) {
