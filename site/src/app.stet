@@ -53,7 +53,7 @@ view Page() {
       <Toolbar/>
       <Reasons/>
     </div>
-    <CloseUp/>
+    <CloseUp name={game.name} winter={game.winter} warmth={game.today.warmth}/>
     <Album/>
     <Family/>
     if dialogs.current is some(:question(question)) { <QuestionDialog question={question}/> }

@@ -1,8 +1,7 @@
 // The history of one patch of skin: every hair that it has grown, and where she was that day.
-import ../game
 import ../paint/colors { fur_color }
 import ../rules/calendar { date_of }
-import ../rules/coat { Hair, hairs_per_patch }
+import ../rules/coat { Hair, Warmth, hairs_per_patch }
 import ../rules/pigment { degrees }
 import ../rules/skin { Patch, Region, region_of }
 import ../rules/winter { Winter }
@@ -16,11 +15,11 @@ fn story_of(hair: Hair, winter: Winter) -> Text {
   "It grew on {date_of(day)} at {degrees(hair.warmth)}, while she was {where_she_was}."
 }
 
-pub view PatchStory(edit patch: Patch) {
+pub view PatchStory(edit patch: Patch, winter: Winter, warmth: Warmth?, prefix: Literal) {
   // The hair that's being asked about, as its patch and its place in that patch's history.
   var asked: (Patch, Int)? = none
 
-  live history = game.winter.coat.histories[@patch]
+  live history = winter.coat.histories[@patch]
   live shown = match @asked {
     some((asked_patch, age)) if asked_patch == @patch and age < @history.size => age
     else => @history.size - 1
@@ -36,7 +35,7 @@ pub view PatchStory(edit patch: Patch) {
       </select>
     </div>
     <p class="muted">
-      <span id="skin">"Its skin is {degrees(game.today.warmth[@patch])} today."</span>
+      if warmth is some(today) { <span id="{prefix}skin">"Its skin is {degrees(today[@patch])} today."</span> }
       " Click her or use the arrow keys to pick another patch. Drag or hold Shift to turn her."
     </p>
     <div class="hairs" role="group" aria-label="Its hairs, from the oldest to the newest">
@@ -52,11 +51,11 @@ pub view PatchStory(edit patch: Patch) {
         </button>
       }
     </div>
-    <p id="hair">
+    <p id="{prefix}hair" class="told">
       <strong>
         "This hair {if @shown < @shed { "has been shed" } else { "is in her coat" }}. "
       </strong>
-      {story_of(@history[@shown], game.winter)}
+      {story_of(@history[@shown], winter)}
     </p>
   </div>
 }
