@@ -12,6 +12,7 @@ import ./views/almanac { Almanac }
 import ./views/reasons { Reasons }
 import ./views/close_up { CloseUp }
 import ./views/room { RoomPicture }
+import ./views/visit { Visit }
 import ./clock
 import ./family
 import ./game
@@ -56,9 +57,14 @@ view Page() {
     <CloseUp name={game.name} winter={game.winter} warmth={game.today.warmth}/>
     <Album/>
     <Family/>
-    if dialogs.current is some(:question(question)) { <QuestionDialog question={question}/> }
-    if dialogs.current == :knitting { <Knitting/> }
-    if dialogs.current is some(:portrait(portrait)) { <PortraitDialog portrait={portrait}/> }
+    for depth, shown in dialogs.shown key depth {
+      match shown {
+        :knitting(_) => <Knitting/>
+        :question(question) => <QuestionDialog question={question}/>
+        :visit(number) => <Visit key={number} number={number}/>
+        :portrait(sitting) => <PortraitDialog sitting={sitting}/>
+      }
+    }
     <dialog.ConfirmDialog/>
     <toasts.ToastList/>
   </main>

@@ -2,7 +2,8 @@
 import widgets/toasts
 import ./dialogs
 import ./game
-import ./rules/calendar { Month, month_of }
+import ./rules/calendar { month_of }
+import ./rules/portrait { Sitting }
 
 const day_length = 3s
 const hurried_day_length = 200ms
@@ -17,7 +18,7 @@ pub fn set_pace(new_pace: Pace) {
 }
 
 task pass_days {
-  run while @pace != :paused and dialogs.current is none
+  run while @pace != :paused and dialogs.shown.is_empty()
   restart on @pace
 
   loop {
@@ -30,17 +31,18 @@ fn end_day() {
   month = month_of(game.winter.day()) else return set_pace(:paused)
   game.pass_day()
   if game.winter.day() != month.end { return }
+  sitting = Sitting { number: game.winter.papers.number, portrait: :end_of(month) }
   if @pace == :hurrying or game.winter.is_over() {
     @pace = :paused
-    dialogs.open(:portrait(:end_of(month)))
+    dialogs.open(:portrait(sitting))
   } else {
-    announce(month)
+    announce(sitting)
   }
 }
 
-action announce(month: Month) {
+action announce(sitting: Sitting) {
   restart if running
 
-  is_wanted = await toasts.show_with_button("The {month.label} portrait is in her album.", "Look")
-  if is_wanted and month.end <= game.winter.day() { dialogs.open(:portrait(:end_of(month))) }
+  is_wanted = await toasts.show_with_button("The {sitting.portrait.title()} portrait is in her album.", "Look")
+  if is_wanted and game.cat(sitting.number) is some(cat) and sitting.portrait.day() <= cat.winter.day() { dialogs.open(:portrait(sitting)) }
 }

@@ -1,6 +1,7 @@
 // The cats who were raised before the present kitten. They're the same in every tab.
 import storage
 import widgets/toasts
+import ./dialogs
 import ./game
 import ./rules/cats { Cat, family_of, read_cat, read_name }
 import ./rules/papers { Number, title_of }
@@ -34,7 +35,13 @@ pub fn find_new_home(number: Number) {
   read_again()
 }
 
-pub fn read_again() { @loaded = load(replace(edit @loaded, Map())) }
+pub fn read_again() {
+  texts = @loaded.map((number, known) => (number, known.text))
+  @loaded = load(replace(edit @loaded, Map()))
+  for (number, text) in texts {
+    if @loaded.get(number)?.text != text { dialogs.close_views_of(number) }
+  }
+}
 
 // A whole winter is slow to read, so that's only done for a text that's new.
 fn load(take earlier: Map<Number, Loaded>) -> Map<Number, Loaded> {

@@ -87,7 +87,7 @@ fn follow_other_tab() {
   family.read_again()
 
   // A dialog may be showing a kitten or a day that's gone.
-  if @winter.id() != id or @winter.day() < day { dialogs.close_views() }
+  if @winter.id() != id or @winter.day() < day { dialogs.close_views_of(id.number) }
 }
 
 // This tab may have missed another's save, as a frozen one does. Then `change` runs

@@ -134,3 +134,8 @@ pub fn send_away(tab: BrowserTab, title: Str) {
   tab.click("Find her a new home: {title}")
   tab.click("Yes, she can go")
 }
+
+pub fn visit_cat(tab: BrowserTab, title: Str) { tab.click(css(".member", showing: title)) }
+
+// Opens a portrait of the cat who's being visited.
+pub fn open_hers(tab: BrowserTab, month: Str) { tab.click(css(".visit .snapshot", showing: month)) }

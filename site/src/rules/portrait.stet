@@ -3,6 +3,7 @@
 import ./beds { Bedding, Side }
 import ./calendar { Day, Month, winter_days }
 import ./coat { past_shades_are_fixed }
+import ./papers { Number }
 import ./pigment { Shade }
 import ./skin { Region }
 import ./winter { DiaryEntry, Winter, continues }
@@ -11,6 +12,9 @@ import ./winter { DiaryEntry, Winter, continues }
 const noticeable = 4
 
 pub type Portrait = arrival | end_of(Month)
+
+// One cat's portrait.
+pub data Sitting { number: Number, portrait: Portrait }
 
 pub fn Portrait.all() -> List<Portrait> {
   [Portrait.arrival] + Month.all.map(month => Portrait.end_of(month))

@@ -1,5 +1,6 @@
 .album { grid-column: 1 / -1; display: grid; gap: 14px; margin-top: 8px }
-hgroup { margin-inline-end: auto; overflow-wrap: anywhere }
+hgroup { margin-inline-end: auto }
+.papers { overflow-wrap: anywhere }
 h2 { font-size: 1.5rem }
 
 ol {
@@ -11,6 +12,7 @@ ol {
   list-style: none;
 }
 
+ol.closed { grid-template-columns: repeat(auto-fill, minmax(130px, 1fr)) }
 li { display: grid; margin: 0 }
 strong { font: 700 1.05rem var(--font-heading) }
 

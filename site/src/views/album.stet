@@ -5,7 +5,7 @@ import ../dialogs
 import ../game
 import ../paint/portraits { paint_snapshot, snapshot_height, snapshot_width }
 import ../rules/papers { Papers, title_of }
-import ../rules/portrait { Portrait }
+import ../rules/portrait { Portrait, Sitting }
 import ../rules/winter { Winter }
 
 pub view Album() {
@@ -18,36 +18,38 @@ pub view Album() {
       <NameField/>
       if not game.winter.is_over() { <StartOver/> }
     </header>
-    <ol key={game.winter.id()}>
-      for portrait in Portrait.all() key portrait.day() {
-        <li>
-          if portrait.day() <= game.winter.day() {
-            <Snapshot portrait={portrait}/>
-          } else {
-            <EmptyFrame portrait={portrait}/>
-          }
-        </li>
-      }
-    </ol>
+    <Portraits winter={game.winter} is_growing/>
   </section>
 }
 
-view PapersLine(papers: Papers) {
+pub view Portraits(winter: Winter, is_growing: Bool = false) {
+  <ol class.closed={not is_growing}>
+    for portrait in Portrait.all() key portrait.day() {
+      if portrait.day() <= winter.day() {
+        <li><Snapshot portrait={portrait} winter={winter}/></li>
+      } else if is_growing {
+        <li><EmptyFrame portrait={portrait}/></li>
+      }
+    }
+  </ol>
+}
+
+pub view PapersLine(papers: Papers) {
   <p class="papers">
     "No. {papers.number}"
     if papers.littermate is some(other) { ", who shares the winter of {title_of(other.number, other.name)}" }
   </p>
 }
 
-view Snapshot(portrait: Portrait) {
+view Snapshot(portrait: Portrait, winter: Winter) {
   <button
     class="plain snapshot"
     aria-label="Open the {portrait.title()} portrait"
-    on.click={dialogs.open(:portrait(portrait))}
+    on.click={dialogs.open_on_top(:portrait(Sitting { number: winter.papers.number, portrait }))}
   >
-    <Thumbnail portrait={portrait} winter={game.winter}/>
+    <Thumbnail portrait={portrait} winter={winter}/>
     <strong>{portrait.title()}</strong>
-    <small class="caption">{portrait.caption(game.winter)}</small>
+    <small class="caption">{portrait.caption(winter)}</small>
   </button>
 }
 

@@ -2,6 +2,7 @@
 import widgets/dialog
 import ./album { Thumbnail }
 import ../clock
+import ../dialogs
 import ../family
 import ../rules/cats { Cat, most_in_family }
 import ../rules/papers { Number, title_of }
@@ -64,9 +65,11 @@ view Place(number: Number) {
 }
 
 view Member(cat: Cat) {
-  <div class="member">
+  number = cat.winter.papers.number
+
+  <button class="plain member" on.click={dialogs.open(:visit(number))}>
     <Thumbnail portrait={latest_by(cat.winter.day())} winter={cat.winter}/>
-    <strong>{title_of(cat.winter.papers.number, cat.name)}</strong>
+    <strong>{title_of(number, cat.name)}</strong>
     <small>{cat.winter.day().with_noun("day", "days")}</small>
-  </div>
+  </button>
 }

@@ -6,17 +6,25 @@ import widgets/toasts
 import ../dialogs
 import ../game
 import ../paint/portraits { paint_print, print_height, print_width }
-import ../rules/portrait { Portrait, taken_by }
+import ../rules/cats { Cat }
+import ../rules/portrait { Portrait, Sitting, taken_by }
+import ../rules/winter { Winter }
 import ./shades { Shades }
 
-fn download(portrait: Portrait) {
+fn download(portrait: Portrait, name: Text) {
   picture = await document.element("canvas#print").blob("image/png")
     else return toasts.show("This browser couldn't save the picture.", kind: :error)
-  Files.download(File([picture], "{game.name} - {portrait.title()}.png", type: "image/png"))
+  Files.download(File([picture], "{name} - {portrait.title()}.png", type: "image/png"))
 }
 
-pub view PortraitDialog(portrait: Portrait) {
-  live taken = taken_by(game.winter.day())
+pub view PortraitDialog(sitting: Sitting) {
+  live cat = game.cat(sitting.number)
+
+  if @cat is some(cat) { <Print key={sitting.number} cat={cat} portrait={sitting.portrait}/> }
+}
+
+view Print(cat: Cat, portrait: Portrait) {
+  live taken = taken_by(cat.winter.day())
   live earlier = @taken.last_where(other => other.day() < portrait.day())
   live later = @taken.first_where(other => other.day() > portrait.day())
 
@@ -25,11 +33,11 @@ pub view PortraitDialog(portrait: Portrait) {
 
     await next_draw()
     pen = document.element("canvas#print").get_context("2d") else return
-    paint_print(pen, portrait, game.winter, game.name)
+    paint_print(pen, portrait, cat.winter, cat.name)
   }
 
   fn show(other: Portrait?) {
-    if other is some(shown) { dialogs.open(:portrait(shown)) }
+    if other is some(shown) { dialogs.change_to(:portrait(Sitting { number: cat.winter.papers.number, portrait: shown })) }
   }
 
   <dialog.Dialog class="portrait" aria-labelledby="portrait-title" on.close={dialogs.close()}>
@@ -51,7 +59,7 @@ pub view PortraitDialog(portrait: Portrait) {
       >
         <Icon name={icons.chevron_right}/>
       </button>
-      <button on.click={await download(portrait)}><Icon name={icons.download}/>"Save"</button>
+      <button on.click={await download(portrait, cat.name)}><Icon name={icons.download}/>"Save"</button>
       <button class="primary" autofocus on.click={dialogs.close()}>"Close"</button>
     </header>
     <canvas
@@ -59,29 +67,29 @@ pub view PortraitDialog(portrait: Portrait) {
       width={print_width}
       height={print_height}
       role="img"
-      aria-label="{game.name} from both sides and from the front"
+      aria-label="{cat.name} from both sides and from the front"
     ></canvas>
     <div class="notes">
       <div>
         <h3>"What her coat says"</h3>
-        for remark in portrait.remarks(game.winter) { <p class="remark">{remark}</p> }
+        for remark in portrait.remarks(cat.winter) { <p class="remark">{remark}</p> }
       </div>
-      if portrait != :arrival { <Habits portrait={portrait}/> }
+      if portrait != :arrival { <Habits portrait={portrait} winter={cat.winter}/> }
     </div>
     <details>
       <summary>"Region by region"</summary>
-      <Shades portrait={portrait}/>
+      <Shades portrait={portrait} winter={cat.winter}/>
     </details>
   </dialog.Dialog>
 }
 
-view Habits(portrait: Portrait) {
+view Habits(portrait: Portrait, winter: Winter) {
   days = portrait.day() - portrait.since()
 
   <div>
     <h3>"Where she slept"</h3>
     <ul>
-      for habit in portrait.habits(game.winter) {
+      for habit in portrait.habits(winter) {
         <li class="habit">
           <span>{habit.bedding.label}</span>
           <span><span class="bar" style.width="{100 * habit.naps / days}%"></span></span>

@@ -1,21 +1,21 @@
 // The shade of every region in a portrait.
 import fields { Fields }
 import extra/data_table
-import ../game
 import ../paint/colors { fur_color }
 import ../rules/pigment { Shade }
 import ../rules/portrait { Portrait }
 import ../rules/skin { Region }
+import ../rules/winter { Winter }
 import ./swatch { Swatch }
 
 data Row { region: Text, shade: Shade, change: Int }
 Row is Fields
 
-pub view Shades(portrait: Portrait) {
+pub view Shades(portrait: Portrait, winter: Winter) {
   live rows = Region.all.map(region => Row {
     region: region.label,
-    shade: portrait.shade(game.winter, region),
-    change: portrait.change(game.winter, region),
+    shade: portrait.shade(winter, region),
+    change: portrait.change(winter, region),
   })
 
   live columns = [

@@ -29,7 +29,7 @@ pub view Toolbar() {
           <Icon name={icons.plus}/>{kind.label}
         </button>
       }
-      <button class="small end" on.click={dialogs.open(:knitting)}>
+      <button class="small end" on.click={dialogs.open(:knitting(game.winter.papers.number))}>
         <Icon name={icons.shirt}/>
         if game.home.sweater is none { "Knit her a sweater" } else { "Change her sweater" }
       </button>
