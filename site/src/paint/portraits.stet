@@ -14,6 +14,14 @@ pub const snapshot_width = 360.0
 pub const snapshot_height = 480.0
 pub const print_width = 1800.0
 pub const print_height = 800.0
+pub const likeness_width = 680.0
+pub const likeness_height = 570.0
+
+pub table Angle | label: Str | posture: Posture | turn: F64 | middle: F64 {
+  right | "her right side" | :standing | 0.0 | 360.0
+  left | "her left side" | :standing | 180.0 | 320.0
+  front | "from the front" | :sitting | 76.0 | 350.0
+}
 
 const serif = `"Iowan Old Style", "Palatino Linotype", Palatino, Georgia, serif`
 
@@ -32,6 +40,11 @@ pub fn paint_snapshot(pen: Pen, portrait: Portrait, winter: Winter) {
   paint_backcloth(pen, snapshot_width, snapshot_height)
   paint_view(pen, tufts, :standing, 180.0, Point { x: 174.0, y: 232.0 }, 6.4)
   paint_view(pen, tufts, :standing, 0.0, Point { x: 186.0, y: 454.0 }, 6.4)
+}
+
+pub fn paint_likeness(pen: Pen, tufts: List<Tuft>, angle: Angle) {
+  paint_backcloth(pen, likeness_width, likeness_height)
+  paint_view(pen, tufts, angle.posture, angle.turn, Point { x: angle.middle, y: 520.0 }, 14.5)
 }
 
 // The large picture has its words on it, so that it can be saved and shown to someone.

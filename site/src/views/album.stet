@@ -37,7 +37,9 @@ pub view Portraits(winter: Winter, is_growing: Bool = false) {
 pub view PapersLine(papers: Papers) {
   <p class="papers">
     "No. {papers.number}"
-    if papers.littermate is some(other) { ", who shares the winter of {title_of(other.number, other.name)}" }
+    if papers.littermate is some(other) {
+      ", who shares the winter of {title_of(other.number, other.name)}"
+    }
   </p>
 }
 

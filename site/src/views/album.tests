@@ -1,5 +1,5 @@
 import test_tabs { BrowserTab, TestColor, becomes_true, css, wait }
-import ../helpers { hurry_to_portrait, open_page, take_away, text_of }
+import ../helpers { hurry_to_portrait, open_after, open_page, take_away, text_of }
 
 with test_tabs
 
@@ -95,4 +95,22 @@ test "each snapshot shows the coat of its own day, even after a reload" {
   tab.reload()
   expect tail_in_snapshot(tab, 1).r > 200 and tail_in_snapshot(tab, 2).r < 160
   expect tail_in_snapshot(tab, 2).r > tail_in_snapshot(tab, 2).b
+}
+
+test "on a phone a portrait has large pictures and readable words, and saves as it does elsewhere" {
+  set_time_limit(120s)
+  tab = open_after(31, frame_rate: 1)
+  tab.click("Open the October portrait")
+  tab.click("Save")
+  tab.resize(390, 800)
+  expect becomes_true(5s, () => tab.count(css("#print")) == 0)
+  expect text_of(tab, "figcaption") == "her right side | her left side | from the front"
+  expect tab.bounding_boxes(css("figcaption")).all(box => box.height >= 18.0)
+  expect tab.bounding_boxes(css("figure canvas")).all(box => box.width >= 300.0)
+  october = tab.color_at(css(".seen-right canvas"), 150.0, 140.0)
+  tab.click("Save")
+  expect becomes_true(5s, () => tab.downloads().size == 2)
+  expect tab.downloads()[0].body == tab.downloads()[1].body
+  tab.click("Earlier portrait")
+  expect tab.color_at(css(".seen-right canvas"), 150.0, 140.0).b > october.b + 20
 }

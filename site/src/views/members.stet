@@ -58,7 +58,7 @@ view Place(number: Number) {
         <small>"Her save couldn't be read. Its text is kept."</small>
       </div>
     }
-    <button class="small ghost" aria-label="Find her a new home: {@title}" on.click={@is_asking = true}>
+    <button class="small" aria-label="Find her a new home: {@title}" on.click={@is_asking = true}>
       "Find her a new home"
     </button>
   </li>

@@ -1,6 +1,6 @@
 .portrait { width: min(64rem, 100vw - 24px); max-width: none }
-canvas { margin-block: 12px; border-radius: 8px }
-h3 { margin: 0 0 6px; font: 700 1.05rem var(--font-heading) }
+.picture { margin-block: 12px; border-radius: 8px }
+h3 { margin: 0 0 6px; font: 700 1.05rem var(--font-heading); overflow-wrap: anywhere }
 .remark { margin: 0 0 4px }
 .notes { display: grid; grid-template-columns: repeat(auto-fit, minmax(16rem, 1fr)); gap: 12px 32px; margin-bottom: 12px }
 

@@ -5,16 +5,26 @@ import widgets/dialog
 import widgets/toasts
 import ../dialogs
 import ../game
-import ../paint/portraits { paint_print, print_height, print_width }
+import ../paint/looks
+import ../paint/portraits { Angle, paint_print, print_height, print_width }
 import ../rules/cats { Cat }
 import ../rules/portrait { Portrait, Sitting, taken_by }
 import ../rules/winter { Winter }
+import ./likeness { Likeness }
 import ./shades { Shades }
 
-fn download(portrait: Portrait, name: Text) {
-  picture = await document.element("canvas#print").blob("image/png")
+// Below this width, the words on the print are too small to read.
+const narrow = "(max-width: 760px)"
+
+fn download(portrait: Portrait, cat: Cat) {
+  sheet = document.create_element("canvas")
+  sheet.width = print_width.to_int_clamped()
+  sheet.height = print_height.to_int_clamped()
+  if sheet.get_context("2d") is some(pen) { paint_print(pen, portrait, cat.winter, cat.name) }
+  file_name = "{cat.name} - {portrait.title()}.png"
+  picture = await sheet.blob("image/png")
     else return toasts.show("This browser couldn't save the picture.", kind: :error)
-  Files.download(File([picture], "{name} - {portrait.title()}.png", type: "image/png"))
+  Files.download(File([picture], file_name, type: "image/png"))
 }
 
 pub view PortraitDialog(sitting: Sitting) {
@@ -27,14 +37,6 @@ view Print(cat: Cat, portrait: Portrait) {
   live taken = taken_by(cat.winter.day())
   live earlier = @taken.last_where(other => other.day() < portrait.day())
   live later = @taken.first_where(other => other.day() > portrait.day())
-
-  task paint {
-    restart on portrait
-
-    await next_draw()
-    pen = document.element("canvas#print").get_context("2d") else return
-    paint_print(pen, portrait, cat.winter, cat.name)
-  }
 
   fn show(other: Portrait?) {
     if other is some(shown) { dialogs.change_to(:portrait(Sitting { number: cat.winter.papers.number, portrait: shown })) }
@@ -59,16 +61,10 @@ view Print(cat: Cat, portrait: Portrait) {
       >
         <Icon name={icons.chevron_right}/>
       </button>
-      <button on.click={await download(portrait, cat.name)}><Icon name={icons.download}/>"Save"</button>
+      <button on.click={await download(portrait, cat)}><Icon name={icons.download}/>"Save"</button>
       <button class="primary" autofocus on.click={dialogs.close()}>"Close"</button>
     </header>
-    <canvas
-      id="print"
-      width={print_width}
-      height={print_height}
-      role="img"
-      aria-label="{cat.name} from both sides and from the front"
-    ></canvas>
+    <Picture key={portrait} cat={cat} portrait={portrait}/>
     <div class="notes">
       <div>
         <h3>"What her coat says"</h3>
@@ -81,6 +77,40 @@ view Print(cat: Cat, portrait: Portrait) {
       <Shades portrait={portrait} winter={cat.winter}/>
     </details>
   </dialog.Dialog>
+}
+
+view Picture(cat: Cat, portrait: Portrait) {
+  var is_narrow = Window.matches_media(narrow)
+
+  live tufts = looks.fur(cat.winter.coat, portrait.day())
+
+  task follow_width {
+    loop {
+      await Window.wait_for(["resize"])
+      @is_narrow = Window.matches_media(narrow)
+    }
+  }
+
+  fn paint(canvas: HTMLCanvasElement) {
+    if canvas.get_context("2d") is some(pen) { paint_print(pen, portrait, cat.winter, cat.name) }
+  }
+
+  if @is_narrow {
+    <div class="picture">
+      <h3>"{cat.name} · {portrait.title()}"</h3>
+      <Likeness tufts={@tufts} angles={Angle.all} subject={cat.name}/>
+    </div>
+  } else {
+    <canvas
+      id="print"
+      class="picture"
+      width={print_width}
+      height={print_height}
+      role="img"
+      aria-label="{cat.name} from both sides and from the front"
+      on.mount={paint(element)}
+    ></canvas>
+  }
 }
 
 view Habits(portrait: Portrait, winter: Winter) {
