@@ -63,3 +63,9 @@ h2 { font: 700 1.25rem/1.25 var(--font-heading); overflow-wrap: anywhere }
   .home { display: contents }
   .reasons, .album, .family { order: 1 }
 }
+
+/* A table's columns close up, so that its last numbers aren't out of sight on a phone. */
+@media (max-width: 560px) {
+  dialog table { min-width: 0; table-layout: auto }
+  dialog :is(th, td) { width: auto; min-width: 0; padding-inline: 6px }
+}

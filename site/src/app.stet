@@ -12,6 +12,7 @@ import ./views/almanac { Almanac }
 import ./views/reasons { Reasons }
 import ./views/close_up { CloseUp }
 import ./views/room { RoomPicture }
+import ./views/comparing { ComparisonDialog }
 import ./views/visit { Visit }
 import ./clock
 import ./family
@@ -63,6 +64,7 @@ view Page() {
         :question(question) => <QuestionDialog question={question}/>
         :visit(number) => <Visit key={number} number={number}/>
         :portrait(sitting) => <PortraitDialog sitting={sitting}/>
+        :comparison(first, second) => <ComparisonDialog first={first} second={second}/>
       }
     }
     <dialog.ConfirmDialog/>

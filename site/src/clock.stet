@@ -43,6 +43,13 @@ fn end_day() {
 action announce(sitting: Sitting) {
   restart if running
 
-  is_wanted = await toasts.show_with_button("The {sitting.portrait.title()} portrait is in her album.", "Look")
-  if is_wanted and game.cat(sitting.number) is some(cat) and sitting.portrait.day() <= cat.winter.day() { dialogs.open(:portrait(sitting)) }
+  is_wanted = await toasts.show_with_button(
+    "The {sitting.portrait.title()} portrait is in her album.",
+    "Look",
+  )
+  if is_wanted
+      and game.cat(sitting.number) is some(cat)
+      and sitting.portrait.day() <= cat.winter.day() {
+    dialogs.open(:portrait(sitting))
+  }
 }

@@ -5,7 +5,12 @@ import ./rules/portrait { Sitting }
 // Whether to move this kitten into the family, and raise another.
 pub data Question { cat: CatId, name: Text }
 
-pub type Dialog = knitting(Number) | question(Question) | visit(Number) | portrait(Sitting)
+pub type Dialog =
+  | knitting(Number)
+  | question(Question)
+  | visit(Number)
+  | portrait(Sitting)
+  | comparison(first: Sitting, second: Sitting)
 
 // Each is on top of those before it.
 pub var shown: List<Dialog> = []
@@ -25,6 +30,7 @@ fn Dialog.shows(self, number: Number) -> Bool {
   match self {
     :knitting(cat) | :visit(cat) => cat == number
     :portrait(sitting) => sitting.number == number
+    :comparison(first, second) => first.number == number or second.number == number
 
     // It stays, so that a yes to it can be told why it does nothing.
     :question(_) => false

@@ -17,7 +17,7 @@ live other_tabs = storage.watch(shelf.family_prefix, on.outside_change: read_aga
 // The newest is first.
 pub live numbers = family_of(@loaded.keys(), game.winter.papers.number)
 
-pub live readable_numbers = @numbers.filter(number => cat(number) is not none)
+pub live readable_numbers = @numbers.filter(number => @loaded[number].cat is not none)
 
 pub fn cat(number: Number) -> Cat? { try (try @loaded.get(number)).cat }
 

@@ -28,9 +28,16 @@ pub live knitting = @saved_knitting.value else Knitting(@home.sweater else Patte
 pub var winter = restored()
 pub live today = @winter.today(@home)
 
+// The present kitten is first.
+pub live readable_numbers = [@winter.papers.number] + family.readable_numbers
+
 // The present kitten, or one of the family who can be read.
 pub fn cat(number: Number) -> Cat? {
-  if number == @winter.papers.number { Cat { name: @name, winter: @winter } } else { family.cat(number) }
+  if number == @winter.papers.number {
+    Cat { name: @name, winter: @winter }
+  } else {
+    family.cat(number)
+  }
 }
 
 pub fn title(number: Number) -> Text {

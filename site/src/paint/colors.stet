@@ -43,6 +43,22 @@ pub fn warmth_color(warmth: Temperature) -> Color {
   gradient(warmth_stops, F64(warmth - coolest_shown) / F64(warmest_shown - coolest_shown))
 }
 
+const plain = rgb(244, 244, 244)
+const darker_stops = [plain, rgb(253, 178, 84), rgb(234, 112, 16), rgb(172, 62, 4), rgb(110, 34, 0)]
+
+const paler_stops = [
+  plain,
+  rgb(132, 184, 250),
+  rgb(52, 116, 228),
+  rgb(24, 62, 170),
+  rgb(12, 30, 110),
+]
+
+// Most differences are small, so the tint grows fastest among those.
+pub fn difference_color(points: Int) -> Color {
+  gradient(if points > 0 { darker_stops } else { paler_stops }, (F64(points.abs()) / 100.0).sqrt())
+}
+
 // What's on her left is in blues, and what's on her right is in reds.
 pub table region_color(region: Region) -> Color {
   :face          => rgb(250, 222, 130)

@@ -6,7 +6,7 @@ import ../rules/skin { Site, patch_count, region_of, site_of }
 import ../rules/sweater { Sweater }
 import ../body/vector { ramp }
 import ./cat { Tuft }
-import ./colors { fur_color, region_color, rgb, warmth_color }
+import ./colors { difference_color, fur_color, region_color, rgb, warmth_color }
 
 // Her coat as it was once this many days had passed. Hairs are longer than a patch is wide, so each
 // lock has some of its neighbors' in it.
@@ -20,6 +20,10 @@ pub fn fur(coat: Coat, days: Day) -> List<Tuft> {
 
 pub fn thermal(warmth: Warmth) -> List<Tuft> {
   warmth.map(temperature => Tuft { color: warmth_color(temperature), is_fur: false })
+}
+
+pub fn differences(points: [Int]) -> List<Tuft> {
+  points.map(difference => Tuft { color: difference_color(difference), is_fur: false })
 }
 
 pub fn regions() -> List<Tuft> {

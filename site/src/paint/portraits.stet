@@ -7,6 +7,7 @@ import ./brush { Pen, glow, slab }
 import ./camera { Camera, Point }
 import ./cat { Model, Tuft }
 import ./colors { rgb }
+import ./face { Eyes }
 import ./looks
 import ./studio { paint_model }
 
@@ -17,17 +18,27 @@ pub const print_height = 800.0
 pub const likeness_width = 680.0
 pub const likeness_height = 570.0
 
-pub table Angle | label: Str | posture: Posture | turn: F64 | middle: F64 {
-  right | "her right side" | :standing | 0.0 | 360.0
-  left | "her left side" | :standing | 180.0 | 320.0
-  front | "from the front" | :sitting | 76.0 | 350.0
+pub table Angle | label: Str       | posture: Posture | turn: F64 | middle: F64 {
+  right         | "her right side" | :standing        | 0.0       | 360.0
+  left          | "her left side"  | :standing        | 180.0     | 320.0
+  front         | "from the front" | :sitting         | 76.0      | 350.0
 }
+
+pub const both_sides = [Angle.right, Angle.left]
 
 const serif = `"Iowan Old Style", "Palatino Linotype", Palatino, Georgia, serif`
 
-fn paint_view(pen: Pen, tufts: List<Tuft>, posture: Posture, turn: F64, floor: Point, scale: F64) {
+fn paint_view(
+  pen: Pen,
+  tufts: List<Tuft>,
+  posture: Posture,
+  turn: F64,
+  floor: Point,
+  scale: F64,
+  eyes: Eyes = :open,
+) {
   camera = Camera(-turn.to_radians(), 0.16, floor, scale)
-  paint_model(pen, Model { skeleton: posed(posture, camera.near), tufts, eyes: :open }, camera)
+  paint_model(pen, Model { skeleton: posed(posture, camera.near), tufts, eyes }, camera)
 }
 
 fn paint_backcloth(pen: Pen, width: F64, height: F64) {
@@ -42,9 +53,17 @@ pub fn paint_snapshot(pen: Pen, portrait: Portrait, winter: Winter) {
   paint_view(pen, tufts, :standing, 0.0, Point { x: 186.0, y: 454.0 }, 6.4)
 }
 
-pub fn paint_likeness(pen: Pen, tufts: List<Tuft>, angle: Angle) {
+pub fn paint_likeness(pen: Pen, tufts: List<Tuft>, angle: Angle, eyes: Eyes) {
   paint_backcloth(pen, likeness_width, likeness_height)
-  paint_view(pen, tufts, angle.posture, angle.turn, Point { x: angle.middle, y: 520.0 }, 14.5)
+  paint_view(
+    pen,
+    tufts,
+    angle.posture,
+    angle.turn,
+    Point { x: angle.middle, y: 520.0 },
+    14.5,
+    eyes: eyes,
+  )
 }
 
 // The large picture has its words on it, so that it can be saved and shown to someone.

@@ -47,7 +47,9 @@ pub fn taken_by(day: Day) -> List<Portrait> {
 
 pub fn latest_by(day: Day) -> Portrait {
   claim result.day() <= day
-  claim every portrait: Portrait { if portrait.day() <= day { portrait.day() <= result.day() } }
+  claim every portrait: Portrait {
+    if portrait.day() <= day { portrait.day() <= result.day() }
+  }
 
   taken_by(day).last() else panic("the first is taken as she arrives")
 }

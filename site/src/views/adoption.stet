@@ -26,8 +26,7 @@ fn ask() {
 fn explain(refusal: Refusal, name: Str) {
   why: Text = match refusal {
     :replaced => "Another tab has already raised another kitten, so nothing has changed."
-    :family_full =>
-      "The family is full, so {name} stays. Find one of them a new home first."
+    :family_full => "The family is full, so {name} stays. Find one of them a new home first."
     :storage_full => "This browser has no room to store {name} in the family, so she stays."
     :littermate_gone => "That cat has gone to a new home, so choose another winter."
   }
@@ -59,8 +58,10 @@ pub view QuestionDialog(question: Question) {
       <fieldset>
         <legend>"Her weather and moods"</legend>
         <Choice chosen={edit @littermate} number={none}>"A new winter"</Choice>
-        for number in [game.winter.papers.number] + family.readable_numbers {
-          <Choice chosen={edit @littermate} number={number}>"The same winter as {game.title(number)}"</Choice>
+        for number in game.readable_numbers {
+          <Choice chosen={edit @littermate} number={number}>
+            "The same winter as {game.title(number)}"
+          </Choice>
         }
       </fieldset>
       <footer>
@@ -79,11 +80,7 @@ view Choice(edit chosen: Number?, number: Number?, children: view()) {
 }
 
 pub view StartOver(is_primary: Bool = false) {
-  <button
-    class.primary={is_primary}
-    disabled={game.winter.day() == 0}
-    on.click={ask()}
-  >
+  <button class.primary={is_primary} disabled={game.winter.day() == 0} on.click={ask()}>
     <Icon name={icons.rotate_ccw}/>"Raise another kitten"
   </button>
 }

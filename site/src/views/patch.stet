@@ -35,7 +35,9 @@ pub view PatchStory(edit patch: Patch, winter: Winter, warmth: Warmth?, prefix: 
       </select>
     </div>
     <p class="muted">
-      if warmth is some(today) { <span id="{prefix}skin">"Its skin is {degrees(today[@patch])} today."</span> }
+      if warmth is some(today) {
+        <span id="{prefix}skin">"Its skin is {degrees(today[@patch])} today."</span>
+      }
       " Click her or use the arrow keys to pick another patch. Drag or hold Shift to turn her."
     </p>
     <div class="hairs" role="group" aria-label="Its hairs, from the oldest to the newest">

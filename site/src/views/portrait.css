@@ -9,6 +9,16 @@ ul { margin: 0; padding: 0; list-style: none }
 .habit .number { text-align: end }
 .bar { display: block; height: 8px; border-radius: 4px; background: #d98a3d }
 
+/* Beside another portrait on a phone, a bar goes under its words. */
+.habits { container-type: inline-size }
+
+@container (max-width: 17rem) {
+  .habit { grid-template-columns: 1fr auto; gap: 0 4px; margin-bottom: 6px; font-size: 0.85rem }
+  .habit > :nth-child(2) { grid-area: 2 / 1 / 3 / 3 }
+}
+
 @media (max-width: 560px) {
+  .portrait { padding: 16px 12px }
+  header { --gap: 6px }
   h2 { flex-basis: 100% }
 }

@@ -10,6 +10,7 @@ import ../paint/portraits { Angle, paint_print, print_height, print_width }
 import ../rules/cats { Cat }
 import ../rules/portrait { Portrait, Sitting, taken_by }
 import ../rules/winter { Winter }
+import ./comparing { compare }
 import ./likeness { Likeness }
 import ./shades { Shades }
 
@@ -30,7 +31,9 @@ fn download(portrait: Portrait, cat: Cat) {
 pub view PortraitDialog(sitting: Sitting) {
   live cat = game.cat(sitting.number)
 
-  if @cat is some(cat) { <Print key={sitting.number} cat={cat} portrait={sitting.portrait}/> }
+  if @cat is some(cat) {
+    <Print key={sitting.number} cat={cat} portrait={sitting.portrait}/>
+  }
 }
 
 view Print(cat: Cat, portrait: Portrait) {
@@ -39,7 +42,9 @@ view Print(cat: Cat, portrait: Portrait) {
   live later = @taken.first_where(other => other.day() > portrait.day())
 
   fn show(other: Portrait?) {
-    if other is some(shown) { dialogs.change_to(:portrait(Sitting { number: cat.winter.papers.number, portrait: shown })) }
+    if other is some(shown) {
+      dialogs.change_to(:portrait(Sitting { number: cat.winter.papers.number, portrait: shown }))
+    }
   }
 
   <dialog.Dialog class="portrait" aria-labelledby="portrait-title" on.close={dialogs.close()}>
@@ -60,6 +65,9 @@ view Print(cat: Cat, portrait: Portrait) {
         on.click={show(@later)}
       >
         <Icon name={icons.chevron_right}/>
+      </button>
+      <button on.click={compare(Sitting { number: cat.winter.papers.number, portrait })}>
+        "Compare"
       </button>
       <button on.click={await download(portrait, cat)}><Icon name={icons.download}/>"Save"</button>
       <button class="primary" autofocus on.click={dialogs.close()}>"Close"</button>
@@ -113,11 +121,14 @@ view Picture(cat: Cat, portrait: Portrait) {
   }
 }
 
-view Habits(portrait: Portrait, winter: Winter) {
+pub view Habits(portrait: Portrait, winter: Winter) {
   days = portrait.day() - portrait.since()
 
-  <div>
+  <div class="habits">
     <h3>"Where she slept"</h3>
+    if portrait == :arrival {
+      <p class="muted">"Nowhere yet. She had only just arrived."</p>
+    }
     <ul>
       for habit in portrait.habits(winter) {
         <li class="habit">

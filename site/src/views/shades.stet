@@ -11,6 +11,10 @@ import ./swatch { Swatch }
 data Row { region: Text, shade: Shade, change: Int }
 Row is Fields
 
+pub fn signed(points: Int) -> Text {
+  if points > 0 { "+{points}" } else { "{points}" }
+}
+
 pub view Shades(portrait: Portrait, winter: Winter) {
   live rows = Region.all.map(region => Row {
     region: region.label,
@@ -31,7 +35,7 @@ pub view Shades(portrait: Portrait, winter: Winter) {
         "shade" => {
           "{row.shade}%" <span class="sample"><Swatch color={fur_color(row.shade)}/></span>
         }
-        "change" => if row.change > 0 { "+{row.change}" } else { "{row.change}" }
+        "change" => "{signed(row.change)}"
         else => "{row.region}"
       }
     }
