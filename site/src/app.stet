@@ -36,6 +36,24 @@ claim never uses shelf.hand_over except [game.raise_another]
 claim before family.find_new_home(_) { dialog.confirm returned true }
 claim never uses shelf.remove except [family.find_new_home, shelf.hand_over]
 
+// So nothing else writes a cat in the family. Those in game.stet save slots, which have other keys.
+claim never uses shelf.store except [shelf.hand_over]
+
+claim never uses Storage.set except [
+  game.save,
+  game.rename,
+  game.add_piece,
+  game.move_piece,
+  game.adjust_piece,
+  game.remove_piece,
+  game.knit,
+  game.dress,
+  shelf.store,
+  shelf.remove,
+  shelf.replace_kitten,
+  shelf.note_arrival,
+]
+
 // Nothing else makes a record to save. `is_saved` only compares one, and returns a Bool.
 claim never uses Record.of except [game.save, game.raise_another, game.is_saved]
 

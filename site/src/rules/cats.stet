@@ -49,6 +49,30 @@ pub fn family_of(stored: [Number], present: Number) -> List<Number> {
   stored.filter(number => number != present).sorted_by(number => -number)
 }
 
+spec fn times_kept(number: Number, stored: [Number], present: Number) -> Int {
+  Int(number == present) + family_of(stored, present).count_of(number)
+}
+
+// Storing her copy, or removing it again, loses and doubles nobody. Putting the newcomer in her
+// place then adds the newcomer, and does nothing else.
+pub proof fn a_move_loses_and_doubles_nobody(
+  without_copy: List<Number>,
+  with_copy: List<Number>,
+  present: Number,
+  newcomer: Number,
+) {
+  require not without_copy.has(present) and not with_copy.has(newcomer)
+  require every number: Number {
+    with_copy.count_of(number) == without_copy.count_of(number) + Int(number == present)
+  }
+
+  claim every number: Number {
+    was = times_kept(number, without_copy, present)
+    times_kept(number, with_copy, present) == was
+      and times_kept(number, with_copy, newcomer) == was + Int(number == newcomer)
+  }
+}
+
 pub fn why_not_join(leaving: CatId, present: CatId, stored: [Number]) -> Refusal? {
   claim (result is none) == (leaving == present and family_of(stored, present.number).size < 8)
 

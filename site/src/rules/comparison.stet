@@ -65,6 +65,18 @@ fn widest(rows: [Contrast]) -> Int? {
 }
 
 pub fn verdict(rows: [Contrast]) -> Text {
+  claim if widest(rows) is some(at) {
+    (name, points) =
+      (rows[at].region.label.lower_ascii(), rows[at].difference.abs().with_noun("point", "points"))
+    if rows[at].difference < 0 {
+      result == "The {name} differs most: it's {points} paler in the second portrait."
+    } else {
+      result == "The {name} differs most: it's {points} darker in the second portrait."
+    }
+  } else {
+    result == "No region differs."
+  }
+
   row = rows[widest(rows) else return "No region differs."]
   points = row.difference.abs().with_noun("point", "points")
   way = if row.difference > 0 { "darker" } else { "paler" }
