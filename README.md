@@ -47,10 +47,13 @@ Cats are numbered from 1 as they arrive, and no number is used twice. A kitten w
 were numbers is No. 1. A piece that's added may count as one of its kind that was just taken away, and so
 be flattened for up to three days.
 
-The cats are kept in your browser. If it can't store one in the family, she stays the present kitten. A
-save that can't be read gets a warning, and its text is kept, though the page doesn't offer it back.
-Days pass in one tab at a time, and not while that tab is hidden or
-has a dialog open. The temperatures are chosen to make a good coat, and aren't veterinary data.
+The cats are kept in your browser, where nine whole winters take about 3.8 of its 5 million characters. If
+it can't store a kitten in the family, she stays the present one. A save that can't be read gets a warning,
+and its text is kept, though the page doesn't offer it back. If it's the present kitten's, the text goes
+to `winter.unread`, and a kitten with a new number takes her place.
+
+Days pass in one tab at a time, and not while that tab is hidden or has a dialog open. The temperatures are
+chosen to make a good coat, and aren't veterinary data.
 
 ## The rules that it keeps
 
@@ -68,16 +71,16 @@ oldest and grows a new one.
 
 **Nothing on the page rewrites her winter.**
 - Proved, for every handler and task: only the clock passes a day, each day only after a look that finds
-  the page visible, and she's only given up after a yes in a dialog. The only other way to make a winter
-  is to load the saved one, as the page does when it opens or follows another tab. That gives a new
+  the page visible, and only the question's dialog raises another kitten. The only other way to make a
+  winter is to load a saved one, as the page does when it opens or follows another tab. That gives a new
   kitten if there's none that can be read.
-- Proved: any winter comes back from its saved text with the same seed, hairs and diary, and any record
-  that can be read is a whole winter.
-- Proved, of the two functions that save her: a day is saved only over the same kitten's earlier days,
-  and a new kitten only over the one who was given up. That the page saves through them is only tested,
-  and so is that it gives up the kitten who was asked about.
+- Proved: any winter comes back from its saved text with the same number, seed, hairs and diary, and any
+  record that can be read is a whole winter.
+- Proved, of the function that saves a day: it's saved only over the same kitten's earlier days, and never
+  over her littermate's. That the page saves through it is only tested, and so is that the dialog waits
+  for a yes.
 - Where that stops: no claim can be proved about an assignment to a var. Only game.stet can assign to
-  `winter` or write its slot, and the proofs wouldn't notice if it put back an old copy or left out a
+  `winter` or change its slot, and the proofs wouldn't notice if it put back an old copy or left out a
   save. So tests and development builds check, after each event, that the kitten who's shown is the one
   who's saved, unless saving failed or she has just arrived in place of a damaged save. A release doesn't
   check that. A browser has no lock on its storage, so if two tabs save within a few milliseconds, the
@@ -86,11 +89,42 @@ oldest and grows a new one.
   while a dialog is open.
 
 **Every cat is the present kitten or in the family, exactly once, until you say yes to a new home for
-that very cat.** No reload, second tab or full storage loses or doubles her.
+that very cat.** Raising another takes two writes. The first stores a copy of her under `family/` and her
+number, which doesn't count while she's the present kitten. The second puts the newcomer in her place.
+- Proved: the second write is only tried once the first has succeeded, and her copy is only removed if the
+  second fails. Given the numbers that are stored, the family is each of them but the present kitten's,
+  newest first. So the first write and its removal lose and double nobody, and the second just adds the
+  newcomer. A move is allowed just when the saved kitten is the one who was asked about, and the family has
+  fewer than eight. A new number is above every one that it's told has been used.
+- Proved, for every handler and task: nothing else removes a cat, except after a yes in a dialog.
+- Only tested: that the question names the cat who's removed, finding the stored and used numbers, reloads,
+  two tabs, a storage that refuses at each write, and that nine whole winters fit.
+- Where that stops: the newcomer's name and her lack of a sweater are saved after the move. If the storage
+  refuses just those, the page says so, and after a reload she has the last kitten's. A tab that's still
+  running the version from before there was a family knows nothing of it, and its "Start over" still
+  destroys the present kitten.
 
 **Nothing changes a cat in the family.**
+- Proved: a cat is only stored by that move, under the number of the kitten who's saved at the time, and
+  she comes back from her text with the same name and winter. Apart from that, only the functions that save
+  the present kitten, her name, her room, her knitting and the latest number write to the storage, or remove
+  a cat as above.
+- Only tested: that those use other keys, and that a visit shows her album as it was.
+
+**A littermate shares a winter.**
+- Proved: she starts with no days, under the number that she's given, and has the other cat's weather and
+  mood on every day. With the same diary, room and sweater, the two take the same nap in the same warmth.
+- Only tested: that she's the littermate of the cat who was chosen, and that a whole winter comes out alike.
 
 **A comparison shows just what its two portraits show.**
+- Proved: its shades are those of each portrait's own day. It has all fifteen regions in order, and each
+  region's and patch's difference is the second minus the first. The sentence gives the largest difference,
+  its region and its way, takes the earliest of a tie, and says that none differs just when that's so.
+  Swapping turns every sign and names the same region. From one month to the next, each difference is the
+  later portrait's "Change".
+- Only tested: that the page gives it the two portraits that were chosen, and the pictures and their tints.
+  The third picture has each patch's own difference, with no blending, so it's speckled where the two
+  napped differently from day to day.
 
 **A chart that you drew is kept until you draw another.**
 - Proved: choosing a ready-made pattern leaves "Your own" as it was, and any other chart becomes it.
@@ -153,10 +187,11 @@ that return, and don't rule out a panic. The page's controls and all that it dra
 | body/ | Her skeleton and poses in three dimensions, which both the warmth and the pictures go by |
 | paint/ | Everything that's drawn on a canvas |
 | views/ | The page's markup and styles |
-| The top | The state: the kitten, the clock, dragging and the dialogs. The claims on the whole page are in app.stet |
+| The top | The state: the kitten, the family, the clock, dragging and the dialogs. shelf.stet stores the family. The claims on the whole page are in app.stet |
 
 The page uses Stet's look, icons, dialogs, toasts, tabs and data table. It leaves out extra/sortable,
 since furniture is placed freely and has no order, and extra/zoomable and extra/gestures, since a drag
 on the close-up turns her and nothing is panned or zoomed. It leaves out widgets/shortcuts, since its few
 keys belong to the control that has the focus, and widgets/tooltips, since a hair's story has to stay in
-view on a touch screen too.
+view on a touch screen too. It leaves out widgets/combobox and widgets/menus, since a plain select is enough
+to choose among nine cats or seven months.

@@ -1,5 +1,5 @@
 import test_tabs { css, open_blank_tab, role, wait }
-import ./helpers { hurry, open_page, room_color, take_away }
+import ./helpers { hurry, lived, open_page, open_with, room_color, take_away }
 
 with test_tabs
 
@@ -70,6 +70,14 @@ test "the pieces are drawn under their handles, at any width and sharpness" {
 test "no run of clicks and keys makes it panic" {
   set_time_limit(300s)
   open_page().run_random_steps(120)
+}
+
+test "no run of clicks and keys makes it panic when there's a family" {
+  set_time_limit(300s)
+  tab = open_with([lived(31), lived(2, number: 2), lived(31, number: 3)])
+  tab.click("Open the October portrait")
+  tab.click("Compare")
+  tab.run_random_steps(80)
 }
 
 test "the kitten in the room wears the coat that she has grown" {

@@ -20,6 +20,8 @@ pub fn stored_numbers() -> List<Number> { Storage.keys(:local).filter_map(key =>
 pub fn text_of(number: Number) -> Text? { Storage.get(:local, key_of(number)) }
 
 fn store(number: Number, cat: StoredCat) -> Bool {
+  claim result == Storage.set returned true
+
   Storage.set(:local, key_of(number), json.encode(cat))
 }
 
@@ -41,6 +43,8 @@ pub fn unused_number(present: Number?) -> Number {
 }
 
 fn replace_kitten(saved: Str, newcomer: Record) -> Bool {
+  claim result == Storage.set_if_unchanged returned true
+
   Storage.set_if_unchanged(:local, kitten_key, saved, json.encode(newcomer))
 }
 
