@@ -203,6 +203,7 @@ test "a tab that still shows No. 1 can't save a day over her littermate, or move
   mochi = json.encode(StoredCat { name: "Mochi", record: Record.of(lived(2)) })
   tab.store(:local, "family/1", mochi, is_heard: false)
   tab.store(:local, "winter", saved_after(1, number: 2), is_heard: false)
+  tab.store(:local, "name", `"Tofu"`, is_heard: false)
   if each(true, false) {
     tab.click("Go on")
     wait(3500ms)
@@ -211,5 +212,6 @@ test "a tab that still shows No. 1 can't save a day over her littermate, or move
   }
 
   expect saved_in(tab) == lived(1, number: 2) and tab.stored(:local, "family/1") == mochi
+  expect tab.is_visible("Tofu's first winter")
   expect text_of(tab, ".papers") == "No. 2" and family_in(tab) == ["No. 1 Mochi 2 days"]
 }

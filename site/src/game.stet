@@ -91,6 +91,10 @@ fn follow_other_tab() {
   clock.set_pace(:paused)
   (id, day) = (@winter.id(), @winter.day())
   @winter = restored()
+
+  // If this tab missed a new kitten, it missed her name and her lack of a sweater too.
+  @saved_name.read_again()
+  @saved_home.read_again()
   family.read_again()
 
   // A dialog may be showing a kitten or a day that's gone.
