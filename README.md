@@ -128,7 +128,7 @@ number, which doesn't count while she's the present kitten. The second puts the 
 
 **A chart that you drew is kept until you draw another.**
 - Proved: choosing a ready-made pattern leaves "Your own" as it was, and any other chart becomes it.
-- Only tested: that it outlasts a reload, taking the sweater off and starting over.
+- Only tested: that it outlasts a reload, taking the sweater off and raising another kitten.
 
 **A portrait tells the truth about its month.**
 - Proved: each day belongs to one portrait. "Where she slept" lists each kind of bed that she used just

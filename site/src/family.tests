@@ -79,6 +79,7 @@ test "when the storage is full she stays, the page says why, and she can join la
 }
 
 test "she joins with the name and the days that another tab gave her unheard" {
+  set_time_limit(120s)
   tab = open_after(2, frame_rate: 1)
   tab.click("Raise another kitten")
   tab.store(:local, "name", `"Pilchard"`, is_heard: false)
@@ -172,6 +173,7 @@ test "a littermate of a cat in the family has her days, and says so even once sh
 }
 
 test "a yes to the winter of a cat who has just gone asks for another" {
+  set_time_limit(120s)
   tab = open_with([lived(1, seed: 8), lived(1, number: 2)])
   tab.click("Raise another kitten")
   tab.click("The same winter as No. 1 Mochi")

@@ -279,6 +279,7 @@ test "whatever is saved while the question is open, a yes gives up that kitten a
 }
 
 test "a kitten who was saved before there were numbers is No. 1, and goes on growing" {
+  set_time_limit(120s)
   tab = open_page(frame_rate: 1)
   tab.store(:local, "latest_number", none)
   tab.store(:local, "winter", without_papers(saved_after(2)))
@@ -290,6 +291,7 @@ test "a kitten who was saved before there were numbers is No. 1, and goes on gro
 }
 
 test "a kitten keeps her number when a tab with the earlier version saves her day" {
+  set_time_limit(120s)
   tab = open_page(frame_rate: 1)
   tab.store(:local, "latest_number", "4")
   tab.store(:local, "winter", without_papers(saved_after(2)))

@@ -114,7 +114,7 @@ test "a sweater that was drawn by hand can be had back, however it comes off her
     ["Change her sweater", "Take hers off"],
     ["Change her sweater", "Fish", "Take hers off"],
     ["Change her sweater", "Stripes", "Put it on her"],
-    ["Raise another kitten", "Start over"],
+    ["Raise another kitten", "Raise her"],
   )
   for step in steps { tab.click(step) }
   tab.reload()
