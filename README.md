@@ -11,17 +11,21 @@ It's written in Stet, whose pages are experimental. It has been tried only in Ch
 
 The spec and its tickets don't settle these.
 
-- **Does a cat whose save can't be read take one of the eight places?** She does, until she's found a
-  new home, since her text is still kept.
-- **Should a view of the present kitten close when another tab moves her into the family?** It does, as
-  it did when she was given up, though she could now stay on view.
-- **Should a kitten who hasn't lived a day be able to join the family?** She can't, since "Raise another
-  kitten" has always waited for her first day. So a wrong choice of winter costs a day and a place.
+- **Should a new name reach back to days that have passed?** It doesn't. The ticket asks that a new name
+  show at once, and it does wherever the page speaks of the room as it stands. But nothing may rewrite her
+  winter, a portrait that's been taken or a cat in the family. So a hair's story and a portrait's remarks
+  have the name that the bed had on the day, and none for a day before it was named. A bed that's renamed
+  in the middle of a month gets a remark for each name.
 
 ## How to use it
 
 - **Arrange the room.** Add radiators, windowsills, cushions and old sweaters, and drag them about or
   move them with the arrow keys. Pick one to turn it up, open it or take it away.
+- **Name her beds.** A picked piece has a field, "Its name", for up to 20 characters. Spaces at the ends are
+  dropped, and a blank means no name. A piece wears a tag if it has a name, or else a number among several
+  of its kind. The bars go by the same words, and today's heading and a hair's story add a name in brackets.
+  A portrait's last remarks count her days in each named bed. Pieces may share a name, and count together
+  if it's spelled just the same.
 - **Start the winter,** or hurry to the end of the month. Each day she takes one long nap, and the bars
   under the room show what she thought of each bed. You can't put her anywhere.
 - **Look closely.** Turn her, pose her, or see the warmth of her skin. Click any patch to read every
@@ -35,6 +39,7 @@ The spec and its tickets don't settle these.
   you choose. Either way she arrives pale on October 1, in the room as it stands, without a sweater.
 - **Visit the family.** Pick a cat to open her album, turn her last day's coat and read her hairs. Her
   winter never goes on. The family holds eight, and then one has to be found a new home, which removes her.
+  One whose save can't be read takes a place too.
 - **Compare** any portrait with a second, of any cat. A third picture is tinted where the second is darker
   or paler, a table has each region's second shade minus its first, and a sentence names the region that
   differs most. Of those that tie, that's the earliest in the table's usual order.
@@ -45,7 +50,8 @@ her only his basket, or only a radiator, whose slats put rings on her tail.
 
 Cats are numbered from 1 as they arrive, and no number is used twice. A kitten who was saved before there
 were numbers is No. 1. A piece that's added may count as one of its kind that was just taken away, and so
-be flattened for up to three days.
+be flattened for up to three days, but it never has a name. Names stay with the room for the next kitten.
+A kitten can join the family once she has lived a day, and any view of her then closes, in every tab.
 
 The cats are kept in your browser, where nine whole winters take about 3.8 of its 5 million characters. If
 it can't store a kitten in the family, she stays the present one. A save that can't be read gets a warning,
@@ -171,6 +177,10 @@ number, which doesn't count while she's the present kitten. The second puts the 
   A piece goes exactly where it's sent if it fits there, and otherwise at least as near as any free place
   on a grid of ten units. A move never leaves it farther from its goal than it began.
 - Only tested: the edges of what counts as inside or overlapping, and dragging and the keys.
+
+**A name never changes where or how she sleeps, or the shade of any hair.**
+
+**Naming a piece doesn't move it, adjust it or change any other.**
 
 The proofs about the page rest on Stet's experimental model of pages. Most of the others are about calls
 that return, and don't rule out a panic. The page's controls and all that it draws are only tested.
