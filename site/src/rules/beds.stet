@@ -48,9 +48,9 @@ pub fn Bed.is_same_as(self, other: Bed) -> Bool {
   @piece == other.piece and @bedding == other.bedding
 }
 
-pub fn Bed.name_in(self, room: Room) -> Text {
+pub fn Bed.label_in(self, room: Room) -> Text {
   id = @piece else return @bedding.label
-  room.name_of(id) else @bedding.label
+  room.label_of(id) else @bedding.label
 }
 
 pub table suits(bedding: Bedding, pose: Pose) -> Bool {

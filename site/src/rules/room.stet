@@ -1,5 +1,6 @@
 // The room, and what the cat lover has put in it. A unit is about a quarter of a centimeter.
 import json { Json }
+import unicode
 
 pub const room_width = 960
 pub const nearest_to_wall = 80
@@ -59,7 +60,23 @@ fn overlap(a: Piece, b: Piece) -> Bool {
 
 pub type PieceId = u32
 
-pub type Room { pub readonly pieces: Map<PieceId, Piece> }
+pub const longest_name = 20
+
+pub type Name = Text where 1 <= it.char_count() <= longest_name
+
+// The name that's meant by what was typed. A blank means none, and one that's too long is cut
+// short.
+pub fn name_from(typed: Str) -> Name? {
+  Name.of(unicode.trim(unicode.trim(typed).first_chars(longest_name)))
+}
+
+// Names are kept apart from the pieces, so that the kitten can be given a room without them.
+pub type Room {
+  pub readonly pieces: Map<PieceId, Piece>,
+  pub readonly names: Map<PieceId, Name> = Map(),
+}
+  // An id is used again once its piece has gone, so a name has to go with its piece.
+  claim every id, _ in @names { @pieces.has(id) }
   claim every _, piece in @pieces { piece.is_inside() }
   // allow(slow-guard): A room holds a dozen pieces at most.
   claim every id, piece in @pieces {
@@ -73,11 +90,26 @@ pub fn Room.new() -> Room { Room { pieces: Map() } }
 
 pub fn Room.count(self, kind: Kind) -> Int { @pieces.count((_, piece) => piece.kind == kind) }
 
-// Pieces of one kind are told apart by a number.
-pub fn Room.name_of(self, id: PieceId) -> Text? {
+pub fn Room.without_names(self) -> Room {
+  claim identical(result.pieces, @pieces) and result.names.is_empty()
+
+  Room { ..self, names: Map() }
+}
+
+// What tells a piece apart: its name, or else a number if there are several of its kind.
+pub fn Room.tag_of(self, id: PieceId) -> Text? {
+  claim if @names.get(id) is some(name) { result == name }
+  claim (result is not none)
+    == (@names.has(id) or (@pieces.get(id) is some(piece) and @count(piece.kind) > 1))
+
+  if @names.get(id) is some(name) { return name }
   kind = (try @pieces.get(id)).kind
-  if @count(kind) == 1 { return kind.label }
+  if @count(kind) == 1 { return none }
   "{kind.label} {@pieces.count((other_id, other) => other.kind == kind and other_id <= id)}"
+}
+
+pub fn Room.label_of(self, id: PieceId) -> Text? {
+  @tag_of(id) else (try @pieces.get(id)).kind.label
 }
 
 // Whether a piece could stand there. The piece that already has this id doesn't get in its way.
@@ -171,6 +203,7 @@ pub fn Room.add(edit self, piece: Piece) -> PieceId? {
     not (old @pieces).has(id)
       and @pieces.get(id) is some(added)
       and added == Piece { ..piece, place: added.place }
+      and not @names.has(id)
       and changes_only(id, self, old self)
   } else {
     identical(self, old self)
@@ -197,7 +230,7 @@ pub fn Room.add(edit self, piece: Piece) -> PieceId? {
 
 // Moves a piece as near to a place as it fits. The others stay where they are.
 pub fn Room.move(edit self, id: PieceId, goal: Place) {
-  claim changes_only(id, self, old self)
+  claim changes_only(id, self, old self) and identical(@names, old @names)
   claim @pieces.has(id) == (old @pieces).has(id)
   claim if (old @pieces).get(id) is some(piece) {
     @pieces[id] == Piece { ..piece, place: @pieces[id].place }
@@ -224,23 +257,37 @@ pub fn Room.move(edit self, id: PieceId, goal: Place) {
 }
 
 pub fn Room.adjust(edit self, id: PieceId, setting: Setting) {
-  claim changes_only(id, self, old self)
+  claim changes_only(id, self, old self) and identical(@names, old @names)
   claim @pieces.get(id) == (old @pieces).get(id).map(piece => Piece { ..piece, setting })
 
   if edit @pieces.get(id) is some(piece) { piece.setting = setting }
+}
+
+pub fn Room.rename(edit self, id: PieceId, name: Name?) {
+  claim changes_only(id, self, old self) and identical(@pieces, old @pieces)
+  claim @names.get(id) == if @pieces.has(id) { name } else { none }
+
+  if not @pieces.has(id) { return }
+  match name {
+    some(given) => @names[id] = given
+    none => _ = @names.swap_remove(id)
+  }
 }
 
 pub fn Room.remove(edit self, id: PieceId) {
   claim changes_only(id, self, old self)
   claim not @pieces.has(id)
 
+  _ = @names.swap_remove(id)
   _ = @pieces.swap_remove(id)
 }
 
-// Whether no other piece has come, gone or changed.
+// Whether no other piece has come, gone, changed or been renamed.
 spec fn changes_only(id: PieceId, after: Room, before: Room) -> Bool {
   every other: PieceId {
-    other == id or after.pieces.get(other) == before.pieces.get(other)
+    other == id
+      or (after.pieces.get(other) == before.pieces.get(other)
+        and after.names.get(other) == before.names.get(other))
   }
 }
 

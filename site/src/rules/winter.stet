@@ -62,12 +62,12 @@ pub fn Winter.is_over(self) -> Bool { @coat.days == winter_days }
 pub fn Winter.weather(self) -> Weather { weather_on(@seed, @day()) }
 
 pub fn Winter.situation(self, home: Home) -> Situation {
-  claim identical(result.room, home.room)
+  claim identical(result.room.pieces, home.room.pieces) and result.room.names.is_empty()
   claim result.recent.size == min(@day(), naps_remembered)
   claim every i, nap in result.recent { nap == @diary[@day() - result.recent.size + i].nap }
 
   Situation {
-    room: home.room,
+    room: home.room.without_names(),
     weather: @weather(),
     mood: mood_on(@seed, @day()),
     wool: home.sweater?.wool() else 0,
@@ -77,10 +77,12 @@ pub fn Winter.situation(self, home: Home) -> Situation {
 
 pub fn Winter.today(self, home: Home) -> Today {
   claim result.nap == @situation(home).choose()
-  claim result.warmth == skin_warmth(touches(result.nap, home.room, @weather(), home.sweater))
+  claim result.warmth
+    == skin_warmth(touches(result.nap, home.room.without_names(), @weather(), home.sweater))
 
-  nap = @situation(home).choose()
-  Today { nap, warmth: skin_warmth(touches(nap, home.room, @weather(), home.sweater)) }
+  situation = @situation(home)
+  nap = situation.choose()
+  Today { nap, warmth: skin_warmth(touches(nap, situation.room, @weather(), home.sweater)) }
 }
 
 // She takes the nap that she has chosen, and the hairs that are due grow in its warmth.

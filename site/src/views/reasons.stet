@@ -42,7 +42,7 @@ view Rating(situation: Situation, option: Nap, is_chosen: Bool) {
   appeal = situation.appeal(option)
 
   <li class="rating" class.chosen={is_chosen} aria-current={is_chosen}>
-    <span class="bed">{option.bed.name_in(situation.room)}</span>
+    <span class="bed">{option.bed.label_in(game.home.room)}</span>
     <span class="bar">
       <span class="comfort" style.width="{100 * appeal.comfort / full_bar}%"></span>
       <span class="company" style.width="{100 * appeal.company / full_bar}%"></span>

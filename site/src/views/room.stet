@@ -106,7 +106,7 @@ view Handle(id: PieceId, piece: Piece) {
 
   <button
     class="plain handle"
-    aria-label={arranging.shown_room.name_of(id)}
+    aria-label={arranging.shown_room.label_of(id)}
     aria-description="The arrow keys move it."
     aria-pressed={arranging.selected == id}
     style.left="{100.0 * box.left / stage.width}%"

@@ -47,7 +47,7 @@ pub view Toolbar() {
 }
 
 view Adjustments(id: PieceId, piece: Piece) {
-  <strong id="picked">{game.home.room.name_of(id) else ""}</strong>
+  <strong id="picked">{game.home.room.label_of(id) else ""}</strong>
   if piece.kind is :radiator | :sill {
     <div class="segmented" role="group" aria-labelledby="picked">
       for setting in Setting.all {
