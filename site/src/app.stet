@@ -45,6 +45,7 @@ claim never uses Storage.set except [
   game.add_piece,
   game.move_piece,
   game.adjust_piece,
+  game.rename_piece,
   game.remove_piece,
   game.knit,
   game.dress,

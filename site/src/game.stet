@@ -9,7 +9,7 @@ import ./rules/cats { Cat, Refusal }
 import ./rules/knitting { Knitting }
 import ./rules/papers { CatId, Number, Papers, title_of }
 import ./rules/record { Record }
-import ./rules/room { Piece, PieceId, Place, Room, Setting }
+import ./rules/room { Name, Piece, PieceId, Place, Room, Setting }
 import ./rules/sweater { Pattern, Sweater }
 import ./rules/winter { Home, Winter, continues }
 import ./shelf
@@ -27,6 +27,7 @@ pub live home = @saved_home.value
 pub live knitting = @saved_knitting.value else Knitting(@home.sweater else Pattern.heart.sweater())
 pub var winter = restored()
 pub live today = @winter.today(@home)
+pub live bed_phrase = @today.nap.bed.phrase(@today.nap.bed.name_in(@home.room))
 
 // The present kitten is first.
 pub live readable_numbers = [@winter.papers.number] + family.readable_numbers
@@ -168,6 +169,10 @@ pub fn move_piece(id: PieceId, place: Place) { @saved_home.change(it => it.room.
 
 pub fn adjust_piece(id: PieceId, setting: Setting) {
   @saved_home.change(it => it.room.adjust(id, setting))
+}
+
+pub fn rename_piece(id: PieceId, given: Name?) {
+  @saved_home.change(it => it.room.rename(id, given))
 }
 
 pub fn remove_piece(id: PieceId) { @saved_home.change(it => it.room.remove(id)) }

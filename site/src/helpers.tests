@@ -41,6 +41,11 @@ pub fn take_away(tab: BrowserTab, pieces: [Str]) {
   }
 }
 
+pub fn name_piece(tab: BrowserTab, piece: Str, name: Str) {
+  tab.click(role(:button, piece))
+  tab.type("Its name", name)
+}
+
 // Takes a point of the close-up, which is 800 units wide at any size, to the screen's pixels.
 fn in_close_up(tab: BrowserTab, units: F64) -> F64 {
   units * tab.bounding_box(css("#close-up")).width / 800.0

@@ -1,7 +1,7 @@
 // The places where she can sleep, and the poses that she sleeps in.
 import json { Json }
 import ./pigment { Temperature }
-import ./room { Kind, Piece, PieceId, Place, Room, Setting, room_width }
+import ./room { Kind, Name, Piece, PieceId, Place, Room, Setting, room_width }
 
 // `softness` adds to her comfort, and `snugness` is how much warmer than the air the bed feels.
 pub table Bedding | label: Str           | phrase: Str          | softness: Int | snugness: Int {
@@ -46,6 +46,13 @@ pub fn Bed.wall_flank(self) -> Side {
 // Whether it's the same piece of furniture, wherever that has been moved to.
 pub fn Bed.is_same_as(self, other: Bed) -> Bool {
   @piece == other.piece and @bedding == other.bedding
+}
+
+pub fn Bed.name_in(self, room: Room) -> Name? { room.names.get(try @piece) }
+
+// Such as "on the cushion (Velvet)".
+pub fn Bed.phrase(self, name: Name?) -> Text {
+  if name is some(given) { "{@bedding.phrase} ({given})" } else { @bedding.phrase }
 }
 
 pub fn Bed.label_in(self, room: Room) -> Text {

@@ -27,6 +27,7 @@ ul {
 
 .rating { display: grid; gap: 3px; margin: 0; padding: 6px 8px; border: 1px solid transparent; border-radius: 8px }
 .rating.chosen { border-color: var(--primary); background: var(--paper) }
+.bed { overflow-wrap: anywhere }
 .chosen .bed { color: var(--primary-text) }
 .score { color: var(--muted-foreground); font-variant-numeric: tabular-nums }
 

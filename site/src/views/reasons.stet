@@ -23,7 +23,7 @@ pub view Reasons() {
   <section class="panel reasons" aria-label="Her choice">
     <header>
       <hgroup>
-        <h2 id="nap">"{game.name} is {@nap.pose.label} {@nap.bed.bedding.phrase}"</h2>
+        <h2 id="nap">"{game.name} is {@nap.pose.label} {game.bed_phrase}"</h2>
         <p id="wishes">{wishes(@situation.mood)}</p>
       </hgroup>
       <p class="key">

@@ -80,7 +80,7 @@ pub view RoomPicture() {
     <canvas
       id="room"
       role="img"
-      aria-label="The room, where {game.name} sleeps {game.today.nap.bed.bedding.phrase}"
+      aria-label="The room, where {game.name} sleeps {game.bed_phrase}"
       on.mount={await animate(element)}
       on.pointerdown={arranging.select(none)}
     ></canvas>

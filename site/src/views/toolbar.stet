@@ -5,7 +5,7 @@ import ../rules/climate { air_at }
 import ../rules/pigment { degrees }
 import ../arranging
 import ../game
-import ../rules/room { Kind, Piece, PieceId, Setting }
+import ../rules/room { Kind, Piece, PieceId, Setting, longest_name, name_from }
 
 table label_of(kind: Kind, setting: Setting) -> Str {
   :sill | :off  => "Sealed"
@@ -48,6 +48,7 @@ pub view Toolbar() {
 
 view Adjustments(id: PieceId, piece: Piece) {
   <strong id="picked">{game.home.room.label_of(id) else ""}</strong>
+  <PieceName key={id} id={id}/>
   if piece.kind is :radiator | :sill {
     <div class="segmented" role="group" aria-labelledby="picked">
       for setting in Setting.all {
@@ -67,4 +68,26 @@ view Adjustments(id: PieceId, piece: Piece) {
   <button class="small ghost end" on.click={arranging.remove(id)}>
     <Icon name={icons.trash_2}/>"Take away"
   </button>
+}
+
+view PieceName(id: PieceId) {
+  // The field keeps what's being typed, or the space between two words would be dropped too.
+  var typed = ""
+
+  live name = game.home.room.names.get(id)
+
+  fn rename(text: Str) {
+    @typed = text
+    game.rename_piece(id, name_from(text))
+  }
+
+  <label class="name">
+    "Its name"
+    <input
+      maxlength={longest_name}
+      autocomplete="off"
+      value={if name_from(@typed) == @name { @typed } else { @name else "" }}
+      on.input={rename(value)}
+    />
+  </label>
 }
