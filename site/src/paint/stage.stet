@@ -48,3 +48,15 @@ pub fn handle_of(piece: Piece) -> Box {
   (foot, span) = (foot_of(piece.place), F64(piece.kind.width))
   Box { left: foot.x - span / 2.0, top: foot.y - above, width: span, height: above + below }
 }
+
+// A tag is low on its piece, so that she isn't hidden, but above any piece that stands in front.
+pub fn foot_of_tag(piece: Piece) -> Point {
+  above = match piece.kind {
+    :sill => sill_height - 30.0
+    :radiator => 4.0
+    :basket => -34.0
+    :cushion | :sweater => -22.0
+  }
+
+  on_stage(F64(piece.place.x), F64(piece.place.depth), above)
+}

@@ -25,3 +25,24 @@ canvas { aspect-ratio: 16 / 9 }
 .handle[aria-pressed="true"] { border-color: #fff6e0c0 }
 .handle:focus-visible { outline: 2px solid #fff6e0 }
 .handle:active { cursor: grabbing }
+
+.tag {
+  position: absolute;
+  translate: -50%;
+  width: max-content;
+  padding: 1px 4px;
+  border-radius: 5px;
+  background: #fff6e0;
+  box-shadow: 0 1px 2px #2a180d70;
+  color: #3a2414;
+  font-size: clamp(11px, 1vw, 13px);
+  line-height: 1.15;
+  text-align: center;
+  overflow-wrap: anywhere;
+  pointer-events: none;
+}
+
+/* So that "Old sweater 2" takes just one line on a phone. */
+@media (max-width: 560px) {
+  .tag { padding-inline: 2px; letter-spacing: -0.03em }
+}

@@ -84,7 +84,10 @@ pub view RoomPicture() {
       on.mount={await animate(element)}
       on.pointerdown={arranging.select(none)}
     ></canvas>
-    for id, piece in arranging.shown_room.pieces key id { <Handle id={id} piece={piece}/> }
+    for id, piece in arranging.shown_room.pieces key id {
+      <Handle id={id} piece={piece}/>
+      if arranging.shown_room.tag_of(id) is some(words) { <Tag words={words} piece={piece}/> }
+    }
   </div>
 }
 
@@ -121,4 +124,20 @@ view Handle(id: PieceId, piece: Piece) {
     on.pointerup={arranging.put_down(event)}
     on.pointercancel={arranging.put_back()}
   ></button>
+}
+
+// It's no wider than its piece, so it stays in the picture and off the piece beside it. A screen
+// reader gets the same words from the handle.
+view Tag(words: Str, piece: Piece) {
+  foot = stage.foot_of_tag(piece)
+
+  <span
+    class="tag"
+    aria-hidden="true"
+    style.left="{100.0 * foot.x / stage.width}%"
+    style.bottom="{100.0 * (stage.height - foot.y) / stage.height}%"
+    style.max-width="{100.0 * F64(piece.kind.width) / stage.width}%"
+  >
+    {words}
+  </span>
 }

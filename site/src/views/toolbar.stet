@@ -48,7 +48,6 @@ pub view Toolbar() {
 
 view Adjustments(id: PieceId, piece: Piece) {
   <strong id="picked">{game.home.room.label_of(id) else ""}</strong>
-  <PieceName key={id} id={id}/>
   if piece.kind is :radiator | :sill {
     <div class="segmented" role="group" aria-labelledby="picked">
       for setting in Setting.all {
@@ -65,7 +64,8 @@ view Adjustments(id: PieceId, piece: Piece) {
   <span id="air" class="muted">
     "The air here is {degrees(air_at(piece.place, game.home.room, game.winter.weather()))}."
   </span>
-  <button class="small ghost end" on.click={arranging.remove(id)}>
+  <PieceName key={id} id={id}/>
+  <button class="small ghost" on.click={arranging.remove(id)}>
     <Icon name={icons.trash_2}/>"Take away"
   </button>
 }
@@ -81,7 +81,7 @@ view PieceName(id: PieceId) {
     game.rename_piece(id, name_from(text))
   }
 
-  <label class="name">
+  <label class="name end">
     "Its name"
     <input
       maxlength={longest_name}

@@ -4,6 +4,7 @@ import ../helpers { name_piece, open_after, open_page, raise_another, take_away,
 with test_tabs
 
 fn bars(tab: BrowserTab) -> Text { text_of(tab, ".rating .bed") }
+fn tags(tab: BrowserTab) -> Text { text_of(tab, ".tag") }
 
 test "a name shows at once, and so does a new one, or none" {
   set_time_limit(120s)
@@ -19,6 +20,7 @@ test "a name shows at once, and so does a new one, or none" {
     expect bars(tab) == "Bare floor | {label}" and text_of(tab, "#picked") == label
     expect text_of(tab, "#nap").ends_with(ending) and tab.name_of(css("#room")).ends_with(ending)
     expect tab.name_of(css(".handle")) == label
+    expect tags(tab) == if typed.is_blank() { "" } else { label }
   }
 }
 
@@ -26,7 +28,9 @@ test "naming one cushion renumbers no other, and one that's added in its place h
   set_time_limit(120s)
   tab = open_page(frame_rate: 1)
   for _ in 0..2 { tab.click("Add Cushion") }
+  expect tags(tab) == "Cushion 1 | Cushion 2 | Cushion 3"
   name_piece(tab, "Cushion 2", "Velvet")
+  expect tags(tab) == "Cushion 1 | Velvet | Cushion 3"
   expect bars(tab).ends_with("Radiator | Cushion 1 | Marmalade's basket | Velvet | Cushion 3")
   tab.click(role(:button, "Cushion 3"))
   expect tab.value("Its name") == ""
@@ -34,6 +38,7 @@ test "naming one cushion renumbers no other, and one that's added in its place h
   tab.click("Add Cushion")
   expect tab.value("Its name") == "" and text_of(tab, "#picked") == "Cushion 2"
   expect bars(tab).ends_with("Radiator | Cushion 1 | Marmalade's basket | Cushion 3 | Cushion 2")
+  expect tags(tab) == "Cushion 1 | Cushion 3 | Cushion 2"
 }
 
 test "the keys reach the field and edit the name, and leave the piece where it is" {

@@ -1,0 +1,54 @@
+import test_tabs { BrowserTab, css, role }
+import ../helpers { name_piece, open_page, point_in_room, text_of }
+
+with test_tabs
+
+fn are_tags_in_picture(tab: BrowserTab) -> Bool {
+  room = tab.bounding_box(css("#room"))
+  tab.bounding_boxes(css(".tag")).all(
+    tag => room.x - 0.5 <= tag.x <= room.x + room.width - tag.width + 0.5
+      and room.y <= tag.y <= room.y + room.height - tag.height
+  )
+}
+
+test "the widest names stay in the picture at each side of a phone, in every tab" {
+  set_time_limit(120s)
+  (tab, widest) = (open_page(frame_rate: 1), "W".repeat(20))
+  tab.resize(390, 800)
+  for (piece, x, y) in [
+    ("Windowsill", 955.0, 100.0),
+    ("Radiator", 5.0, 300.0),
+    ("Cushion", 955.0, 535.0),
+    ("Marmalade's basket", 5.0, 535.0),
+  ] {
+    tab.hover(role(:button, piece))
+    tab.pointer_down()
+    point_in_room(tab, x, y)
+    tab.pointer_up()
+    tab.type("Its name", widest)
+  }
+
+  other = open_page(frame_rate: 1)
+  expect other.texts(css(".tag")) == List.filled(4, widest)
+  for _ in 0..2 {
+    expect tab.texts(css(".tag")) == List.filled(4, widest) and are_tags_in_picture(tab)
+    expect not tab.overflows_horizontally(css("html, .tag, .rating, .picked"))
+    tab.reload()
+  }
+}
+
+test "a tag is on its own piece, goes with it as it's dragged, and doesn't get in the way" {
+  set_time_limit(120s)
+  tab = open_page(frame_rate: 1)
+  expect text_of(tab, ".tag") == ""
+  name_piece(tab, "Cushion", "Velvet")
+  tab.click(role(:button, "Radiator"))
+  (was, handle) = (tab.bounding_box(css(".tag")), tab.bounding_box(role(:button, "Velvet")))
+  tab.point_at(role(:button, "Velvet"), handle.width / 2.0, was.y + was.height / 2.0 - handle.y)
+  tab.pointer_down()
+  point_in_room(tab, 850.0, 440.0)
+  (tag, cushion) = (tab.bounding_box(css(".tag")), tab.bounding_box(role(:button, "Velvet")))
+  expect text_of(tab, "#picked") == "Velvet" and tag.x > was.x + 100.0
+  expect (tag.x + tag.width / 2.0).is_near(cushion.x + cushion.width / 2.0, 1.0)
+  expect cushion.y < tag.y and tag.y + tag.height < cushion.y + cushion.height
+}
