@@ -1,6 +1,6 @@
 import ./beds { Bedding, Pose }
 import ./coat { Hair }
-import ./room { Piece, Room }
+import ./room { Name, Piece, Room }
 import ./sweater { Pattern }
 import ./winter { Home }
 
@@ -28,7 +28,7 @@ test "a record that has lost or gained a hair is refused" {
 }
 
 // A few days in one arrangement of the room.
-data Spell { pieces: List<Piece>, pattern: Pattern?, days: SpellLength }
+data Spell { pieces: List<Piece>, name: Name?, pattern: Pattern?, days: SpellLength }
 type SpellLength = Int where 1 <= it <= 4
 type Spells = List<Spell> where it.size <= 4
 
@@ -39,7 +39,10 @@ test "any kitten comes back, and goes on as she would have, whatever her room an
   var kept = Winter(seed), reloaded = Winter(seed)
   for spell in spells {
     var home = Home { room: Room(), sweater: spell.pattern?.sweater() }
-    for piece in spell.pieces { _ = home.room.add(piece) }
+    for piece in spell.pieces {
+      if home.room.add(piece) is some(id) { home.room.rename(id, spell.name) }
+    }
+
     reloaded_home = json.decode<Home>(json.encode(home))
     expect reloaded_home == home
     for _ in 0..spell.days {
@@ -68,9 +71,9 @@ test "a kitten that an earlier version saved has each hair on the patch that gre
   text = `{"seed":77,"diary":[` + diary + `],"hairs":` + hairs + "}"
   winter = json.decode<Record>(text).winter()
 
-  DiaryEntry { nap, wore_sweater } = winter.diary[9]
+  DiaryEntry { nap, wore_sweater, bed_name } = winter.diary[9]
   expect (winter.seed, nap.bed.bedding, nap.pose) == (77, Bedding.basket, Pose.snuggle)
-  expect wore_sweater
+  expect wore_sweater and bed_name is none
   newest = winter.coat.histories.map(history => history[4])
   for (patch, day, warmth) in [(0, 5, 0), (9, 6, 0), (10, 7, 1), (2700, 4, 270), (5415, 9, 541)] {
     expect newest[patch] == Hair { warmth, grown_on: day }

@@ -6,12 +6,13 @@ import ./coat { Coat, Hair, Warmth, extends, is_due }
 import ./exposure { touches }
 import ./heat { skin_warmth }
 import ./papers { CatId, Papers }
-import ./room { Room }
+import ./room { Name, Room }
 import ./skin { Patch }
 import ./sweater { Sweater }
 import ./weather { Seed, Weather, weather_on }
 
-pub data DiaryEntry { nap: Nap, wore_sweater: Bool }
+// `bed_name` is what her bed was called that day, since it may be renamed or taken away later.
+pub data DiaryEntry { nap: Nap, wore_sweater: Bool, bed_name: Name? = none }
 pub DiaryEntry is Json
 
 // Everything that the cat lover is free to change.
@@ -90,7 +91,13 @@ pub fn Winter.pass_day(edit self, home: Home) {
   require not @is_over()
   spec today = (old self).today(home)
   claim @diary
-    == old @diary + [DiaryEntry { nap: today.nap, wore_sweater: home.sweater is not none }]
+    == old @diary + [
+      DiaryEntry {
+        nap: today.nap,
+        wore_sweater: home.sweater is not none,
+        bed_name: if today.nap.bed.piece is some(id) { home.room.names.get(id) } else { none },
+      },
+    ]
   claim every patch: Patch {
     grown = if is_due(patch, old @coat.days) {
       [Hair { warmth: today.warmth[patch], grown_on: old @coat.days }]
@@ -103,5 +110,6 @@ pub fn Winter.pass_day(edit self, home: Home) {
 
   Today { nap, warmth } = @today(home)
   @coat.grow(warmth)
-  @diary.push(DiaryEntry { nap, wore_sweater: home.sweater is not none })
+  bed_name = nap.bed.name_in(home.room)
+  @diary.push(DiaryEntry { nap, wore_sweater: home.sweater is not none, bed_name })
 }

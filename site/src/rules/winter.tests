@@ -69,3 +69,18 @@ test "she goes by that day's weather and mood, and by the sweater that she has o
   expect (dressed.weather, dressed.mood, dressed.wool) == (weather_on(7, 5), mood_on(7, 5), 53)
   expect winter.situation(home_with([])).wool == 0
 }
+
+test "a whole winter in named beds has the same naps and hairs as one in unnamed beds" {
+  names: List<Name> = ["Perch", "Toast", "Velvet", "Ginger"]
+  var home = Home { room: Room.furnished() }
+  plain = raised_in(home, days: winter_days)
+  for id, name in names { home.room.rename(u32(id), name) }
+  named = raised_in(home, days: winter_days)
+  expect named.coat == plain.coat
+  for day, entry in named.diary {
+    expect entry
+      == DiaryEntry { ..plain.diary[day], bed_name: entry.nap.bed.piece.map(id => names[id]) }
+  }
+
+  expect plain.diary.all(entry => entry.bed_name is none)
+}

@@ -2,7 +2,7 @@
 .row { justify-content: space-between }
 select { width: auto }
 p { margin: 0; font-size: 0.9rem }
-.told { min-height: 4.4em }
+.told { min-height: 4.4em; overflow-wrap: anywhere }
 
 .hairs {
   display: flex;

@@ -11,7 +11,7 @@ fn story_of(hair: Hair, winter: Winter) -> Text {
   day = hair.grown_on else return "She was born with it, and it grew in the warmth of her mother."
   entry = winter.diary[day]
   wearing = if entry.wore_sweater { ", with her sweater on" } else { "" }
-  where_she_was = "{entry.nap.pose.label} {entry.nap.bed.bedding.phrase}{wearing}"
+  where_she_was = "{entry.nap.pose.label} {entry.nap.bed.phrase(entry.bed_name)}{wearing}"
   "It grew on {date_of(day)} at {degrees(hair.warmth)}, while she was {where_she_was}."
 }
 
