@@ -5,6 +5,7 @@ import ./calendar { Day, Month, winter_days }
 import ./coat { past_shades_are_fixed }
 import ./papers { Number }
 import ./pigment { Shade }
+import ./room { Name }
 import ./skin { Region }
 import ./winter { DiaryEntry, Winter, continues }
 
@@ -159,7 +160,39 @@ pub fn Portrait.remarks(self, winter: Winter) -> List<Text> {
     remarks.push("She wore her sweater on {dressed.with_noun("day", "days")}.")
   }
 
-  remarks
+  remarks + named_beds(entries)
+    .map(bed => "{bed.name} was her bed on {bed.naps.with_noun("day", "days")}.")
+}
+
+// All the pieces of one name. `first` is the position of her first nap in any of them.
+data NamedBed { name: Name, naps: Int, first: Int }
+
+fn named_beds(entries: [DiaryEntry]) -> List<NamedBed> {
+  claim every bed in result {
+    bed.naps == entries.count(entry => entry.bed_name == bed.name)
+      and bed.naps > 0
+      and entries.find_where(entry => entry.bed_name == bed.name) == bed.first
+  }
+
+  // No name is left out or listed twice.
+  claim every entry in entries {
+    if entry.bed_name is some(name) { result.count(bed => bed.name == name) == 1 }
+  }
+
+  // The most used comes first, and of a tie, the one that she used first.
+  claim every i in 1..result.size {
+    (a, b) = (result[i - 1], result[i])
+    a.naps > b.naps or (a.naps == b.naps and a.first <= b.first)
+  }
+
+  var beds = List<NamedBed>()
+  for first, entry in entries {
+    name = entry.bed_name else continue
+    if beds.any(bed => bed.name == name) { continue }
+    beds.push(NamedBed { name, naps: entries.count(other => other.bed_name == name), first })
+  }
+
+  beds.sorted_by(bed => (-bed.naps, bed.first))
 }
 
 fn compare_flanks(left: Shade, right: Shade) -> Text {

@@ -70,3 +70,24 @@ test "a portrait's numbers are those of its own day" {
 
 expect compare_flanks(24, 20)
   == "Her right flank is the paler, at 20% dark against 24% on her left."
+
+test "named beds end the remarks: the most used first, then the earliest, and for this month alone" {
+  var coat = Coat()
+  for _ in 0..61 { coat.grow(List.filled(patch_count, 300)) }
+  nap = Nap { bed: bare_floor(Room()) else panic("the room is empty"), pose: :curl }
+  var diary = List.filled(61, DiaryEntry { nap, wore_sweater: true })
+  names: List<Name> = [
+    "Last month", "Moss", "Once", "Zinc", "Ash", "Moss", "Ash", "Zinc", "Most", "Most", "Most",
+  ]
+  for i, name in names { diary[29 + i].bed_name = name }
+  winter = Winter.resumed(Papers { number: 1 }, 1, coat, diary)
+
+  expect Portrait.end_of(:november).remarks(winter)[1..] == [
+    "She wore her sweater on 30 days.",
+    "Most was her bed on 3 days.",
+    "Zinc was her bed on 2 days.",
+    "Ash was her bed on 2 days.",
+    "Once was her bed on 1 day.",
+    "Moss was her bed on 1 day.",
+  ]
+}

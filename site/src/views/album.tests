@@ -1,5 +1,8 @@
 import test_tabs { BrowserTab, TestColor, becomes_true, css, wait }
-import ../helpers { hurry_to_portrait, open_after, open_page, take_away, text_of }
+import ../helpers {
+  hurry_to_portrait, name_piece, open_after, open_hers, open_page, raise_another, take_away,
+  text_of, visit_cat,
+}
 
 with test_tabs
 
@@ -113,4 +116,56 @@ test "on a phone a portrait has large pictures and readable words, and saves as 
   expect tab.downloads()[0].body == tab.downloads()[1].body
   tab.click("Earlier portrait")
   expect tab.color_at(css(".seen-right canvas"), 150.0, 140.0).b > october.b + 20
+}
+
+// The days that "Where she slept" gives a kind of bed.
+fn days_on(tab: BrowserTab, kind: Str) -> Int {
+  row = tab.texts(css(".habit > span:first-child")).find(kind) else panic("she never slept there")
+  tab.texts(css(".habit .number"))[row].cut(' ').0.to_int() else panic("no number")
+}
+
+fn bed_remarks(tab: BrowserTab) -> List<Text> {
+  tab.texts(css(".remark")).filter(remark => remark.contains(" was her bed "))
+}
+
+test "a portrait ends with her named beds, and no later name changes it, here or in the family" {
+  set_time_limit(120s)
+  tab = open_after(0, frame_rate: 1)
+  name_piece(tab, "Cushion", "Velvet")
+  name_piece(tab, "Marmalade's basket", "Ginger")
+  hurry_to_portrait(tab)
+  (velvet, ginger) = (days_on(tab, "Cushion"), days_on(tab, "Marmalade's basket"))
+  october = tab.texts(css(".remark"))
+  expect ginger > velvet > 1
+  expect october[2..]
+    == ["Ginger was her bed on {ginger} days.", "Velvet was her bed on {velvet} days."]
+  tab.click("Close")
+  expect tab.texts(css(".caption"))[1] == "Most often beside Marmalade"
+
+  name_piece(tab, "Velvet", "Moss")
+  name_piece(tab, "Radiator", "Toast")
+  take_away(tab, ["Ginger"])
+  tab.click("Open the October portrait")
+  expect tab.texts(css(".remark")) == october
+  tab.click("Close")
+  raise_another(tab, "Tofu")
+  name_piece(tab, "Moss", "Tofu's")
+  visit_cat(tab, "No. 1 Mochi")
+  open_hers(tab, "October")
+  expect tab.texts(css(".remark")) == october
+}
+
+test "pieces with one name get one remark, which fits a phone, and a bed that she didn't use gets none" {
+  set_time_limit(120s)
+  tab = open_after(0, frame_rate: 1)
+  tab.resize(390, 800)
+  name = each(Text("Perch"), "W".repeat(20))
+  name_piece(tab, "Radiator", name)
+  name_piece(tab, "Windowsill", name)
+  name_piece(tab, "Cushion", "Velvet")
+  take_away(tab, ["Velvet"])
+  hurry_to_portrait(tab)
+  days = days_on(tab, "Radiator") + days_on(tab, "Windowsill")
+  expect bed_remarks(tab) == ["{name} was her bed on {days} days."]
+  expect not tab.overflows_horizontally(css("html, dialog, .remark"))
 }
