@@ -21,6 +21,9 @@ task pass_days {
   run while @pace != :paused and dialogs.shown.is_empty()
   restart on @pace
 
+  // Each letter starts the day afresh, so that half a name isn't written in her diary for good.
+  restart on game.home.room.names
+
   loop {
     await sleep(if @pace == :hurrying { hurried_day_length } else { day_length })
     end_day()

@@ -1,5 +1,5 @@
-import test_tabs { wait }
-import ./helpers { open_page, text_of }
+import test_tabs { role, wait }
+import ./helpers { open_page, saved_in, take_away, text_of }
 
 with test_tabs
 
@@ -46,4 +46,21 @@ test "the days stop when the tab is hidden later on, and go on when it's shown a
   expect text_of(tab, ".date") == "October 2"
   wait(3s)
   expect text_of(tab, ".date") == "October 3"
+}
+
+test "a day waits for a name that's being typed, but not for a piece that's being moved" {
+  set_time_limit(120s)
+  tab = open_page(frame_rate: 1)
+  take_away(tab, ["Radiator", "Windowsill", "Marmalade's basket"])
+  tab.click("Start the winter")
+  tab.click(role(:button, "Cushion"))
+  for letter in ["m", "o", "s", "s"] {
+    wait(1s)
+    tab.press_in("Its name", letter)
+  }
+
+  wait(2s)
+  tab.press_in(role(:button, "moss"), "left")
+  wait(1500ms)
+  expect saved_in(tab).diary.map(entry => entry.bed_name else "") == ["moss"]
 }
