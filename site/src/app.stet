@@ -32,6 +32,10 @@ claim never uses Winter.new except [game.restored, game.raise_another]
 claim never uses game.raise_another except [adoption.QuestionDialog]
 claim never uses shelf.hand_over except [game.raise_another]
 
+// Another kitten is only raised after a yes, which is the form being sent by "Raise her". The page
+// can't press that itself, since package.stet keeps it from using Navigation.
+claim before game.raise_another(_, _, _) { adoption.button_that_sent returned "raise-her" }
+
 // A cat only leaves after a yes. `hand_over` claims that it removes nothing but its own spare copy.
 claim before family.find_new_home(_) { dialog.confirm returned true }
 claim never uses shelf.remove except [family.find_new_home, shelf.hand_over]

@@ -43,6 +43,24 @@ test "raising another kitten moves this one into the family, in every tab" {
   expect saved_in(first).seed != 3
 }
 
+test "Enter in the question is a yes, and Escape isn't, even on the button that says yes" {
+  set_time_limit(120s)
+  tab = open_after(1, frame_rate: 1)
+  for (control, key) in [
+    ("Raise her", "escape"),
+    ("The newcomer's name", "escape"),
+    ("Cancel", "enter"),
+  ] {
+    tab.click("Raise another kitten")
+    tab.press_in(control, key)
+    expect tab.count(css("dialog")) == 0 and saved_in(tab) == lived(1)
+  }
+
+  tab.click("Raise another kitten")
+  tab.press_in(each("The newcomer's name", "A new winter", "Raise her"), "enter")
+  expect family_in(tab) == ["No. 1 Mochi 1 day"] and text_of(tab, ".papers") == "No. 2"
+}
+
 test "a kitten of 100 days from before there was a family opens as No. 1, and can join it" {
   set_time_limit(120s)
   tab = open_blank_tab()

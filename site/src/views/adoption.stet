@@ -1,4 +1,5 @@
 // Naming the kitten, and raising another.
+import browser
 import icons { Icon }
 import widgets/dialog
 import widgets/toasts
@@ -34,9 +35,18 @@ fn explain(refusal: Refusal, name: Str) {
   toasts.show(why, kind: :warning, duration: 15s)
 }
 
+// The id of the button that sent a form. app.stet claims that a kitten is only raised once this has
+// given "raise-her", and Escape has no SubmitEvent to ask it about.
+fn button_that_sent(submission: SubmitEvent) -> Text? { submission.submitter?.id }
+
 pub view QuestionDialog(question: Question) {
   var newcomer_name = copy game.typed_name
   var littermate: Number? = none
+
+  fn hear_answer(event: BasicEvent) {
+    submission = browser.event_of(event.handle)?.as<SubmitEvent>() else return
+    if button_that_sent(submission) == "raise-her" { say_yes() }
+  }
 
   fn say_yes() {
     refusal = game.raise_another(question.cat, @newcomer_name, @littermate)
@@ -45,7 +55,7 @@ pub view QuestionDialog(question: Question) {
   }
 
   <dialog.AlertDialog class="question" aria-labelledby="question-title" on.close={dialogs.close()}>
-    <form on.submit={say_yes()}>
+    <form on.submit={hear_answer(event)}>
       <h2 id="question-title">"Raise another kitten?"</h2>
       <p>
         "{title_of(question.cat.number, question.name)} will move into the family with her album, and her"
@@ -66,7 +76,7 @@ pub view QuestionDialog(question: Question) {
       </fieldset>
       <footer>
         <button type="button" on.click={dialogs.close()}>"Cancel"</button>
-        <button class="primary">"Raise her"</button>
+        <button id="raise-her" class="primary">"Raise her"</button>
       </footer>
     </form>
   </dialog.AlertDialog>
