@@ -113,3 +113,26 @@ pub fn Winter.pass_day(edit self, home: Home) {
   bed_name = nap.bed.name_in(home.room)
   @diary.push(DiaryEntry { nap, wore_sweater: home.sweater is not none, bed_name })
 }
+
+// Take two kittens who differ only in what their beds were called, in rooms that differ only in
+// their names. A day later they still have the same naps and hairs, and so for the whole winter.
+pub proof fn names_change_no_nap_or_hair(one: Winter, other: Winter, home: Home, renamed: Home) {
+  require are_alike(one, other) and not one.is_over()
+  require identical(home.room.pieces, renamed.room.pieces) and home.sweater == renamed.sweater
+  claim one.today(home) == other.today(renamed)
+  claim are_alike(after_a_day(one, home), after_a_day(other, renamed))
+}
+
+spec fn are_alike(one: Winter, other: Winter) -> Bool {
+  one.seed == other.seed
+    and one.coat == other.coat
+    and every day, entry in one.diary { other.diary.get(day)?.nap == entry.nap }
+}
+
+spec fn after_a_day(winter: Winter, home: Home) -> Winter {
+  require not winter.is_over()
+
+  var later = copy winter
+  later.pass_day(home)
+  later
+}
