@@ -33,8 +33,9 @@ claim never uses game.raise_another except [adoption.QuestionDialog]
 claim never uses shelf.hand_over except [game.raise_another]
 
 // Another kitten is only raised after a yes, which is the form being sent by "Raise her". The page
-// can't press that itself, since package.stet keeps it from using Navigation.
+// can't press that itself, either by `click_match` or by Navigation, which package.stet rules out.
 claim before game.raise_another(_, _, _) { adoption.button_that_sent returned "raise-her" }
+claim before Window.click_match(_, _) { false }
 
 // A cat only leaves after a yes. `hand_over` claims that it removes nothing but its own spare copy.
 claim before family.find_new_home(_) { dialog.confirm returned true }
