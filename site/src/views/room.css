@@ -28,6 +28,7 @@ canvas { aspect-ratio: 16 / 9 }
 
 .tag {
   position: absolute;
+  z-index: 1000;
   translate: -50%;
   width: max-content;
   padding: 1px 4px;
@@ -41,6 +42,9 @@ canvas { aspect-ratio: 16 / 9 }
   overflow-wrap: anywhere;
   pointer-events: none;
 }
+
+/* Long names may overlap in a crowded room, so the picked piece's comes to the front. */
+.handle[aria-pressed="true"] + .tag { z-index: 1001 }
 
 /* So that "Old sweater 2" takes just one line on a phone. */
 @media (max-width: 560px) {
