@@ -25,7 +25,8 @@ The spec and its tickets don't settle these.
   dropped, and a blank means no name. A piece wears a tag if it has a name, or else a number among several
   of its kind. The bars go by the same words, and today's heading and a hair's story add a name in brackets.
   A portrait's last remarks count her days in each named bed. Pieces may share a name, and count together
-  if it's spelled just the same.
+  if it's spelled just the same. As in her own name, most emoji count as two characters. Where long names
+  overlap in a crowded room, the picked piece's tag is in front.
 - **Start the winter,** or hurry to the end of the month. Each day she takes one long nap, and the bars
   under the room show what she thought of each bed. You can't put her anywhere.
 - **Look closely.** Turn her, pose her, or see the warmth of her skin. Click any patch to read every
@@ -58,8 +59,9 @@ it can't store a kitten in the family, she stays the present one. A save that ca
 and its text is kept, though the page doesn't offer it back. If it's the present kitten's, the text goes
 to `winter.unread`, and a kitten with a new number takes her place.
 
-Days pass in one tab at a time, and not while that tab is hidden or has a dialog open. The temperatures are
-chosen to make a good coat, and aren't veterinary data.
+Days pass in one tab at a time, and not while that tab is hidden or has a dialog open. Each change to
+a piece's name starts the day afresh, so that half a name isn't written in her diary, though a hurried day is
+too short for that to help. The temperatures are chosen to make a good coat, and aren't veterinary data.
 
 ## The rules that it keeps
 
@@ -80,11 +82,14 @@ oldest and grows a new one.
   the page visible, and only the question's dialog raises another kitten. The only other way to make a
   winter is to load a saved one, as the page does when it opens or follows another tab. That gives a new
   kitten if there's none that can be read.
+- Proved, for every handler and task: another kitten is only raised after a yes. That is, the same handler
+  has found that a form was sent by the button with the id `raise-her`, so Escape and Cancel can't do it.
+  Nor can the page press a button by itself. Only tested: that this is the button that says "Raise her", and
+  the line that asks the browser which button it was.
 - Proved: any winter comes back from its saved text with the same number, seed, hairs and diary, and any
   record that can be read is a whole winter.
 - Proved, of the function that saves a day: it's saved only over the same kitten's earlier days, and never
-  over her littermate's. That the page saves through it is only tested, and so is that the dialog waits
-  for a yes.
+  over her littermate's. That the page saves through it is only tested.
 - Where that stops: no claim can be proved about an assignment to a var. Only game.stet can assign to
   `winter` or change its slot, and the proofs wouldn't notice if it put back an old copy or left out a
   save. So tests and development builds check, after each event, that the kitten who's shown is the one
@@ -141,6 +146,8 @@ number, which doesn't count while she's the present kitten. The second puts the 
   once, the most used first, with counts that match the diary and add up to the month's days. The caption
   names a bed that she used at least as often as any other. No later day changes a portrait's shades,
   counts, caption or remarks.
+- Proved: the list behind the remarks on named beds has each name in those days' diary just once, with its
+  number of days. The most used is first, and of a tie, the one that she used first.
 - Only tested: what the remarks say, and that the table of regions goes by the portrait's own day.
 
 **She chooses her bed and pose by comfort and company.**
@@ -179,8 +186,18 @@ number, which doesn't count while she's the present kitten. The second puts the 
 - Only tested: the edges of what counts as inside or overlapping, and dragging and the keys.
 
 **A name never changes where or how she sleeps, or the shade of any hair.**
+- Proved: take two kittens with the same weather, moods, naps and hairs so far, whose homes differ only in
+  their names. They take the same nap in the same warmth, and a day later still have the same naps and hairs.
 
 **Naming a piece doesn't move it, adjust it or change any other.**
+- Proved: naming gives that piece that name, and leaves every piece and every other name as it was. Moving
+  or adjusting a piece changes no name, a name goes when its piece does, and a piece that's added has none.
+  A piece has a tag just when it's named or is one of several of its kind, and a named one's tag is its name.
+  A day writes in her diary the name that her bed has then.
+- Only tested: dropping the spaces, the numbers on the tags, where names show, and that they outlast a
+  reload and another kitten, in every tab.
+- Where that stops: a tab that's still running the version from before there were names drops the room's
+  when it saves the room, and those in the present kitten's diary when it saves her.
 
 The proofs about the page rest on Stet's experimental model of pages. Most of the others are about calls
 that return, and don't rule out a panic. The page's controls and all that it draws are only tested.
