@@ -66,7 +66,11 @@ too short for that to help. The temperatures are chosen to make a good coat, and
 ## The rules that it keeps
 
 Her skin is 5,416 patches in 15 regions. Each patch wears four hairs, and every tenth day it sheds the
-oldest and grows a new one.
+oldest and grows a new one. Her diary has a page for each day's nap.
+
+"Proved" is about the function that carries out a rule, unless it says "of the whole page". That the page
+gives those functions the right room, cat and day, and does nothing more with their answers, is only
+tested. So are its controls, all that it draws, and what it keeps under each key of the browser's storage.
 
 **A hair's shade is fixed when it grows, and stays until that hair is shed.**
 - Proved: a day adds one hair to each patch whose turn it is, with that patch's warmth in that day's
@@ -78,64 +82,54 @@ oldest and grows a new one.
   and its neighbors', and is lit softly.
 
 **Nothing on the page rewrites her winter.**
-- Proved, for every handler and task: only the clock passes a day, each day only after a look that finds
-  the page visible, and only the question's dialog raises another kitten. The only other way to make a
-  winter is to load a saved one, as the page does when it opens or follows another tab. That gives a new
-  kitten if there's none that can be read.
-- Proved, for every handler and task: another kitten is only raised after a yes. That is, the same handler
-  has found that a form was sent by the button with the id `raise-her`, so Escape and Cancel can't do it.
-  Nor can the page press a button by itself. Only tested: that this is the button that says "Raise her", and
-  the line that asks the browser which button it was.
-- Proved: any winter comes back from its saved text with the same number, seed, hairs and diary, and any
-  record that can be read is a whole winter.
-- Proved, of the function that saves a day: it's saved only over the same kitten's earlier days, and never
-  over her littermate's. That the page saves through it is only tested.
-- Where that stops: no claim can be proved about an assignment to a var. Only game.stet can assign to
-  `winter` or change its slot, and the proofs wouldn't notice if it put back an old copy or left out a
-  save. So tests and development builds check, after each event, that the kitten who's shown is the one
-  who's saved, unless saving failed or she has just arrived in place of a damaged save. A release doesn't
-  check that. A browser has no lock on its storage, so if two tabs save within a few milliseconds, the
-  later one wins. Days that couldn't be saved are lost if the tab is closed, or another tab saves first.
-- Only tested: the browser's storage, loading what an earlier version saved, two tabs, and that days stop
-  while a dialog is open.
+- Proved, of the whole page: only the clock passes a day, and only while the page is visible. A winter is
+  only made by loading or by raising another kitten.
+- Proved: any winter comes back from its saved text with the same number, weather, hairs and diary, and a
+  save with a hair too many or too few isn't read. A day is saved only over the same kitten's earlier days,
+  as far as that tab can see them.
+- Only tested: that the page opens the saved kitten, saves each day and never puts back an old copy. Also
+  loading what an earlier version saved, two tabs, and that days stop while a dialog is open.
+
+**Another kitten is only raised after a yes.**
+- Proved, of the whole page: she's only raised once the question has been answered by the button with the id
+  `raise-her`, so Escape and Cancel can't do it. The page can't press a button by itself.
+- Only tested: that this is the button that says "Raise her", the line that asks the browser which button
+  was pressed, and that the kitten who leaves is the one that the question named.
 
 **Every cat is the present kitten or in the family, exactly once, until you say yes to a new home for
-that very cat.** Raising another takes two writes. The first stores a copy of her under `family/` and her
-number, which doesn't count while she's the present kitten. The second puts the newcomer in her place.
-- Proved: the second write is only tried once the first has succeeded, and her copy is only removed if the
-  second fails. Given the numbers that are stored, the family is each of them but the present kitten's,
-  newest first. So the first write and its removal lose and double nobody, and the second just adds the
-  newcomer. A move is allowed just when the saved kitten is the one who was asked about, and the family has
-  fewer than eight. A new number is above every one that it's told has been used.
-- Proved, for every handler and task: nothing else removes a cat, except after a yes in a dialog.
-- Only tested: that the question names the cat who's removed, finding the stored and used numbers, reloads,
-  two tabs, a storage that refuses at each write, and that nine whole winters fit.
-- Where that stops: the newcomer's name and her lack of a sweater are saved after the move. If the storage
-  refuses just those, the page says so, and after a reload she has the last kitten's. A tab that's still
-  running the version from before there was a family knows nothing of it, and its "Start over" still
-  destroys the present kitten.
+that very cat.** Raising another takes two writes. The first stores a copy of her, which doesn't count
+while she's the present kitten. The second puts the newcomer in her place.
+- Proved: she's only replaced once her copy is stored, and the copy is only removed if replacing her fails.
+  The family is every stored cat but the present kitten, newest first, so a move that stops halfway loses
+  and doubles nobody. A move is allowed just when she's still the saved kitten, and the family has fewer
+  than eight. A new number is above all the used ones that were found.
+- Proved, of the whole page: nothing else removes a cat, except after a yes in a dialog.
+- Only tested: that her copy has her name and all her days, that the question names the cat who's removed,
+  and finding the stored cats and the used numbers. Also reloads, two tabs, a storage that refuses at each
+  write, and that nine whole winters fit.
 
 **Nothing changes a cat in the family.**
-- Proved: a cat is only stored by that move, under the number of the kitten who's saved at the time, and
-  she comes back from her text with the same name and winter. Apart from that, only the functions that save
-  the present kitten, her name, her room, her knitting and the latest number write to the storage, or remove
-  a cat as above.
-- Only tested: that those use other keys, and that a visit shows her album as it was.
+- Proved: a cat is only stored as she joins, and she comes back from her text with the same name and winter.
+- Proved, of the whole page: the only other writes are those that remove a cat, and those that save the
+  present kitten, her name, her room, her knitting and the latest number.
+- Only tested: that no write, even a joining cat's, lands on another cat, and that a visit shows her album
+  as it was.
 
 **A littermate shares a winter.**
 - Proved: she starts with no days, under the number that she's given, and has the other cat's weather and
-  mood on every day. With the same diary, room and sweater, the two take the same nap in the same warmth.
+  mood on every day. With the same diary, sweater and room, the two take the same nap in the same warmth.
+  Rooms are only the same if their pieces are also in the same order in the bars, which settles a tie
+  between beds. So taking a piece away and putting it back can change a few naps (REVIEWS.md, bug 2).
 - Only tested: that she's the littermate of the cat who was chosen, and that a whole winter comes out alike.
 
 **A comparison shows just what its two portraits show.**
-- Proved: its shades are those of each portrait's own day. It has all fifteen regions in order, and each
+- Proved: its shades are those of the two portraits. It has all fifteen regions in order, and each
   region's and patch's difference is the second minus the first. The sentence gives the largest difference,
   its region and its way, takes the earliest of a tie, and says that none differs just when that's so.
   Swapping turns every sign and names the same region. From one month to the next, each difference is the
   later portrait's "Change".
-- Only tested: that the page gives it the two portraits that were chosen, and the pictures and their tints.
-  The third picture has each patch's own difference, with no blending, so it's speckled where the two
-  napped differently from day to day.
+- Only tested: the pictures and their tints. The third picture has each patch's own difference, with no
+  blending, so it's speckled where the two napped differently from day to day.
 
 **A chart that you drew is kept until you draw another.**
 - Proved: choosing a ready-made pattern leaves "Your own" as it was, and any other chart becomes it.
@@ -146,16 +140,16 @@ number, which doesn't count while she's the present kitten. The second puts the 
   once, the most used first, with counts that match the diary and add up to the month's days. The caption
   names a bed that she used at least as often as any other. No later day changes a portrait's shades,
   counts, caption or remarks.
-- Proved: the list behind the remarks on named beds has each name in those days' diary just once, with its
-  number of days. The most used is first, and of a tie, the one that she used first.
-- Only tested: what the remarks say, and that the table of regions goes by the portrait's own day.
+- Proved: for any run of days, each bed's name in the diary is listed once, with its number of days. The
+  most used is first, and of a tie, the one that she used first.
+- Only tested: what the remarks say, and that they and the table of regions go by the portrait's own month.
 
 **She chooses her bed and pose by comfort and company.**
 - Proved: of all the beds in the room and the poses that suit them, she takes one with the most comfort
   and company together, and choosing never panics. She never takes a bed that isn't there, or snuggles
-  when Marmalade's basket is gone. The bare floor is a bed only where a cushion would fit, and is one
-  whenever that's so somewhere on a grid of ten units. No bed offers more company than his, and without
-  him only a window offers any.
+  when Marmalade's basket is gone. The bare floor is a bed only where a cushion would overlap nothing. It's
+  always offered if a cushion would fit somewhere on a fine grid (the room is 96 steps wide). No bed offers
+  more company than Marmalade's, and without him only a window offers any.
 - Only tested: the rest of the scores, and which poses suit which bed. Comfort goes by warmth, softness
   and how lately she has slept there, and company by Marmalade and the birds at the window.
 
@@ -166,24 +160,22 @@ number, which doesn't count while she's the present kitten. The second puts the 
 - Only tested: that each pose keeps a patch beside its neighbors, and that a click or the keys find the
   right one.
 
-**Warmth spreads through her.**
-- Proved: in each round, each patch in turn comes to the balance of her blood, its touch and its four
-  neighbors. No patch is ever colder than both her blood and the coldest thing that touches her, or
-  warmer than both her blood and the warmest. If touches get colder and stay just as firm, no patch gets
-  warmer. Unless something hotter than her blood touches her, each patch is cooled by at least its own
-  touch's share of that balance, so even a sweater leaves it below her blood.
+**Warmth spreads through her.** It's worked out in eight rounds. In each, every patch in turn comes to a
+balance between her blood, its four neighbors and whatever touches it, such as the air or a cushion.
+- Proved: each round does just that. No patch ends up outside the range of her blood and the things that
+  touch her. If those get colder and press just as firmly, no patch gets warmer. Unless something hotter
+  than her blood touches her, a touch as mild as wool still leaves its patch cooler than her blood.
 - Only tested: what touches each patch, which patches are neighbors, how much blood reaches each, that
-  the eight rounds bring her near to rest, and that turning up a radiator never chills her in the same nap.
-  So are the marks that all this leaves, such as her dark points, Marmalade's pale side and a sweater's
-  pattern.
+  eight rounds are enough, and that turning up a radiator never chills her in the same nap. So are the
+  marks that all this leaves, such as her dark points, Marmalade's pale side and a sweater's pattern.
 
 **The furniture goes where it's put.**
-- Proved: no piece is outside the room or takes up another's space, and there are never too many of a
-  kind. A saved room is checked for these as it's loaded, and one that breaks them gives way to the
-  furnished room. Adding, moving, adjusting or removing a piece does just that, and touches no other.
-  A piece goes exactly where it's sent if it fits there, and otherwise at least as near as any free place
-  on a grid of ten units. A move never leaves it farther from its goal than it began.
-- Only tested: the edges of what counts as inside or overlapping, and dragging and the keys.
+- Proved: no piece is outside the room or overlaps another, and there are never too many of a kind.
+  Adding, moving, adjusting or removing a piece does just that, and leaves the others' places, settings and
+  names alone. A piece goes exactly where it's sent if it fits there, and otherwise at least as near as any
+  free place on that fine grid. A move never leaves it farther from its goal than it began.
+- Checked on every load: a saved room that breaks these rules gives way to the first room, with no warning.
+- Only tested: what counts as inside or overlapping, which the proofs take from the code.
 
 **A name never changes where or how she sleeps, or the shade of any hair.**
 - Proved: take two kittens with the same weather, moods, naps and hairs so far, whose homes differ only in
@@ -194,13 +186,24 @@ number, which doesn't count while she's the present kitten. The second puts the 
   or adjusting a piece changes no name, a name goes when its piece does, and a piece that's added has none.
   A piece has a tag just when it's named or is one of several of its kind, and a named one's tag is its name.
   A day writes in her diary the name that her bed has then.
-- Only tested: dropping the spaces, the numbers on the tags, where names show, and that they outlast a
-  reload and another kitten, in every tab.
-- Where that stops: a tab that's still running the version from before there were names drops the room's
-  when it saves the room, and those in the present kitten's diary when it saves her.
+- Only tested: that typing in the field does nothing but name the piece, dropping the spaces, the numbers on
+  the tags, where names show, and that they outlast a reload and another kitten, in every tab.
 
-The proofs about the page rest on Stet's experimental model of pages. Most of the others are about calls
-that return, and don't rule out a panic. The page's controls and all that it draws are only tested.
+**Where these rules stop.**
+- A browser has no lock on its storage, so if two tabs save within about a tenth of a second, the later one
+  may win. A day that ends in one window just as you raise a kitten in another can undo the move, and leave
+  the old kitten with the newcomer's name (REVIEWS.md, bug 1).
+- If the storage refuses a change, the page says so, and the change is lost when the tab closes unless a
+  later save takes it along. Unsaved days are also lost if another tab saves first. The newcomer's name and
+  her lack of a sweater are saved after the move, so if just those are refused, a reload gives her the last
+  kitten's.
+- A tab that's still running an earlier version can lose what it doesn't know of. One from before there were
+  names drops those in a kitten's diary when it moves her into the family. In one from before there was a
+  family, "Start over" destroys the present kitten.
+- The proofs of the whole page rest on Stet's experimental model of pages. Most of the others are about calls
+  that return, and don't rule out a panic.
+
+To run the proofs and the tests:
 
     stet prove --thorough
     stet test --thorough --scripts    # the page's tests need Chromium
