@@ -74,3 +74,53 @@ In a copy, I planted eight slips at once, and all 178 claims were still proved. 
 
 README.md now says that these are outside the proofs. Two other slips were refused, as they should be:
 raising a kitten without "Raise her", and clearing the storage through the browser's own API.
+
+## 2027-01-09, a second look, of 54672f0
+
+The code is the same as above, so those two bugs stand, and I didn't try them again. I drove the built page
+in Chromium, and looked mostly at the knitting, the pictures and the browser around them.
+
+These held:
+- The fish, the rings on her tail and Marmalade's pale side all grow into her portrait. Her left and right
+  are correct in all six poses from three sides. Of 281 clicks on those, 277 picked the region that was drawn
+  there. The other four were on a hind leg or the flank beside it, and picked the region next to it.
+- With three radiators side by side, turning one up chilled no patch, and opening a window warmed none.
+- A drag by mouse or finger while a portrait opens, and a stroke that ends outside the chart.
+- Comparing by keyboard, sorting and swapping, quick Escapes from three dialogs, and saving portraits under
+  odd names. Nothing scrolls sideways at 320 pixels.
+- Kittens saved by real builds of 79134ea, 9aaa9f4 and bcdde93 open with the same portrait and chart, and
+  can join the family.
+- Storage that's blocked, a first visit in two windows at once, and hurrying in both.
+- 1,300 random clicks and keys across two windows, which raised nine kittens. Nothing panicked, and no saved
+  day or cat was changed or lost.
+
+### Bugs
+
+Both are small, and neither loses a hair or a cat.
+
+**3. A second finger on the knitting chart makes holes where no finger went, and they're saved.**
+- Input: on a touch screen 390 pixels wide, press "Knit her a sweater" and "No holes". Rest a thumb on the
+  bottom left stitch, where it wobbles by a pixel. With a finger, draw along the top row from column 3 to 11.
+- Right: at most ten holes, the nine that were drawn and the one under the thumb. The room already ignores a
+  second finger during a drag.
+- Seen: 44 of the 99 stitches are holes, in a wedge from the thumb to the top row. That becomes "Your own",
+  outlasts a reload and can't be undone, so it would spoil a chart that was being drawn. More simply, touch
+  row 2, column 2 and then also row 8, column 10, and move the first finger 3 pixels. A line of holes joins them.
+
+**4. When the browser resets its graphics, the album and the family go blank until a reload.**
+- Input: open the page with portraits in the album and cats in the family, in a Chromium that draws canvases
+  on the GPU (I used SwiftShader). Restart its GPU process, as a driver's reset would. I sent
+  `Browser.crashGpuProcess` from DevTools, and each canvas got `contextlost` and then `contextrestored`.
+- Right: the pictures come back, as the room's does.
+- Seen, in both of two tries: all four portraits in the album and both cats in the family are empty cards
+  with only their words. They're still empty four days later. The close-up is empty too, but is back once
+  days pass. A reload brings everything back.
+
+### For the owner to decide
+
+- **One stray tap replaces a drawing.** Draw a chart, choose "Fish", and tap one stitch. "Your own" is now
+  that fish, and the drawing is gone, with no question or undo. README.md does give this rule.
+- **High contrast hides the shades.** With forced colors, every hair but the picked one is an empty outline,
+  so a patch's history looks all pale. The close-up's scale and the bars are blank, and her bed isn't marked.
+- **Paging through portraits by keyboard drops the focus.** Press Enter on "Earlier portrait" until Arrival,
+  and the focus falls to the page's body. Escape still closes the dialog.
