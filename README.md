@@ -98,7 +98,7 @@ tested. So are its controls, all that it draws, and what it keeps under each key
 
 **Every cat is the present kitten or in the family, exactly once, until you say yes to a new home for
 that very cat.** Raising another takes two writes. The first stores a copy of her, which doesn't count
-while she's the present kitten. The second puts the newcomer in her place.
+while she's the present kitten. The second is the newcomer's arrival, which puts her in her place.
 - Proved: she's only replaced once her copy is stored, and the copy is only removed if replacing her fails.
   The family is every stored cat but the present kitten, newest first, so a move that stops halfway loses
   and doubles nobody. A move is allowed just when she's still the saved kitten, and the family has fewer
@@ -108,10 +108,19 @@ while she's the present kitten. The second puts the newcomer in her place.
   and finding the stored cats and the used numbers. Also reloads, two tabs, a storage that refuses at each
   write, and that nine whole winters fit.
 
+**Raising another kitten happens whole or not at all, whatever another window is doing.** An arrival holds the
+newcomer's number, name and weather, under a key that only a yes writes. Of two yeses at the same moment the
+later holds, and the window of the other says so.
+- Proved: once her arrival is saved, she's there with that name and winter and no sweater, whatever day, name
+  or room is saved by a window that hasn't heard of her. An arrival hides nothing that's then saved for her,
+  and no later kitten's days.
+- Only tested: that each save says which arrival its window knew of, that a day of the last kitten's doesn't
+  cost the newcomer hers, and the message. slow/two_windows.mjs tries a day's end against a yes in two real windows.
+
 **Nothing changes a cat in the family.**
 - Proved: a cat is only stored as she joins, and she comes back from her text with the same name and winter.
 - Proved, of the whole page: the only other writes are those that remove a cat, and those that save the
-  present kitten, her name, her room, her knitting and the latest number.
+  present kitten, her arrival, her name, her room, her knitting and the latest number.
 - Only tested: that no write, even a joining cat's, lands on another cat, and that a visit shows her album
   as it was.
 
@@ -190,15 +199,19 @@ balance between her blood, its four neighbors and whatever touches it, such as t
   the tags, where names show, and that they outlast a reload and another kitten, in every tab.
 
 **Where these rules stop.**
-- A browser has no lock on its storage, so if two tabs save within about a tenth of a second, the later one
-  may win. A day that ends in one window just as you raise a kitten in another can undo the move, and leave
-  the old kitten with the newcomer's name (REVIEWS.md, bug 1).
+- A browser has no lock on its storage, so if two tabs save the same thing within about a tenth of a second,
+  the later one may win. That can't undo a yes, but a day, a name or a sweater that another window gives the
+  leaving kitten in that time doesn't go with her, and a change to the room may be lost.
+- If the system halts a window in the middle of a save, that save may land much later. Over a newcomer who has
+  grown since, it puts back the name that she came with, or takes off her sweater. It takes her days only if
+  no other window is open to put them back, or if it was a second yes, which replaces her.
+- If two windows say yes at once, and the storage has room for one's arrival but not for the other's, the one
+  that's refused may remove the copy of the kitten who left.
 - If the storage refuses a change, the page says so, and the change is lost when the tab closes unless a
-  later save takes it along. Unsaved days are also lost if another tab saves first. The newcomer's name and
-  her lack of a sweater are saved after the move, so if just those are refused, a reload gives her the last
-  kitten's.
+  later save takes it along. Unsaved days are also lost if another tab saves first.
 - A tab that's still running an earlier version can lose what it doesn't know of. One from before there were
-  names drops those in a kitten's diary when it moves her into the family. In one from before there was a
+  arrivals doesn't see a newcomer's later names, a name that it gives her doesn't count, and a change that it
+  makes to the room takes her sweater off. One from before there were names drops those in a kitten's diary when it moves her into the family. In one from before there was a
   family, "Start over" destroys the present kitten.
 - The proofs of the whole page rest on Stet's experimental model of pages. Most of the others are about calls
   that return, and don't rule out a panic.
@@ -207,6 +220,7 @@ To run the proofs and the tests:
 
     stet prove --thorough
     stet test --thorough --scripts    # the page's tests need Chromium
+    stet build && slow/two_windows.mjs site/tmp/site    # too slow for the gate
 
 ## The code
 

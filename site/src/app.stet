@@ -46,6 +46,7 @@ claim never uses shelf.store except [shelf.hand_over]
 
 claim never uses Storage.set except [
   game.save,
+  game.clear_away_last_kitten,
   game.rename,
   game.add_piece,
   game.move_piece,

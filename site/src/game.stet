@@ -5,6 +5,7 @@ import widgets/toasts
 import ./clock
 import ./dialogs
 import ./family
+import ./rules/arrival { Arrival, SavedHome, SavedName, present_record }
 import ./rules/cats { Cat, Refusal }
 import ./rules/knitting { Knitting }
 import ./rules/papers { CatId, Number, Papers, title_of }
@@ -14,23 +15,46 @@ import ./rules/sweater { Pattern, Sweater }
 import ./rules/winter { Home, Winter, continues }
 import ./shelf
 
-live saved_name = storage.slot<Text>("name", "Mochi")
-live saved_home = storage.slot("home", Home { room: Room.furnished() })
+live saved_name = storage.slot(
+  "name",
+  SavedName { name: "Mochi" },
+  from_text: SavedName.read,
+  to_text: SavedName.text,
+)
+
+live saved_home = storage.slot("home", SavedHome { room: Room.furnished() })
 live saved_knitting = storage.slot<Knitting?>("knitting", none)
 
 live saved_winter =
-  storage.slot<Record?>(shelf.kitten_key, none, on.outside_change: follow_other_tab())
+  storage.slot<Record?>(shelf.kitten_key, none, on.outside_change: hear_of_winter())
 
-pub live typed_name = @saved_name.value
-pub live name = if @typed_name.is_blank() { "The kitten" } else { @typed_name.trim() }
-pub live home = @saved_home.value
-pub live knitting = @saved_knitting.value else Knitting(@home.sweater else Pattern.heart.sweater())
+live saved_arrival =
+  storage.slot<Arrival?>(shelf.arrival_key, none, on.outside_change: follow_other_tab())
+
+// How the present kitten came, unless she's the first or took the place of one who couldn't be
+// read.
+live arrival = if @saved_arrival.value?.id() == @winter.id() { @saved_arrival.value } else { none }
+
+// The last one that this tab said yes to.
+var own_arrival: Arrival? = none
+
+pub live typed_name = @saved_name.value.after(@arrival)
+pub live name = name_from(@typed_name)
+pub live home = @saved_home.value.after(@arrival)
+
+pub live knitting =
+  @saved_knitting.value else Knitting(@saved_home.value.sweater else Pattern.heart.sweater())
+
 pub var winter = restored()
 pub live today = @winter.today(@home)
 pub live bed_phrase = @today.nap.bed.phrase(@today.nap.bed.name_in(@home.room))
 
 // The present kitten is first.
 pub live readable_numbers = [@winter.papers.number] + family.readable_numbers
+
+fn name_from(typed: Str) -> Text {
+  if typed.is_blank() { "The kitten" } else { typed.trim() }
+}
 
 // The present kitten, or one of the family who can be read.
 pub fn cat(number: Number) -> Cat? {
@@ -48,19 +72,22 @@ pub fn title(number: Number) -> Text {
 // The kitten who's shown is the one who's saved, unless saving has failed, or she has only just
 // arrived in place of one who can't be read.
 tested claim @saved_winter.has_failed
-  or is_saved(@winter, @saved_winter.value)
+  or is_saved(@winter, saved_record(@winter.papers.number))
   or (@saved_winter.is_unreadable and @winter.day() == 0)
 
 fn is_saved(shown: Winter, record: Record?) -> Bool { record?.is_of(shown) else false }
+
+fn saved_record(latest: Number) -> Record? {
+  present_record(@saved_winter.value, @saved_arrival.value, latest)
+}
 
 fn newborn(number: Number) -> Winter {
   Winter(u16.wrap(Random.below(65_536)), papers: Papers { number })
 }
 
 fn restored() -> Winter {
-  if @saved_winter.value is some(record) {
-    return record.winter(latest: shelf.latest_number() else 1)
-  }
+  latest = shelf.latest_number() else 1
+  if saved_record(latest) is some(record) { return record.winter(latest: latest) }
 
   // A kitten who can't be read had a number too, even if that was never noted.
   newborn(shelf.unused_number(if @saved_winter.is_unreadable { 1 } else { none }))
@@ -87,9 +114,22 @@ fn warn() {
   )
 }
 
+fn hear_of_winter() {
+  // A window that hadn't heard of this kitten has saved another over her, so she's put back.
+  if @arrival is some(arrival)
+      and @saved_winter.value is some(record)
+      and arrival.replaces(record.id(shelf.latest_number() else 1)) {
+    _ = save(@winter)
+  } else {
+    follow_other_tab()
+  }
+}
+
 // Only one tab at a time lets the days pass, so that she has just one history.
 fn follow_other_tab() {
   clock.set_pace(:paused)
+  @saved_winter.read_again()
+  @saved_arrival.read_again()
   (id, day) = (@winter.id(), @winter.day())
   @winter = restored()
 
@@ -102,11 +142,24 @@ fn follow_other_tab() {
   if @winter.id() != id or @winter.day() < day { dialogs.close_views_of(id.number) }
 }
 
+// If two windows say yes before either hears of the other, the later yes holds.
+task warn_of_lost_yes {
+  run while @own_arrival is some(own) and @arrival?.number() == own.number() and @arrival != own
+
+  lost = @own_arrival else return
+  toasts.show(
+    "Another tab raised a kitten at the same moment, so {name_from(lost.name)} hasn't come.",
+    kind: :warning,
+    duration: 0s,
+  )
+}
+
 // This tab may have missed another's save, as a frozen one does. Then `change` runs
 // `follow_other_tab` first, so `winter` is only assigned afterward, if the save was accepted.
 fn save(later: Winter) -> Bool {
   (record, number) = (Record.of(later), later.papers.number)
   latest = shelf.latest_number() else 1
+  @saved_arrival.read_again()
 
   // A slot keeps its last value when its text is damaged, and she may have joined the family since.
   @saved_winter.read_again()
@@ -116,7 +169,14 @@ fn save(later: Winter) -> Bool {
     follow_other_tab()
   }
 
-  is_accepted = @saved_winter.change(it => record.save_over(edit it, latest))
+  last_arrival = copy @saved_arrival.value
+  is_accepted = @saved_winter.change(it => {
+    var present = present_record(it, last_arrival, latest)
+    if not record.save_over(edit present, latest) { return false }
+    it = present
+    true
+  })
+
   if is_accepted and not @saved_winter.has_failed { shelf.note_arrival(number) }
   is_accepted
 }
@@ -152,17 +212,34 @@ pub fn raise_another(leaving: CatId, newcomer_name: Str, littermate: Number?) ->
     none => newborn(number)
   }
 
-  if shelf.hand_over(leaving, @name, Record.of(newcomer)) is some(refusal) { return refusal }
+  coming = Arrival { name: newcomer_name, record: Record.of(newcomer) }
+  if shelf.hand_over(leaving, @name, coming) is some(refusal) { return refusal }
+  @own_arrival = coming
 
   // The page takes her up as any other tab does.
-  @saved_winter.read_again()
-  shelf.note_arrival(number)
-  rename(newcomer_name)
-  dress(none)
+  @saved_arrival.read_again()
+  clear_away_last_kitten()
   none
 }
 
-pub fn rename(typed: Str) { @saved_name.set(typed) }
+// The move is whole without this. It frees the storage, and shows her to earlier versions too.
+fn clear_away_last_kitten() {
+  _ = save(@winter)
+  @saved_name.set(SavedName { name: @typed_name })
+  dress(none)
+}
+
+// What was meant for one kitten isn't done to another who has come unheard.
+fn has_missed_arrival() -> Bool {
+  shown = @winter.id()
+  @saved_arrival.read_again()
+  @winter.id() != shown
+}
+
+pub fn rename(typed: Str) {
+  if has_missed_arrival() { return }
+  @saved_name.set(SavedName { name: typed, since: @arrival?.number() })
+}
 
 pub fn add_piece(piece: Piece) -> PieceId? { @saved_home.change(it => it.room.add(piece)) }
 pub fn move_piece(id: PieceId, place: Place) { @saved_home.change(it => it.room.move(id, place)) }
@@ -187,7 +264,10 @@ pub fn knit(chart: Sweater) {
 }
 
 pub fn dress(sweater: Sweater?) {
+  if has_missed_arrival() { return }
+
   // Until the knitting is first saved, the sweater that she has on is the only copy of its chart.
   if @saved_knitting.value is none { knit(@knitting.chart) }
-  @saved_home.change(it => it.sweater = copy sweater)
+  since = @arrival?.number()
+  @saved_home.change(it => it = SavedHome { ..it, sweater, since })
 }

@@ -1,11 +1,13 @@
 // The family in the browser's storage. It's read afresh each time, so a tab that has missed
 // another's saves can't go by an old copy.
 import json
+import ./rules/arrival { Arrival, present_record }
 import ./rules/cats { Refusal, StoredCat, number_after, why_not_join }
 import ./rules/papers { CatId, Number }
 import ./rules/record { Record }
 
 pub const kitten_key = "winter"
+pub const arrival_key = "arrival"
 pub const family_prefix = "family/"
 const latest_key = "latest_number"
 
@@ -39,17 +41,20 @@ pub fn note_arrival(number: Number) {
 
 // A number for the kitten who takes the place of `present`.
 pub fn unused_number(present: Number?) -> Number {
-  number_after(stored_numbers() + [present, latest_number()].filter_map(number => number))
+  arrived = arrival_in(Storage.get(:local, arrival_key))?.number()
+  number_after(stored_numbers() + [present, latest_number(), arrived].filter_map(number => number))
 }
 
-fn replace_kitten(saved: Str, newcomer: Record) -> Bool {
+fn arrival_in(text: Str?) -> Arrival? { json.try_decode<Arrival>(try text) }
+
+fn replace_kitten(last_arrival: Str?, newcomer: Arrival) -> Bool {
   claim result == Storage.set_if_unchanged returned true
 
-  Storage.set_if_unchanged(:local, kitten_key, saved, json.encode(newcomer))
+  Storage.set_if_unchanged(:local, arrival_key, last_arrival, json.encode(newcomer))
 }
 
-// Moves the saved kitten into the family, and saves the newcomer in her place.
-pub fn hand_over(leaving: CatId, name: Str, newcomer: Record) -> Refusal? {
+// Moves the saved kitten into the family, and has the newcomer arrive in her place.
+pub fn hand_over(leaving: CatId, name: Str, newcomer: Arrival) -> Refusal? {
   // She's stored under her own number, and only while she's the present kitten and there's a place
   // for her. So no cat in the family is written over.
   claim before store(number, cat) {
@@ -62,15 +67,17 @@ pub fn hand_over(leaving: CatId, name: Str, newcomer: Record) -> Refusal? {
   claim before remove(number) { number == leaving.number and replace_kitten returned false }
   claim (result is none) == replace_kitten returned true
 
-  saved = Storage.get(:local, kitten_key) else return :replaced
-  record = json.try_decode<Record>(saved) else return :replaced
-  present = record.id(latest_number() else 1)
+  last_arrival = Storage.get(:local, arrival_key)
+  saved = json.try_decode<Record>(Storage.get(:local, kitten_key) else return :replaced)
+  highest = latest_number() else 1
+  record = present_record(saved, arrival_in(last_arrival), highest) else return :replaced
+  present = record.id(highest)
   if why_not_join(leaving, present, stored_numbers()) is some(refusal) { return refusal }
   if not store(leaving.number, StoredCat { name, record }) { return :storage_full }
-  if replace_kitten(saved, newcomer) { return none }
+  if replace_kitten(last_arrival, newcomer) { return none }
 
   // If another tab has just moved her, the copy is all that there is of her.
-  if Storage.get(:local, kitten_key) != saved { return :replaced }
+  if Storage.get(:local, arrival_key) != last_arrival { return :replaced }
   _ = remove(leaving.number)
   :storage_full
 }

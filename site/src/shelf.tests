@@ -39,9 +39,13 @@ fn holding(present: Winter) -> FakeStorage {
   FakeStorage { texts: Map.of([present], it => (Text(kitten_key), json.encode(Record.of(it)))) }
 }
 
+fn arriving(newcomer: Winter) -> Arrival { Arrival { name: "Tofu", record: Record.of(newcomer) } }
+
 // What a reload would find: the present kitten, and then the family.
 fn every_cat() -> List<Winter> {
-  present = json.decode<Record>(Storage.get(:local, kitten_key) else "").winter()
+  saved = json.decode<Record>(Storage.get(:local, kitten_key) else "")
+  arrival = arrival_in(Storage.get(:local, arrival_key))
+  present = present_record(saved, arrival, 1)?.winter() else panic("she's saved")
   [present] + family_of(stored_numbers(), present.papers.number).map(
     number => read_cat(number, text_of(number) else "")?.winter else panic("she can't be read")
   )
@@ -51,7 +55,7 @@ test "wherever the storage refuses, she's there exactly once, with every hair" {
   (first, second) = (kitten(1, days: 3), kitten(2))
   writes_left = each(0..=2)
   with Storage = FakeStorage { ..holding(first), writes_left, allows_removal: each(true, false) } {
-    refusal = hand_over(first.id(), "Mochi", Record.of(second))
+    refusal = hand_over(first.id(), "Mochi", arriving(second))
     if writes_left == 2 {
       expect refusal is none and every_cat() == [second, first]
     } else {
@@ -64,16 +68,17 @@ test "a copy that was left by a move that stopped gives way to her later days" {
   (first, second) = (kitten(1, days: 3), kitten(2))
   with Storage = holding(first) {
     expect store(1, StoredCat { name: "Mochi", record: Record.of(kitten(1, days: 1)) })
-    expect hand_over(first.id(), "Mochi", Record.of(second)) is none
+    expect hand_over(first.id(), "Mochi", arriving(second)) is none
     expect every_cat() == [second, first]
   }
 }
 
 test "if another tab moves her between the two writes, her copy stays" {
   (first, second) = (kitten(1, days: 1), kitten(2))
-  with Storage = holding(second) {
-    Storage.get.answer_next(some(json.encode(Record.of(first))))
-    expect hand_over(first.id(), "Mochi", Record.of(second)) == :replaced
+  with Storage = holding(first) {
+    expect replace_kitten(none, arriving(second))
+    Storage.get.answer_next(none)
+    expect hand_over(first.id(), "Mochi", arriving(second)) == :replaced
     expect every_cat() == [second, first]
   }
 }
@@ -98,7 +103,7 @@ test "any run of raising and rehoming matches a plain list" (steps: Steps) {
       match step {
         :raise | :stale_yes => {
           asked_about = if step == :raise { present } else { max(present - 1, 1) }
-          newcomer = Record.of(kitten(unused_number(present)))
+          newcomer = arriving(kitten(unused_number(present)))
           refusal = hand_over(CatId { number: asked_about, seed: 3 }, "Mochi", newcomer)
           if asked_about != present {
             expect refusal == :replaced

@@ -117,3 +117,36 @@ test "whichever one of a yes's saves is lost, it holds whole or not at all" {
     tab.store(:local, key, text, is_heard: false)
   }
 }
+
+test "a late day of the last kitten's takes nothing from a newcomer who has grown and been dressed" {
+  set_time_limit(120s)
+  tab = open_dressed(2)
+  raise_another(tab, "Tofu")
+  tab.type("Her name", "Miso")
+  tab.click("Knit her a sweater")
+  tab.click("Put it on her")
+  live_days(tab, 1)
+  tab.store(:local, "winter", saved_after(3))
+  wait(500ms)
+  tab.reload()
+  expect household(tab) == ["No. 2", "Miso", "October 2", "Change her sweater", tofu[4]]
+}
+
+test "a tab that has missed a yes does nothing to the newcomer that was meant for the last kitten" {
+  set_time_limit(180s)
+  tab = open_dressed(2)
+  for (key, text) in unheard_saves(tab, other => raise_another(other, "Tofu")) {
+    tab.store(:local, key, text, is_heard: false)
+  }
+
+  match each(Deed.live_a_day, Deed.rename_her, Deed.change_her_sweater) {
+    :live_a_day => {
+      tab.click("Go on")
+      wait(3500ms)
+    }
+    :rename_her => tab.press_in("Her name", "x")
+    deed => deed.do_in(tab)
+  }
+
+  expect household(tab) == tofu
+}
