@@ -1,5 +1,8 @@
-import test_tabs { BrowserTab, css, wait }
-import ../helpers { open_page, take_away, text_of }
+import test_tabs { BrowserTab, css, role, wait }
+import ../helpers {
+  hurry_to_portrait, lived, open_page, open_with, point_in_room, raise_another, take_away, text_of,
+  x_of,
+}
 
 with test_tabs
 
@@ -42,4 +45,43 @@ test "the bars are drawn to the numbers under them" {
       expect (160.0 * bar.width / full).is_near(F64(scores(tab)[row][column]), 2.0)
     }
   }
+}
+
+test "a littermate sleeps the same after the windowsill is taken away and put back" {
+  set_time_limit(120s)
+  tab = open_with([lived(0, seed: 52295)])
+  habits: List<Text> = [
+    "Cushion 12 days",
+    "Marmalade's basket 11 days",
+    "Windowsill 6 days",
+    "Radiator 2 days",
+  ]
+  hurry_to_portrait(tab)
+  expect tab.texts(css(".habits li")) == habits
+  tab.click("Close")
+
+  raise_another(tab, "Tofu", littermate: "No. 1 Mochi")
+  take_away(tab, ["Windowsill"])
+  tab.click("Add Windowsill")
+  for _ in 0..11 { tab.press_in(role(:button, "Windowsill"), "right") }
+  hurry_to_portrait(tab)
+  expect tab.texts(css(".habits li")) == habits
+  tab.click("Compare")
+  expect text_of(tab, ".side .title") == "No. 2 Tofu · October | No. 1 Mochi · October"
+  expect tab.is_visible("No region differs.")
+}
+
+test "of two cushions that tie, she takes the one on the left" {
+  set_time_limit(120s)
+  tab = open_page(frame_rate: 1)
+  take_away(tab, ["Radiator", "Windowsill", "Marmalade's basket"])
+  tab.click("Add Cushion")
+  expect x_of(tab, "Cushion 1") < x_of(tab, "Cushion 2") and scores(tab)[1] == scores(tab)[2]
+  expect text_of(tab, ".chosen .bed") == "Cushion 1"
+  tab.hover(role(:button, "Cushion 1"))
+  tab.pointer_down()
+  point_in_room(tab, 870.0, 435.0)
+  tab.pointer_up()
+  expect x_of(tab, "Cushion 1") > x_of(tab, "Cushion 2") and scores(tab)[1] == scores(tab)[2]
+  expect text_of(tab, ".chosen .bed") == "Cushion 2"
 }
