@@ -5,7 +5,7 @@ import ./choice { mood_on }
 import ./papers { CatId, Littermate, Number, Papers }
 import ./record { Record }
 import ./weather { weather_on }
-import ./winter { Home, Winter }
+import ./winter { Home, Winter, after_a_day, are_alike, is_same_nap }
 
 pub const most_in_family = 8
 
@@ -23,10 +23,14 @@ pub fn Cat.new_littermate(self, number: Number) -> Winter {
   Winter(@winter.seed, papers: Papers { number, littermate })
 }
 
-// Nothing but the room and the sweater can set littermates apart.
-pub proof fn littermates_spend_a_day_alike(one: Winter, other: Winter, home: Home) {
-  require one.seed == other.seed and one.diary == other.diary
-  claim one.today(home) == other.today(home)
+// Nothing but the sweater and the pieces' kinds, places and settings can set littermates apart, and
+// not the pieces' ids or the order that they came in. They're alike a day later, and so all winter.
+pub proof fn littermates_spend_a_day_alike(one: Winter, other: Winter, home: Home, hers: Home) {
+  require are_alike(one, other) and not one.is_over() and home.sweater == hers.sweater
+  require is_permutation(home.room.pieces.values(), hers.room.pieces.values())
+  claim is_same_nap(one.today(home).nap, other.today(hers).nap)
+  claim one.today(home).warmth == other.today(hers).warmth
+  claim are_alike(after_a_day(one, home), after_a_day(other, hers))
 }
 
 // A cat as she's stored, with the name that she had on joining.

@@ -1,6 +1,6 @@
 // How the kitten picks her bed and her pose. Only comfort and company count.
 import json { Json }
-import ./beds { Bed, Pose, bare_floor, bed_in, beds_in, radiator_temperature, suits }
+import ./beds { Bed, Bedding, Pose, bare_floor, bed_in, beds_in, radiator_temperature, suits }
 import ./calendar { Day }
 import ./climate { air_at }
 import ./pigment { Temperature }
@@ -122,6 +122,17 @@ pub fn Situation.choose(self) -> Nap {
       not suits(bed.bedding, pose)
         or @comfort(Nap { bed, pose }) <= @comfort(result)
         or @company(bed) <= @company(result.bed)
+    }
+  }
+
+  // Of beds that tie, she takes the first by kind, then the leftmost, and then the farthest back.
+  spec kinds = [Bedding.floor, :sill, :radiator, :cushion, :sweater, :basket]
+  claim every bed in beds_in(@room) {
+    every pose: Pose {
+      if suits(bed.bedding, pose) and @appeal(Nap { bed, pose }).total() == @appeal(result).total() {
+        (kinds.find(result.bed.bedding) else 0, result.bed.place.x, result.bed.place.depth)
+          <= (kinds.find(bed.bedding) else 0, bed.place.x, bed.place.depth)
+      }
     }
   }
 

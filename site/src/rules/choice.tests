@@ -1,4 +1,3 @@
-import ./beds { Bedding }
 import ./room { Kind, Piece, Place, Setting }
 import ./weather { Sky }
 

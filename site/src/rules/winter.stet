@@ -1,5 +1,6 @@
 // One kitten's winter. The cat lover arranges the room, and each day she takes one long nap in it.
 import json { Json }
+import ./beds { Bed }
 import ./calendar { Day, winter_days }
 import ./choice { Nap, Situation, mood_on, naps_remembered }
 import ./coat { Coat, Hair, Warmth, extends, is_due }
@@ -123,13 +124,18 @@ pub proof fn names_change_no_nap_or_hair(one: Winter, other: Winter, home: Home,
   claim are_alike(after_a_day(one, home), after_a_day(other, renamed))
 }
 
-spec fn are_alike(one: Winter, other: Winter) -> Bool {
-  one.seed == other.seed
-    and one.coat == other.coat
-    and every day, entry in one.diary { other.diary.get(day)?.nap == entry.nap }
+// Whether it's the same pose in the same kind of bed, with the same place and setting.
+pub spec fn is_same_nap(one: Nap, other: Nap) -> Bool {
+  one == Nap { ..other, bed: Bed { ..other.bed, piece: one.bed.piece } }
 }
 
-spec fn after_a_day(winter: Winter, home: Home) -> Winter {
+pub spec fn are_alike(one: Winter, other: Winter) -> Bool {
+  one.seed == other.seed and one.coat == other.coat and every day, entry in one.diary {
+    other.diary.get(day) is some(hers) and is_same_nap(entry.nap, hers.nap)
+  }
+}
+
+pub spec fn after_a_day(winter: Winter, home: Home) -> Winter {
   require not winter.is_over()
 
   var later = copy winter

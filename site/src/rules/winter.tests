@@ -1,3 +1,4 @@
+import random
 import ./room { Kind, Piece, Place, Setting }
 import ./skin { Region, Site }
 import ./sweater { Pattern }
@@ -83,4 +84,32 @@ test "a whole winter in named beds has the same naps and hairs as one in unnamed
   }
 
   expect plain.diary.all(entry => entry.bed_name is none)
+}
+
+// Each day the second room is furnished afresh in another order, and her bed may be moved in both.
+test "the order in which pieces came changes no nap or hair" (seed: u16) {
+  set_time_limit(120s)
+  var rng = random.new(seed), home = Home { room: Room() }
+  for kind in Kind.all {
+    for _ in 0..rng.below(4) {
+      setting = Setting.all[rng.below(3)]
+      _ = home.room.add(piece(kind, rng.below(960), depth: rng.below(330), setting: setting))
+    }
+  }
+
+  var one = Winter(seed), other = Winter(seed)
+  for day in 0..4 {
+    var pieces = home.room.pieces.values()
+    rng.shuffle(edit pieces)
+    one.pass_day(home)
+    other.pass_day(home_with(pieces))
+    (nap, hers) = (one.diary[day].nap, other.diary[day].nap)
+    expect (nap.pose, nap.bed.bedding, nap.bed.place)
+      == (hers.pose, hers.bed.bedding, hers.bed.place)
+    if rng.below(2) == 0 and nap.bed.piece is some(id) {
+      home.room.move(id, Place { x: rng.below(960), depth: rng.below(330) })
+    }
+  }
+
+  expect one.coat == other.coat
 }
