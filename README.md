@@ -28,7 +28,9 @@ The spec and its tickets don't settle these.
   if it's spelled just the same. As in her own name, most emoji count as two characters. Where long names
   overlap in a crowded room, the picked piece's tag is in front.
 - **Start the winter,** or hurry to the end of the month. Each day she takes one long nap, and the bars
-  under the room show what she thought of each bed. You can't put her anywhere.
+  under the room show what she thought of each bed. You can't put her anywhere. Of beds that tie, she takes
+  the first of bare floor, windowsill, radiator, cushion, old sweater and basket, and within a kind the
+  leftmost, and then the farthest back.
 - **Look closely.** Turn her, pose her, or see the warmth of her skin. Click any patch to read every
   hair that it has grown, and where she was that day. In the close-up, the arrow keys go from patch to
   patch, and with Shift they turn her.
@@ -50,9 +52,12 @@ turns to the wall, and to Marmalade, the old ginger cat. On her back, it's the o
 her only his basket, or only a radiator, whose slats put rings on her tail.
 
 Cats are numbered from 1 as they arrive, and no number is used twice. A kitten who was saved before there
-were numbers is No. 1. A piece that's added may count as one of its kind that was just taken away, and so
-be flattened for up to three days, but it never has a name. Names stay with the room for the next kitten.
+were numbers is No. 1. A piece that's added has no name. Names stay with the room for the next kitten.
 A kitten can join the family once she has lived a day, and any view of her then closes, in every tab.
+
+A nap flattens its bed for three days. She knows that bed by its kind and place: it's the nearest of its kind to
+where she slept, leaving out any that stands where another stood that day. So a bed that's moved stays
+flattened, as does one that's put in its stead, and two that trade places trade their hollows.
 
 The cats are kept in your browser, where nine whole winters take about 3.8 of its 5 million characters. If
 it can't store a kitten in the family, she stays the present one. A save that can't be read gets a warning,
@@ -126,10 +131,10 @@ later holds, and the window of the other says so.
 
 **A littermate shares a winter.**
 - Proved: she starts with no days, under the number that she's given, and has the other cat's weather and
-  mood on every day. With the same diary, sweater and room, the two take the same nap in the same warmth.
-  Rooms are only the same if their pieces are also in the same order in the bars, which settles a tie
-  between beds. So taking a piece away and putting it back can change a few naps (REVIEWS.md, bug 2).
-- Only tested: that she's the littermate of the cat who was chosen, and that a whole winter comes out alike.
+  mood on every day. Take two with the same naps and hairs so far and the same sweater, in rooms with the same
+  pieces, places and settings, whatever order those came in. They take the same nap in the same warmth, and a
+  day later still have the same naps and hairs. "The same naps" includes where the other beds of that kind stood.
+- Only tested: that she's the littermate of the cat who was chosen.
 
 **A comparison shows just what its two portraits show.**
 - Proved: its shades are those of the two portraits. It has all fifteen regions in order, and each
@@ -155,7 +160,7 @@ later holds, and the window of the other says so.
 
 **She chooses her bed and pose by comfort and company.**
 - Proved: of all the beds in the room and the poses that suit them, she takes one with the most comfort
-  and company together, and choosing never panics. She never takes a bed that isn't there, or snuggles
+  and company together, settles a tie by kind and then place, and never panics. She never takes a bed that isn't there, or snuggles
   when Marmalade's basket is gone. The bare floor is a bed only where a cushion would overlap nothing. It's
   always offered if a cushion would fit somewhere on a fine grid (the room is 96 steps wide). No bed offers
   more company than Marmalade's, and without him only a window offers any.

@@ -48,6 +48,25 @@ pub fn Bed.is_same_as(self, other: Bed) -> Bool {
   @piece == other.piece and @bedding == other.bedding
 }
 
+// A bed of the room's layout, under the id that its piece has in the room itself.
+pub fn Bed.found_in(self, room: Room) -> Bed {
+  spec layout = room.layout()
+  proved require self == bare_floor(layout)
+    or any id, piece in layout.pieces { self == bed_in(id, piece) }
+  claim result == Bed { ..self, piece: result.piece }
+  claim if result.piece is some(id) {
+    room.pieces.get(id) is some(piece) and result == bed_in(id, piece)
+  } else {
+    result.bedding == :floor and room.is_clear_at(result.place)
+  }
+
+  for id, piece in room.pieces {
+    if bed_in(id, piece) == Bed { ..self, piece: id } { return bed_in(id, piece) }
+  }
+
+  self
+}
+
 pub fn Bed.name_in(self, room: Room) -> Name? { room.names.get(try @piece) }
 
 // Such as "on the cushion (Velvet)".
@@ -81,6 +100,11 @@ pub fn bed_in(id: PieceId, piece: Piece) -> Bed {
   claim result.place == piece.place and result.setting == piece.setting
 
   Bed { piece: id, bedding: bedding_of(piece.kind), place: piece.place, setting: piece.setting }
+}
+
+// Where the pieces that make that kind of bed stand.
+pub fn places_of(bedding: Bedding, room: Room) -> List<Place> {
+  room.pieces.values().filter(piece => bedding_of(piece.kind) == bedding).map(piece => piece.place)
 }
 
 pub fn bare_floor(room: Room) -> Bed? {

@@ -4,6 +4,7 @@ import ./calendar { Day }
 import ./choice { mood_on }
 import ./papers { CatId, Littermate, Number, Papers }
 import ./record { Record }
+import ./room { the_same_pieces_have_one_layout }
 import ./weather { weather_on }
 import ./winter { Home, Winter, after_a_day, are_alike, is_same_nap }
 
@@ -31,6 +32,8 @@ pub proof fn littermates_spend_a_day_alike(one: Winter, other: Winter, home: Hom
   claim is_same_nap(one.today(home).nap, other.today(hers).nap)
   claim one.today(home).warmth == other.today(hers).warmth
   claim are_alike(after_a_day(one, home), after_a_day(other, hers))
+
+  the_same_pieces_have_one_layout(home.room, hers.room)
 }
 
 // A cat as she's stored, with the name that she had on joining.

@@ -1,10 +1,12 @@
 // How the kitten picks her bed and her pose. Only comfort and company count.
 import json { Json }
-import ./beds { Bed, Bedding, Pose, bare_floor, bed_in, beds_in, radiator_temperature, suits }
+import ./beds {
+  Bed, Bedding, Pose, bare_floor, bed_in, beds_in, places_of, radiator_temperature, suits,
+}
 import ./calendar { Day }
 import ./climate { air_at }
 import ./pigment { Temperature }
-import ./room { Room }
+import ./room { Place, Room }
 import ./scatter { scatter }
 import ./weather { Seed, Weather, day_number }
 
@@ -33,8 +35,20 @@ pub fn mood_on(seed: Seed, day: Day) -> Mood {
 pub data Nap { bed: Bed, pose: Pose }
 pub Nap is Json
 
+// What a nap leaves in its bed. `other_beds` is where the others of that kind stood that day.
+pub data Hollow { bedding: Bedding, place: Place, other_beds: List<Place> = [] }
+
+// It goes by places, since ids depend on the order in which pieces came. If the bed has been moved,
+// it's the nearest of its kind that isn't one of the others.
+fn Hollow.is_in(self, bed: Bed, room: Room) -> Bool {
+  if bed.bedding != @bedding { return false }
+  if bed.bedding == :floor { return true }
+  places = places_of(@bedding, room).filter(place => not @other_beds.has(place))
+  places.min_by(place => (place.squared_distance_to(@place), place.x, place.depth)) == bed.place
+}
+
 // All that she goes by. `wool` is how much of a whole sweater she has on.
-pub data Situation { room: Room, weather: Weather, mood: Mood, wool: Percent, recent: List<Nap> }
+pub data Situation { room: Room, weather: Weather, mood: Mood, wool: Percent, recent: List<Hollow> }
 
 pub data Appeal { comfort: Int, company: Int }
 
@@ -64,7 +78,7 @@ fn Situation.felt(self, nap: Nap) -> Int {
 fn Situation.comfort(self, nap: Nap) -> Int {
   miss = @felt(nap) - @mood.wanted
   warmth = most_comfort_from_warmth * tolerance * tolerance / (tolerance * tolerance + miss * miss)
-  repeats = @recent.count(earlier => earlier.bed.is_same_as(nap.bed))
+  repeats = @recent.count(hollow => hollow.is_in(nap.bed, @room))
   (warmth + nap.bed.bedding.softness) * (100 - staleness_percent * repeats) / 100
 }
 
@@ -88,7 +102,7 @@ fn Situation.company(self, bed: Bed) -> Int {
 }
 
 // Her best pose for one bed.
-fn Situation.settle_in(self, bed: Bed) -> Nap {
+pub fn Situation.settle_in(self, bed: Bed) -> Nap {
   claim result.bed == bed and suits(bed.bedding, result.pose)
   claim every pose: Pose {
     if suits(bed.bedding, pose) {
@@ -103,7 +117,21 @@ fn Situation.settle_in(self, bed: Bed) -> Nap {
 }
 
 // Each bed in the room, with the pose that she'd take in it.
-pub fn Situation.options(self) -> List<Nap> { beds_in(@room).map(bed => @settle_in(bed)) }
+fn Situation.options(self) -> List<Nap> { beds_in(@room).map(bed => @settle_in(bed)) }
+
+table turn_in_a_tie(bedding: Bedding) -> Int {
+  :floor    => 0
+  :sill     => 1
+  :radiator => 2
+  :cushion  => 3
+  :sweater  => 4
+  :basket   => 5
+}
+
+// She takes the nap for which this is least.
+fn Situation.rank(self, nap: Nap) -> (Int, Int, Int, Int) {
+  (-@appeal(nap).total(), turn_in_a_tie(nap.bed.bedding), nap.bed.place.x, nap.bed.place.depth)
+}
 
 pub fn Situation.choose(self) -> Nap {
   claim never panics
@@ -129,7 +157,8 @@ pub fn Situation.choose(self) -> Nap {
   spec kinds = [Bedding.floor, :sill, :radiator, :cushion, :sweater, :basket]
   claim every bed in beds_in(@room) {
     every pose: Pose {
-      if suits(bed.bedding, pose) and @appeal(Nap { bed, pose }).total() == @appeal(result).total() {
+      if suits(bed.bedding, pose)
+          and @appeal(Nap { bed, pose }).total() == @appeal(result).total() {
         (kinds.find(result.bed.bedding) else 0, result.bed.place.x, result.bed.place.depth)
           <= (kinds.find(bed.bedding) else 0, bed.place.x, bed.place.depth)
       }
@@ -144,6 +173,5 @@ pub fn Situation.choose(self) -> Nap {
     any _, piece in @room.pieces { piece.kind == :basket }
   }
 
-  @options().max_by(nap => @appeal(nap).total())
-    else panic("there's the floor, or else what covers it")
+  @options().min_by(nap => @rank(nap)) else panic("there's the floor, or else what covers it")
 }

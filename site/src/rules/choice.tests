@@ -1,4 +1,4 @@
-import ./room { Kind, Piece, Place, Setting }
+import ./room { Kind, Piece, Setting }
 import ./weather { Sky }
 
 const freezing = Weather { sky: :cloudy, outside: 0 }
@@ -65,7 +65,8 @@ test "sunshine draws her to the sill" {
 test "of two beds that are alike, she takes the one that she hasn't flattened" {
   fresh = situation([cushion, Piece { ..cushion, place: Place { x: 200, depth: 300 } }], 205)
   first = fresh.choose()
-  second = Situation { ..fresh, recent: [first] }.choose()
+  second =
+    Situation { ..fresh, recent: [Hollow { bedding: :cushion, place: first.bed.place }] }.choose()
   expect second.bed.bedding == :cushion and second.bed != first.bed
 }
 
@@ -111,12 +112,26 @@ test "sunshine warms only the sill, and a sweater warms her by how much of it is
 
 test "each recent nap flattens its own bed by 9%, even if that has been moved since" {
   nap = Nap { bed: bed_in(0, cushion), pose: :curl }
-  moved = Nap { bed: bed_in(0, Piece { ..cushion, place: basket.place }), pose: :loaf }
-  other = Nap { bed: bed_in(1, cushion), pose: :curl }
-  replaced = Nap { bed: bed_in(0, radiator), pose: :curl }
+  own = Hollow { bedding: :cushion, place: cushion.place }
+  moved = Hollow { ..own, place: basket.place }
+  other = Hollow { ..moved, other_beds: [cushion.place] }
+  replaced = Hollow { ..own, bedding: :radiator }
   fresh = situation([cushion], 205)
-  expect Situation { ..fresh, recent: [nap, moved, nap] }.comfort(nap) == 73
-  expect Situation { ..fresh, recent: [other, replaced, nap] }.comfort(nap) == 91
+  expect Situation { ..fresh, recent: [own, moved, own] }.comfort(nap) == 73
+  expect Situation { ..fresh, recent: [other, replaced, own] }.comfort(nap) == 91
+}
+
+test "a hollow goes with its cushion, even past another, and is in the nearer of two that have moved" {
+  (stayed_at, comforts) = each((500, [100, 91]), (480, [91, 100]))
+  hollow = Hollow {
+    bedding: :cushion,
+    place: Place { x: 200, depth: 300 },
+    other_beds: [Place { x: stayed_at, depth: 300 }],
+  }
+
+  pieces = [Piece { ..cushion, place: Place { x: 500, depth: 300 } }, cushion]
+  later = Situation { ..situation(pieces, 205), recent: [hollow] }
+  expect pieces.map(piece => later.comfort(Nap { bed: bed_in(0, piece), pose: :curl })) == comforts
 }
 
 test "she only snuggles in the basket, and can't lie belly up in the old sweater" {

@@ -71,7 +71,7 @@ test "a kitten that an earlier version saved has each hair on the patch that gre
   text = `{"seed":77,"diary":[` + diary + `],"hairs":` + hairs + "}"
   winter = json.decode<Record>(text).winter()
 
-  DiaryEntry { nap, wore_sweater, bed_name } = winter.diary[9]
+  DiaryEntry { nap, wore_sweater, bed_name, other_beds: _ } = winter.diary[9]
   expect (winter.seed, nap.bed.bedding, nap.pose) == (77, Bedding.basket, Pose.snuggle)
   expect wore_sweater and bed_name is none
   newest = winter.coat.histories.map(history => history[4])

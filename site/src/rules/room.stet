@@ -22,7 +22,7 @@ pub fn Place.distance_to(self, other: Place) -> F64 {
 }
 
 // It puts places in the same order as their distance does, and is exact.
-fn Place.squared_distance_to(self, other: Place) -> Int {
+pub fn Place.squared_distance_to(self, other: Place) -> Int {
   (@x - other.x) * (@x - other.x) + (@depth - other.depth) * (@depth - other.depth)
 }
 
@@ -90,10 +90,56 @@ pub fn Room.new() -> Room { Room { pieces: Map() } }
 
 pub fn Room.count(self, kind: Kind) -> Int { @pieces.count((_, piece) => piece.kind == kind) }
 
-pub fn Room.without_names(self) -> Room {
-  claim identical(result.pieces, @pieces) and result.names.is_empty()
+// The room as the kitten knows it. It has no names, and its pieces are numbered afresh by what and
+// where they are, so the order in which they came can't even change how a sum is rounded.
+pub fn Room.layout(self) -> Room {
+  claim is_permutation(result.pieces.values(), @pieces.values()) and result.names.is_empty()
+  claim every _, piece in result.pieces {
+    any _, own in @pieces { own == piece }
+  }
 
-  Room { ..self, names: Map() }
+  claim every _, own in @pieces {
+    any _, piece in result.pieces { own == piece }
+  }
+
+  listed = in_order(@pieces.values())
+  prove every kind in Kind.all { listed.count(piece => piece.kind == kind) <= kind.most } by {
+    prove @pieces.values().count(piece => piece.kind == kind) == @count(kind)
+    prove listed.count(piece => piece.kind == kind)
+      == @pieces.values().count(piece => piece.kind == kind)
+  }
+
+  room_of(listed)
+}
+
+fn in_order(pieces: [Piece]) -> List<Piece> { pieces.sorted_by(piece => piece.rank()) }
+
+// No two different pieces have the same rank.
+fn Piece.rank(self) -> (Int, Int, Int, Int) { (Int(@kind), @place.x, @place.depth, Int(@setting)) }
+
+fn room_of(listed: [Piece]) -> Room {
+  proved require every piece in listed { piece.is_inside() }
+  proved require every i, a in listed {
+    every j, b in listed { i == j or not overlap(a, b) }
+  }
+
+  proved require every kind in Kind.all { listed.count(piece => piece.kind == kind) <= kind.most }
+  claim result.pieces.values() == listed and result.names.is_empty()
+
+  var pieces = Map<PieceId, Piece>()
+  for i, piece in listed {
+    invariant pieces.values() == listed[..i]
+    invariant every id, placed in pieces { id < i and placed == listed[id] }
+
+    pieces[u32(i)] = piece
+  }
+
+  Room { pieces }
+}
+
+pub proof fn the_same_pieces_have_one_layout(one: Room, other: Room) {
+  require is_permutation(one.pieces.values(), other.pieces.values())
+  claim identical(one.layout(), other.layout())
 }
 
 // What tells a piece apart: its name, or else a number if there are several of its kind.

@@ -1,20 +1,35 @@
 // One kitten's winter. The cat lover arranges the room, and each day she takes one long nap in it.
 import json { Json }
-import ./beds { Bed }
+import ./beds { Bed, bed_in, places_of }
 import ./calendar { Day, winter_days }
-import ./choice { Nap, Situation, mood_on, naps_remembered }
+import ./choice { Hollow, Nap, Situation, mood_on, naps_remembered }
 import ./coat { Coat, Hair, Warmth, extends, is_due }
 import ./exposure { touches }
 import ./heat { skin_warmth }
 import ./papers { CatId, Papers }
-import ./room { Name, Room }
+import ./room { Name, Place, Room }
 import ./skin { Patch }
 import ./sweater { Sweater }
 import ./weather { Seed, Weather, weather_on }
 
 // `bed_name` is what her bed was called that day, since it may be renamed or taken away later.
-pub data DiaryEntry { nap: Nap, wore_sweater: Bool, bed_name: Name? = none }
+// `other_beds` is where the other beds of its kind stood.
+pub data DiaryEntry {
+  nap: Nap,
+  wore_sweater: Bool,
+  bed_name: Name? = none,
+  other_beds: List<Place> = [],
+}
+
 pub DiaryEntry is Json
+
+fn DiaryEntry.hollow(self) -> Hollow {
+  Hollow { bedding: @nap.bed.bedding, place: @nap.bed.place, other_beds: @other_beds }
+}
+
+fn others_like(bed: Bed, room: Room) -> List<Place> {
+  places_of(bed.bedding, room.layout()).filter(place => place != bed.place)
+}
 
 // Everything that the cat lover is free to change.
 pub data Home { room: Room, sweater: Sweater? = none }
@@ -64,27 +79,38 @@ pub fn Winter.is_over(self) -> Bool { @coat.days == winter_days }
 pub fn Winter.weather(self) -> Weather { weather_on(@seed, @day()) }
 
 pub fn Winter.situation(self, home: Home) -> Situation {
-  claim identical(result.room.pieces, home.room.pieces) and result.room.names.is_empty()
+  claim identical(result.room, home.room.layout())
   claim result.recent.size == min(@day(), naps_remembered)
-  claim every i, nap in result.recent { nap == @diary[@day() - result.recent.size + i].nap }
+  claim every i, hollow in result.recent {
+    hollow == @diary[@day() - result.recent.size + i].hollow()
+  }
 
   Situation {
-    room: home.room.without_names(),
+    room: home.room.layout(),
     weather: @weather(),
     mood: mood_on(@seed, @day()),
     wool: home.sweater?.wool() else 0,
-    recent: @diary[max(@diary.size - naps_remembered, 0)..].map(entry => entry.nap),
+    recent: @diary[max(@diary.size - naps_remembered, 0)..].map(entry => entry.hollow()),
   }
 }
 
 pub fn Winter.today(self, home: Home) -> Today {
-  claim result.nap == @situation(home).choose()
-  claim result.warmth
-    == skin_warmth(touches(result.nap, home.room.without_names(), @weather(), home.sweater))
+  spec chosen = @situation(home).choose()
+  claim is_same_nap(result.nap, chosen)
+  claim if result.nap.bed.piece is some(id) {
+    home.room.pieces.get(id) is some(piece) and result.nap.bed == bed_in(id, piece)
+  } else {
+    result.nap.bed.bedding == :floor and home.room.is_clear_at(result.nap.bed.place)
+  }
+
+  claim result.warmth == skin_warmth(touches(chosen, home.room.layout(), @weather(), home.sweater))
 
   situation = @situation(home)
   nap = situation.choose()
-  Today { nap, warmth: skin_warmth(touches(nap, situation.room, @weather(), home.sweater)) }
+  Today {
+    nap: Nap { ..nap, bed: nap.bed.found_in(home.room) },
+    warmth: skin_warmth(touches(nap, situation.room, @weather(), home.sweater)),
+  }
 }
 
 // She takes the nap that she has chosen, and the hairs that are due grow in its warmth.
@@ -97,6 +123,7 @@ pub fn Winter.pass_day(edit self, home: Home) {
         nap: today.nap,
         wore_sweater: home.sweater is not none,
         bed_name: if today.nap.bed.piece is some(id) { home.room.names.get(id) } else { none },
+        other_beds: others_like(today.nap.bed, home.room),
       },
     ]
   claim every patch: Patch {
@@ -112,7 +139,8 @@ pub fn Winter.pass_day(edit self, home: Home) {
   Today { nap, warmth } = @today(home)
   @coat.grow(warmth)
   bed_name = nap.bed.name_in(home.room)
-  @diary.push(DiaryEntry { nap, wore_sweater: home.sweater is not none, bed_name })
+  other_beds = others_like(nap.bed, home.room)
+  @diary.push(DiaryEntry { nap, wore_sweater: home.sweater is not none, bed_name, other_beds })
 }
 
 // Take two kittens who differ only in what their beds were called, in rooms that differ only in
@@ -131,7 +159,9 @@ pub spec fn is_same_nap(one: Nap, other: Nap) -> Bool {
 
 pub spec fn are_alike(one: Winter, other: Winter) -> Bool {
   one.seed == other.seed and one.coat == other.coat and every day, entry in one.diary {
-    other.diary.get(day) is some(hers) and is_same_nap(entry.nap, hers.nap)
+    other.diary.get(day) is some(hers)
+      and is_same_nap(entry.nap, hers.nap)
+      and entry.other_beds == hers.other_beds
   }
 }
 

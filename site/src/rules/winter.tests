@@ -1,5 +1,5 @@
 import random
-import ./room { Kind, Piece, Place, Setting }
+import ./room { Kind, Piece, Setting }
 import ./skin { Region, Site }
 import ./sweater { Pattern }
 
@@ -112,4 +112,16 @@ test "the order in which pieces came changes no nap or hair" (seed: u16) {
   }
 
   expect one.coat == other.coat
+}
+
+test "her cushion stays flattened when it's moved, and no other is when it's taken away" {
+  var home = home_with([piece(:cushion, 100, depth: 200), piece(:cushion, 400, depth: 200)])
+  winter = raised_in(home, days: 1)
+  expect winter.diary[0].nap.bed.piece == 0
+  home.room.move(0, Place { x: 800, depth: 200 })
+  expect winter.today(home).nap.bed.piece == 1
+  home.room.remove(0)
+  (situation, nap) = (winter.situation(home), winter.today(home).nap)
+  expect nap.bed.piece == 1
+  expect situation.appeal(nap) == Situation { ..situation, recent: [] }.appeal(nap)
 }

@@ -1,5 +1,6 @@
 // Where she's sleeping today, and what she thought of each bed.
 import ../game
+import ../rules/beds { beds_in }
 import ../rules/choice { Mood, Nap, Situation }
 import ../rules/pigment { degrees }
 
@@ -18,6 +19,7 @@ fn wishes(mood: Mood) -> Text {
 
 pub view Reasons() {
   live situation = game.winter.situation(game.home)
+  live options = beds_in(game.home.room).map(bed => @situation.settle_in(bed))
   live nap = game.today.nap
 
   <section class="panel reasons" aria-label="Her choice">
@@ -31,7 +33,7 @@ pub view Reasons() {
       </p>
     </header>
     <ul>
-      for option in @situation.options() key option.bed.piece {
+      for option in @options key option.bed.piece {
         <Rating situation={@situation} option={option} is_chosen={option == @nap}/>
       }
     </ul>
