@@ -1,5 +1,5 @@
-import test_tabs { role, wait }
-import ./helpers { open_page, saved_in, take_away, text_of }
+import test_tabs { css, role, wait }
+import ./helpers { hurry_to_portrait, open_page, saved_in, take_away, text_of }
 
 with test_tabs
 
@@ -63,4 +63,26 @@ test "a day waits for a name that's being typed, but not for a piece that's bein
   tab.press_in(role(:button, "moss"), "left")
   wait(1500ms)
   expect saved_in(tab).diary.map(entry => entry.bed_name else "") == ["moss"]
+}
+
+test "typing a name pauses the winter, so her portrait has no half of it" {
+  set_time_limit(180s)
+  (start, between_letters) = each(("Hurry this month", 333ms), ("Start the winter", 4s))
+  tab = open_page(frame_rate: 1)
+  take_away(tab, ["Radiator", "Windowsill", "Marmalade's basket"])
+  tab.click(role(:button, "Cushion"))
+  playing = if each(true, false) { tab } else { open_page(frame_rate: 1) }
+  playing.click(start)
+  wait(between_letters * 2)
+  days = saved_in(tab).day()
+  expect days > 0
+  for letter in ["V", "e", "l", "v", "e", "t"] {
+    tab.press_in("Its name", letter)
+    wait(between_letters)
+    expect text_of(playing, ".play") == "Go on" and tab.is_focused("Its name")
+  }
+
+  hurry_to_portrait(playing)
+  expect playing.texts(css(".remark", showing: "was her bed"))
+    == ["Velvet was her bed on {31 - days} days."]
 }
