@@ -1,5 +1,5 @@
-import test_tabs { css, role, wait }
-import ./helpers { hurry_to_portrait, open_page, saved_in, take_away, text_of }
+import test_tabs { BrowserTab, css, role, wait }
+import ./helpers { hurry_to_portrait, open_page, saved_in, take_away, text_of, x_of }
 
 with test_tabs
 
@@ -85,4 +85,46 @@ test "typing a name pauses the winter, so her portrait has no half of it" {
   hurry_to_portrait(playing)
   expect playing.texts(css(".remark", showing: "was her bed"))
     == ["Velvet was her bed on {31 - days} days."]
+}
+
+// Whether the days were stopped, in which case they're started again.
+fn was_paused(tab: BrowserTab) -> Bool {
+  wait(100ms)
+  is_paused = text_of(tab, ".play") != "Pause"
+  if is_paused { tab.click(css(".play")) }
+  is_paused
+}
+
+test "of all the ways to change a piece, just those that change its name pause the winter" {
+  set_time_limit(180s)
+  tab = open_page(frame_rate: 1)
+  playing = if each(true, false) { tab } else { open_page(frame_rate: 1) }
+  playing.click("Start the winter")
+  tab.click(role(:button, "Radiator"))
+  for (typed, is_change) in [
+    (" ", false),
+    ("Perc", true),
+    ("Perc ", false),
+    ("", true),
+    ("Perch", true),
+  ] {
+    tab.press_in("Its name", "ctrl+a")
+    if typed.is_empty() { tab.press("backspace") } else { tab.paste("Its name", typed) }
+    expect was_paused(playing) == is_change
+  }
+
+  expect ["Windowsill", "Perch", "Cushion", "Marmalade's basket"].map(piece => x_of(tab, piece))
+    == [700, 190, 690, 340]
+  expect tab.attribute("Low", "aria-pressed") == "true"
+
+  tab.click(role(:button, "Perch"))
+  tab.press_in(role(:button, "Perch"), "right")
+  expect not was_paused(playing) and x_of(tab, "Perch") == 210
+  for label in ["High", "Take away", "Add Radiator"] {
+    tab.click(label)
+    expect not was_paused(playing)
+  }
+
+  tab.type("Her name", "Pilchard")
+  expect not was_paused(playing)
 }
