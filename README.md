@@ -7,16 +7,6 @@ from October to March, and her favorite sleeping places slowly develop on her co
 
 It's written in Stet, whose pages are experimental. It has been tried only in Chromium.
 
-## Open questions
-
-The spec and its tickets don't settle these.
-
-- **Should a new name reach back to days that have passed?** It doesn't. The ticket asks that a new name
-  show at once, and it does wherever the page speaks of the room as it stands. But nothing may rewrite her
-  winter, a portrait that's been taken or a cat in the family. So a hair's story and a portrait's remarks
-  have the name that the bed had on the day, and none for a day before it was named. A bed that's renamed
-  in the middle of a month gets a remark for each name.
-
 ## How to use it
 
 - **Arrange the room.** Add radiators, windowsills, cushions and old sweaters, and drag them about or
@@ -27,6 +17,9 @@ The spec and its tickets don't settle these.
   A portrait's last remarks count her days in each named bed. Pieces may share a name, and count together
   if it's spelled just the same. As in her own name, most emoji count as two characters. Where long names
   overlap in a crowded room, the picked piece's tag is in front.
+- **Rename a bed** at any time. A new name doesn't reach back to days that have passed, so a hair's story and
+  a portrait's remarks have the name that the bed had on the day, and a month may have a remark for each name.
+  Giving, changing or clearing a piece's name pauses the winter, in every tab, until you go on or hurry again.
 - **Start the winter,** or hurry to the end of the month. Each day she takes one long nap, and the bars
   under the room show what she thought of each bed. You can't put her anywhere. Of beds that tie, she takes
   the first of bare floor, windowsill, radiator, cushion, old sweater and basket, and within a kind the
@@ -64,9 +57,8 @@ it can't store a kitten in the family, she stays the present one. A save that ca
 and its text is kept, though the page doesn't offer it back. If it's the present kitten's, the text goes
 to `winter.unread`, and a kitten with a new number takes her place.
 
-Days pass in one tab at a time, and not while that tab is hidden or has a dialog open. Each change to
-a piece's name starts the day afresh, so that half a name isn't written in her diary, though a hurried day is
-too short for that to help. The temperatures are chosen to make a good coat, and aren't veterinary data.
+Days pass in one tab at a time, and not while that tab is hidden or has a dialog open. The temperatures
+are chosen to make a good coat, and aren't veterinary data.
 
 ## The rules that it keeps
 
@@ -200,8 +192,8 @@ balance between her blood, its four neighbors and whatever touches it, such as t
   or adjusting a piece changes no name, a name goes when its piece does, and a piece that's added has none.
   A piece has a tag just when it's named or is one of several of its kind, and a named one's tag is its name.
   A day writes in her diary the name that her bed has then.
-- Only tested: that typing in the field does nothing but name the piece, dropping the spaces, the numbers on
-  the tags, where names show, and that they outlast a reload and another kitten, in every tab.
+- Only tested: that typing in the field does nothing but name the piece and pause the winter, that no other
+  change to a piece pauses it, dropping the spaces, the numbers on the tags, where names show, and that they outlast a reload and another kitten, in every tab.
 
 **Where these rules stop.**
 - A browser has no lock on its storage, so if two tabs save the same thing within about a tenth of a second,

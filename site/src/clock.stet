@@ -4,6 +4,7 @@ import ./dialogs
 import ./game
 import ./rules/calendar { month_of }
 import ./rules/portrait { Sitting }
+import ./rules/room { Room }
 
 const day_length = 3s
 const hurried_day_length = 200ms
@@ -21,16 +22,32 @@ task pass_days {
   run while @pace != :paused and dialogs.shown.is_empty()
   restart on @pace
 
-  // Each letter starts the day afresh, so that half a name isn't written in her diary for good.
-  restart on game.home.room.names
-
   loop {
     await sleep(if @pace == :hurrying { hurried_day_length } else { day_length })
     end_day()
   }
 }
 
+var last_room = Room()
+
+task watch_names {
+  restart on game.home.room
+
+  pause_if_renamed()
+}
+
+// So that half a name isn't written in her diary for good, whichever tab it's typed in.
+fn pause_if_renamed() {
+  if game.home.room.has_renamed(@last_room) { @pace = :paused }
+  @last_room = game.home.room
+}
+
 fn end_day() {
+  // This tab may have missed a name, as a frozen one does.
+  game.read_home_again()
+  pause_if_renamed()
+  if @pace == :paused { return }
+
   month = month_of(game.winter.day()) else return set_pace(:paused)
   game.pass_day()
   if game.winter.day() != month.end { return }

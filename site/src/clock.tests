@@ -1,5 +1,7 @@
+import json
 import test_tabs { BrowserTab, css, role, wait }
-import ./helpers { hurry_to_portrait, open_page, saved_in, take_away, text_of, x_of }
+import ./helpers { hurry_to_portrait, name_piece, open_page, saved_in, take_away, text_of, x_of }
+import ./rules/winter { Home }
 
 with test_tabs
 
@@ -48,17 +50,12 @@ test "the days stop when the tab is hidden later on, and go on when it's shown a
   expect text_of(tab, ".date") == "October 3"
 }
 
-test "a day waits for a name that's being typed, but not for a piece that's being moved" {
+test "a day doesn't wait for a piece that's being moved" {
   set_time_limit(120s)
   tab = open_page(frame_rate: 1)
   take_away(tab, ["Radiator", "Windowsill", "Marmalade's basket"])
+  name_piece(tab, "Cushion", "moss")
   tab.click("Start the winter")
-  tab.click(role(:button, "Cushion"))
-  for letter in ["m", "o", "s", "s"] {
-    wait(1s)
-    tab.press_in("Its name", letter)
-  }
-
   wait(2s)
   tab.press_in(role(:button, "moss"), "left")
   wait(1500ms)
@@ -83,8 +80,9 @@ test "typing a name pauses the winter, so her portrait has no half of it" {
   }
 
   hurry_to_portrait(playing)
+  naps = saved_in(tab).diary[days..].count(entry => entry.nap.bed.bedding == :cushion)
   expect playing.texts(css(".remark", showing: "was her bed"))
-    == ["Velvet was her bed on {31 - days} days."]
+    == ["Velvet was her bed on {naps} days."]
 }
 
 // Whether the days were stopped, in which case they're started again.
@@ -127,4 +125,14 @@ test "of all the ways to change a piece, just those that change its name pause t
 
   tab.type("Her name", "Pilchard")
   expect not was_paused(playing)
+}
+
+test "a tab that has missed a new name pauses before its next day" {
+  tab = open_page(frame_rate: 1)
+  tab.click("Start the winter")
+  var room = Room.furnished()
+  room.rename(2, "V")
+  tab.store(:local, "home", json.encode(Home { room }), is_heard: false)
+  wait(3500ms)
+  expect text_of(tab, ".date") == "October 1" and text_of(tab, ".play") == "Start the winter"
 }

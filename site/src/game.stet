@@ -241,6 +241,8 @@ pub fn rename(typed: Str) {
   @saved_name.set(SavedName { name: typed, since: @arrival?.number() })
 }
 
+pub fn read_home_again() { @saved_home.read_again() }
+
 pub fn add_piece(piece: Piece) -> PieceId? { @saved_home.change(it => it.room.add(piece)) }
 pub fn move_piece(id: PieceId, place: Place) { @saved_home.change(it => it.room.move(id, place)) }
 

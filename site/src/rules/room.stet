@@ -256,6 +256,7 @@ pub fn Room.add(edit self, piece: Piece) -> PieceId? {
   }
 
   claim every id, other in old @pieces { @pieces.get(id) == other }
+  claim not @has_renamed(old self)
   claim if old @count(piece.kind) < piece.kind.most and old @fits(old @unused_id(), piece) {
     result is some(id) and @pieces.get(id) == piece
   }
@@ -312,6 +313,7 @@ pub fn Room.adjust(edit self, id: PieceId, setting: Setting) {
 pub fn Room.rename(edit self, id: PieceId, name: Name?) {
   claim changes_only(id, self, old self) and identical(@pieces, old @pieces)
   claim @names.get(id) == if @pieces.has(id) { name } else { none }
+  claim @has_renamed(old self) == (@pieces.has(id) and name != (old @names).get(id))
 
   if not @pieces.has(id) { return }
   match name {
@@ -320,9 +322,14 @@ pub fn Room.rename(edit self, id: PieceId, name: Name?) {
   }
 }
 
+// Whether a piece has been given a name, another or none. One that went with its piece doesn't count.
+pub fn Room.has_renamed(self, earlier: Room) -> Bool {
+  @pieces.any((id, _) => @names.get(id) != earlier.names.get(id))
+}
+
 pub fn Room.remove(edit self, id: PieceId) {
   claim changes_only(id, self, old self)
-  claim not @pieces.has(id)
+  claim not @pieces.has(id) and not @has_renamed(old self)
 
   _ = @names.swap_remove(id)
   _ = @pieces.swap_remove(id)
