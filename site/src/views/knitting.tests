@@ -1,6 +1,7 @@
 import json
-import test_tabs { BrowserTab, css, wait }
+import test_tabs { BrowserTab, css, open_blank_tab, wait }
 import ../helpers { close_up_color, hurry, open_page, room_color, take_away, text_of }
+import ../rules/knitting
 import ../rules/room { Room }
 import ../rules/winter { Home }
 
@@ -148,4 +149,45 @@ test "she's drawn in her sweater in the room, but not in the close-up" {
   tab.click("Put it on her")
   wait(3s)
   expect room_color(tab, 476.0, 404.0).g < 90 and close_up_color(tab, 360.0, 330.0).g > 200
+}
+
+// The stitches that are holes, as the page has saved them.
+fn saved_holes(tab: BrowserTab) -> List<Stitch> {
+  saved = json.decode<knitting.Knitting>(tab.stored(:local, "knitting") else "").chart
+  List
+    .filled_by(stitch_count, i => i)
+    .filter_map(i => if saved.is_open[i] { Stitch.of(i) } else { none })
+}
+
+fn open_on_phone() -> BrowserTab {
+  tab = open_blank_tab()
+  tab.set_frame_rate(1)
+  tab.add_touch_screen()
+  tab.resize(390, 800)
+  tab.visit("/")
+  tab.tap("Knit her a sweater")
+  tab.tap("No holes")
+  tab
+}
+
+test "a thumb that rests on the chart doesn't spoil a finger's stroke" {
+  set_time_limit(120s)
+  (tab, has_thumb) = (open_on_phone(), each(true, false))
+  thumb = "Hole in row 9, column 1"
+  if has_thumb { tab.finger_down(thumb, 10.0, 10.0, finger: 2) }
+  tab.finger_down("Hole in row 1, column 3", 10.0, 10.0)
+  for column in 4..=11 {
+    if has_thumb {
+      tab.finger_move(thumb, 10.0 + F64(column % 2), 10.0, finger: 2)
+    }
+
+    tab.finger_move("Hole in row 1, column {column}", 10.0, 10.0)
+  }
+
+  tab.finger_up()
+  if has_thumb { tab.finger_up(finger: 2) }
+  tab.reload()
+  tab.tap("Knit her a sweater")
+  expect holes(tab) == 9 + Int(has_thumb)
+  expect saved_holes(tab) == [2, 3, 4, 5, 6, 7, 8, 9, 10] + if has_thumb { [88] } else { [] }
 }
