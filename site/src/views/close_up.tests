@@ -170,3 +170,14 @@ test "each region's newest hair names the nap of the day that it grew on" {
     expect stories.any(((date, nap)) => told.contains(date) and told.ends_with("{nap}."))
   }
 }
+
+test "a finger that has turned her picks no patch as it lifts, though another is down" {
+  tab = open_page(frame_rate: 1)
+  (picture, scale) = (css("#close-up"), tab.bounding_box(css("#close-up")).width / 800.0)
+  tab.type("Region", "Tail")
+  tab.finger_down(picture, 330.0 * scale, 330.0 * scale)
+  tab.finger_move(picture, 360.0 * scale, 330.0 * scale)
+  tab.finger_down(picture, 20.0, 20.0, finger: 2)
+  tab.finger_up()
+  expect tab.value("Region") == "tail"
+}

@@ -1,4 +1,5 @@
 import json
+import random
 import test_tabs { BrowserTab, css, open_blank_tab, wait }
 import ../helpers { close_up_color, hurry, open_page, room_color, take_away, text_of }
 import ../rules/knitting
@@ -190,4 +191,63 @@ test "a thumb that rests on the chart doesn't spoil a finger's stroke" {
   tab.tap("Knit her a sweater")
   expect holes(tab) == 9 + Int(has_thumb)
   expect saved_holes(tab) == [2, 3, 4, 5, 6, 7, 8, 9, 10] + if has_thumb { [88] } else { [] }
+}
+
+data Finger { row: Int, column: Int, opens: Bool }
+
+fn Finger.label(self) -> Text { "Hole in row {@row + 1}, column {@column + 1}" }
+
+// Fingers go down, slide along a row or a column and lift, in any order.
+test "however three fingers take turns, each changes just the stitches that it touches" {
+  set_time_limit(180s)
+  tab = open_on_phone()
+  var rng = random.new(each(0..3)), fingers = Map<Int, Finger>(), expected = Set<Int>()
+  for _ in 0..20 {
+    id = 1 + rng.below(3)
+    var touched = List<Finger>()
+    if fingers.get(id) is some(from) {
+      if rng.below(4) == 0 {
+        tab.finger_up(finger: id)
+        _ = fingers.swap_remove(id)
+      } else {
+        to = if rng.below(2) == 0 {
+          Finger { ..from, row: rng.below(rows) }
+        } else {
+          Finger { ..from, column: rng.below(columns) }
+        }
+
+        for row in min(from.row, to.row)..=max(from.row, to.row) {
+          for column in min(from.column, to.column)..=max(from.column, to.column) {
+            touched.push(Finger { ..from, row, column })
+          }
+        }
+
+        tab.finger_move(to.label(), 10.0, 10.0, finger: id)
+        fingers[id] = to
+      }
+    } else {
+      (row, column) = (rng.below(rows), rng.below(columns))
+      fingers[id] = Finger { row, column, opens: not expected.has(row * columns + column) }
+      touched.push(fingers[id])
+      tab.finger_down(fingers[id].label(), 10.0, 10.0, finger: id)
+    }
+
+    for finger in touched {
+      stitch = finger.row * columns + finger.column
+      if finger.opens { expected.add(stitch) } else { _ = expected.swap_remove(stitch) }
+    }
+
+    expect Set.of(saved_holes(tab).map(stitch => Int(stitch))) == expected
+  }
+}
+
+test "a tab that has missed another's knitting changes none of it but the stitch that's touched" {
+  tab = open_page(frame_rate: 1)
+  tab.click("Knit her a sweater")
+  var drawn = Pattern.plain.sweater()
+  drawn.is_open[13] = true
+  tab.store(:local, "knitting", json.encode(knitting.Knitting(drawn)), is_heard: false)
+  is_touched = each(true, false)
+  tab.click(if is_touched { "Hole in row 1, column 1" } else { "Put it on her" })
+  expect saved_holes(tab) == if is_touched { [0, 13] } else { [13] }
 }
