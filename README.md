@@ -27,8 +27,8 @@ It's written in Stet, whose pages are experimental. It has been tried only in Ch
 - **Look closely.** Turn her, pose her, or see the warmth of her skin. Click any patch to read every
   hair that it has grown, and where she was that day. In the close-up, the arrow keys go from patch to
   patch, and with Shift they turn her.
-- **Knit her a sweater** with holes in it, and the pattern grows into her fur. The chart is kept as
-  you left it, and "Your own" brings back the last one that you drew.
+- **Knit her a sweater** with holes in it, and the pattern grows into her fur. Each finger draws its own
+  stroke. The chart is kept as you left it, and "Your own" brings back the last one that you drew.
 - **Open the album** for each month's portrait, which can be saved as a picture.
 - **Raise another kitten,** and the present one moves into "The family", even if her winter is
   unfinished. The newcomer has a new winter, or is a littermate, with the weather and moods of a cat that
@@ -140,6 +140,9 @@ later holds, and the window of the other says so.
 **A chart that you drew is kept until you draw another.**
 - Proved: choosing a ready-made pattern leaves "Your own" as it was, and any other chart becomes it.
 - Only tested: that it outlasts a reload, taking the sweater off and raising another kitten.
+
+**No stitch changes unless you touched it, or chose a pattern.**
+- Only tested: with a mouse, the keys, three fingers at once, and in a tab that has missed another's knitting.
 
 **A portrait tells the truth about its month.**
 - Proved: each day belongs to one portrait. "Where she slept" lists each kind of bed that she used just

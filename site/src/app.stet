@@ -53,7 +53,7 @@ claim never uses Storage.set except [
   game.adjust_piece,
   game.rename_piece,
   game.remove_piece,
-  game.knit,
+  game.change_chart,
   game.dress,
   shelf.store,
   shelf.remove,

@@ -11,7 +11,7 @@ import ./rules/knitting { Knitting }
 import ./rules/papers { CatId, Number, Papers, title_of }
 import ./rules/record { Record }
 import ./rules/room { Name, Piece, PieceId, Place, Room, Setting }
-import ./rules/sweater { Pattern, Sweater }
+import ./rules/sweater { Pattern, Stitch, Sweater }
 import ./rules/winter { Home, Winter, continues }
 import ./shelf
 
@@ -256,10 +256,19 @@ pub fn rename_piece(id: PieceId, given: Name?) {
 
 pub fn remove_piece(id: PieceId) { @saved_home.change(it => it.room.remove(id)) }
 
-pub fn knit(chart: Sweater) {
+pub fn knit(chart: Sweater) { change_chart(it => it = copy chart) }
+
+pub fn knit_stitches(stitches: [Stitch], is_open: Bool) {
+  change_chart(it => for stitch in stitches { it.is_open[stitch] = is_open })
+}
+
+// It starts from the newest chart, which this tab may have missed.
+fn change_chart(change: pure fn(edit Sweater)) {
   shown = copy @knitting
   @saved_knitting.change(it => {
     var newest = it else shown
+    var chart = copy newest.chart
+    change(edit chart)
     newest.lay_out(chart)
     it = newest
   })
@@ -269,7 +278,7 @@ pub fn dress(sweater: Sweater?) {
   if has_missed_arrival() { return }
 
   // Until the knitting is first saved, the sweater that she has on is the only copy of its chart.
-  if @saved_knitting.value is none { knit(@knitting.chart) }
+  if @saved_knitting.value is none { change_chart(_ => {}) }
   since = @arrival?.number()
   @saved_home.change(it => it = SavedHome { ..it, sweater, since })
 }

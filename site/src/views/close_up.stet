@@ -75,6 +75,7 @@ pub view CloseUp(name: Str, winter: Winter, warmth: Warmth? = none, prefix: Lite
   }
 
   fn end_press(event: PointerEvent) {
+    if @press?.pointer != event.id { return }
     ended = @press.take() else return
     if ended.has_moved { return }
     point = Point { x: event.x, y: event.y } * (studio.width / event.width)

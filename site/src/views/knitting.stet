@@ -13,9 +13,9 @@ import ../rules/sweater { Pattern, Stitch, Sweater, columns, rows, stitch_count 
 live chart = game.knitting.chart
 
 fn set_open(stitches: [Stitch], is_open: Bool) {
-  var sweater = copy @chart
-  for stitch in stitches { sweater.is_open[stitch] = is_open }
-  if sweater != @chart { game.knit(sweater) }
+  if stitches.any(stitch => @chart.is_open[stitch] != is_open) {
+    game.knit_stitches(stitches, is_open)
+  }
 }
 
 fn dress(sweater: Sweater?) {
@@ -106,7 +106,8 @@ fn stitches_between(from: Point, to: Point) -> List<Stitch> {
 data Stroke { opens: Bool, reached: Point }
 
 view Chart() {
-  var stroke: Stroke? = none
+  // Each pointer that's down has its own, under its id.
+  var strokes = Map<Int, Stroke>()
 
   // The Tab key stops at only this stitch, and the arrow keys go to the others.
   var cursor: Stitch = 0
@@ -114,15 +115,17 @@ view Chart() {
   fn start_stroke(event: PointerEvent) {
     stitch = stitch_at(point_of(event)) else return
     if event.button != 0 { return }
-    @stroke = Stroke { opens: not @chart.is_open[stitch], reached: point_of(event) }
+    @strokes[event.id] = Stroke { opens: not @chart.is_open[stitch], reached: point_of(event) }
     follow_stroke(event)
   }
 
   fn follow_stroke(event: PointerEvent) {
-    Stroke { opens, reached } = @stroke else return
+    Stroke { opens, reached } = @strokes.get(event.id) else return
     set_open(stitches_between(reached, point_of(event)), opens)
-    @stroke = Stroke { opens, reached: point_of(event) }
+    @strokes[event.id] = Stroke { opens, reached: point_of(event) }
   }
+
+  fn end_stroke(event: PointerEvent) { _ = @strokes.swap_remove(event.id) }
 
   fn move_cursor(event: KeyEvent) {
     step = match event.key {
@@ -144,8 +147,8 @@ view Chart() {
     aria-label="The chart"
     on.pointerdown={start_stroke(event)}
     on.pointermove={follow_stroke(event)}
-    on.pointerup={@stroke = none}
-    on.pointercancel={@stroke = none}
+    on.pointerup={end_stroke(event)}
+    on.pointercancel={end_stroke(event)}
     on.keydown={move_cursor(event)}
   >
     for stitch in 0..stitch_count {
