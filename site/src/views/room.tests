@@ -52,3 +52,41 @@ test "a tag is on its own piece, goes with it as it's dragged, and doesn't get i
   expect (tag.x + tag.width / 2.0).is_near(cushion.x + cushion.width / 2.0, 1.0)
   expect cushion.y < tag.y and tag.y + tag.height < cushion.y + cushion.height
 }
+
+const floor_names: List<(Text, Text)> = [
+  ("Marmalade's basket", "The ginger corner"),
+  ("Cushion 1", "Big yellow cushion"),
+  ("Cushion 2", "Grandma's velvet"),
+  ("Cushion 3", "The one by the door"),
+  ("Old sweater 1", "My Christmas jumper"),
+  ("Old sweater 2", "Dad's gardening top"),
+]
+
+// The first room on a phone, with pieces added until it has all twelve.
+fn open_crowded_room() -> BrowserTab {
+  tab = open_page(frame_rate: 1)
+  tab.resize(390, 800)
+  for kind in ["Radiator", "Windowsill", "Cushion", "Old sweater"] {
+    for _ in 0..2 { tab.click("Add {kind}") }
+  }
+
+  expect tab.count(css(".handle")) == 12
+  tab
+}
+
+fn do_tags_overlap(tab: BrowserTab) -> Bool {
+  tags = tab.bounding_boxes(css(".tag"))
+  tags.any(tag => tags.count(other => other.overlaps(tag)) > 1)
+}
+
+test "on a phone, six long names take a line each, and are whole in the bars and when picked" {
+  set_time_limit(120s)
+  tab = open_crowded_room()
+  for (piece, name) in floor_names {
+    name_piece(tab, piece, name)
+    expect text_of(tab, "#picked") == name and tab.texts(css(".rating .bed")).has(name)
+    expect not tab.overflows_horizontally(css("#picked, .rating .bed"))
+  }
+
+  expect tab.bounding_boxes(css(".tag")).all(tag => tag.height < 16.0) and not do_tags_overlap(tab)
+}
