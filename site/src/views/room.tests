@@ -1,5 +1,8 @@
+import json
 import test_tabs { BrowserTab, css, role }
 import ../helpers { name_piece, open_page, point_in_room, text_of }
+import ../rules/room { Kind, Name, Place, Room, name_from }
+import ../rules/winter { Home }
 
 with test_tabs
 
@@ -89,4 +92,34 @@ test "on a phone, six long names take a line each, and are whole in the bars and
   }
 
   expect tab.bounding_boxes(css(".tag")).all(tag => tag.height < 16.0) and not do_tags_overlap(tab)
+}
+
+// Twelve pieces, each pushed as near to the back left corner as it goes, with the basket behind.
+fn packed_room(name: Name?) -> Room {
+  var room = Room()
+  for kind in Kind.all.reversed() {
+    while room.add(Piece { kind, place: Place { x: 0, depth: 0 } }) is some(id) {
+      room.rename(id, name)
+    }
+  }
+
+  room
+}
+
+test "at any width and with any name, a tag is one line on its own piece, and clear of the rest" {
+  set_time_limit(180s)
+  tab = open_page(frame_rate: 1)
+  for typed in ["", "W".repeat(20), "a b c d e f g h i j", "🐈🧶".repeat(5), "שמיכה של סבתא רחל"] {
+    room = packed_room(name_from(typed))
+    tab.store(:local, "home", json.encode(Home { room }))
+    for width in [240, 320, 390, 561, 901, 1600] {
+      tab.resize(width, 800)
+      handles = tab.bounding_boxes(css(".handle:has(+ .tag)"))
+      expect handles.size >= 11 and not do_tags_overlap(tab)
+      for i, tag in tab.bounding_boxes(css(".tag")) {
+        expect tag.height < 18.0 and tag.height < 0.55 * handles[i].height
+        expect handles[i].x - 0.1 <= tag.x <= handles[i].x + handles[i].width - tag.width + 0.1
+      }
+    }
+  }
 }
