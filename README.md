@@ -15,8 +15,9 @@ It's written in Stet, whose pages are experimental. It has been tried only in Ch
   dropped, and a blank means no name. A piece wears a tag if it has a name, or else a number among several
   of its kind. The bars go by the same words, and today's heading and a hair's story add a name in brackets.
   A portrait's last remarks count her days in each named bed. Pieces may share a name, and count together
-  if it's spelled just the same. As in her own name, most emoji count as two characters. Where long names
-  overlap in a crowded room, the picked piece's tag is in front.
+  if it's spelled just the same. As in her own name, most emoji count as two characters. A tag takes one line,
+  and is no wider than its piece. What doesn't fit is cut short with "…" there alone, and never its number. An
+  empty bed's tag moves up to make way for a cat in front of it, if there's no other bed behind.
 - **Rename a bed** at any time. A new name doesn't reach back to days that have passed, so a hair's story and
   a portrait's remarks have the name that the bed had on the day, and a month may have a remark for each name.
   Giving, changing or clearing a piece's name pauses the winter, in every tab, until you go on or hurry again.

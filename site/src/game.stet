@@ -278,7 +278,10 @@ pub fn dress(sweater: Sweater?) {
   if has_missed_arrival() { return }
 
   // Until the knitting is first saved, the sweater that she has on is the only copy of its chart.
-  if @saved_knitting.value is none { change_chart(_ => {}) }
+  if @saved_knitting.value is none {
+    change_chart(_ => {})
+  }
+
   since = @arrival?.number()
   @saved_home.change(it => it = SavedHome { ..it, sweater, since })
 }

@@ -2,7 +2,7 @@
 import browser
 import ./brush { Pen }
 import ../rules/beds { Bedding }
-import ../rules/room { Piece, Place, room_width }
+import ../rules/room { Piece, Place, Room, floor_piece_depth, room_width }
 import ./camera { Point }
 
 pub const width = F64(room_width)
@@ -50,13 +50,26 @@ pub fn handle_of(piece: Piece) -> Box {
 }
 
 // A tag is low on its piece, so that she isn't hidden, but above any piece that stands in front.
-pub fn foot_of_tag(piece: Piece) -> Point {
+pub fn foot_of_tag(piece: Piece, room: Room, her_place: Place) -> Point {
   above = match piece.kind {
     :sill => sill_height - 30.0
     :radiator => 4.0
     :basket => -34.0
-    :cushion | :sweater => -22.0
+    :cushion | :sweater => if should_raise_tag(piece.place, room, her_place) { 6.0 } else { -22.0 }
   }
 
   on_stage(F64(piece.place.x), F64(piece.place.depth), above)
+}
+
+// An empty bed's tag makes way for a cat in front, unless it would meet the tag of a bed behind.
+fn should_raise_tag(place: Place, room: Room, her_place: Place) -> Bool {
+  is_behind_a_cat = is_just_behind(place, her_place)
+    or room.pieces.any((_, other) => other.kind == :basket and is_just_behind(place, other.place))
+  has_bed_behind =
+    room.pieces.any((_, other) => other.kind.level == :floor and is_just_behind(other.place, place))
+  place != her_place and is_behind_a_cat and not has_bed_behind
+}
+
+fn is_just_behind(back: Place, front: Place) -> Bool {
+  (front.x - back.x).abs() < 190 and floor_piece_depth <= front.depth - back.depth < 190
 }

@@ -142,20 +142,27 @@ pub proof fn the_same_pieces_have_one_layout(one: Room, other: Room) {
   claim identical(one.layout(), other.layout())
 }
 
+pub data Tag { words: Text, number: Int? = none }
+
+pub fn Tag.text(self) -> Text {
+  if @number is some(number) { "{@words} {number}" } else { @words }
+}
+
 // What tells a piece apart: its name, or else a number if there are several of its kind.
-pub fn Room.tag_of(self, id: PieceId) -> Text? {
-  claim if @names.get(id) is some(name) { result == name }
+pub fn Room.tag_of(self, id: PieceId) -> Tag? {
+  claim if @names.get(id) is some(name) { result?.text() == name }
   claim (result is not none)
     == (@names.has(id) or (@pieces.get(id) is some(piece) and @count(piece.kind) > 1))
 
-  if @names.get(id) is some(name) { return name }
+  if @names.get(id) is some(name) { return Tag { words: name } }
   kind = (try @pieces.get(id)).kind
   if @count(kind) == 1 { return none }
-  "{kind.label} {@pieces.count((other_id, other) => other.kind == kind and other_id <= id)}"
+  number = @pieces.count((other_id, other) => other.kind == kind and other_id <= id)
+  Tag { words: kind.label, number }
 }
 
 pub fn Room.label_of(self, id: PieceId) -> Text? {
-  @tag_of(id) else (try @pieces.get(id)).kind.label
+  @tag_of(id)?.text() else (try @pieces.get(id)).kind.label
 }
 
 // Whether a piece could stand there. The piece that already has this id doesn't get in its way.
@@ -322,7 +329,8 @@ pub fn Room.rename(edit self, id: PieceId, name: Name?) {
   }
 }
 
-// Whether a piece has been given a name, another or none. One that went with its piece doesn't count.
+// Whether a piece has been given a name, another or none. One that went with its piece doesn't
+// count.
 pub fn Room.has_renamed(self, earlier: Room) -> Bool {
   @pieces.any((id, _) => @names.get(id) != earlier.names.get(id))
 }

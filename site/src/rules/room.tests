@@ -94,7 +94,7 @@ expect name_from(" {"é".repeat(20)} ") == "é".repeat(20)
 expect name_from("W".repeat(21)) == "W".repeat(20)
 
 fn tags(room: Room) -> List<Text> {
-  room.pieces.keys().sorted().map(id => room.tag_of(id) else "-")
+  room.pieces.keys().sorted().map(id => room.tag_of(id)?.text() else "-")
 }
 
 test "a name takes the place of a number, renumbers no other, and goes with its piece" {

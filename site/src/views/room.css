@@ -1,6 +1,7 @@
 .room {
   position: relative;
   isolation: isolate;
+  container-type: inline-size;
   overflow: hidden;
   border-radius: 14px;
   background: var(--backcloth);
@@ -26,27 +27,28 @@ canvas { aspect-ratio: 16 / 9 }
 .handle:focus-visible { outline: 2px solid #fff6e0 }
 .handle:active { cursor: grabbing }
 
+/* Two tags' feet may be just 3.9cqw apart, so in a narrow room the type shrinks to keep them clear. */
 .tag {
   position: absolute;
   z-index: 1000;
   translate: -50%;
+  display: flex;
+  gap: 0.25em;
   width: max-content;
   padding: 1px 4px;
   border-radius: 5px;
   background: #fff6e0;
   box-shadow: 0 1px 2px #2a180d70;
   color: #3a2414;
-  font-size: clamp(11px, 1vw, 13px);
+  font-size: min(clamp(11px, 1vw, 13px), 3.35cqw);
   line-height: 1.15;
-  text-align: center;
-  overflow-wrap: anywhere;
+  white-space: nowrap;
   pointer-events: none;
 }
 
-/* Long names may overlap in a crowded room, so the picked piece's comes to the front. */
-.handle[aria-pressed="true"] + .tag { z-index: 1001 }
+.words { min-width: 0; overflow-x: clip; text-overflow: ellipsis }
 
-/* So that "Old sweater 2" takes just one line on a phone. */
+/* So that "Old sweater 2" is whole on most phones. */
 @media (max-width: 560px) {
-  .tag { padding-inline: 2px; letter-spacing: -0.03em }
+  .tag { padding: 0 2px; letter-spacing: -0.03em }
 }

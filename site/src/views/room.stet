@@ -3,7 +3,7 @@ import browser
 import ../clock
 import ../arranging
 import ../rules/beds { bed_in }
-import ../rules/room { Piece, PieceId }
+import ../rules/room { Piece, PieceId, Tag }
 import ../body/walker { Walker }
 import ../paint/cast { Cast }
 import ../rules/choice { Nap }
@@ -86,7 +86,7 @@ pub view RoomPicture() {
     ></canvas>
     for id, piece in arranging.shown_room.pieces key id {
       <Handle id={id} piece={piece}/>
-      if arranging.shown_room.tag_of(id) is some(words) { <Tag words={words} piece={piece}/> }
+      if arranging.shown_room.tag_of(id) is some(tag) { <PieceTag tag={tag} piece={piece}/> }
     }
   </div>
 }
@@ -126,10 +126,10 @@ view Handle(id: PieceId, piece: Piece) {
   ></button>
 }
 
-// It's no wider than its piece, so it stays in the picture and off the piece beside it. A screen
-// reader gets the same words from the handle.
-view Tag(words: Str, piece: Piece) {
-  foot = stage.foot_of_tag(piece)
+// It's no wider than its piece, so it stays in the picture and off the piece beside it. Only its
+// words are cut short, and a screen reader gets them whole from the handle.
+view PieceTag(tag: Tag, piece: Piece) {
+  foot = stage.foot_of_tag(piece, arranging.shown_room, shown_nap().bed.place)
 
   <span
     class="tag"
@@ -138,6 +138,7 @@ view Tag(words: Str, piece: Piece) {
     style.bottom="{100.0 * (stage.height - foot.y) / stage.height}%"
     style.max-width="{100.0 * F64(piece.kind.width) / stage.width}%"
   >
-    {words}
+    <span class="words" dir="auto">{tag.words}</span>
+    if tag.number is some(number) { <span class="number">{number}</span> }
   </span>
 }

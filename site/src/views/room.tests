@@ -1,5 +1,5 @@
 import json
-import test_tabs { BrowserTab, css, role }
+import test_tabs { BoundingBox, BrowserTab, css, role }
 import ../helpers { name_piece, open_page, point_in_room, text_of }
 import ../rules/room { Kind, Name, Place, Room, name_from }
 import ../rules/winter { Home }
@@ -121,5 +121,32 @@ test "at any width and with any name, a tag is one line on its own piece, and cl
         expect handles[i].x - 0.1 <= tag.x <= handles[i].x + handles[i].width - tag.width + 0.1
       }
     }
+  }
+}
+
+test "on a phone, the tag of an empty bed stays off the cat in front of it" {
+  set_time_limit(120s)
+  tab = open_crowded_room()
+  basket = tab.bounding_box(role(:button, "Marmalade's basket"))
+  his_back = BoundingBox {
+    x: basket.x + 0.2 * basket.width,
+    y: basket.y + 0.1 * basket.height,
+    width: 0.4 * basket.width,
+    height: 0.4 * basket.height,
+  }
+
+  expect tab.bounding_box(role(:button, "Old sweater 1")).overlaps(his_back)
+  expect not tab.bounding_boxes(css(".tag")).any(tag => tag.overlaps(his_back))
+}
+
+test "a tag that's cut short keeps its number" {
+  set_time_limit(120s)
+  tab = open_page(frame_rate: 1)
+  tab.store(:local, "home", json.encode(Home { room: packed_room(none) }))
+  for width in [240, 320] {
+    tab.resize(width, 800)
+    expect tab.overflows_horizontally(css(".tag .words"))
+    expect not tab.overflows_horizontally(css(".tag, .tag .number"))
+    expect tab.texts(css(".tag .number")).join("") == "12123123123"
   }
 }
