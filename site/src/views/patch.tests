@@ -1,8 +1,13 @@
+import json
 import test_tabs { BrowserTab, css, role }
 import ../helpers {
-  live_days, lived, name_piece, open_hers, open_page, open_with, raise_another, take_away, text_of,
-  visit_cat,
+  live_days, lived, name_piece, open_hers, open_page, open_with, raise_another, saved_in, take_away,
+  text_of, visit_cat,
 }
+import ../rules/papers { Papers }
+import ../rules/room { Name, Piece, Place, Room }
+import ../rules/sweater { Pattern }
+import ../rules/winter { Home }
 
 with test_tabs
 
@@ -97,4 +102,32 @@ test "a room, a kitten and a family that were saved before there were names open
   tab.store(:local, "home", `{"room":{"pieces":[` + pieces[2] + "]}}")
   tab.reload()
   expect text_of(tab, ".rating .bed") == "Bare floor | Cushion"
+}
+
+test "what was saved before there were arrivals opens as it was, half names and all" {
+  set_time_limit(120s)
+  var home = Home { room: Room.furnished(), sweater: Pattern.fish.sweater() }
+  var mochi = Winter(3), tofu = Winter(8, papers: Papers { number: 2 })
+  _ = home.room.add(Piece { kind: :cushion, place: Place { x: 480, depth: 120 } })
+  for day in 0..31 {
+    home.room.rename(2, Name.of("Velvet".first_chars(day / 4 + 1)))
+    mochi.pass_day(home)
+    tofu.pass_day(home)
+  }
+
+  tab = open_with([mochi, tofu])
+  tab.store(:local, "home", json.encode(home))
+  words = every_word(tab)
+  for key in ["winter", "family/1"] {
+    parts =
+      (tab.stored(:local, key) else panic("it was stored")).split_text(`,"other_beds":`).list()
+    saved = parts[0] + parts[1..].map(part => part.cut(']').1 else panic("it's a list")).join("")
+    expect parts.size == 32
+    tab.store(:local, key, saved)
+  }
+
+  tab.reload()
+  expect every_word(tab) == words and tab.value("Her name") == "Tofu"
+  expect words[0].contains("Change her sweater") and words[2].contains("Velv was her bed on 1 day.")
+  expect saved_in(tab).coat == tofu.coat
 }
