@@ -84,7 +84,7 @@ tested. So are its controls, all that it draws, and what it keeps under each key
   only made by loading or by raising another kitten.
 - Proved: any winter comes back from its saved text with the same number, weather, hairs and diary, and a
   save with a hair too many or too few isn't read. A day is saved only over the same kitten's earlier days,
-  as far as that tab can see them.
+  or those of a kitten whom her arrival replaced, as far as that tab can see them.
 - Only tested: that the page opens the saved kitten, saves each day and never puts back an old copy. Also
   loading what an earlier version saved, two tabs, and that days stop while a dialog is open.
 
@@ -113,7 +113,8 @@ later holds, and the window of the other says so.
   or room is saved by a window that hasn't heard of her. An arrival hides nothing that's then saved for her,
   and no later kitten's days.
 - Only tested: that each save says which arrival its window knew of, that a day of the last kitten's doesn't
-  cost the newcomer hers, and the message. slow/two_windows.mjs tries a day's end against a yes in two real windows.
+  cost the newcomer hers, and the message. slow/two_windows.mjs tries a day's end against a yes in two real
+  windows.
 
 **Nothing changes a cat in the family.**
 - Proved: a cat is only stored as she joins, and she comes back from her text with the same name and winter.
@@ -123,10 +124,11 @@ later holds, and the window of the other says so.
   as it was.
 
 **A littermate shares a winter.**
-- Proved: she starts with no days, under the number that she's given, and has the other cat's weather and
-  mood on every day. Take two with the same naps and hairs so far and the same sweater, in rooms with the same
+- Proved: she starts with no days, under the number that she's given, and has the other cat's weather and mood
+  on every day. Take two with the same naps and hairs so far and the same sweater, in rooms with the same
   pieces, places and settings, whatever order those came in. They take the same nap in the same warmth, and a
-  day later still have the same naps and hairs. "The same naps" includes where the other beds of that kind stood.
+  day later still have the same naps and hairs. "The same naps" includes where the other beds of that kind
+  stood.
 - Only tested: that she's the littermate of the cat who was chosen.
 
 **A comparison shows just what its two portraits show.**
@@ -155,11 +157,11 @@ later holds, and the window of the other says so.
 - Only tested: what the remarks say, and that they and the table of regions go by the portrait's own month.
 
 **She chooses her bed and pose by comfort and company.**
-- Proved: of all the beds in the room and the poses that suit them, she takes one with the most comfort
-  and company together, settles a tie by kind and then place, and never panics. She never takes a bed that isn't there, or snuggles
-  when Marmalade's basket is gone. The bare floor is a bed only where a cushion would overlap nothing. It's
-  always offered if a cushion would fit somewhere on a fine grid (the room is 96 steps wide). No bed offers
-  more company than Marmalade's, and without him only a window offers any.
+- Proved: of all the beds in the room and the poses that suit them, she takes one with the most comfort and
+  company together, settles a tie by kind and then place, and never panics. She never takes a bed that isn't
+  there, or snuggles when Marmalade's basket is gone. The bare floor is a bed only where a cushion would
+  overlap nothing. It's always offered if a cushion would fit somewhere on a fine grid (the room is 96 steps
+  wide). No bed offers more company than Marmalade's, and without him only a window offers any.
 - Only tested: the rest of the scores, and which poses suit which bed. Comfort goes by warmth, softness
   and how lately she has slept there, and company by Marmalade and the birds at the window.
 
@@ -197,7 +199,8 @@ balance between her blood, its four neighbors and whatever touches it, such as t
   A piece has a tag just when it's named or is one of several of its kind, and a named one's tag is its name.
   A day writes in her diary the name that her bed has then.
 - Only tested: that typing in the field does nothing but name the piece and pause the winter, that no other
-  change to a piece pauses it, dropping the spaces, the numbers on the tags, where names show, and that they outlast a reload and another kitten, in every tab.
+  change to a piece pauses it, dropping the spaces, the numbers on the tags, their size and place, where names
+  show, and that they outlast a reload and another kitten, in every tab.
 
 **Where these rules stop.**
 - A browser has no lock on its storage, so if two tabs save the same thing within about a tenth of a second,
@@ -212,8 +215,9 @@ balance between her blood, its four neighbors and whatever touches it, such as t
   later save takes it along. Unsaved days are also lost if another tab saves first.
 - A tab that's still running an earlier version can lose what it doesn't know of. One from before there were
   arrivals doesn't see a newcomer's later names, a name that it gives her doesn't count, and a change that it
-  makes to the room takes her sweater off. One from before there were names drops those in a kitten's diary when it moves her into the family. In one from before there was a
-  family, "Start over" destroys the present kitten.
+  makes to the room takes her sweater off. One from before there were names drops those in a kitten's diary
+  when it moves her into the family. In one from before there was a family, "Start over" destroys the present
+  kitten.
 - The proofs of the whole page rest on Stet's experimental model of pages. Most of the others are about calls
   that return, and don't rule out a panic.
 

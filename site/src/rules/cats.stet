@@ -27,13 +27,16 @@ pub fn Cat.new_littermate(self, number: Number) -> Winter {
 // Nothing but the sweater and the pieces' kinds, places and settings can set littermates apart, and
 // not the pieces' ids or the order that they came in. They're alike a day later, and so all winter.
 pub proof fn littermates_spend_a_day_alike(one: Winter, other: Winter, home: Home, hers: Home) {
-  require are_alike(one, other) and not one.is_over() and home.sweater == hers.sweater
+  require are_alike(one, other) and home.sweater == hers.sweater
   require is_permutation(home.room.pieces.values(), hers.room.pieces.values())
   claim is_same_nap(one.today(home).nap, other.today(hers).nap)
   claim one.today(home).warmth == other.today(hers).warmth
-  claim are_alike(after_a_day(one, home), after_a_day(other, hers))
+  claim one.is_over() or are_alike(after_a_day(one, home), after_a_day(other, hers))
 
   the_same_pieces_have_one_layout(home.room, hers.room)
+
+  // So she has just the same things to go by.
+  prove identical(one.situation(home), other.situation(hers))
 }
 
 // A cat as she's stored, with the name that she had on joining.

@@ -41,6 +41,7 @@ fn due_count(day: Day) -> Int {
 
   var count = 0
   for patch in 0..patch_count {
+    // The count follows the definition, a patch at a time.
     invariant count == due_below(patch, day)
 
     if is_due(patch, day) { count += 1 }
@@ -100,6 +101,8 @@ pub fn Record.winter(self, latest: Number = 1) -> Winter {
   var coat = Coat()
   for day, hairs in @hairs {
     invariant coat.days == day
+
+    // A later day leaves each earlier day's hairs where they were.
     invariant every earlier in 0..day { lists(@hairs[earlier], coat, earlier, patch_count) }
 
     coat.grow(spread_out(hairs, day))

@@ -105,8 +105,6 @@ pub fn Room.layout(self) -> Room {
   listed = in_order(@pieces.values())
   prove every kind in Kind.all { listed.count(piece => piece.kind == kind) <= kind.most } by {
     prove @pieces.values().count(piece => piece.kind == kind) == @count(kind)
-    prove listed.count(piece => piece.kind == kind)
-      == @pieces.values().count(piece => piece.kind == kind)
   }
 
   room_of(listed)

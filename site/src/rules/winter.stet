@@ -150,6 +150,9 @@ pub proof fn names_change_no_nap_or_hair(one: Winter, other: Winter, home: Home,
   require identical(home.room.pieces, renamed.room.pieces) and home.sweater == renamed.sweater
   claim one.today(home) == other.today(renamed)
   claim are_alike(after_a_day(one, home), after_a_day(other, renamed))
+
+  // She has just the same things to go by.
+  prove identical(one.situation(home), other.situation(renamed))
 }
 
 // Whether it's the same pose in the same kind of bed, with the same place and setting.
