@@ -218,6 +218,15 @@ balance between her blood, its four neighbors and whatever touches it, such as t
   makes to the room takes her sweater off. One from before there were names drops those in a kitten's diary
   when it moves her into the family. In one from before there was a family, "Start over" destroys the present
   kitten.
+- A saved room or chart that can't be read gives way to the first room or chart, with no warning.
+- After a graphics reset, the album, the family, the close-up and the room's cats are blank. A reload mends it.
+- Adding a piece can renumber the others of its kind.
+- Names that look alike count apart if they differ at all, as by a second space between two words.
+- One stray tap on a ready-made pattern replaces "Your own", and there's no undo.
+- The keys can't move a piece past another on the same wall.
+- Delete on a piece, and paging back to Arrival, drop the keyboard's focus.
+- Forced colors hide the hairs' shades, the scale and the bars.
+- When she's on the bed behind Marmalade, its tag can cover part of his face.
 - The proofs of the whole page rest on Stet's experimental model of pages. Most of the others are about calls
   that return, and don't rule out a panic.
 
