@@ -1,5 +1,6 @@
 import test_tabs { css, open_blank_tab, role, wait }
-import ./helpers { hurry, lived, open_page, open_with, room_color, take_away }
+import ./helpers { hurry, open_page, open_with, room_color, take_away }
+import ./rules/samples { lived }
 
 with test_tabs
 

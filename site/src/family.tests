@@ -1,13 +1,14 @@
 import json
 import test_tabs { BrowserTab, css, open_blank_tab, wait }
 import ./helpers {
-  send_away, live_days, open_with, store_cat, lived, open_after, open_page, raise_another,
-  saved_after, saved_in, text_of, without_papers,
+  send_away, live_days, open_with, store_cat, open_after, open_page, raise_another, saved_after,
+  saved_in, text_of, without_papers,
 }
 import ./rules/cats { StoredCat }
 import ./rules/papers { Papers }
 import ./rules/record { Record }
 import ./rules/winter { Winter }
+import ./rules/samples { lived }
 
 with test_tabs
 

@@ -1,10 +1,11 @@
 import json
-import test_tabs { BrowserTab, css, open_blank_tab, role, wait }
+import test_tabs { css, open_blank_tab, role, wait }
 import ./helpers {
   close_up_color, open_after, open_page, saved_after, saved_in, without_papers, take_away, text_of,
   x_of,
 }
 import ./rules/calendar { winter_days }
+import ./rules/samples { live_on, lived }
 
 with test_tabs
 
@@ -235,8 +236,7 @@ test "a tab that missed another's days catches up, and doesn't save over them" {
 
 test "whatever another tab has saved unheard, a passing day takes nothing from it" {
   set_time_limit(120s)
-  var chilled = Winter(3)
-  for _ in 0..2 { chilled.pass_day(Home { room: Room() }) }
+  chilled = lived(2, room: Room())
   (ahead, another, parted) =
     (saved_after(5), saved_after(1, seed: 4), json.encode(Record.of(chilled)))
   tab = open_after(2)
@@ -251,7 +251,7 @@ test "whatever another tab has saved unheard, a passing day takes nothing from i
   tab.click("Go on")
   wait(3500ms)
   var expected = copy theirs
-  expected.pass_day(Home { room: Room.furnished() })
+  live_on(edit expected, 1)
   expect saved_in(tab) == expected
 }
 

@@ -1,10 +1,10 @@
 import json
 import test_tabs { BrowserTab, TestColor, css, open_blank_tab, role, wait }
 import ./rules/cats { StoredCat }
-import ./rules/papers { Number, Papers }
+import ./rules/papers { Number }
 import ./rules/record { Record }
-import ./rules/room { Room }
-import ./rules/winter { Home, Winter }
+import ./rules/winter { Winter }
+import ./rules/samples { lived }
 
 // The color at a point of the room's picture, which is 960 units wide at any size.
 pub fn room_color(tab: BrowserTab, x: F64, y: F64) -> TestColor {
@@ -68,13 +68,6 @@ pub fn hurry_to_portrait(tab: BrowserTab) {
 pub fn hurry(tab: BrowserTab) {
   hurry_to_portrait(tab)
   tab.click("Close")
-}
-
-// A kitten who has spent this many days in the furnished room.
-pub fn lived(days: Int, seed: u16 = 3, number: Number = 1) -> Winter {
-  var winter = Winter(seed, papers: Papers { number })
-  for _ in 0..days { winter.pass_day(Home { room: Room.furnished() }) }
-  winter
 }
 
 pub fn saved_after(days: Int, seed: u16 = 3, number: Number = 1) -> Text {

@@ -1,8 +1,7 @@
 import page { StorageArea }
 import ./rules/cats { family_of, read_cat }
-import ./rules/papers { Papers }
-import ./rules/room { Room }
-import ./rules/winter { Home, Winter }
+import ./rules/winter { Winter }
+import ./rules/samples { lived }
 
 // Refuses every write after the next `writes_left`, even a removal unless `allows_removal`.
 type FakeStorage {
@@ -29,12 +28,6 @@ FakeStorage is Storage {
   forward get_file, set_file, files
 }
 
-fn kitten(number: Number, days: Int = 0) -> Winter {
-  var winter = Winter(3, papers: Papers { number })
-  for _ in 0..days { winter.pass_day(Home { room: Room.furnished() }) }
-  winter
-}
-
 fn holding(present: Winter) -> FakeStorage {
   FakeStorage { texts: Map.of([present], it => (Text(kitten_key), json.encode(Record.of(it)))) }
 }
@@ -52,7 +45,7 @@ fn every_cat() -> List<Winter> {
 }
 
 test "wherever the storage refuses, she's there exactly once, with every hair" {
-  (first, second) = (kitten(1, days: 3), kitten(2))
+  (first, second) = (lived(3), lived(0, number: 2))
   writes_left = each(0..=2)
   with Storage = FakeStorage { ..holding(first), writes_left, allows_removal: each(true, false) } {
     refusal = hand_over(first.id(), "Mochi", arriving(second))
@@ -65,16 +58,16 @@ test "wherever the storage refuses, she's there exactly once, with every hair" {
 }
 
 test "a copy that was left by a move that stopped gives way to her later days" {
-  (first, second) = (kitten(1, days: 3), kitten(2))
+  (first, second) = (lived(3), lived(0, number: 2))
   with Storage = holding(first) {
-    expect store(1, StoredCat { name: "Mochi", record: Record.of(kitten(1, days: 1)) })
+    expect store(1, StoredCat { name: "Mochi", record: Record.of(lived(1)) })
     expect hand_over(first.id(), "Mochi", arriving(second)) is none
     expect every_cat() == [second, first]
   }
 }
 
 test "if another tab moves her between the two writes, her copy stays" {
-  (first, second) = (kitten(1, days: 1), kitten(2))
+  (first, second) = (lived(1), lived(0, number: 2))
   with Storage = holding(first) {
     expect replace_kitten(none, arriving(second))
     Storage.get.answer_next(none)
@@ -97,13 +90,13 @@ type Steps = List<Step> where it.size <= 30
 
 test "any run of raising and rehoming matches a plain list" (steps: Steps) {
   set_time_limit(120s)
-  with Storage = holding(kitten(1)) {
+  with Storage = holding(lived(0)) {
     var present: Number = 1, family = List<Number>()
     for step in List.filled(6, Step.raise) + steps {
       match step {
         :raise | :stale_yes => {
           asked_about = if step == :raise { present } else { max(present - 1, 1) }
-          newcomer = arriving(kitten(unused_number(present)))
+          newcomer = arriving(lived(0, number: unused_number(present)))
           refusal = hand_over(CatId { number: asked_about, seed: 3 }, "Mochi", newcomer)
           if asked_about != present {
             expect refusal == :replaced

@@ -1,30 +1,23 @@
 import ./calendar { winter_days }
 import ./cats { Cat }
-import ./room { Kind, Piece, Place, Room }
-import ./winter { Home }
-
-fn raised(take winter: Winter, room: Room, days: Int) -> Winter {
-  for _ in 0..days { winter.pass_day(Home { room }) }
-  winter
-}
+import ./room { Room }
+import ./samples { live_on, lived, piece_at, room_with }
 
 fn littermate_of(winter: Winter) -> Winter { Cat { name: "Mochi", winter }.new_littermate(2) }
 
-fn only_basket(x: Int) -> Room {
-  var room = Room()
-  _ = room.add(Piece { kind: Kind.basket, place: Place { x, depth: 240 } })
-  room
-}
+fn only_basket(x: Int) -> Room { room_with([piece_at(:basket, x, depth: 240)]) }
 
 test "littermates in one room have the same hairs and naps, whatever the winter" (seed: u16) {
-  one = raised(Winter(seed), Room.furnished(), 2)
-  other = raised(littermate_of(one), Room.furnished(), 2)
+  one = lived(2, seed: seed)
+  var other = littermate_of(one)
+  live_on(edit other, 2)
   expect one.coat == other.coat and one.diary == other.diary
 }
 
 test "after a whole winter in one room, littermates' March portraits don't differ at all" {
-  one = raised(Winter(7), Room.furnished(), winter_days)
-  other = raised(littermate_of(one), Room.furnished(), winter_days)
+  one = lived(winter_days, seed: 7)
+  var other = littermate_of(one)
+  live_on(edit other, winter_days)
   expect one.coat == other.coat and one.diary == other.diary
   (first, second) = (Shading.of(:end_of(:march), one), Shading.of(:end_of(:march), other))
   expect by_region(first, second).map(row => row.difference) == List.filled(15, 0)
@@ -33,15 +26,16 @@ test "after a whole winter in one room, littermates' March portraits don't diffe
 }
 
 test "moving the basket across the room turns the flanks about 21 points in opposite ways" {
-  one = raised(Winter(each(u16(3), u16(7), u16(900))), only_basket(340), 61)
-  other = raised(littermate_of(one), only_basket(620), 61)
+  one = lived(61, seed: each(u16(3), u16(7), u16(900)), room: only_basket(340))
+  var other = littermate_of(one)
+  live_on(edit other, 61, room: only_basket(620))
   rows = by_region(Shading.of(:end_of(:november), one), Shading.of(:end_of(:november), other))
   expect rows[7].region == :left_flank and 19 <= rows[7].difference <= 23
   expect rows[8].region == :right_flank and -23 <= rows[8].difference <= -19
 }
 
 test "against her arrival, each difference is October's shade and no patch is paler" {
-  winter = raised(Winter(7), Room.furnished(), 40)
+  winter = lived(40, seed: 7)
   october = Portrait.end_of(:october)
   (first, second) = (Shading.of(:arrival, winter), Shading.of(october, winter))
   expect by_region(first, second).map(row => row.difference)

@@ -2,26 +2,21 @@ import ./beds { bare_floor }
 import ./choice { Nap }
 import ./coat { Coat }
 import ./papers { Papers }
-import ./room { Kind, Piece, Place, Room }
+import ./room { Kind, Room }
 import ./skin { patch_count }
 import ./sweater { Pattern }
-import ./winter { Home }
+import ./samples { live_on, lived, piece_at, room_with }
 
-fn spend(edit winter: Winter, days: Int, kind: Kind, x: Int, is_dressed: Bool = false) {
-  var room = Room()
-  _ = room.add(Piece { kind, place: Place { x, depth: 200 } })
-  home = Home { room, sweater: if is_dressed { Pattern.stripes.sweater() } else { none } }
-  for _ in 0..days { winter.pass_day(home) }
-}
+fn only(kind: Kind, x: Int) -> Room { room_with([piece_at(kind, x, depth: 200)]) }
 
 test "a portrait counts only its own month, and the side that Marmalade was on" {
-  var winter = Winter(7)
-  spend(edit winter, 31, :cushion, 200)
-  spend(edit winter, 1, :basket, 200, is_dressed: true)
-  spend(edit winter, 20, :basket, 800)
-  spend(edit winter, 4, :cushion, 800, is_dressed: true)
-  winter.pass_day(Home { room: Room(), sweater: Pattern.stripes.sweater() })
-  spend(edit winter, 7, :cushion, 800, is_dressed: true)
+  stripes = Pattern.stripes.sweater()
+  var winter = lived(31, seed: 7, room: only(:cushion, 200))
+  live_on(edit winter, 1, room: only(:basket, 200), sweater: stripes)
+  live_on(edit winter, 20, room: only(:basket, 800))
+  live_on(edit winter, 4, room: only(:cushion, 800), sweater: stripes)
+  live_on(edit winter, 1, room: Room(), sweater: stripes)
+  live_on(edit winter, 7, room: only(:cushion, 800), sweater: stripes)
 
   november = Portrait.end_of(:november)
   expect november.habits(winter).map(habit => (habit.bedding.name, habit.naps))

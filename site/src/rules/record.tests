@@ -3,15 +3,10 @@ import ./coat { Hair }
 import ./room { Name, Piece, Room }
 import ./sweater { Pattern }
 import ./winter { Home }
-
-fn after(days: Int) -> Winter {
-  var winter = Winter(3)
-  for _ in 0..days { winter.pass_day(Home { room: Room.furnished() }) }
-  winter
-}
+import ./samples { lived }
 
 test "a winter comes back from its text with every hair and every nap" {
-  winter = after(each(0, 1, 23, winter_days))
+  winter = lived(each(0, 1, 23, winter_days))
   expect json.decode<Record>(json.encode(Record.of(winter))).winter() == winter
 }
 
@@ -20,7 +15,7 @@ data Saved { seed: Seed, diary: List<DiaryEntry>, hairs: List<List<Temperature>>
 Saved is Json
 
 test "a record that has lost or gained a hair is refused" {
-  var saved = json.decode<Saved>(json.encode(Record.of(after(3))))
+  var saved = json.decode<Saved>(json.encode(Record.of(lived(3))))
   expect json.try_decode<Record>(json.encode(saved)) is not none
   day = each(0..3)
   if each(true, false) { _ = saved.hairs[day].pop() } else { saved.hairs[day].push(300) }

@@ -1,6 +1,4 @@
-fn piece_at(kind: Kind, x: Int, depth: Int = 0) -> Piece {
-  Piece { kind, place: Place { x, depth } }
-}
+import ./samples { piece_at }
 
 test "a radiator fits under a window, but slides aside for another radiator" {
   var room = Room()

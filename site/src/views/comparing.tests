@@ -1,11 +1,9 @@
 import test_tabs { BrowserTab, TestColor, css, wait }
 import ../helpers {
-  lived, open_after, open_hers, open_page, open_with, raise_another, send_away, text_of, visit_cat,
+  open_after, open_hers, open_page, open_with, raise_another, send_away, text_of, visit_cat,
 }
 import ../paint/colors { difference_color }
-import ../rules/papers { Papers }
-import ../rules/room { Piece, Place, Room }
-import ../rules/winter { Home, Winter }
+import ../rules/samples { lived, piece_at, room_with }
 
 with test_tabs
 
@@ -28,16 +26,10 @@ fn tint(tab: BrowserTab, side: Str) -> Int {
   flank(tab, ".third", side).r - flank(tab, ".third", side).b
 }
 
-fn beside_marmalade(number: Number, x: Int) -> Winter {
-  var winter = Winter(3, papers: Papers { number }), room = Room()
-  _ = room.add(Piece { kind: :basket, place: Place { x, depth: 240 } })
-  for _ in 0..61 { winter.pass_day(Home { room }) }
-  winter
-}
-
 test "moving the basket shows as opposite colors on her flanks, and swapping turns them" {
   set_time_limit(120s)
-  tab = open_with([beside_marmalade(1, 340), beside_marmalade(2, 620)])
+  rooms = [340, 620].map(x => room_with([piece_at(:basket, x, depth: 240)]))
+  tab = open_with([lived(61, room: rooms[0]), lived(61, number: 2, room: rooms[1])])
   visit_cat(tab, "No. 1 Mochi")
   open_hers(tab, "November")
   tab.click("Compare")

@@ -1,13 +1,14 @@
 import json
 import test_tabs { BrowserTab, css, role }
 import ../helpers {
-  live_days, lived, name_piece, open_hers, open_page, open_with, raise_another, saved_in, take_away,
+  live_days, name_piece, open_hers, open_page, open_with, raise_another, saved_in, take_away,
   text_of, visit_cat,
 }
 import ../rules/papers { Papers }
 import ../rules/room { Name, Piece, Place, Room }
 import ../rules/sweater { Pattern }
 import ../rules/winter { Home }
+import ../rules/samples { lived }
 
 with test_tabs
 

@@ -1,8 +1,8 @@
 import test_tabs { BrowserTab, css, role, wait }
 import ../helpers {
-  hurry_to_portrait, lived, open_page, open_with, point_in_room, raise_another, take_away, text_of,
-  x_of,
+  hurry_to_portrait, open_page, open_with, point_in_room, raise_another, take_away, text_of, x_of,
 }
+import ../rules/samples { lived }
 
 with test_tabs
 

@@ -1,8 +1,8 @@
 import test_tabs { BrowserTab, TestColor, becomes_true, css, wait }
 import ../helpers {
-  hurry, lived, open_after, open_hers, open_page, open_with, raise_another, send_away, text_of,
-  visit_cat,
+  hurry, open_after, open_hers, open_page, open_with, raise_another, send_away, text_of, visit_cat,
 }
+import ../rules/samples { lived }
 
 with test_tabs
 
