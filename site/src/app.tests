@@ -1,6 +1,7 @@
 import test_tabs { css, open_blank_tab, role, wait }
-import ./helpers { hurry, open_page, open_with, room_color, take_away }
+import ./helpers { hurry, open_page, open_with, take_away }
 import ./rules/samples { lived }
+import ./canvases { room_color }
 
 with test_tabs
 

@@ -1,5 +1,6 @@
 import test_tabs { BrowserTab, css, role, wait }
-import ./helpers { open_page, point_in_room, room_color, take_away, text_of, x_of }
+import ./helpers { open_page, take_away, text_of, x_of }
+import ./canvases { point_in_room, room_color }
 
 with test_tabs
 

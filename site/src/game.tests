@@ -1,11 +1,9 @@
 import json
 import test_tabs { css, open_blank_tab, role, wait }
-import ./helpers {
-  close_up_color, open_after, open_page, saved_after, saved_in, without_papers, take_away, text_of,
-  x_of,
-}
+import ./helpers { open_after, open_page, saved_after, saved_in, without_papers, take_away, text_of, x_of }
 import ./rules/calendar { winter_days }
 import ./rules/samples { live_on, lived }
+import ./canvases { close_up_color }
 
 with test_tabs
 

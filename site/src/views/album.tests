@@ -1,16 +1,11 @@
-import test_tabs { BrowserTab, TestColor, becomes_true, css, wait }
+import test_tabs { BrowserTab, becomes_true, css, wait }
 import ../helpers {
   hurry_to_portrait, name_piece, open_after, open_hers, open_page, raise_another, take_away,
   text_of, visit_cat,
 }
+import ../canvases { flank_in_print, tail_in_thumbnail }
 
 with test_tabs
-
-// The print is 1800 units wide. Her right flank is at 340, and her left is at 1460.
-fn flank_in_print(tab: BrowserTab, x: F64) -> TestColor {
-  scale = tab.bounding_box(css("#print")).width / 1800.0
-  tab.color_at(css("#print"), x * scale, 380.0 * scale)
-}
 
 test "a month beside Marmalade gives a portrait that shows and tells of her pale side" {
   set_time_limit(120s)
@@ -84,20 +79,14 @@ test "at the usual pace, a new portrait is offered without stopping the days" {
   expect text_of(tab, "#portrait-title") == "The October portrait"
 }
 
-// A snapshot is 360 units wide, and the tail of its lower cat is at this point.
-fn tail_in_snapshot(tab: BrowserTab, position: Int) -> TestColor {
-  canvas = css("li:nth-child({position}) .snapshot canvas")
-  scale = tab.bounding_box(canvas).width / 360.0
-  tab.color_at(canvas, 61.0 * scale, 292.0 * scale)
-}
-
 test "each snapshot shows the coat of its own day, even after a reload" {
   set_time_limit(120s)
   tab = open_page(frame_rate: 1)
   hurry_to_portrait(tab)
   tab.reload()
-  expect tail_in_snapshot(tab, 1).r > 200 and tail_in_snapshot(tab, 2).r < 160
-  expect tail_in_snapshot(tab, 2).r > tail_in_snapshot(tab, 2).b
+  tails = [1, 2].map(position => tail_in_thumbnail(tab, "li:nth-child({position}) .snapshot"))
+  expect tails[0].r > 200 and tails[1].r < 160
+  expect tails[1].r > tails[1].b
 }
 
 test "on a phone a portrait has large pictures and readable words, and saves as it does elsewhere" {

@@ -4,7 +4,8 @@ import ../rules/record { Record }
 import ../rules/room { Room }
 import ../rules/skin { Region, region_of, site_of }
 import ../rules/winter { Home }
-import ../helpers { close_up_color, hurry, open_page, point_in_close_up, take_away, text_of }
+import ../helpers { hurry, open_page, take_away, text_of }
+import ../canvases { close_up_color, point_in_close_up, scale_of }
 
 with test_tabs
 
@@ -173,7 +174,7 @@ test "each region's newest hair names the nap of the day that it grew on" {
 
 test "a finger that has turned her picks no patch as it lifts, though another is down" {
   tab = open_page(frame_rate: 1)
-  (picture, scale) = (css("#close-up"), tab.bounding_box(css("#close-up")).width / 800.0)
+  (picture, scale) = (css("#close-up"), scale_of(tab, "#close-up", :close_up))
   tab.type("Region", "Tail")
   tab.finger_down(picture, 330.0 * scale, 330.0 * scale)
   tab.finger_move(picture, 360.0 * scale, 330.0 * scale)

@@ -4,6 +4,7 @@ import ../helpers {
 }
 import ../paint/colors { difference_color }
 import ../rules/samples { lived, piece_at, room_with }
+import ../canvases { color_on }
 
 with test_tabs
 
@@ -14,11 +15,9 @@ fn column(tab: BrowserTab, within: Str, position: Int) -> List<Int> {
   cells.map(cell => cell.replace("%", "").to_int() else panic("{cell} isn't a number"))
 }
 
-// A picture is 680 units wide, and this point is on her flank from either side.
+// This point is on her flank from either side.
 fn flank(tab: BrowserTab, picture: Str, side: Str) -> TestColor {
-  canvas = css("{picture} .seen-{side} canvas")
-  scale = tab.bounding_box(canvas).width / 680.0
-  tab.color_at(canvas, 340.0 * scale, 290.0 * scale)
+  color_on(tab, "{picture} .seen-{side} canvas", :likeness, 340.0, 290.0)
 }
 
 // It's above 0 for orange, and below for blue.

@@ -1,10 +1,11 @@
 import json
 import random
 import test_tabs { BrowserTab, css, open_blank_tab, wait }
-import ../helpers { close_up_color, hurry, open_page, room_color, take_away, text_of }
+import ../helpers { hurry, open_page, take_away, text_of }
 import ../rules/knitting
 import ../rules/room { Room }
 import ../rules/winter { Home }
+import ../canvases { close_up_color, room_color }
 
 with test_tabs
 

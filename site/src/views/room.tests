@@ -1,8 +1,9 @@
 import json
 import test_tabs { BoundingBox, BrowserTab, css, role }
-import ../helpers { name_piece, open_page, point_in_room, text_of }
+import ../helpers { name_piece, open_page, text_of }
 import ../rules/room { Kind, Name, Place, Room, name_from }
 import ../rules/winter { Home }
+import ../canvases { point_in_room }
 
 with test_tabs
 

@@ -3,14 +3,14 @@ import ../helpers {
   hurry, open_after, open_hers, open_page, open_with, raise_another, send_away, text_of, visit_cat,
 }
 import ../rules/samples { lived }
+import ../canvases { flank_in_print, tail_in_thumbnail }
 
 with test_tabs
 
 // The words, the numbers and a flank of the portrait that's open, which is then closed.
 fn read_portrait(tab: BrowserTab) -> (Text, TestColor) {
   tab.click("Region by region")
-  scale = tab.bounding_box(css("#print")).width / 1800.0
-  seen = (text_of(tab, ".portrait"), tab.color_at(css("#print"), 340.0 * scale, 380.0 * scale))
+  seen = (text_of(tab, ".portrait"), flank_in_print(tab, 340.0))
   tab.press("escape")
   seen
 }
@@ -82,15 +82,9 @@ test "a visit closes when that cat leaves in another tab, and for nothing else" 
   expect first.count(css("dialog")) == 0
 }
 
-// A thumbnail is 360 units wide, and the tail of its lower cat is at this point.
-fn tail_on_card(tab: BrowserTab, position: Int) -> TestColor {
-  canvas = css(".family li:nth-child({position}) canvas")
-  scale = tab.bounding_box(canvas).width / 360.0
-  tab.color_at(canvas, 61.0 * scale, 292.0 * scale)
-}
-
 test "the family shows each cat's latest portrait, and not her last day" {
   set_time_limit(120s)
   tab = open_with([lived(31), lived(30, number: 2), lived(0, number: 3)])
-  expect tail_on_card(tab, 1).r > 200 and tail_on_card(tab, 2).r < 160
+  tails = [1, 2].map(position => tail_in_thumbnail(tab, ".family li:nth-child({position})"))
+  expect tails[0].r > 200 and tails[1].r < 160
 }
