@@ -25,16 +25,24 @@ fn point_on(tab: BrowserTab, selector: Str, canvas: Canvas, x: F64, y: F64) {
   tab.point_at(css(selector), x * scale, y * scale)
 }
 
-pub fn room_color(tab: BrowserTab, x: F64, y: F64) -> TestColor { color_on(tab, "#room", :room, x, y) }
+pub fn room_color(tab: BrowserTab, x: F64, y: F64) -> TestColor {
+  color_on(tab, "#room", :room, x, y)
+}
 
 pub fn point_in_room(tab: BrowserTab, x: F64, y: F64) { point_on(tab, "#room", :room, x, y) }
 
-pub fn close_up_color(tab: BrowserTab, x: F64, y: F64) -> TestColor { color_on(tab, "#close-up", :close_up, x, y) }
+pub fn close_up_color(tab: BrowserTab, x: F64, y: F64) -> TestColor {
+  color_on(tab, "#close-up", :close_up, x, y)
+}
 
-pub fn point_in_close_up(tab: BrowserTab, x: F64, y: F64) { point_on(tab, "#close-up", :close_up, x, y) }
+pub fn point_in_close_up(tab: BrowserTab, x: F64, y: F64) {
+  point_on(tab, "#close-up", :close_up, x, y)
+}
 
 // Her right flank is at 340, and her left is at 1460.
-pub fn flank_in_print(tab: BrowserTab, x: F64) -> TestColor { color_on(tab, "#print", :print, x, 380.0) }
+pub fn flank_in_print(tab: BrowserTab, x: F64) -> TestColor {
+  color_on(tab, "#print", :print, x, 380.0)
+}
 
 // The tail of the lower cat, in the thumbnail that's in `within`.
 pub fn tail_in_thumbnail(tab: BrowserTab, within: Str) -> TestColor {

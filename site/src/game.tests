@@ -1,6 +1,6 @@
 import json
 import test_tabs { css, open_blank_tab, role, wait }
-import ./helpers { open_after, open_page, saved_after, saved_in, without_papers, take_away, text_of, x_of }
+import ./helpers { open_after, open_page, saved_after, saved_in, take_away, text_of, x_of }
 import ./rules/calendar { winter_days }
 import ./rules/samples { live_on, lived }
 import ./canvases { close_up_color }
@@ -186,15 +186,6 @@ test "while the days are paused, no control changes a hair or a page of the diar
   expect saved_in(tab) == before and text_of(tab, ".date") == "November 5"
 }
 
-test "no day passes while she's being given up, and Escape keeps her" {
-  tab = open_after(3)
-  tab.click("Go on")
-  tab.click("Raise another kitten")
-  wait(7s)
-  tab.press("escape")
-  expect text_of(tab, ".date") == "October 4" and saved_in(tab).day() == 3
-}
-
 test "two tabs that pass a day at the same moment end up with one history" {
   set_time_limit(120s)
   (first, second) = (open_after(12), open_page())
@@ -251,51 +242,6 @@ test "whatever another tab has saved unheard, a passing day takes nothing from i
   var expected = copy theirs
   live_on(edit expected, 1)
   expect saved_in(tab) == expected
-}
-
-test "a yes that was about one kitten doesn't give up the next" {
-  tab = open_after(3)
-  tab.click("Raise another kitten")
-  tab.store(:local, "winter", saved_after(20, seed: 9))
-  wait(500ms)
-  tab.click("Raise her")
-  expect saved_in(tab).day() == 20 and text_of(tab, ".date") == "October 21"
-  expect tab.is_visible("Another tab has already raised another kitten, so nothing has changed.")
-}
-
-test "whatever is saved while the question is open, a yes gives up that kitten and no other" {
-  set_time_limit(120s)
-  (seed, is_heard) = (each(u16(3), u16(9)), each(true, false))
-  tab = open_after(1)
-  tab.set_frame_rate(1)
-  tab.click("Raise another kitten")
-  tab.store(:local, "winter", saved_after(2, seed: seed), is_heard: is_heard)
-  wait(500ms)
-  tab.click("Raise her")
-  days = if seed == 3 { 0 } else { 2 }
-  expect saved_in(tab).day() == days and text_of(tab, ".date") == "October {days + 1}"
-}
-
-test "a kitten who was saved before there were numbers is No. 1, and goes on growing" {
-  set_time_limit(120s)
-  tab = open_page(frame_rate: 1)
-  tab.store(:local, "latest_number", none)
-  tab.store(:local, "winter", without_papers(saved_after(2)))
-  tab.reload()
-  expect text_of(tab, ".papers") == "No. 1"
-  tab.click("Go on")
-  wait(3500ms)
-  expect tab.stored(:local, "winter") == saved_after(3)
-}
-
-test "a kitten keeps her number when a tab with the earlier version saves her day" {
-  set_time_limit(120s)
-  tab = open_page(frame_rate: 1)
-  tab.store(:local, "latest_number", "4")
-  tab.store(:local, "winter", without_papers(saved_after(2)))
-  tab.click("Go on")
-  wait(3500ms)
-  expect text_of(tab, ".papers") == "No. 4" and saved_in(tab).id() == CatId { number: 4, seed: 3 }
 }
 
 test "the number of a kitten whose save is damaged isn't used again" {

@@ -1,10 +1,10 @@
 import json
 import test_tabs { BrowserTab, css, open_blank_tab, role, wait }
-import ./rules/cats { StoredCat }
 import ./rules/papers { Number }
 import ./rules/record { Record }
 import ./rules/winter { Winter }
 import ./rules/samples { lived }
+import ./rules/cats { Cat, StoredCat, read_cat }
 
 // Opens the page with few frames a second, so that days pass quickly in a test.
 pub fn open_page(frame_rate: Int = 4) -> BrowserTab {
@@ -47,12 +47,6 @@ pub fn hurry(tab: BrowserTab) {
 
 pub fn saved_after(days: Int, seed: u16 = 3, number: Number = 1) -> Text {
   json.encode(Record.of(lived(days, seed: seed, number: number)))
-}
-
-// What the page saved before cats had numbers.
-pub fn without_papers(saved: Str) -> Text {
-  (_, some(rest)) = saved.cut_text(`"seed":`) else panic("every record has a seed")
-  `{"seed":` + rest
 }
 
 pub fn open_after(days: Int, frame_rate: Int = 4) -> BrowserTab {
@@ -112,3 +106,9 @@ pub fn visit_cat(tab: BrowserTab, title: Str) { tab.click(css(".member", showing
 
 // Opens a portrait of the cat who's being visited.
 pub fn open_hers(tab: BrowserTab, month: Str) { tab.click(css(".visit .snapshot", showing: month)) }
+
+pub fn stored_cat(tab: BrowserTab, number: Number) -> Cat? {
+  read_cat(number, try tab.stored(:local, "family/{number}"))
+}
+
+pub fn family_in(tab: BrowserTab) -> List<Text> { tab.texts(css(".member")) }

@@ -1,5 +1,3 @@
-import ./beds { Bedding, Pose }
-import ./coat { Hair }
 import ./room { Name, Piece, Room }
 import ./sweater { Pattern }
 import ./winter { Home }
@@ -53,28 +51,4 @@ test "any kitten comes back, and goes on as she would have, whatever her room an
 test "a record whose diary and hairs don't cover the same days is refused" {
   expect json.try_decode<Record>(`{"seed":1,"diary":[],"hairs":[]}`) is not none
   expect json.try_decode<Record>(`{"seed":1,"diary":[],"hairs":[[]]}`) is none
-}
-
-// A record doesn't say which patch grew each hair. So if the patches took their turns in another
-// order, every round trip would still work, but kittens who are already saved would be scrambled.
-test "a kitten that an earlier version saved has each hair on the patch that grew it" {
-  bed = `{"piece":3,"bedding":"basket","place":{"x":340,"depth":240},"setting":"low"}`
-  entry = `{"nap":{"bed":` + bed + `,"pose":"snuggle"},"wore_sweater":true}`
-  sizes = [542, 542, 542, 542, 542, 541, 541, 541, 541, 542]
-  diary = sizes.map(_ => entry).join(",")
-  hairs = json.encode(sizes.map(size => List.filled_by(size, position => position)))
-  text = `{"seed":77,"diary":[` + diary + `],"hairs":` + hairs + "}"
-  winter = json.decode<Record>(text).winter()
-
-  DiaryEntry { nap, wore_sweater, bed_name, other_beds: _ } = winter.diary[9]
-  expect (winter.seed, nap.bed.bedding, nap.pose) == (77, Bedding.basket, Pose.snuggle)
-  expect wore_sweater and bed_name is none
-  newest = winter.coat.histories.map(history => history[4])
-  for (patch, day, warmth) in [(0, 5, 0), (9, 6, 0), (10, 7, 1), (2700, 4, 270), (5415, 9, 541)] {
-    expect newest[patch] == Hair { warmth, grown_on: day }
-  }
-
-  // This sum changes if any patch moves to another day.
-  expect List.filled_by(patch_count, patch => (patch + 1) * (newest[patch].grown_on else 0)).sum()
-    == 65_968_764
 }

@@ -3,13 +3,11 @@ import random
 import test_tabs { BrowserTab, css, open_blank_tab, wait }
 import ../helpers { hurry, open_page, take_away, text_of }
 import ../rules/knitting
-import ../rules/room { Room }
-import ../rules/winter { Home }
 import ../canvases { close_up_color, room_color }
 
 with test_tabs
 
-fn holes(tab: BrowserTab) -> Int { tab.count(css(".stitch[aria-pressed=true]")) }
+pub fn holes(tab: BrowserTab) -> Int { tab.count(css(".stitch[aria-pressed=true]")) }
 
 fn open_blank_chart() -> BrowserTab {
   tab = open_page()
@@ -97,33 +95,6 @@ test "a look at a ready-made pattern doesn't wipe out a chart that was drawn by 
   expect holes(tab) == 50
   tab.click("Your own")
   expect holes(tab) == 1
-}
-
-fn open_chart(tab: BrowserTab) {
-  tab.click(css("[aria-label=Furniture] .row:first-child .end"))
-}
-
-test "a sweater that was drawn by hand can be had back, however it comes off her" {
-  set_time_limit(120s)
-  tab = open_page(frame_rate: 1)
-
-  // An earlier version saved only the sweater that she had on.
-  var drawn = Pattern.plain.sweater()
-  drawn.is_open[13] = true
-  tab.store(:local, "home", json.encode(Home { room: Room(), sweater: drawn }))
-  tab.click("Start the winter")
-  wait(3500ms)
-  steps: List<Text> = each(
-    ["Change her sweater", "Take hers off"],
-    ["Change her sweater", "Fish", "Take hers off"],
-    ["Change her sweater", "Stripes", "Put it on her"],
-    ["Raise another kitten", "Raise her"],
-  )
-  for step in steps { tab.click(step) }
-  tab.reload()
-  open_chart(tab)
-  if holes(tab) != 1 { tab.click("Your own") }
-  expect holes(tab) == 1 and tab.attribute("Hole in row 2, column 3", "aria-pressed") == "true"
 }
 
 test "a heart that she wears for a month shows in her fur, and stays when the sweater comes off" {

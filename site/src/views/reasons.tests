@@ -1,5 +1,7 @@
 import test_tabs { BrowserTab, css, role, wait }
-import ../helpers { hurry_to_portrait, open_page, open_with, raise_another, take_away, text_of, x_of }
+import ../helpers {
+  hurry_to_portrait, open_page, open_with, raise_another, take_away, text_of, x_of,
+}
 import ../rules/samples { lived }
 import ../canvases { point_in_room }
 
