@@ -1,6 +1,8 @@
 import json
 import test_tabs { BrowserTab, css, role, wait }
-import ./helpers { hurry_to_portrait, name_piece, open_page, saved_in, take_away, text_of, x_of }
+import ./helpers {
+  hurry_to_portrait, name_piece, open_page, open_sample_winter, saved_in, take_away, text_of, x_of,
+}
 import ./rules/winter { Home }
 
 with test_tabs
@@ -135,4 +137,15 @@ test "a tab that has missed a new name pauses before its next day" {
   tab.store(:local, "home", json.encode(Home { room }), is_heard: false)
   wait(3500ms)
   expect text_of(tab, ".date") == "October 1" and text_of(tab, ".play") == "Start the winter"
+}
+
+test "names that were loaded don't pause the winter, and two spellings count apart" {
+  set_time_limit(120s)
+  tab = open_sample_winter()
+  name_piece(tab, "Cushion", "Big Red")
+  name_piece(tab, "Marmalade's basket", "big red")
+  tab.reload()
+  hurry_to_portrait(tab)
+  expect tab.texts(css(".remark"))
+    .ends_with(["Big Red was her bed on 12 days.", "big red was her bed on 11 days."])
 }

@@ -1,10 +1,12 @@
 // What earlier versions of the page saved still opens, and their tabs can stay open beside this
 // one.
+import codec
 import json
+import sha256 { sha256 }
 import test_tabs { BrowserTab, css, open_blank_tab, wait }
 import ./helpers {
-  family_in, open_hers, open_page, open_with, raise_another, saved_after, saved_in, stored_cat,
-  text_of, visit_cat,
+  family_in, hurry, live_days, name_piece, open_hers, open_page, open_sample_winter, open_with,
+  put_on_sweater, raise_another, saved_after, saved_in, stored_cat, stored_in, text_of, visit_cat,
 }
 import ./rules/beds { Bedding, Pose }
 import ./rules/coat { Hair }
@@ -17,6 +19,7 @@ import ./rules/sweater { Pattern }
 import ./rules/winter { DiaryEntry, Home, Winter }
 import ./views/knitting { holes }
 import ./views/patch { first_story }
+import ./canvases { flank_in_print }
 
 with test_tabs
 
@@ -174,4 +177,69 @@ test "what was saved before there were arrivals opens as it was, half names and 
   expect every_word(tab) == words and tab.value("Her name") == "Tofu"
   expect words[0].contains("Change her sweater") and words[2].contains("Velv was her bed on 1 day.")
   expect saved_in(tab).coat == tofu.coat
+}
+
+// Each key with its text, or with the start of that text's hash if it's long.
+fn saves_in(tab: BrowserTab) -> List<Text> {
+  stored_in(tab)
+    .map((key, text) => "{key} {if text.size < 40 { text } else { codec.hex(sha256(text)[..8]) }}")
+    .sorted()
+}
+
+// The version of January 2027 saved these very texts. So what it saved is what's opened here, and a
+// tab that still runs it can read what this one saves.
+test "the same steps save the same texts under the same keys, which open as they did" {
+  set_time_limit(120s)
+  tab = open_sample_winter()
+  name_piece(tab, "Cushion", "Velvet")
+  for label in ["Add Cushion", "Add Cushion", "Add Radiator", "High"] { tab.click(label) }
+  put_on_sweater(tab)
+  hurry(tab)
+  raise_another(tab, "Tofu", littermate: "No. 1 Mochi")
+  expect saves_in(tab) == [
+    "arrival 01aa723a894d175c",
+    "family/1 5e21b50edf041764",
+    "home c78efc475884bb08",
+    "knitting e75301c6df394c14",
+    "latest_number 2",
+    `name "Tofu"`,
+    "winter 5f88a8e4b14ca415",
+  ]
+
+  tab.type("Her name", "Miso")
+  for label in ["Knit her a sweater", "Hole in row 1, column 1", "Put it on her"] {
+    tab.click(label)
+  }
+
+  live_days(tab, 2)
+  expect saves_in(tab) == [
+    "arrival 01aa723a894d175c",
+    "family/1 5e21b50edf041764",
+    "home 7cc9209f8b642bd9",
+    "knitting 85a883c3d01b4d9f",
+    "latest_number 2",
+    `name {"name":"Miso","since":2}`,
+    "winter 1d1a7a33d17f92a1",
+  ]
+
+  tab.reload()
+  expect tab.texts(css("#album-title, .date, #nap, .chosen, .member")) == [
+    "October 3",
+    "Miso is belly up on the cushion (Velvet)",
+    "Velvet 96 + 0 = 96",
+    "Miso's first winter",
+    "No. 1 Mochi 31 days",
+  ]
+  tab.click("Change her sweater")
+  expect holes(tab) == 47
+  tab.click("Close")
+  visit_cat(tab, "No. 1 Mochi")
+  open_hers(tab, "October")
+  expect tab.texts(css(".remark")) == [
+    "Her right flank is the paler, at 9% dark against 13% on her left.",
+    "She wore her sweater on 31 days.",
+    "Velvet was her bed on 8 days.",
+  ]
+  expect (flank_in_print(tab, 340.0).b - 190).abs() <= 3
+  expect (flank_in_print(tab, 1460.0).b - 152).abs() <= 3
 }

@@ -1,6 +1,8 @@
 import json
 import test_tabs { css, open_blank_tab, role, wait }
-import ./helpers { open_after, open_page, saved_after, saved_in, take_away, text_of, x_of }
+import ./helpers {
+  open_after, open_page, put_on_sweater, saved_after, saved_in, take_away, text_of, x_of,
+}
 import ./rules/calendar { winter_days }
 import ./rules/samples { live_on, lived }
 import ./canvases { close_up_color }
@@ -13,8 +15,7 @@ test "a reload keeps her name, her room, her sweater and her coat" {
   tab.type("Her name", "Pilchard")
   take_away(tab, ["Cushion"])
   tab.press_in(role(:button, "Radiator"), "right")
-  tab.click("Knit her a sweater")
-  tab.click("Put it on her")
+  put_on_sweater(tab)
   tab.click("Hurry this month")
   wait(2500ms)
   tab.click("Pause")

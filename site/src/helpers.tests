@@ -112,3 +112,15 @@ pub fn stored_cat(tab: BrowserTab, number: Number) -> Cat? {
 }
 
 pub fn family_in(tab: BrowserTab) -> List<Text> { tab.texts(css(".member")) }
+
+// The first room on October 1, in a winter whose every nap is known.
+pub fn open_sample_winter() -> BrowserTab { open_with([lived(0, seed: 52295)]) }
+
+pub fn put_on_sweater(tab: BrowserTab) {
+  tab.click("Knit her a sweater")
+  tab.click("Put it on her")
+}
+
+pub fn stored_in(tab: BrowserTab) -> Map<Text, Text> {
+  Map.of(tab.stored_keys(:local), key => (key, tab.stored(:local, key) else ""))
+}

@@ -2,8 +2,8 @@
 import json
 import test_tabs { BrowserTab, css, open_blank_tab, role, wait }
 import ./helpers {
-  family_in, live_days, name_piece, open_after, open_page, open_with, raise_another, saved_after,
-  saved_in, send_away, stored_cat, text_of,
+  family_in, hurry, live_days, name_piece, open_after, open_page, open_sample_winter, open_with,
+  put_on_sweater, raise_another, saved_after, saved_in, send_away, stored_cat, stored_in, text_of,
 }
 import ./rules/cats { Cat, StoredCat }
 import ./rules/record { Record }
@@ -14,8 +14,7 @@ with test_tabs
 test "raising another kitten moves this one into the family, in every tab" {
   set_time_limit(120s)
   (first, second) = (open_after(3, frame_rate: 1), open_page(frame_rate: 1))
-  first.click("Knit her a sweater")
-  first.click("Put it on her")
+  put_on_sweater(first)
   first.click("Raise another kitten")
   expect first.has_text(css("dialog"), "No. 1 Mochi will move into the family")
   expect first.value("The newcomer's name") == "Mochi"
@@ -192,8 +191,7 @@ const tofu: List<Text> = ["No. 2", "Tofu", "October 1", "Knit her a sweater", "N
 
 fn open_dressed(days: Int) -> BrowserTab {
   tab = open_after(days, frame_rate: 1)
-  tab.click("Knit her a sweater")
-  tab.click("Put it on her")
+  put_on_sweater(tab)
   tab
 }
 
@@ -208,10 +206,6 @@ test "a day that ends in another window just after a yes doesn't undo it" {
     expect household(tab) == tofu
     tab.reload()
   }
-}
-
-fn stored_in(tab: BrowserTab) -> Map<Text, Text> {
-  Map.of(tab.stored_keys(:local), key => (key, tab.stored(:local, key) else ""))
 }
 
 // The keys that differ from `before`, with what they hold now.
@@ -297,8 +291,7 @@ test "a late day of the last kitten's takes nothing from a newcomer who has grow
   tab = open_dressed(2)
   raise_another(tab, "Tofu")
   tab.type("Her name", "Miso")
-  tab.click("Knit her a sweater")
-  tab.click("Put it on her")
+  put_on_sweater(tab)
   live_days(tab, 1)
   tab.store(:local, "winter", saved_after(3))
   wait(500ms)
@@ -323,4 +316,54 @@ test "a tab that has missed a yes does nothing to the newcomer that was meant fo
   }
 
   expect household(tab) == tofu
+}
+
+test "a newcomer with a blank name is The kitten, after a reload and in the family" {
+  set_time_limit(120s)
+  tab = open_sample_winter()
+  hurry(tab)
+  raise_another(tab, "   ")
+  expect text_of(tab, "#album-title") == "The kitten's first winter"
+  tab.reload()
+  expect text_of(tab, "#album-title") == "The kitten's first winter"
+  hurry(tab)
+  raise_another(tab, "Bean")
+  expect family_in(tab) == ["No. 2 The kitten 31 days", "No. 1 Mochi 31 days"]
+}
+
+// No. 2 came as Tofu, and is now Miso, in a sweater and a month old. Then one save is cut short.
+fn open_with_damaged(key: Str) -> BrowserTab {
+  tab = open_after(31, frame_rate: 1)
+  raise_another(tab, "Tofu")
+  tab.type("Her name", "Miso")
+  put_on_sweater(tab)
+  hurry(tab)
+  whole = stored_in(tab)[key]
+  tab.store(:local, key, whole.first_bytes(whole.size - 5), is_heard: false)
+  tab.reload()
+  tab
+}
+
+const mochi_of_a_month = "No. 1 Mochi 31 days"
+
+test "a damaged yes takes nothing from a newcomer who has been saved, or from the next" {
+  set_time_limit(120s)
+  tab = open_with_damaged("arrival")
+  expect household(tab) == ["No. 2", "Miso", "November 1", "Change her sweater", mochi_of_a_month]
+  raise_another(tab, "Pip")
+  expect household(tab)[..4] == ["No. 3", "Pip", "October 1", "Knit her a sweater"]
+  expect family_in(tab) == ["No. 2 Miso 31 days", mochi_of_a_month]
+}
+
+test "a damaged name gives way to the one that she came with" {
+  set_time_limit(120s)
+  tab = open_with_damaged("name")
+  expect household(tab) == ["No. 2", "Tofu", "November 1", "Change her sweater", mochi_of_a_month]
+}
+
+test "a newcomer's damaged winter gives a warning, and a new kitten with her name and sweater" {
+  set_time_limit(120s)
+  tab = open_with_damaged("winter")
+  expect tab.is_visible("The saved kitten couldn't be read, so this is a new one.")
+  expect household(tab) == ["No. 3", "Miso", "October 1", "Change her sweater", mochi_of_a_month]
 }

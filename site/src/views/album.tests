@@ -1,7 +1,7 @@
 import test_tabs { BrowserTab, becomes_true, css, wait }
 import ../helpers {
-  hurry_to_portrait, name_piece, open_after, open_hers, open_page, raise_another, take_away,
-  text_of, visit_cat,
+  hurry_to_portrait, name_piece, open_after, open_hers, open_page, open_sample_winter,
+  raise_another, take_away, text_of, visit_cat,
 }
 import ../canvases { flank_in_print, tail_in_thumbnail }
 
@@ -157,4 +157,16 @@ test "pieces with one name get one remark, which fits a phone, and a bed that sh
   days = days_on(tab, "Radiator") + days_on(tab, "Windowsill")
   expect bed_remarks(tab) == ["{name} was her bed on {days} days."]
   expect not tab.overflows_horizontally(css("html, dialog, .remark"))
+}
+
+test "an October with only Marmalade's basket has 26 days in it, and a paler left flank" {
+  set_time_limit(120s)
+  tab = open_sample_winter()
+  take_away(tab, ["Windowsill", "Radiator", "Cushion"])
+  hurry_to_portrait(tab)
+  expect text_of(tab, ".habits li") == "Marmalade's basket 26 days | Bare floor 5 days"
+  expect tab.texts(css(".remark")) == [
+    "Her left flank is the paler, at 7% dark against 20% on her right.",
+    "Marmalade kept her left side warm on 26 days.",
+  ]
 }

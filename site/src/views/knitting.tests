@@ -1,7 +1,7 @@
 import json
 import random
 import test_tabs { BrowserTab, css, open_blank_tab, wait }
-import ../helpers { hurry, open_page, take_away, text_of }
+import ../helpers { hurry, open_page, put_on_sweater, take_away, text_of }
 import ../rules/knitting
 import ../canvases { close_up_color, room_color }
 
@@ -101,8 +101,7 @@ test "a heart that she wears for a month shows in her fur, and stays when the sw
   set_time_limit(120s)
   tab = open_page()
   take_away(tab, ["Radiator", "Windowsill", "Cushion"])
-  tab.click("Knit her a sweater")
-  tab.click("Put it on her")
+  put_on_sweater(tab)
   hurry(tab)
   expect text_of(tab, "#hair").ends_with("with her sweater on.")
   tab.click("Change her sweater")

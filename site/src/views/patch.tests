@@ -1,5 +1,7 @@
 import test_tabs { BrowserTab, css, role }
-import ../helpers { live_days, name_piece, open_page, raise_another, take_away, text_of, visit_cat }
+import ../helpers {
+  live_days, name_piece, open_page, put_on_sweater, raise_another, take_away, text_of, visit_cat,
+}
 
 with test_tabs
 
@@ -15,10 +17,7 @@ test "a hair's story keeps the name that her bed had that day, whatever becomes 
   take_away(tab, ["Radiator", "Windowsill", "Marmalade's basket"])
   name_piece(tab, "Cushion", "Velvet")
   is_dressed = each(false, true)
-  if is_dressed {
-    tab.click("Knit her a sweater")
-    tab.click("Put it on her")
-  }
+  if is_dressed { put_on_sweater(tab) }
 
   live_days(tab, 10)
   story = first_story(tab)

@@ -1,8 +1,8 @@
 import test_tabs { BrowserTab, css, role, wait }
 import ../helpers {
-  hurry_to_portrait, open_page, open_with, raise_another, take_away, text_of, x_of,
+  hurry_to_portrait, live_days, open_page, open_sample_winter, raise_another, take_away, text_of,
+  x_of,
 }
-import ../rules/samples { lived }
 import ../canvases { point_in_room }
 
 with test_tabs
@@ -50,7 +50,7 @@ test "the bars are drawn to the numbers under them" {
 
 test "a littermate sleeps the same after the windowsill is taken away and put back" {
   set_time_limit(120s)
-  tab = open_with([lived(0, seed: 52295)])
+  tab = open_sample_winter()
   habits: List<Text> = [
     "Cushion 12 days",
     "Marmalade's basket 11 days",
@@ -84,5 +84,19 @@ test "of two cushions that tie, she takes the one on the left" {
   point_in_room(tab, 870.0, 435.0)
   tab.pointer_up()
   expect x_of(tab, "Cushion 1") > x_of(tab, "Cushion 2") and scores(tab)[1] == scores(tab)[2]
+  expect text_of(tab, ".chosen .bed") == "Cushion 2"
+}
+
+test "a cushion that's put in another's stead is flattened too, and a second one isn't" {
+  set_time_limit(120s)
+  tab = open_sample_winter()
+  take_away(tab, ["Windowsill", "Radiator", "Marmalade's basket"])
+  live_days(tab, 5)
+  expect text_of(tab, ".date") == "October 6" and tab.texts(css(".score"))[1] == "54 + 0 = 54"
+  take_away(tab, ["Cushion"])
+  tab.click("Add Cushion")
+  expect scores(tab)[1..] == [[54, 0, 54]]
+  tab.click("Add Cushion")
+  expect scores(tab)[1..] == [[54, 0, 54], [74, 0, 74]]
   expect text_of(tab, ".chosen .bed") == "Cushion 2"
 }
