@@ -6,7 +6,7 @@ import ./views/album { Album }
 import ./views/members { Family }
 import ./views/portrait { PortraitDialog }
 import ./dialogs
-import ./views/knitting { Knitting }
+import ./views/knitting { KnittingDialog }
 import ./views/toolbar { Toolbar }
 import ./views/almanac { Almanac }
 import ./views/reasons { Reasons }
@@ -85,7 +85,7 @@ view Page() {
     <Family/>
     for depth, shown in dialogs.shown key depth {
       match shown {
-        :knitting(_) => <Knitting/>
+        :knitting(_) => <KnittingDialog/>
         :question(question) => <QuestionDialog question={question}/>
         :visit(number) => <Visit key={number} number={number}/>
         :portrait(sitting) => <PortraitDialog sitting={sitting}/>

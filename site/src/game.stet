@@ -6,7 +6,7 @@ import ./clock
 import ./dialogs
 import ./family
 import ./rules/arrival { Arrival, SavedHome, SavedName, present_record }
-import ./rules/cats { Cat, Refusal }
+import ./rules/cats { Cat, Refusal, cat_name_from }
 import ./rules/knitting { Knitting }
 import ./rules/papers { CatId, Number, Papers, title_of }
 import ./rules/record { Record }
@@ -39,7 +39,7 @@ live arrival = if @saved_arrival.value?.id() == @winter.id() { @saved_arrival.va
 var own_arrival: Arrival? = none
 
 pub live typed_name = @saved_name.value.after(@arrival)
-pub live name = name_from(@typed_name)
+pub live name = cat_name_from(@typed_name)
 pub live home = @saved_home.value.after(@arrival)
 
 pub live knitting =
@@ -51,10 +51,6 @@ pub live bed_phrase = @today.nap.bed.phrase(@today.nap.bed.name_in(@home.room))
 
 // The present kitten is first.
 pub live readable_numbers = [@winter.papers.number] + family.readable_numbers
-
-fn name_from(typed: Str) -> Text {
-  if typed.is_blank() { "The kitten" } else { typed.trim() }
-}
 
 // The present kitten, or one of the family who can be read.
 pub fn cat(number: Number) -> Cat? {
@@ -148,7 +144,7 @@ task warn_of_lost_yes {
 
   lost = @own_arrival else return
   toasts.show(
-    "Another tab raised a kitten at the same moment, so {name_from(lost.name)} hasn't come.",
+    "Another tab raised a kitten at the same moment, so {cat_name_from(lost.name)} hasn't come.",
     kind: :warning,
     duration: 0s,
   )

@@ -10,6 +10,14 @@ import ./winter { Home, Winter, after_a_day, are_alike, is_same_nap }
 
 pub const most_in_family = 8
 
+// It's the fields that keep to this, so a longer name that's saved is still read.
+pub const longest_cat_name = 20
+
+// What she's called. Her name is saved just as it was typed.
+pub fn cat_name_from(typed: Str) -> Text {
+  if typed.is_blank() { "The kitten" } else { typed.trim() }
+}
+
 pub data Cat { name: Text, winter: Winter }
 
 pub fn Cat.new_littermate(self, number: Number) -> Winter {

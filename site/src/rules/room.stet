@@ -60,14 +60,14 @@ fn overlap(a: Piece, b: Piece) -> Bool {
 
 pub type PieceId = u32
 
-pub const longest_name = 20
+pub const longest_piece_name = 20
 
-pub type Name = Text where 1 <= it.char_count() <= longest_name
+pub type Name = Text where 1 <= it.char_count() <= longest_piece_name
 
 // The name that's meant by what was typed. A blank means none, and one that's too long is cut
 // short.
-pub fn name_from(typed: Str) -> Name? {
-  Name.of(unicode.trim(unicode.trim(typed).first_chars(longest_name)))
+pub fn piece_name_from(typed: Str) -> Name? {
+  Name.of(unicode.trim(unicode.trim(typed).first_chars(longest_piece_name)))
 }
 
 // Names are kept apart from the pieces, so that the kitten can be given a room without them.

@@ -81,15 +81,15 @@ expect [99, 100, 860, 861].map(x => piece_at(:sill, x).is_inside()) == [false, t
 expect [79, 80].map(depth => piece_at(:cushion, 400, depth: depth).is_inside()) == [false, true]
 expect [0, 1].map(depth => piece_at(:radiator, 400, depth: depth).is_inside()) == [true, false]
 
-test name_from {
+test piece_name_from {
   "  Velvet "             => "Velvet"
   "\u{a0}Big red\u{3000}" => "Big red"
   "   "                   => none
   ""                      => none
 }
 
-expect name_from(" {"é".repeat(20)} ") == "é".repeat(20)
-expect name_from("W".repeat(21)) == "W".repeat(20)
+expect piece_name_from(" {"é".repeat(20)} ") == "é".repeat(20)
+expect piece_name_from("W".repeat(21)) == "W".repeat(20)
 
 fn tags(room: Room) -> List<Text> {
   room.pieces.keys().sorted().map(id => room.tag_of(id)?.text() else "-")

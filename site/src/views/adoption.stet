@@ -7,13 +7,18 @@ import ../clock
 import ../dialogs { Question }
 import ../family
 import ../game
-import ../rules/cats { Refusal, most_in_family }
+import ../rules/cats { Refusal, longest_cat_name, most_in_family }
 import ../rules/papers { Number, title_of }
 
 pub view NameField() {
   <label class="name">
     "Her name"
-    <input maxlength="20" autocomplete="off" value={game.typed_name} on.input={game.rename(value)}/>
+    <input
+      maxlength={longest_cat_name}
+      autocomplete="off"
+      value={game.typed_name}
+      on.input={game.rename(value)}
+    />
   </label>
 }
 
@@ -63,7 +68,7 @@ pub view QuestionDialog(question: Question) {
       </p>
       <label>
         "The newcomer's name"
-        <input maxlength="20" autocomplete="off" value={edit @newcomer_name}/>
+        <input maxlength={longest_cat_name} autocomplete="off" value={edit @newcomer_name}/>
       </label>
       <fieldset>
         <legend>"Her weather and moods"</legend>
@@ -89,7 +94,7 @@ view Choice(edit chosen: Number?, number: Number?, children: view()) {
   </label>
 }
 
-pub view StartOver(is_primary: Bool = false) {
+pub view RaiseAnotherButton(is_primary: Bool = false) {
   <button class.primary={is_primary} disabled={game.winter.day() == 0} on.click={ask()}>
     <Icon name={icons.rotate_ccw}/>"Raise another kitten"
   </button>

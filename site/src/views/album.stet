@@ -1,6 +1,6 @@
 // The row of her portraits, with an empty frame for each that's still to come.
 import browser
-import ./adoption { NameField, StartOver }
+import ./adoption { NameField, RaiseAnotherButton }
 import ../dialogs
 import ../game
 import ../paint/portraits { paint_snapshot, snapshot_height, snapshot_width }
@@ -16,7 +16,7 @@ pub view Album() {
         <PapersLine papers={game.winter.papers}/>
       </hgroup>
       <NameField/>
-      if not game.winter.is_over() { <StartOver/> }
+      if not game.winter.is_over() { <RaiseAnotherButton/> }
     </header>
     <Portraits winter={game.winter} is_growing/>
   </section>

@@ -1,6 +1,6 @@
 // The date and the weather, and the buttons that make time pass.
 import icons { Icon }
-import ./adoption { StartOver }
+import ./adoption { RaiseAnotherButton }
 import ../clock
 import ../game
 import ../rules/calendar { date_of }
@@ -26,7 +26,7 @@ pub view Almanac() {
     </div>
     if game.winter.is_over() {
       <p class="spring">"Spring is here, and her album is full."</p>
-      <StartOver is_primary/>
+      <RaiseAnotherButton is_primary/>
     } else {
       <Controls/>
     }

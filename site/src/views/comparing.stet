@@ -51,8 +51,18 @@ pub view ComparisonDialog(first: Sitting, second: Sitting) {
     if @first_cat is some(one) and @second_cat is some(other) and @shadings is some((from, to)) {
       <Verdict first={from} second={to}/>
       <div class="pictures">
-        <Side place="First" cat={one} portrait={first.portrait} on.choose={show(value, second)}/>
-        <Side place="Second" cat={other} portrait={second.portrait} on.choose={show(first, value)}/>
+        <ComparedPortrait
+          place="First"
+          cat={one}
+          portrait={first.portrait}
+          on.choose={show(value, second)}
+        />
+        <ComparedPortrait
+          place="Second"
+          cat={other}
+          portrait={second.portrait}
+          on.choose={show(first, value)}
+        />
         <section class="third" aria-labelledby="difference-title">
           <h3 id="difference-title">"Where the second differs"</h3>
           <DifferencePicture key={(first, second)} first={from} second={to}/>
@@ -63,7 +73,7 @@ pub view ComparisonDialog(first: Sitting, second: Sitting) {
   </dialog.Dialog>
 }
 
-view Side(place: Str, cat: Cat, portrait: Portrait, on.choose: Sitting) {
+view ComparedPortrait(place: Str, cat: Cat, portrait: Portrait, on.choose: Sitting) {
   live number = cat.winter.papers.number
   live title = "{title_of(@number, cat.name)} · {portrait.title()}"
   live tufts = looks.fur(cat.winter.coat, portrait.day())

@@ -23,7 +23,7 @@ fn dress(sweater: Sweater?) {
   dialogs.close()
 }
 
-pub view Knitting() {
+pub view KnittingDialog() {
   task paint_fitting {
     restart on @chart
 

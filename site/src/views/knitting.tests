@@ -2,7 +2,7 @@ import json
 import random
 import test_tabs { BrowserTab, css, open_blank_tab, wait }
 import ../helpers { hurry, open_page, put_on_sweater, take_away, text_of }
-import ../rules/knitting
+import ../rules/knitting { Knitting }
 import ../canvases { close_up_color, room_color }
 
 with test_tabs
@@ -125,7 +125,7 @@ test "she's drawn in her sweater in the room, but not in the close-up" {
 
 // The stitches that are holes, as the page has saved them.
 fn saved_holes(tab: BrowserTab) -> List<Stitch> {
-  saved = json.decode<knitting.Knitting>(tab.stored(:local, "knitting") else "").chart
+  saved = json.decode<Knitting>(tab.stored(:local, "knitting") else "").chart
   List
     .filled_by(stitch_count, i => i)
     .filter_map(i => if saved.is_open[i] { Stitch.of(i) } else { none })
@@ -217,7 +217,7 @@ test "a tab that has missed another's knitting changes none of it but the stitch
   tab.click("Knit her a sweater")
   var drawn = Pattern.plain.sweater()
   drawn.is_open[13] = true
-  tab.store(:local, "knitting", json.encode(knitting.Knitting(drawn)), is_heard: false)
+  tab.store(:local, "knitting", json.encode(Knitting(drawn)), is_heard: false)
   is_touched = each(true, false)
   tab.click(if is_touched { "Hole in row 1, column 1" } else { "Put it on her" })
   expect saved_holes(tab) == if is_touched { [0, 13] } else { [13] }

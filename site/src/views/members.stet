@@ -22,13 +22,13 @@ pub view Family() {
     </hgroup>
     <ul tabindex="-1">
       for number in family.numbers {
-        <Place number={number}/>
+        <FamilyCard number={number}/>
       }
     </ul>
   </section>
 }
 
-view Place(number: Number) {
+view FamilyCard(number: Number) {
   live cat = family.cat(number)
   live title = family.title(number)
 

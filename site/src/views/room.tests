@@ -1,7 +1,7 @@
 import json
 import test_tabs { BoundingBox, BrowserTab, css, role }
 import ../helpers { name_piece, open_page, text_of }
-import ../rules/room { Kind, Name, Place, Room, name_from }
+import ../rules/room { Kind, Name, Place, Room, piece_name_from }
 import ../rules/winter { Home }
 import ../canvases { point_in_room }
 
@@ -111,7 +111,7 @@ test "at any width and with any name, a tag is one line on its own piece, and cl
   set_time_limit(180s)
   tab = open_page(frame_rate: 1)
   for typed in ["", "W".repeat(20), "a b c d e f g h i j", "🐈🧶".repeat(5), "שמיכה של סבתא רחל"] {
-    room = packed_room(name_from(typed))
+    room = packed_room(piece_name_from(typed))
     tab.store(:local, "home", json.encode(Home { room }))
     for width in [240, 320, 390, 561, 901, 1600] {
       tab.resize(width, 800)

@@ -5,7 +5,7 @@ import ../rules/climate { air_at }
 import ../rules/pigment { degrees }
 import ../arranging
 import ../game
-import ../rules/room { Kind, Piece, PieceId, Setting, longest_name, name_from }
+import ../rules/room { Kind, Piece, PieceId, Setting, longest_piece_name, piece_name_from }
 
 table label_of(kind: Kind, setting: Setting) -> Str {
   :sill | :off  => "Sealed"
@@ -78,15 +78,15 @@ view PieceName(id: PieceId) {
 
   fn rename(text: Str) {
     @typed = text
-    game.rename_piece(id, name_from(text))
+    game.rename_piece(id, piece_name_from(text))
   }
 
   <label class="name end">
     "Its name"
     <input
-      maxlength={longest_name}
+      maxlength={longest_piece_name}
       autocomplete="off"
-      value={if name_from(@typed) == @name { @typed } else { @name else "" }}
+      value={if piece_name_from(@typed) == @name { @typed } else { @name else "" }}
       on.input={rename(value)}
     />
   </label>
