@@ -1,9 +1,8 @@
-import json
 import test_tabs { BrowserTab, css, role, wait }
 import ./helpers {
-  hurry_to_portrait, name_piece, open_page, open_sample_winter, saved_in, take_away, text_of, x_of,
+  hurry_to_portrait, name_piece, open_page, open_sample_winter, saved_in, store_room, take_away,
+  text_of, x_of,
 }
-import ./rules/winter { Home }
 
 with test_tabs
 
@@ -134,7 +133,7 @@ test "a tab that has missed a new name pauses before its next day" {
   tab.click("Start the winter")
   var room = Room.furnished()
   room.rename(2, "V")
-  tab.store(:local, "home", json.encode(Home { room }), is_heard: false)
+  store_room(tab, room, is_heard: false)
   wait(3500ms)
   expect text_of(tab, ".date") == "October 1" and text_of(tab, ".play") == "Start the winter"
 }

@@ -1,7 +1,7 @@
 // What earlier versions of the page saved still opens, and their tabs can stay open beside this
 // one.
 import codec
-import json
+import json { Json }
 import sha256 { sha256 }
 import test_tabs { BrowserTab, css, open_blank_tab, wait }
 import ./helpers {
@@ -15,7 +15,7 @@ import ./rules/record { Record }
 import ./rules/room { Name, Piece, Place, Room }
 import ./rules/samples { lived }
 import ./rules/skin { patch_count }
-import ./rules/sweater { Pattern }
+import ./rules/sweater { Pattern, Sweater }
 import ./rules/winter { DiaryEntry, Home, Winter }
 import ./views/knitting { holes }
 import ./views/patch { first_story }
@@ -47,6 +47,10 @@ test "a kitten that an earlier version saved has each hair on the patch that gre
     == 65_968_764
 }
 
+// The home as it was saved before it had a `since`.
+data EarlierHome { room: Room, sweater: Sweater? }
+EarlierHome is Json
+
 test "a sweater that was drawn by hand can be had back, however it comes off her" {
   set_time_limit(120s)
   tab = open_page(frame_rate: 1)
@@ -54,7 +58,7 @@ test "a sweater that was drawn by hand can be had back, however it comes off her
   // An earlier version saved only the sweater that she had on.
   var drawn = Pattern.plain.sweater()
   drawn.is_open[13] = true
-  tab.store(:local, "home", json.encode(Home { room: Room(), sweater: drawn }))
+  tab.store(:local, "home", json.encode(EarlierHome { room: Room(), sweater: drawn }))
   tab.click("Start the winter")
   wait(3500ms)
   steps: List<Text> = each(
@@ -163,7 +167,7 @@ test "what was saved before there were arrivals opens as it was, half names and 
   }
 
   tab = open_with([mochi, tofu])
-  tab.store(:local, "home", json.encode(home))
+  tab.store(:local, "home", json.encode(EarlierHome { room: home.room, sweater: home.sweater }))
   words = every_word(tab)
   for key in ["winter", "family/1"] {
     parts =

@@ -5,6 +5,8 @@ import ./rules/record { Record }
 import ./rules/winter { Winter }
 import ./rules/samples { lived }
 import ./rules/cats { Cat, StoredCat, read_cat }
+import ./rules/arrival { SavedHome }
+import ./rules/room { Room }
 
 // Opens the page with few frames a second, so that days pass quickly in a test.
 pub fn open_page(frame_rate: Int = 4) -> BrowserTab {
@@ -123,4 +125,9 @@ pub fn put_on_sweater(tab: BrowserTab) {
 
 pub fn stored_in(tab: BrowserTab) -> Map<Text, Text> {
   Map.of(tab.stored_keys(:local), key => (key, tab.stored(:local, key) else ""))
+}
+
+// Saves a room as another tab would.
+pub fn store_room(tab: BrowserTab, room: Room, is_heard: Bool = true) {
+  tab.store(:local, "home", json.encode(SavedHome { room }), is_heard: is_heard)
 }

@@ -1,3 +1,4 @@
+import ./arrival { SavedHome }
 import ./room { Name, Piece, Room }
 import ./sweater { Pattern }
 import ./winter { Home }
@@ -36,7 +37,8 @@ test "any kitten comes back, and goes on as she would have, whatever her room an
       if home.room.add(piece) is some(id) { home.room.rename(id, spell.name) }
     }
 
-    reloaded_home = json.decode<Home>(json.encode(home))
+    saved_home = SavedHome { room: home.room, sweater: home.sweater }
+    reloaded_home = json.decode<SavedHome>(json.encode(saved_home)).after(none)
     expect reloaded_home == home
     for _ in 0..spell.days {
       kept.pass_day(home)

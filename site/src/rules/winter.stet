@@ -33,7 +33,6 @@ fn others_like(bed: Bed, room: Room) -> List<Place> {
 
 // Everything that the cat lover is free to change.
 pub data Home { room: Room, sweater: Sweater? = none }
-pub Home is Json
 
 // What the days have left behind, which can only be added to.
 pub type Winter {

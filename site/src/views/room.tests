@@ -1,8 +1,6 @@
-import json
 import test_tabs { BoundingBox, BrowserTab, css, role }
-import ../helpers { name_piece, open_page, text_of }
+import ../helpers { name_piece, open_page, store_room, text_of }
 import ../rules/room { Kind, Name, Place, Room, piece_name_from }
-import ../rules/winter { Home }
 import ../canvases { point_in_room }
 
 with test_tabs
@@ -112,7 +110,7 @@ test "at any width and with any name, a tag is one line on its own piece, and cl
   tab = open_page(frame_rate: 1)
   for typed in ["", "W".repeat(20), "a b c d e f g h i j", "🐈🧶".repeat(5), "שמיכה של סבתא רחל"] {
     room = packed_room(piece_name_from(typed))
-    tab.store(:local, "home", json.encode(Home { room }))
+    store_room(tab, room)
     for width in [240, 320, 390, 561, 901, 1600] {
       tab.resize(width, 800)
       handles = tab.bounding_boxes(css(".handle:has(+ .tag)"))
@@ -143,7 +141,7 @@ test "on a phone, the tag of an empty bed stays off the cat in front of it" {
 test "a tag that's cut short keeps its number" {
   set_time_limit(120s)
   tab = open_page(frame_rate: 1)
-  tab.store(:local, "home", json.encode(Home { room: packed_room(none) }))
+  store_room(tab, packed_room(none))
   for width in [240, 320] {
     tab.resize(width, 800)
     expect tab.overflows_horizontally(css(".tag .words"))
