@@ -18,6 +18,7 @@ pub const print_height = 800.0
 pub const likeness_width = 680.0
 pub const likeness_height = 570.0
 
+// `turn` is in degrees, and `middle` is how far across a likeness she stands.
 pub table Angle | label: Str       | posture: Posture | turn: F64 | middle: F64 {
   right         | "her right side" | :standing        | 0.0       | 360.0
   left          | "her left side"  | :standing        | 180.0     | 320.0
@@ -31,14 +32,13 @@ const serif = `"Iowan Old Style", "Palatino Linotype", Palatino, Georgia, serif`
 fn paint_view(
   pen: Pen,
   tufts: List<Tuft>,
-  posture: Posture,
-  turn: F64,
+  angle: Angle,
   floor: Point,
   scale: F64,
   eyes: Eyes = :open,
 ) {
-  camera = Camera(-turn.to_radians(), 0.16, floor, scale)
-  paint_model(pen, Model { skeleton: posed(posture, camera.near), tufts, eyes }, camera)
+  camera = Camera(-angle.turn.to_radians(), 0.16, floor, scale)
+  paint_model(pen, Model { skeleton: posed(angle.posture, camera.near), tufts, eyes }, camera)
 }
 
 fn paint_backcloth(pen: Pen, width: F64, height: F64) {
@@ -49,36 +49,28 @@ fn paint_backcloth(pen: Pen, width: F64, height: F64) {
 pub fn paint_snapshot(pen: Pen, portrait: Portrait, winter: Winter) {
   tufts = looks.fur(winter.coat, portrait.day())
   paint_backcloth(pen, snapshot_width, snapshot_height)
-  paint_view(pen, tufts, :standing, 180.0, Point { x: 174.0, y: 232.0 }, 6.4)
-  paint_view(pen, tufts, :standing, 0.0, Point { x: 186.0, y: 454.0 }, 6.4)
+  paint_view(pen, tufts, :left, Point { x: 174.0, y: 232.0 }, 6.4)
+  paint_view(pen, tufts, :right, Point { x: 186.0, y: 454.0 }, 6.4)
 }
 
 pub fn paint_likeness(pen: Pen, tufts: List<Tuft>, angle: Angle, eyes: Eyes) {
   paint_backcloth(pen, likeness_width, likeness_height)
-  paint_view(
-    pen,
-    tufts,
-    angle.posture,
-    angle.turn,
-    Point { x: angle.middle, y: 520.0 },
-    14.5,
-    eyes: eyes,
-  )
+  paint_view(pen, tufts, angle, Point { x: angle.middle, y: 520.0 }, 14.5, eyes: eyes)
 }
 
 // The large picture has its words on it, so that it can be saved and shown to someone.
 pub fn paint_print(pen: Pen, portrait: Portrait, winter: Winter, name: Str) {
   tufts = looks.fur(winter.coat, portrait.day())
   paint_backcloth(pen, print_width, print_height)
-  paint_view(pen, tufts, :standing, 0.0, Point { x: 380.0, y: 600.0 }, 14.5)
-  paint_view(pen, tufts, :sitting, 76.0, Point { x: 910.0, y: 590.0 }, 15.5)
-  paint_view(pen, tufts, :standing, 180.0, Point { x: 1420.0, y: 600.0 }, 14.5)
+  paint_view(pen, tufts, :right, Point { x: 380.0, y: 600.0 }, 14.5)
+  paint_view(pen, tufts, :front, Point { x: 910.0, y: 590.0 }, 15.5)
+  paint_view(pen, tufts, :left, Point { x: 1420.0, y: 600.0 }, 14.5)
 
   pen.text_align = :center
   pen.fill_style = "#fff6e4"
   pen.font = "bold 54px {serif}"
   pen.fill_text("{name} · {portrait.title()}", print_width / 2.0, 748, max_width: 900)
   pen.font = "italic 32px {serif}"
-  pen.fill_text("her right side", 340, 700)
-  pen.fill_text("her left side", 1460, 700)
+  pen.fill_text(Angle.right.label, 340, 700)
+  pen.fill_text(Angle.left.label, 1460, 700)
 }

@@ -2,7 +2,7 @@
 import browser
 import ./brush { Pen }
 import ../rules/beds { Bedding }
-import ../rules/room { Piece, Place, Room, floor_piece_depth, room_width }
+import ../rules/room { Kind, Piece, Place, Room, floor_piece_depth, room_width }
 import ./camera { Point }
 
 pub const width = F64(room_width)
@@ -49,15 +49,33 @@ pub fn handle_of(piece: Piece) -> Box {
   Box { left: foot.x - span / 2.0, top: foot.y - above, width: span, height: above + below }
 }
 
-// A tag is low on its piece, so that she isn't hidden, but above any piece that stands in front.
-pub fn foot_of_tag(piece: Piece, room: Room, her_place: Place) -> Point {
-  above = match piece.kind {
-    :sill => sill_height - 30.0
-    :radiator => 4.0
-    :basket => -34.0
-    :cushion | :sweater => if should_raise_tag(piece.place, room, her_place) { 6.0 } else { -22.0 }
-  }
+// How far a tag's foot is above its piece's. It's low on the piece, so that she isn't hidden, but
+// above any piece that stands in front.
+//
+// These lifts and the size of a tag have to agree. The nearest that two tags' feet come is 38
+// units, between a radiator's and the raised one of a bed that's pushed up to it. So views/room.css
+// limits a tag's type to 3.35cqw, which keeps the tag under 3.9% of the picture's width, or 37.4
+// units. stage.tests checks that no two feet are nearer than that 0.039.
+table tag_lift(kind: Kind) -> F64 {
+  :sill                => sill_height - 30.0
+  :radiator            => 4.0
+  :basket              => -34.0
+  :cushion or :sweater => -22.0
+}
 
+// It's as high as a bed's tag can go and still be clear of a radiator's.
+const raised_tag_lift = 6.0
+
+// Two beds that are this far apart across the room are side by side, even the widest two.
+const side_by_side = (Kind.basket.width + Kind.cushion.width) / 2
+
+// From this much farther forward, a cat no longer reaches up to a bed's tag. It has to be at least
+// 155, or a raised tag could meet that of a basket behind it.
+const well_in_front = 190
+
+pub fn foot_of_tag(piece: Piece, room: Room, her_place: Place) -> Point {
+  is_raised = piece.kind is :cushion | :sweater and should_raise_tag(piece.place, room, her_place)
+  above = if is_raised { raised_tag_lift } else { tag_lift(piece.kind) }
   on_stage(F64(piece.place.x), F64(piece.place.depth), above)
 }
 
@@ -71,5 +89,6 @@ fn should_raise_tag(place: Place, room: Room, her_place: Place) -> Bool {
 }
 
 fn is_just_behind(back: Place, front: Place) -> Bool {
-  (front.x - back.x).abs() < 190 and floor_piece_depth <= front.depth - back.depth < 190
+  (front.x - back.x).abs() < side_by_side
+    and floor_piece_depth <= front.depth - back.depth < well_in_front
 }

@@ -2,7 +2,7 @@ import random
 import ../rules/beds { beds_in }
 import ../rules/room { Kind }
 
-// room.css keeps a tag less than this high.
+// views/room.css keeps a tag less than this high, as the comment on `tag_lift` explains.
 const tag_height = 0.039 * width
 
 test "wherever the pieces stand and she sleeps, no two tags meet" (seed: u16) {

@@ -4,7 +4,7 @@ import ./stage
 import ../body/poses { posed }
 import ../rules/calendar { Day }
 import ../rules/papers { CatId }
-import ../rules/portrait { taken_by }
+import ../rules/portrait { latest_by }
 import ../rules/room { Room }
 import ../rules/winter { Winter }
 import ./brush { Pen, line, oval }
@@ -33,7 +33,7 @@ fn free_hook(room: Room) -> Int? {
 
 pub fn WallPicture.paint(edit self, pen: Pen, room: Room, winter: Winter) {
   x = F64(free_hook(room) else return)
-  day = taken_by(winter.day()).last()?.day() else 0
+  day = latest_by(winter.day()).day()
   @sitter.refresh((winter.id(), day), turn, scale * stage.zoom(pen), () => Model {
     skeleton: posed(:sitting, Camera(turn, tilt, Point { x: 0.0, y: 0.0 }, scale).near),
     tufts: looks.fur(winter.coat, day),

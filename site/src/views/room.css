@@ -27,7 +27,8 @@ canvas { aspect-ratio: 16 / 9 }
 .handle:focus-visible { outline: 2px solid #fff6e0 }
 .handle:active { cursor: grabbing }
 
-/* Two tags' feet may be just 3.9cqw apart, so in a narrow room the type shrinks to keep them clear. */
+/* Two tags' feet may be just 3.9cqw apart, as `tag_lift` in paint/stage.stet explains. So in a narrow
+   room the type shrinks to 3.35cqw, which makes a line of 3.85cqw. */
 .tag {
   position: absolute;
   z-index: 1000;
