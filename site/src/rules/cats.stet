@@ -32,14 +32,18 @@ pub fn Cat.new_littermate(self, number: Number) -> Winter {
   Winter(@winter.seed, papers: Papers { number, littermate })
 }
 
-// Nothing but the sweater and the pieces' kinds, places and settings can set littermates apart, and
-// not the pieces' ids or the order that they came in. They're alike a day later, and so all winter.
+// Nothing but the sweater and the pieces' kinds, places and settings can set littermates apart. The
+// pieces' names can't, and nor can their ids or the order that they came in. The two are alike a day
+// later, and so all winter.
 pub proof fn littermates_spend_a_day_alike(one: Winter, other: Winter, home: Home, hers: Home) {
   require are_alike(one, other) and home.sweater == hers.sweater
   require is_permutation(home.room.pieces.values(), hers.room.pieces.values())
   claim is_same_nap(one.today(home).nap, other.today(hers).nap)
   claim one.today(home).warmth == other.today(hers).warmth
   claim one.is_over() or are_alike(after_a_day(one, home), after_a_day(other, hers))
+
+  // If the rooms differ only in their names, her bed has the same id too.
+  claim if identical(home.room.pieces, hers.room.pieces) { one.today(home) == other.today(hers) }
 
   the_same_pieces_have_one_layout(home.room, hers.room)
 

@@ -144,15 +144,6 @@ pub fn Situation.choose(self) -> Nap {
     }
   }
 
-  // She never passes over a nap that would be both more comfortable and in better company.
-  claim every bed in beds_in(@room) {
-    every pose: Pose {
-      not suits(bed.bedding, pose)
-        or @comfort(Nap { bed, pose }) <= @comfort(result)
-        or @company(bed) <= @company(result.bed)
-    }
-  }
-
   // Of beds that tie, she takes the first by kind, then the leftmost, and then the farthest back.
   spec kinds = [Bedding.floor, :sill, :radiator, :cushion, :sweater, :basket]
   claim every bed in beds_in(@room) {

@@ -142,18 +142,6 @@ pub fn Winter.pass_day(edit self, home: Home) {
   @diary.push(DiaryEntry { nap, wore_sweater: home.sweater is not none, bed_name, other_beds })
 }
 
-// Take two kittens who differ only in what their beds were called, in rooms that differ only in
-// their names. A day later they still have the same naps and hairs, and so for the whole winter.
-pub proof fn names_change_no_nap_or_hair(one: Winter, other: Winter, home: Home, renamed: Home) {
-  require are_alike(one, other) and not one.is_over()
-  require identical(home.room.pieces, renamed.room.pieces) and home.sweater == renamed.sweater
-  claim one.today(home) == other.today(renamed)
-  claim are_alike(after_a_day(one, home), after_a_day(other, renamed))
-
-  // She has just the same things to go by.
-  prove identical(one.situation(home), other.situation(renamed))
-}
-
 // Whether it's the same pose in the same kind of bed, with the same place and setting.
 pub spec fn is_same_nap(one: Nap, other: Nap) -> Bool {
   one == Nap { ..other, bed: Bed { ..other.bed, piece: one.bed.piece } }
