@@ -2,7 +2,8 @@
 import widgets/toasts
 import ./game
 import ./paint/stage { foreshortening }
-import ./rules/room { Kind, Piece, PieceId, Place, room_width }
+import ./rules/pieces { Kind, Piece, Place, room_width }
+import ./rules/room { PieceId }
 
 // `start` is where the piece was, and `client_x` and `client_y` where the pointer was, when it was
 // picked up. `zoom` is the number of pixels to a unit of the room.

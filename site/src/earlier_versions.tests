@@ -12,7 +12,9 @@ import ./rules/beds { Bedding, Pose }
 import ./rules/coat { Hair }
 import ./rules/papers { CatId, Papers }
 import ./rules/record { Record }
-import ./rules/room { Name, Piece, Place, Room }
+import ./rules/pieces { Piece, Place }
+import ./rules/piece_names { Name }
+import ./rules/room { Room }
 import ./rules/samples { lived }
 import ./rules/skin { patch_count }
 import ./rules/sweater { Pattern, Sweater }

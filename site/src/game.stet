@@ -10,7 +10,9 @@ import ./rules/cats { Cat, Refusal, cat_name_from }
 import ./rules/knitting { Knitting }
 import ./rules/papers { CatId, Number, Papers, title_of }
 import ./rules/record { Record }
-import ./rules/room { Name, Piece, PieceId, Place, Room, Setting }
+import ./rules/pieces { Piece, Place, Setting }
+import ./rules/piece_names { Name }
+import ./rules/room { PieceId, Room }
 import ./rules/sweater { Pattern, Stitch, Sweater }
 import ./rules/winter { Home, Winter, continues }
 import ./shelf

@@ -1,5 +1,5 @@
 import ../rules/beds { Bed, Pose }
-import ../rules/room { Place }
+import ../rules/pieces { Place }
 
 fn nap_on(piece: u32, place: Place, pose: Pose) -> Nap {
   Nap { bed: Bed { piece, bedding: :cushion, place }, pose }

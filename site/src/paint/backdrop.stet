@@ -1,6 +1,6 @@
 // The wall and the floor, and the warmth and chill that lie on them.
 import ../rules/climate { felt_at }
-import ../rules/room { Piece }
+import ../rules/pieces { Piece }
 import ../rules/scatter { wobble }
 import ./brush { Pen, glow, line, shape, slab }
 import ./colors { rgb }

@@ -1,6 +1,7 @@
 // The radiators and the beds on the floor. Each is painted round the point where it stands.
 import browser
-import ../rules/room { PieceId, Setting }
+import ../rules/pieces { Setting }
+import ../rules/room { PieceId }
 import ./brush { Pen, line, oval, shadow, shape, slab }
 import ./colors { Color, rgb }
 import ./stage { radiator_height }

@@ -5,7 +5,8 @@ import ../rules/beds { bed_in }
 import ../rules/sweater { Sweater }
 import ../rules/winter { Winter }
 import ./cast { Cast }
-import ../rules/room { Piece, PieceId, Room, floor_piece_depth }
+import ../rules/pieces { Piece, floor_piece_depth }
+import ../rules/room { PieceId, Room }
 import ./backdrop { paint_backdrop, paint_climate }
 import ./brush { Pen }
 import ./furniture

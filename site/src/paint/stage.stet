@@ -2,7 +2,8 @@
 import browser
 import ./brush { Pen }
 import ../rules/beds { Bedding }
-import ../rules/room { Kind, Piece, Place, Room, floor_piece_depth, room_width }
+import ../rules/pieces { Kind, Piece, Place, floor_piece_depth, room_width }
+import ../rules/room { Room }
 import ./camera { Point }
 
 pub const width = F64(room_width)

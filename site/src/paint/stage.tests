@@ -1,6 +1,6 @@
 import random
 import ../rules/beds { beds_in }
-import ../rules/room { Kind }
+import ../rules/pieces { Kind }
 
 // views/room.css keeps a tag less than this high, as the comment on `tag_lift` explains.
 const tag_height = 0.039 * width

@@ -1,7 +1,7 @@
 // A window, with the day's weather behind it. It's painted round the middle of its sill.
 import browser
 import ../rules/calendar { Day, Month }
-import ../rules/room { Setting }
+import ../rules/pieces { Setting }
 import ../rules/scatter { wobble }
 import ../rules/weather { Sky, Weather }
 import ./brush { Pen, line, oval, shape, slab }

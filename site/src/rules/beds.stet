@@ -1,7 +1,11 @@
 // The places where she can sleep, and the poses that she sleeps in.
 import json { Json }
 import ./pigment { Temperature }
-import ./room { Kind, Name, Piece, PieceId, Place, Room, Setting, room_width }
+import ./pieces { Kind, Piece, Place, Setting, room_width }
+import ./piece_names { Name }
+import ./room { PieceId, Room }
+import ./placing { clear_floor, is_clear_at }
+import ./tags { label_of }
 
 // `softness` adds to her comfort, and `snugness` is how much warmer than the air the bed feels.
 pub table Bedding | label: Str           | phrase: Str          | softness: Int | snugness: Int {
@@ -57,7 +61,7 @@ pub fn Bed.found_in(self, room: Room) -> Bed {
   claim if result.piece is some(id) {
     room.pieces.get(id) is some(piece) and result == bed_in(id, piece)
   } else {
-    result.bedding == :floor and room.is_clear_at(result.place)
+    result.bedding == :floor and is_clear_at(result.place, room.pieces.values())
   }
 
   for id, piece in room.pieces {
@@ -76,7 +80,7 @@ pub fn Bed.phrase(self, name: Name?) -> Text {
 
 pub fn Bed.label_in(self, room: Room) -> Text {
   id = @piece else return @bedding.label
-  room.label_of(id) else @bedding.label
+  label_of(room, id) else @bedding.label
 }
 
 pub table suits(bedding: Bedding, pose: Pose) -> Bool {
@@ -108,9 +112,9 @@ pub fn places_of(bedding: Bedding, room: Room) -> List<Place> {
 }
 
 pub fn bare_floor(room: Room) -> Bed? {
-  claim result?.place == room.clear_floor()
+  claim result?.place == clear_floor(room.pieces.values())
 
-  Bed { piece: none, bedding: :floor, place: try room.clear_floor() }
+  Bed { piece: none, bedding: :floor, place: try clear_floor(room.pieces.values()) }
 }
 
 pub fn beds_in(room: Room) -> List<Bed> {

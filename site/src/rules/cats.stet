@@ -33,8 +33,8 @@ pub fn Cat.new_littermate(self, number: Number) -> Winter {
 }
 
 // Nothing but the sweater and the pieces' kinds, places and settings can set littermates apart. The
-// pieces' names can't, and nor can their ids or the order that they came in. The two are alike a day
-// later, and so all winter.
+// pieces' names can't, and nor can their ids or the order that they came in. The two are alike a
+// day later, and so all winter.
 pub proof fn littermates_spend_a_day_alike(one: Winter, other: Winter, home: Home, hers: Home) {
   require are_alike(one, other) and home.sweater == hers.sweater
   require is_permutation(home.room.pieces.values(), hers.room.pieces.values())

@@ -6,9 +6,11 @@ import ./beds {
 import ./calendar { Day }
 import ./climate { air_at }
 import ./pigment { Temperature }
-import ./room { Place, Room }
+import ./pieces { Place }
+import ./room { Room }
 import ./scatter { scatter }
 import ./weather { Seed, Weather, day_number }
+import ./placing { is_clear_at }
 
 const most_comfort_from_warmth = 70
 
@@ -159,7 +161,7 @@ pub fn Situation.choose(self) -> Nap {
   // She's never in a bed that has been taken away, or snuggled up to a cat who isn't there.
   claim result.bed == bare_floor(@room)
     or any id, piece in @room.pieces { result.bed == bed_in(id, piece) }
-  claim if result.bed.bedding == :floor { @room.is_clear_at(result.bed.place) }
+  claim if result.bed.bedding == :floor { is_clear_at(result.bed.place, @room.pieces.values()) }
   claim if result.pose == :snuggle {
     any _, piece in @room.pieces { piece.kind == :basket }
   }

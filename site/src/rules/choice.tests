@@ -1,4 +1,4 @@
-import ./room { Kind, Piece, Setting }
+import ./pieces { Kind, Piece, Setting }
 import ./weather { Sky }
 
 const freezing = Weather { sky: :cloudy, outside: 0 }

@@ -1,6 +1,7 @@
 // How the weather, the radiators and the windows make some corners of the room warmer than others.
 import ./pigment { Temperature }
-import ./room { Kind, Piece, Place, Room, Setting }
+import ./pieces { Kind, Piece, Place, Setting }
+import ./room { Room }
 import ./weather { Weather }
 
 const unheated_when_freezing = 130.0

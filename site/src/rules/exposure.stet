@@ -10,7 +10,8 @@ import ./beds { Bed, Bedding, radiator_temperature }
 import ./choice { Nap }
 import ./climate { air_at, felt_at }
 import ./heat { Touch }
-import ./room { Piece, Room }
+import ./pieces { Piece }
+import ./room { Room }
 import ./skin { Part, patch_count, site_of }
 import ./sweater { Sweater }
 import ./weather { Weather }

@@ -1,7 +1,7 @@
 import ./beds { Pose, bed_in, beds_in, suits }
 import ./calendar { Day }
 import ./heat { skin_warmth }
-import ./room { Kind, Place, Setting }
+import ./pieces { Kind, Place, Setting }
 import ./skin { Region, Site }
 import ./sweater { Pattern }
 import ./weather { Seed, weather_on }

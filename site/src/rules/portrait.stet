@@ -5,7 +5,7 @@ import ./calendar { Day, Month, winter_days }
 import ./coat { past_shades_are_fixed }
 import ./papers { Number }
 import ./pigment { Shade }
-import ./room { Name }
+import ./piece_names { Name }
 import ./skin { Region }
 import ./winter { DiaryEntry, Winter, continues }
 

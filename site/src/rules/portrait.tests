@@ -2,7 +2,8 @@ import ./beds { bare_floor }
 import ./choice { Nap }
 import ./coat { Coat }
 import ./papers { Papers }
-import ./room { Kind, Room }
+import ./pieces { Kind }
+import ./room { Room }
 import ./skin { patch_count }
 import ./sweater { Pattern }
 import ./samples { live_on, lived, piece_at, room_with }

@@ -1,5 +1,7 @@
 import ./arrival { SavedHome }
-import ./room { Name, Piece, Room }
+import ./pieces { Piece }
+import ./piece_names { Name }
+import ./room { Room }
 import ./sweater { Pattern }
 import ./winter { Home }
 import ./samples { lived }

@@ -1,74 +1,11 @@
-// The room, and what the cat lover has put in it. A unit is about a quarter of a centimeter.
+// The room, and what the cat lover has put in it.
 import json { Json }
-import unicode
+import ./piece_names { Name }
+import ./pieces { Kind, Piece, Place, Setting, overlap }
+import ./placing { fitted, is_as_near, is_on_grid }
 
-pub const room_width = 960
-pub const nearest_to_wall = 80
-pub const room_depth = 330
-pub const floor_piece_depth = 120
-
-const search_step = 10
-
-// `x` is measured from the left wall, and `depth` from the back wall.
-pub data Place { x: Int, depth: Int } where 0 <= x <= room_width and 0 <= depth <= room_depth
-pub Place is Json
-
-pub fn Place.near(x: Int, depth: Int) -> Place {
-  Place { x: x.clamp(0, room_width), depth: depth.clamp(0, room_depth) }
-}
-
-pub fn Place.distance_to(self, other: Place) -> F64 {
-  F64(@x - other.x).hypot(F64(@depth - other.depth))
-}
-
-// It puts places in the same order as their distance does, and is exact.
-pub fn Place.squared_distance_to(self, other: Place) -> Int {
-  (@x - other.x) * (@x - other.x) + (@depth - other.depth) * (@depth - other.depth)
-}
-
-// Pieces only get in each other's way on the same level, so a radiator fits under a window.
-pub type Level = high_on_wall | low_on_wall | floor
-
-pub table Kind | label: Str           | level: Level  | width: Int | most: Int {
-  radiator     | "Radiator"           | :low_on_wall  | 170        | 3
-  sill         | "Windowsill"         | :high_on_wall | 200        | 3
-  cushion      | "Cushion"            | :floor        | 180        | 3
-  sweater      | "Old sweater"        | :floor        | 180        | 2
-  basket       | "Marmalade's basket" | :floor        | 200        | 1
-}
-
-pub Kind is Json
-
-// How far a radiator is turned up, or how much air a window lets in.
-pub type Setting = off | low | high
-pub Setting is Json
-
-pub data Piece { kind: Kind, place: Place, setting: Setting = :low }
-pub Piece is Json
-
-fn Piece.is_inside(self) -> Bool {
-  is_clear_of_side_walls = @kind.width / 2 <= @place.x <= room_width - @kind.width / 2
-  is_clear_of_side_walls
-    and (if @kind.level == :floor { @place.depth >= nearest_to_wall } else { @place.depth == 0 })
-}
-
-fn overlap(a: Piece, b: Piece) -> Bool {
-  a.kind.level == b.kind.level
-    and 2 * (a.place.x - b.place.x).abs() < a.kind.width + b.kind.width
-    and (a.place.depth - b.place.depth).abs() < floor_piece_depth
-}
-
+// An id stays with its piece wherever that goes.
 pub type PieceId = u32
-
-pub const longest_piece_name = 20
-
-pub type Name = Text where 1 <= it.char_count() <= longest_piece_name
-
-// The name that's meant by what was typed. A blank means none, and one that's too long is cut
-// short.
-pub fn piece_name_from(typed: Str) -> Name? {
-  Name.of(unicode.trim(unicode.trim(typed).first_chars(longest_piece_name)))
-}
 
 // Names are kept apart from the pieces, so that the kitten can be given a room without them.
 pub type Room {
@@ -110,10 +47,12 @@ pub fn Room.layout(self) -> Room {
   room_of(listed)
 }
 
-fn in_order(pieces: [Piece]) -> List<Piece> { pieces.sorted_by(piece => piece.rank()) }
+fn in_order(pieces: [Piece]) -> List<Piece> { pieces.sorted_by(piece => rank(piece)) }
 
 // No two different pieces have the same rank.
-fn Piece.rank(self) -> (Int, Int, Int, Int) { (Int(@kind), @place.x, @place.depth, Int(@setting)) }
+fn rank(piece: Piece) -> (Int, Int, Int, Int) {
+  (Int(piece.kind), piece.place.x, piece.place.depth, Int(piece.setting))
+}
 
 fn room_of(listed: [Piece]) -> Room {
   proved require every piece in listed { piece.is_inside() }
@@ -140,84 +79,14 @@ pub proof fn the_same_pieces_have_one_layout(one: Room, other: Room) {
   claim identical(one.layout(), other.layout())
 }
 
-pub data Tag { words: Text, number: Int? = none }
-
-pub fn Tag.text(self) -> Text {
-  if @number is some(number) { "{@words} {number}" } else { @words }
-}
-
-// What tells a piece apart: its name, or else a number if there are several of its kind.
-pub fn Room.tag_of(self, id: PieceId) -> Tag? {
-  claim if @names.get(id) is some(name) { result?.text() == name }
-  claim (result is not none)
-    == (@names.has(id) or (@pieces.get(id) is some(piece) and @count(piece.kind) > 1))
-
-  if @names.get(id) is some(name) { return Tag { words: name } }
-  kind = (try @pieces.get(id)).kind
-  if @count(kind) == 1 { return none }
-  number = @pieces.count((other_id, other) => other.kind == kind and other_id <= id)
-  Tag { words: kind.label, number }
-}
-
-pub fn Room.label_of(self, id: PieceId) -> Text? {
-  @tag_of(id)?.text() else (try @pieces.get(id)).kind.label
-}
-
 // Whether a piece could stand there. The piece that already has this id doesn't get in its way.
-fn Room.fits(self, id: PieceId, piece: Piece) -> Bool {
+spec fn Room.fits(self, id: PieceId, piece: Piece) -> Bool {
   piece.is_inside()
     and @pieces.all((other_id, other) => other_id == id or not overlap(piece, other))
 }
 
-// Whether there's a cushion's worth of floor there, with nothing on it.
-pub spec fn Room.is_clear_at(self, place: Place) -> Bool {
-  every _, piece in @pieces { not overlap(Piece { kind: :cushion, place }, piece) }
-}
-
-// The piece, moved no farther than it has to be to fit. It's none if there's no space anywhere.
-fn Room.fitted(self, id: PieceId, piece: Piece) -> Piece? {
-  claim if result is some(moved) {
-    @fits(id, moved) and moved == Piece { ..piece, place: moved.place }
-  }
-
-  claim if @fits(id, piece) { result == piece }
-  claim every place: Place {
-    if is_on_grid(place) and @fits(id, Piece { ..piece, place }) {
-      result is some(moved) and is_as_near(moved.place, place, piece.place)
-    }
-  }
-
-  if @fits(id, piece) { return piece }
-  places = grid().filter(place => @fits(id, Piece { ..piece, place }))
-  Piece { ..piece, place: try places.min_by(place => place.squared_distance_to(piece.place)) }
-}
-
-// Whether `a` is at least as near to the goal as `b` is.
-spec fn is_as_near(a: Place, b: Place, goal: Place) -> Bool {
-  (a.x - goal.x) * (a.x - goal.x) + (a.depth - goal.depth) * (a.depth - goal.depth)
-    <= (b.x - goal.x) * (b.x - goal.x) + (b.depth - goal.depth) * (b.depth - goal.depth)
-}
-
-// The search for space tries only these places.
-spec fn is_on_grid(place: Place) -> Bool { place.x % 10 == 0 and place.depth % 10 == 0 }
-
-fn grid() -> List<Place> {
-  claim every place: Place { result.has(place) == is_on_grid(place) }
-
-  var places = List<Place>()
-  for column in 0..room_width / search_step + 1 {
-    x = column * search_step
-    for row in 0..room_depth / search_step + 1 {
-      invariant every place: Place {
-        places.has(place)
-          == (is_on_grid(place) and (place.x < x or (place.x == x and place.depth < 10 * row)))
-      }
-
-      places.push(Place { x, depth: row * search_step })
-    }
-  }
-
-  places
+fn Room.others_than(self, id: PieceId) -> List<Piece> {
+  @pieces.filter((other_id, _) => other_id != id).values()
 }
 
 fn Room.unused_id(self) -> PieceId {
@@ -233,19 +102,6 @@ fn Room.unused_id(self) -> PieceId {
   }
 
   id
-}
-
-// The clear stretch of floor that's nearest to the middle of the room, unless it's all covered.
-pub fn Room.clear_floor(self) -> Place? {
-  claim if result is some(place) { @is_clear_at(place) } else { not @pieces.is_empty() }
-  claim every place: Place {
-    if is_on_grid(place) and Piece { kind: :cushion, place }.is_inside() and @is_clear_at(place) {
-      result is not none
-    }
-  }
-
-  middle = Place { x: room_width / 2, depth: 200 }
-  @fitted(@unused_id(), Piece { kind: :cushion, place: middle })?.place
 }
 
 // Adds a piece as near to its place as it fits. Returns none if the room can't take another.
@@ -276,7 +132,7 @@ pub fn Room.add(edit self, piece: Piece) -> PieceId? {
 
   if @count(piece.kind) >= piece.kind.most { return none }
   id = @unused_id()
-  @pieces[id] = try @fitted(id, piece)
+  @pieces[id] = try fitted(piece, @pieces.values())
   id
 }
 
@@ -300,7 +156,7 @@ pub fn Room.move(edit self, id: PieceId, goal: Place) {
   claim if (old @pieces).get(id) is some(piece) { is_as_near(@pieces[id].place, piece.place, goal) }
 
   piece = @pieces.get(id) else return
-  moved = @fitted(id, Piece { ..piece, place: goal }) else return
+  moved = fitted(Piece { ..piece, place: goal }, @others_than(id)) else return
 
   // The search may have missed the place where it stands, such as a gap that only just holds it.
   if moved.place.squared_distance_to(goal) <= piece.place.squared_distance_to(goal) {

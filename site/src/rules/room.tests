@@ -65,49 +65,3 @@ test "a piece that's pushed straight at a wall doesn't slide along it" {
   room.move(0, Place { x: 0, depth: 200 })
   expect room.pieces[0].place == Place { x: 90, depth: 200 }
 }
-
-// The claims go by `overlap` and `is_inside`, so those have their edges worked out by hand.
-test overlap {
-  piece_at(:cushion, 300, depth: 100), piece_at(:basket, 489, depth: 219) => true
-  piece_at(:cushion, 300, depth: 100), piece_at(:basket, 490, depth: 100) => false
-  piece_at(:cushion, 300, depth: 100), piece_at(:basket, 300, depth: 220) => false
-  piece_at(:basket, 489, depth: 219), piece_at(:sweater, 300, depth: 100) => true
-  piece_at(:basket, 490, depth: 100), piece_at(:sweater, 300, depth: 100) => false
-  piece_at(:basket, 300, depth: 220), piece_at(:sweater, 300, depth: 100) => false
-  piece_at(:radiator, 300), piece_at(:cushion, 300, depth: 80)            => false
-}
-
-expect [99, 100, 860, 861].map(x => piece_at(:sill, x).is_inside()) == [false, true, true, false]
-expect [79, 80].map(depth => piece_at(:cushion, 400, depth: depth).is_inside()) == [false, true]
-expect [0, 1].map(depth => piece_at(:radiator, 400, depth: depth).is_inside()) == [true, false]
-
-test piece_name_from {
-  "  Velvet "             => "Velvet"
-  "\u{a0}Big red\u{3000}" => "Big red"
-  "   "                   => none
-  ""                      => none
-}
-
-expect piece_name_from(" {"é".repeat(20)} ") == "é".repeat(20)
-expect piece_name_from("W".repeat(21)) == "W".repeat(20)
-
-fn tags(room: Room) -> List<Text> {
-  room.pieces.keys().sorted().map(id => room.tag_of(id)?.text() else "-")
-}
-
-test "a name takes the place of a number, renumbers no other, and goes with its piece" {
-  var room = Room.furnished()
-  for x in [100, 850] { _ = room.add(piece_at(:cushion, x, depth: 330)) }
-  expect tags(room) == ["-", "-", "Cushion 1", "-", "Cushion 2", "Cushion 3"]
-  room.rename(4, "Velvet")
-  room.rename(0, "Velvet")
-  room.move(4, Place { x: 120, depth: 100 })
-  expect tags(room) == ["Velvet", "-", "Cushion 1", "-", "Velvet", "Cushion 3"]
-  expect json.decode<Room>(json.encode(room)) == room
-
-  room.rename(0, none)
-  room.remove(4)
-  room.rename(4, "Too late")
-  expect room.add(piece_at(:cushion, 100, depth: 330)) == 4
-  expect tags(room) == ["-", "-", "Cushion 1", "-", "Cushion 2", "Cushion 3"]
-}

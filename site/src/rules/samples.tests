@@ -1,6 +1,7 @@
 // The rooms and the kittens that tests start from.
 import ./papers { Number, Papers }
-import ./room { Kind, Piece, Place, Room, Setting }
+import ./pieces { Kind, Piece, Place, Setting }
+import ./room { Room }
 import ./sweater { Sweater }
 import ./weather { Seed }
 import ./winter { Home, Winter }

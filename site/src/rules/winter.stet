@@ -7,10 +7,13 @@ import ./coat { Coat, Hair, Warmth, extends, is_due }
 import ./exposure { touches }
 import ./heat { skin_warmth }
 import ./papers { CatId, Papers }
-import ./room { Name, Place, Room }
+import ./pieces { Place }
+import ./piece_names { Name }
+import ./room { Room }
 import ./skin { Patch }
 import ./sweater { Sweater }
 import ./weather { Seed, Weather, weather_on }
+import ./placing { is_clear_at }
 
 // `bed_name` is what her bed was called that day, since it may be renamed or taken away later.
 // `other_beds` is where the other beds of its kind stood.
@@ -99,7 +102,8 @@ pub fn Winter.today(self, home: Home) -> Today {
   claim if result.nap.bed.piece is some(id) {
     home.room.pieces.get(id) is some(piece) and result.nap.bed == bed_in(id, piece)
   } else {
-    result.nap.bed.bedding == :floor and home.room.is_clear_at(result.nap.bed.place)
+    result.nap.bed.bedding == :floor
+      and is_clear_at(result.nap.bed.place, home.room.pieces.values())
   }
 
   claim result.warmth == skin_warmth(touches(chosen, home.room.layout(), @weather(), home.sweater))

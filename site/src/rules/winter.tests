@@ -1,5 +1,5 @@
 import random
-import ./room { Kind, Setting }
+import ./pieces { Kind, Setting }
 import ./skin { Region, Site }
 import ./sweater { Pattern }
 import ./samples { live_on, lived, piece_at, room_with }

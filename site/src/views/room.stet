@@ -3,7 +3,9 @@ import browser
 import ../clock
 import ../arranging
 import ../rules/beds { bed_in }
-import ../rules/room { Piece, PieceId, Tag }
+import ../rules/pieces { Piece }
+import ../rules/tags { Tag, label_of, tag_of }
+import ../rules/room { PieceId }
 import ../body/walker { Walker }
 import ../paint/cast { Cast }
 import ../rules/choice { Nap }
@@ -86,7 +88,7 @@ pub view RoomPicture() {
     ></canvas>
     for id, piece in arranging.shown_room.pieces key id {
       <Handle id={id} piece={piece}/>
-      if arranging.shown_room.tag_of(id) is some(tag) { <PieceTag tag={tag} piece={piece}/> }
+      if tag_of(arranging.shown_room, id) is some(tag) { <PieceTag tag={tag} piece={piece}/> }
     }
   </div>
 }
@@ -109,7 +111,7 @@ view Handle(id: PieceId, piece: Piece) {
 
   <button
     class="plain handle"
-    aria-label={arranging.shown_room.label_of(id)}
+    aria-label={label_of(arranging.shown_room, id)}
     aria-description="The arrow keys move it."
     aria-pressed={arranging.selected == id}
     style.left="{100.0 * box.left / stage.width}%"

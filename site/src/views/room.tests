@@ -1,6 +1,8 @@
 import test_tabs { BoundingBox, BrowserTab, css, role }
 import ../helpers { name_piece, open_page, store_room, text_of }
-import ../rules/room { Kind, Name, Place, Room, piece_name_from }
+import ../rules/pieces { Kind, Place }
+import ../rules/piece_names { Name, piece_name_from }
+import ../rules/room { Room }
 import ../canvases { point_in_room }
 
 with test_tabs

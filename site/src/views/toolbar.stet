@@ -5,9 +5,12 @@ import ../rules/climate { air_at }
 import ../rules/pigment { degrees }
 import ../arranging
 import ../game
-import ../rules/room { Kind, Piece, PieceId, Setting, longest_piece_name, piece_name_from }
+import ../rules/pieces { Kind, Piece, Setting }
+import ../rules/piece_names { longest_piece_name, piece_name_from }
+import ../rules/room { PieceId }
+import ../rules/tags { label_of }
 
-table label_of(kind: Kind, setting: Setting) -> Str {
+table setting_label(kind: Kind, setting: Setting) -> Str {
   :sill | :off  => "Sealed"
   :sill | :low  => "Drafty"
   :sill | :high => "Ajar"
@@ -47,7 +50,7 @@ pub view Toolbar() {
 }
 
 view Adjustments(id: PieceId, piece: Piece) {
-  <strong id="picked">{game.home.room.label_of(id) else ""}</strong>
+  <strong id="picked">{label_of(game.home.room, id) else ""}</strong>
   if piece.kind is :radiator | :sill {
     <div class="segmented" role="group" aria-labelledby="picked">
       for setting in Setting.all {
@@ -56,7 +59,7 @@ view Adjustments(id: PieceId, piece: Piece) {
           aria-pressed={piece.setting == setting}
           on.click={game.adjust_piece(id, setting)}
         >
-          {label_of(piece.kind, setting)}
+          {setting_label(piece.kind, setting)}
         </button>
       }
     </div>
