@@ -1,6 +1,7 @@
 // How she gets from one bed to the next: she stands up, trots over, turns round and lies down.
 // This is only for the eye, and has no effect on her coat.
 import math { pi }
+import ../rules/beds { Bed }
 import ../rules/choice { Nap }
 import ./poses { lying_down, standing, walking }
 import ./skeleton { Skeleton }
@@ -49,10 +50,16 @@ fn approach(value: F64, goal: F64, step: F64) -> F64 {
   if (goal - value).abs() <= step { goal } else { value + step.copysign(goal - value) }
 }
 
+// Whether it's the same piece of furniture, wherever that has been moved to. An id is used again
+// once its piece has gone, and so may have passed to another kind.
+fn is_same_piece(one: Bed, other: Bed) -> Bool {
+  one.piece == other.piece and one.bedding == other.bedding
+}
+
 // Moves her on toward a nap, whose bed is at this height. The nap may change at any moment.
 pub fn Walker.advance(edit self, nap: Nap, height: F64, seconds: F64) {
   (x, depth) = (F64(nap.bed.place.x), F64(nap.bed.place.depth))
-  is_in_bed = @nap.bed.is_same_as(nap.bed)
+  is_in_bed = is_same_piece(@nap.bed, nap.bed)
 
   // If her bed is moved while she's in it, she rides along.
   if @lying > 0.0 and is_in_bed and nap.bed.piece is not none { (@x, @depth) = (x, depth) }

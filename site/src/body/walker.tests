@@ -1,4 +1,4 @@
-import ../rules/beds { Bed, Pose }
+import ../rules/beds { Pose }
 import ../rules/pieces { Place }
 
 fn nap_on(piece: u32, place: Place, pose: Pose) -> Nap {

@@ -7,7 +7,7 @@ import ./colors { rgb }
 import ../body/marmalade
 import ../body/skeleton { Skeleton }
 import ../body/walker { Walker }
-import ../rules/beds { Bed, Side }
+import ../rules/beds { Berth, Side }
 import ../rules/calendar { Day, winter_days }
 import ../rules/papers { CatId }
 import ../rules/sweater { Sweater }
@@ -77,7 +77,7 @@ fn paint_dreams(pen: Pen, foot: Point, nap: Nap, seconds: F64) {
   }
 }
 
-pub fn Cast.paint_marmalade(edit self, pen: Pen, basket: Bed, seconds: F64) {
+pub fn Cast.paint_marmalade(edit self, pen: Pen, basket: Berth, seconds: F64) {
   side = basket.wall_flank()
   turn = if side == :left { 0.0 } else { -pi }
   @marmalade.refresh(side, turn, grown_scale * stage.zoom(pen) * marmalade.size, () => Model {

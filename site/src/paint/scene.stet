@@ -1,7 +1,7 @@
 // The whole picture of the room.
 import browser
 import ../body/walker { Walker }
-import ../rules/beds { bed_in }
+import ../rules/beds { berth_of }
 import ../rules/sweater { Sweater }
 import ../rules/winter { Winter }
 import ./cast { Cast }
@@ -26,7 +26,7 @@ pub fn paint_scene(pen: Pen, scene: Scene, edit cast: Cast, winter: Winter, swea
     match layer {
       :piece(id) => {
         paint_piece(pen, id, pieces[id], scene.outlook)
-        if pieces[id].kind == :basket { cast.paint_marmalade(pen, bed_in(id, pieces[id]), seconds) }
+        if pieces[id].kind == :basket { cast.paint_marmalade(pen, berth_of(pieces[id]), seconds) }
       }
       :front(id) => paint_front(pen, pieces[id])
       :kitten => cast.paint_kitten(pen, scene.walker, winter, sweater, seconds)

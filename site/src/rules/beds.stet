@@ -37,27 +37,39 @@ pub fn Side.other(self) -> Side {
   if self == :left { :right } else { :left }
 }
 
-// The bare floor is the one bed that isn't a piece of furniture.
-pub data Bed { piece: PieceId?, bedding: Bedding, place: Place, setting: Setting = :off }
-pub Bed is Json
+// A bed as the kitten knows it, by what and where it is. All that decides her nap and her warmth
+// takes one of these, so none of it can go by a piece's id.
+pub data Berth { bedding: Bedding, place: Place, setting: Setting = :off }
 
 // She lies facing the middle of the room, so that she can keep an eye on it. That turns the same
 // flank to the back wall whenever she uses this bed, unless she has rolled onto her back.
-pub fn Bed.wall_flank(self) -> Side {
+pub fn Berth.wall_flank(self) -> Side {
   if @place.x <= room_width / 2 { :left } else { :right }
 }
 
-// Whether it's the same piece of furniture, wherever that has been moved to.
-pub fn Bed.is_same_as(self, other: Bed) -> Bool {
-  @piece == other.piece and @bedding == other.bedding
+// A bed as the page and her diary know it: a berth, with the id that its piece has in the room. The
+// bare floor is the one bed that isn't a piece of furniture.
+pub data Bed { piece: PieceId?, bedding: Bedding, place: Place, setting: Setting = :off }
+pub Bed is Json
+
+pub fn Bed.berth(self) -> Berth {
+  Berth { bedding: @bedding, place: @place, setting: @setting }
 }
 
-// A bed of the room's layout, under the id that its piece has in the room itself.
-pub fn Bed.found_in(self, room: Room) -> Bed {
-  spec layout = room.layout()
-  proved require self == bare_floor(layout)
-    or any id, piece in layout.pieces { self == bed_in(id, piece) }
-  claim result == Bed { ..self, piece: result.piece }
+pub fn Bed.wall_flank(self) -> Side { @berth().wall_flank() }
+
+fn Berth.with_id(self, piece: PieceId?) -> Bed {
+  claim result.piece == piece and result.berth() == self
+  claim (result.bedding, result.place, result.setting) == (@bedding, @place, @setting)
+
+  Bed { piece, bedding: @bedding, place: @place, setting: @setting }
+}
+
+// The room's bed that this is.
+pub fn Berth.found_in(self, room: Room) -> Bed {
+  proved require (@bedding == :floor and is_clear_at(@place, room.pieces.values()))
+    or any _, piece in room.pieces { self == berth_of(piece) }
+  claim result.berth() == self
   claim if result.piece is some(id) {
     room.pieces.get(id) is some(piece) and result == bed_in(id, piece)
   } else {
@@ -65,10 +77,10 @@ pub fn Bed.found_in(self, room: Room) -> Bed {
   }
 
   for id, piece in room.pieces {
-    if bed_in(id, piece) == Bed { ..self, piece: id } { return bed_in(id, piece) }
+    if berth_of(piece) == self { return bed_in(id, piece) }
   }
 
-  self
+  @with_id(none)
 }
 
 pub fn Bed.name_in(self, room: Room) -> Name? { room.names.get(try @piece) }
@@ -91,7 +103,7 @@ pub table suits(bedding: Bedding, pose: Pose) -> Bool {
   _        | _         => true
 }
 
-table bedding_of(kind: Kind) -> Bedding {
+pub table bedding_of(kind: Kind) -> Bedding {
   :radiator => :radiator
   :sill     => :sill
   :cushion  => :cushion
@@ -99,34 +111,38 @@ table bedding_of(kind: Kind) -> Bedding {
   :basket   => :basket
 }
 
+pub fn berth_of(piece: Piece) -> Berth {
+  claim result.bedding.label == piece.kind.label
+  claim result.place == piece.place and result.setting == piece.setting
+
+  Berth { bedding: bedding_of(piece.kind), place: piece.place, setting: piece.setting }
+}
+
 pub fn bed_in(id: PieceId, piece: Piece) -> Bed {
   claim result.piece == id and result.bedding.label == piece.kind.label
   claim result.place == piece.place and result.setting == piece.setting
 
-  Bed { piece: id, bedding: bedding_of(piece.kind), place: piece.place, setting: piece.setting }
+  berth_of(piece).with_id(id)
 }
 
-// Where the pieces that make that kind of bed stand.
-pub fn places_of(bedding: Bedding, room: Room) -> List<Place> {
-  room.pieces.values().filter(piece => bedding_of(piece.kind) == bedding).map(piece => piece.place)
+pub fn bare_floor(pieces: [Piece]) -> Berth? {
+  claim result?.place == clear_floor(pieces)
+
+  Berth { bedding: :floor, place: try clear_floor(pieces) }
 }
 
-pub fn bare_floor(room: Room) -> Bed? {
-  claim result?.place == clear_floor(room.pieces.values())
-
-  Bed { piece: none, bedding: :floor, place: try clear_floor(room.pieces.values()) }
-}
-
+// In the order of the bars under the room.
 pub fn beds_in(room: Room) -> List<Bed> {
+  spec bare = bare_floor(room.pieces.values())?.with_id(none)
   claim result.size > 0
-  claim if bare_floor(room) is some(floor) { result.has(floor) }
+  claim if bare is some(floor) { result.has(floor) }
   claim every id, piece in room.pieces { result.has(bed_in(id, piece)) }
   claim every bed in result {
-    bed == bare_floor(room) or any id, piece in room.pieces { bed == bed_in(id, piece) }
+    bed == bare or any id, piece in room.pieces { bed == bed_in(id, piece) }
   }
 
   var beds = List<Bed>()
-  if bare_floor(room) is some(floor) { beds.push(floor) }
+  if bare_floor(room.pieces.values()) is some(floor) { beds.push(floor.with_id(none)) }
   for id, piece in room.pieces { beds.push(bed_in(id, piece)) }
   beds
 }

@@ -2,11 +2,11 @@
 import json { Json }
 import ./calendar { Day }
 import ./choice { mood_on }
+import ./layout { the_same_pieces_have_one_layout }
 import ./papers { CatId, Littermate, Number, Papers }
 import ./record { Record }
-import ./room { the_same_pieces_have_one_layout }
 import ./weather { weather_on }
-import ./winter { Home, Winter, after_a_day, are_alike, is_same_nap }
+import ./winter { Home, Winter, after_a_day, are_alike, differ_only_in_id }
 
 pub const most_in_family = 8
 
@@ -38,7 +38,7 @@ pub fn Cat.new_littermate(self, number: Number) -> Winter {
 pub proof fn littermates_spend_a_day_alike(one: Winter, other: Winter, home: Home, hers: Home) {
   require are_alike(one, other) and home.sweater == hers.sweater
   require is_permutation(home.room.pieces.values(), hers.room.pieces.values())
-  claim is_same_nap(one.today(home).nap, other.today(hers).nap)
+  claim differ_only_in_id(one.today(home).nap, other.today(hers).nap)
   claim one.today(home).warmth == other.today(hers).warmth
   claim one.is_over() or are_alike(after_a_day(one, home), after_a_day(other, hers))
 

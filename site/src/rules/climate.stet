@@ -1,7 +1,6 @@
 // How the weather, the radiators and the windows make some corners of the room warmer than others.
 import ./pigment { Temperature }
 import ./pieces { Kind, Piece, Place, Setting }
-import ./room { Room }
 import ./weather { Weather }
 
 const unheated_when_freezing = 130.0
@@ -30,19 +29,19 @@ pub fn felt_at(place: Place, piece: Piece) -> F64 {
   strength(piece.setting) * (-distance * distance).exp()
 }
 
-fn total(room: Room, kind: Kind, effect: fn(Piece) -> F64) -> F64 {
-  room.pieces.values().sum(piece => if piece.kind == kind { effect(piece) } else { 0.0 })
+fn total(pieces: [Piece], kind: Kind, effect: fn(Piece) -> F64) -> F64 {
+  pieces.sum(piece => if piece.kind == kind { effect(piece) } else { 0.0 })
 }
 
-pub fn air_at(place: Place, room: Room, weather: Weather) -> Temperature {
+pub fn air_at(place: Place, pieces: [Piece], weather: Weather) -> Temperature {
   outside = F64(weather.outside)
   heating = total(
-    room,
+    pieces,
     :radiator,
     radiator => warming_of_room * strength(radiator.setting)
       + warming_nearby * felt_at(place, radiator),
   )
   indoors = unheated_when_freezing + share_of_outside * outside + heating
-  draft = share_of_draft * min(total(room, :sill, sill => felt_at(place, sill)), 1.0)
+  draft = share_of_draft * min(total(pieces, :sill, sill => felt_at(place, sill)), 1.0)
   (indoors + draft * (outside - indoors)).round().to_int_clamped(-300, 400)
 }

@@ -6,12 +6,12 @@ import ../body/marmalade
 import ../body/poses { asleep }
 import ../body/skeleton { Skeleton }
 import ../body/vector { Vector, ramp, upward, xyz }
-import ./beds { Bed, Bedding, radiator_temperature }
-import ./choice { Nap }
+import ./beds { Bedding, Berth, berth_of, radiator_temperature }
+import ./choice { Plan }
 import ./climate { air_at, felt_at }
 import ./heat { Touch }
+import ./layout { Layout }
 import ./pieces { Piece }
-import ./room { Room }
 import ./skin { Part, patch_count, site_of }
 import ./sweater { Sweater }
 import ./weather { Weather }
@@ -57,12 +57,12 @@ fn Contact.covered(self, cover: Contact, share: F64) -> Contact {
   }
 }
 
-fn contact_with(bed: Bed, air: F64) -> Contact {
-  match bed.bedding {
+fn contact_with(berth: Berth, air: F64) -> Contact {
+  match berth.bedding {
     :floor => Contact { temperature: air - 10.0, pull: 50.0 }
     :sill => Contact { temperature: air, pull: 40.0 }
     :radiator => Contact {
-      temperature: radiator_temperature(bed.setting).map(top => F64(top)) else air,
+      temperature: radiator_temperature(berth.setting).map(top => F64(top)) else air,
       pull: 70.0,
     }
     :cushion | :basket => Contact { temperature: 280.0, pull: 14.0 }
@@ -77,19 +77,19 @@ table height_of(bedding: Bedding) -> F64 {
 }
 
 // The direction from her bed to a piece on the wall, in her own terms.
-fn direction_to(piece: Piece, bed: Bed) -> Vector {
+fn direction_to(piece: Piece, berth: Berth) -> Vector {
   height = if piece.kind == :sill { 180.0 } else { 50.0 }
-  facing = if bed.wall_flank() == :left { 1.0 } else { -1.0 }
-  across = F64(piece.place.x - bed.place.x)
-  to_wall = F64(bed.place.depth) + 60.0
-  xyz(facing * across, facing * to_wall, (height - height_of(bed.bedding)) / 2.0).unit()
+  facing = if berth.wall_flank() == :left { 1.0 } else { -1.0 }
+  across = F64(piece.place.x - berth.place.x)
+  to_wall = F64(berth.place.depth) + 60.0
+  xyz(facing * across, facing * to_wall, (height - height_of(berth.bedding)) / 2.0).unit()
 }
 
-fn scene_of(bed: Bed, room: Room, weather: Weather) -> Scene {
+fn scene_of(berth: Berth, layout: Layout, weather: Weather) -> Scene {
   var glows = List<Source>(), drafts = List<Source>()
-  for id, piece in room.pieces {
-    (direction, felt) = (direction_to(piece, bed), felt_at(bed.place, piece))
-    is_her_bed = bed.piece == id
+  for piece in layout.pieces {
+    (direction, felt) = (direction_to(piece, berth), felt_at(berth.place, piece))
+    is_her_bed = berth == berth_of(piece)
     match piece.kind {
       :radiator if not is_her_bed =>
         glows.push(Source { direction, strength: glow_of_radiator * felt })
@@ -101,18 +101,18 @@ fn scene_of(bed: Bed, room: Room, weather: Weather) -> Scene {
     }
   }
 
-  if bed.bedding == :sill and weather.sky == :sunny {
+  if berth.bedding == :sill and weather.sky == :sunny {
     glows.push(Source { direction: upward, strength: glow_of_sun })
   }
 
-  air = F64(air_at(bed.place, room, weather))
+  air = F64(air_at(berth.place, layout.pieces, weather))
   Scene {
     air,
     outside: F64(weather.outside),
     glows,
     drafts,
-    bed: contact_with(bed, air),
-    companion: if bed.bedding == :basket { marmalade.bulk(bed.wall_flank()) } else { [] },
+    bed: contact_with(berth, air),
+    companion: if berth.bedding == :basket { marmalade.bulk(berth.wall_flank()) } else { [] },
   }
 }
 
@@ -160,15 +160,15 @@ fn rest_of_her(skeleton: Skeleton, part: Part) -> List<Ball> {
 }
 
 // Returns what touches each patch, in the order of their numbers.
-pub fn touches(nap: Nap, room: Room, weather: Weather, sweater: Sweater?) -> List<Touch> {
-  skeleton = asleep(nap.pose, nap.bed.wall_flank())
-  scene = scene_of(nap.bed, room, weather)
+pub fn touches(plan: Plan, layout: Layout, weather: Weather, sweater: Sweater?) -> List<Touch> {
+  skeleton = asleep(plan.pose, plan.berth.wall_flank())
+  scene = scene_of(plan.berth, layout, weather)
   spots = figure(skeleton)
   rests = Part.all.map(part => rest_of_her(skeleton, part))
   List.filled_by(patch_count, patch => {
     (spot, site) = (spots[patch], site_of(patch))
     contact = open_air(spot, scene)
-      .covered(scene.bed, bedded(spot, nap.bed.bedding))
+      .covered(scene.bed, bedded(spot, plan.berth.bedding))
       .covered(own_fur, closeness(spot, rests[Int(site.part)], 0.8))
       .covered(other_cat, closeness(spot, scene.companion, 3.0))
       .covered(wool, if sweater?.covers(site) else false { 1.0 } else { 0.0 })

@@ -1,4 +1,4 @@
-import ./beds { bare_floor }
+import ./beds { beds_in }
 import ./choice { Nap }
 import ./coat { Coat }
 import ./papers { Papers }
@@ -51,7 +51,7 @@ test "a portrait's numbers are those of its own day" {
     coat.grow(List.filled(patch_count, if day < 31 { 290 } else { 330 }))
   }
 
-  nap = Nap { bed: bare_floor(Room()) else panic("the room is empty"), pose: :curl }
+  nap = Nap { bed: beds_in(Room())[0], pose: :curl }
   winter = Winter.resumed(Papers { number: 1 }, 1, coat, List.filled(70, DiaryEntry {
     nap,
     wore_sweater: false,
@@ -70,7 +70,7 @@ expect compare_flanks(24, 20)
 test "named beds end the remarks: the most used first, then the earliest, and for this month alone" {
   var coat = Coat()
   for _ in 0..61 { coat.grow(List.filled(patch_count, 300)) }
-  nap = Nap { bed: bare_floor(Room()) else panic("the room is empty"), pose: :curl }
+  nap = Nap { bed: beds_in(Room())[0], pose: :curl }
   var diary = List.filled(61, DiaryEntry { nap, wore_sweater: true })
   names: List<Name> = [
     "Last month", "Moss", "Once", "Zinc", "Ash", "Moss", "Ash", "Zinc", "Most", "Most", "Most",

@@ -7,7 +7,7 @@ import ./placing { fitted, is_as_near, is_on_grid }
 // An id stays with its piece wherever that goes.
 pub type PieceId = u32
 
-// Names are kept apart from the pieces, so that the kitten can be given a room without them.
+// Names are kept apart from the pieces, so that the kitten can be given the pieces without them.
 pub type Room {
   pub readonly pieces: Map<PieceId, Piece>,
   pub readonly names: Map<PieceId, Name> = Map(),
@@ -26,58 +26,6 @@ pub Room is Json
 pub fn Room.new() -> Room { Room { pieces: Map() } }
 
 pub fn Room.count(self, kind: Kind) -> Int { @pieces.count((_, piece) => piece.kind == kind) }
-
-// The room as the kitten knows it. It has no names, and its pieces are numbered afresh by what and
-// where they are, so the order in which they came can't even change how a sum is rounded.
-pub fn Room.layout(self) -> Room {
-  claim is_permutation(result.pieces.values(), @pieces.values()) and result.names.is_empty()
-  claim every _, piece in result.pieces {
-    any _, own in @pieces { own == piece }
-  }
-
-  claim every _, own in @pieces {
-    any _, piece in result.pieces { own == piece }
-  }
-
-  listed = in_order(@pieces.values())
-  prove every kind in Kind.all { listed.count(piece => piece.kind == kind) <= kind.most } by {
-    prove @pieces.values().count(piece => piece.kind == kind) == @count(kind)
-  }
-
-  room_of(listed)
-}
-
-fn in_order(pieces: [Piece]) -> List<Piece> { pieces.sorted_by(piece => rank(piece)) }
-
-// No two different pieces have the same rank.
-fn rank(piece: Piece) -> (Int, Int, Int, Int) {
-  (Int(piece.kind), piece.place.x, piece.place.depth, Int(piece.setting))
-}
-
-fn room_of(listed: [Piece]) -> Room {
-  proved require every piece in listed { piece.is_inside() }
-  proved require every i, a in listed {
-    every j, b in listed { i == j or not overlap(a, b) }
-  }
-
-  proved require every kind in Kind.all { listed.count(piece => piece.kind == kind) <= kind.most }
-  claim result.pieces.values() == listed and result.names.is_empty()
-
-  var pieces = Map<PieceId, Piece>()
-  for i, piece in listed {
-    invariant pieces.values() == listed[..i]
-    invariant every id, placed in pieces { id < i and placed == listed[id] }
-
-    pieces[u32(i)] = piece
-  }
-
-  Room { pieces }
-}
-
-pub proof fn the_same_pieces_have_one_layout(one: Room, other: Room) {
-  require is_permutation(one.pieces.values(), other.pieces.values())
-  claim identical(one.layout(), other.layout())
-}
 
 // Whether a piece could stand there. The piece that already has this id doesn't get in its way.
 spec fn Room.fits(self, id: PieceId, piece: Piece) -> Bool {

@@ -1,11 +1,12 @@
 // One kitten's winter. The cat lover arranges the room, and each day she takes one long nap in it.
 import json { Json }
-import ./beds { Bed, bed_in, places_of }
+import ./beds { Bed, Berth, bed_in }
 import ./calendar { Day, winter_days }
 import ./choice { Hollow, Nap, Situation, mood_on, naps_remembered }
 import ./coat { Coat, Hair, Warmth, extends, is_due }
 import ./exposure { touches }
 import ./heat { skin_warmth }
+import ./layout { Layout }
 import ./papers { CatId, Papers }
 import ./pieces { Place }
 import ./piece_names { Name }
@@ -30,8 +31,9 @@ fn DiaryEntry.hollow(self) -> Hollow {
   Hollow { bedding: @nap.bed.bedding, place: @nap.bed.place, other_beds: @other_beds }
 }
 
-fn others_like(bed: Bed, room: Room) -> List<Place> {
-  places_of(bed.bedding, room.layout()).filter(place => place != bed.place)
+// They're in the layout's order, so that littermates' diaries list them alike.
+fn others_like(berth: Berth, layout: Layout) -> List<Place> {
+  layout.places_of(berth.bedding).filter(place => place != berth.place)
 }
 
 // Everything that the cat lover is free to change.
@@ -81,14 +83,14 @@ pub fn Winter.is_over(self) -> Bool { @coat.days == winter_days }
 pub fn Winter.weather(self) -> Weather { weather_on(@seed, @day()) }
 
 pub fn Winter.situation(self, home: Home) -> Situation {
-  claim identical(result.room, home.room.layout())
+  claim identical(result.layout, Layout.of(home.room))
   claim result.recent.size == min(@day(), naps_remembered)
   claim every i, hollow in result.recent {
     hollow == @diary[@day() - result.recent.size + i].hollow()
   }
 
   Situation {
-    room: home.room.layout(),
+    layout: Layout.of(home.room),
     weather: @weather(),
     mood: mood_on(@seed, @day()),
     wool: home.sweater?.wool() else 0,
@@ -98,7 +100,7 @@ pub fn Winter.situation(self, home: Home) -> Situation {
 
 pub fn Winter.today(self, home: Home) -> Today {
   spec chosen = @situation(home).choose()
-  claim is_same_nap(result.nap, chosen)
+  claim result.nap.plan() == chosen
   claim if result.nap.bed.piece is some(id) {
     home.room.pieces.get(id) is some(piece) and result.nap.bed == bed_in(id, piece)
   } else {
@@ -106,13 +108,14 @@ pub fn Winter.today(self, home: Home) -> Today {
       and is_clear_at(result.nap.bed.place, home.room.pieces.values())
   }
 
-  claim result.warmth == skin_warmth(touches(chosen, home.room.layout(), @weather(), home.sweater))
+  claim result.warmth
+    == skin_warmth(touches(chosen, Layout.of(home.room), @weather(), home.sweater))
 
   situation = @situation(home)
-  nap = situation.choose()
+  plan = situation.choose()
   Today {
-    nap: Nap { ..nap, bed: nap.bed.found_in(home.room) },
-    warmth: skin_warmth(touches(nap, situation.room, @weather(), home.sweater)),
+    nap: Nap { bed: plan.berth.found_in(home.room), pose: plan.pose },
+    warmth: skin_warmth(touches(plan, situation.layout, @weather(), home.sweater)),
   }
 }
 
@@ -126,7 +129,7 @@ pub fn Winter.pass_day(edit self, home: Home) {
         nap: today.nap,
         wore_sweater: home.sweater is not none,
         bed_name: if today.nap.bed.piece is some(id) { home.room.names.get(id) } else { none },
-        other_beds: others_like(today.nap.bed, home.room),
+        other_beds: others_like(today.nap.bed.berth(), Layout.of(home.room)),
       },
     ]
   claim every patch: Patch {
@@ -142,19 +145,19 @@ pub fn Winter.pass_day(edit self, home: Home) {
   Today { nap, warmth } = @today(home)
   @coat.grow(warmth)
   bed_name = nap.bed.name_in(home.room)
-  other_beds = others_like(nap.bed, home.room)
+  other_beds = others_like(nap.bed.berth(), Layout.of(home.room))
   @diary.push(DiaryEntry { nap, wore_sweater: home.sweater is not none, bed_name, other_beds })
 }
 
 // Whether it's the same pose in the same kind of bed, with the same place and setting.
-pub spec fn is_same_nap(one: Nap, other: Nap) -> Bool {
+pub spec fn differ_only_in_id(one: Nap, other: Nap) -> Bool {
   one == Nap { ..other, bed: Bed { ..other.bed, piece: one.bed.piece } }
 }
 
 pub spec fn are_alike(one: Winter, other: Winter) -> Bool {
   one.seed == other.seed and one.coat == other.coat and every day, entry in one.diary {
     other.diary.get(day) is some(hers)
-      and is_same_nap(entry.nap, hers.nap)
+      and differ_only_in_id(entry.nap, hers.nap)
       and entry.other_beds == hers.other_beds
   }
 }

@@ -111,5 +111,5 @@ test "her cushion stays flattened when it's moved, and no other is when it's tak
   home.room.remove(0)
   (situation, nap) = (winter.situation(home), winter.today(home).nap)
   expect nap.bed.piece == 1
-  expect situation.appeal(nap) == Situation { ..situation, recent: [] }.appeal(nap)
+  expect situation.appeal(nap.plan()) == Situation { ..situation, recent: [] }.appeal(nap.plan())
 }

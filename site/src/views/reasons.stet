@@ -1,7 +1,7 @@
 // Where she's sleeping today, and what she thought of each bed.
 import ../game
-import ../rules/beds { beds_in }
-import ../rules/choice { Mood, Nap, Situation }
+import ../rules/beds { Bed, beds_in }
+import ../rules/choice { Mood, Situation }
 import ../rules/pigment { degrees }
 
 // The most that comfort and company can add up to.
@@ -19,7 +19,7 @@ fn wishes(mood: Mood) -> Text {
 
 pub view Reasons() {
   live situation = game.winter.situation(game.home)
-  live options = beds_in(game.home.room).map(bed => @situation.settle_in(bed))
+  live beds = beds_in(game.home.room)
   live nap = game.today.nap
 
   <section class="panel reasons" aria-label="Her choice">
@@ -33,18 +33,18 @@ pub view Reasons() {
       </p>
     </header>
     <ul>
-      for option in @options key option.bed.piece {
-        <Rating situation={@situation} option={option} is_chosen={option == @nap}/>
+      for bed in @beds key bed.piece {
+        <Rating situation={@situation} bed={bed} is_chosen={bed == @nap.bed}/>
       }
     </ul>
   </section>
 }
 
-view Rating(situation: Situation, option: Nap, is_chosen: Bool) {
-  appeal = situation.appeal(option)
+view Rating(situation: Situation, bed: Bed, is_chosen: Bool) {
+  appeal = situation.appeal(situation.settle_in(bed.berth()))
 
   <li class="rating" class.chosen={is_chosen} aria-current={is_chosen}>
-    <span class="bed">{option.bed.label_in(game.home.room)}</span>
+    <span class="bed">{bed.label_in(game.home.room)}</span>
     <span class="bar">
       <span class="comfort" style.width="{100 * appeal.comfort / full_bar}%"></span>
       <span class="company" style.width="{100 * appeal.company / full_bar}%"></span>

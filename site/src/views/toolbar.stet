@@ -65,7 +65,7 @@ view Adjustments(id: PieceId, piece: Piece) {
     </div>
   }
   <span id="air" class="muted">
-    "The air here is {degrees(air_at(piece.place, game.home.room, game.winter.weather()))}."
+    "The air here is {degrees(air_at(piece.place, game.home.room.pieces.values(), game.winter.weather()))}."
   </span>
   <PieceName key={id} id={id}/>
   <button class="small ghost" on.click={arranging.remove(id)}>
