@@ -58,7 +58,7 @@ claim never uses Storage.set except [
   shelf.store,
   shelf.remove,
   shelf.replace_kitten,
-  shelf.note_arrival,
+  shelf.note_number,
 ]
 
 // Nothing else makes a record to save. `is_saved` only compares one, and returns a Bool.

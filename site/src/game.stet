@@ -5,10 +5,10 @@ import widgets/toasts
 import ./clock
 import ./dialogs
 import ./family
-import ./rules/arrival { Arrival, SavedHome, SavedName, present_record }
 import ./rules/cats { Cat, Refusal, cat_name_from }
 import ./rules/knitting { Knitting }
-import ./rules/papers { CatId, Number, Papers, title_of }
+import ./rules/newcomer { Newcomer, Register, SavedHome, SavedName }
+import ./rules/papers { CatId, Number, Papers, first_number, title_of }
 import ./rules/record { Record }
 import ./rules/pieces { Piece, Place, Setting }
 import ./rules/piece_names { Name }
@@ -30,19 +30,23 @@ live saved_knitting = storage.slot<Knitting?>("knitting", none)
 live saved_winter =
   storage.slot<Record?>(shelf.kitten_key, none, on.outside_change: hear_of_winter())
 
-live saved_arrival =
-  storage.slot<Arrival?>(shelf.arrival_key, none, on.outside_change: follow_other_tab())
+live saved_newcomer =
+  storage.slot<Newcomer?>(shelf.newcomer_key, none, on.outside_change: follow_other_tab())
 
 // How the present kitten came, unless she's the first or took the place of one who couldn't be
 // read.
-live arrival = if @saved_arrival.value?.id() == @winter.id() { @saved_arrival.value } else { none }
+live newcomer = if @saved_newcomer.value?.id() == @winter.id() {
+  @saved_newcomer.value
+} else {
+  none
+}
 
 // The last one that this tab said yes to.
-var own_arrival: Arrival? = none
+var own_newcomer: Newcomer? = none
 
-pub live typed_name = @saved_name.value.after(@arrival)
+pub live typed_name = @saved_name.value.after(@newcomer)
 pub live name = cat_name_from(@typed_name)
-pub live home = @saved_home.value.after(@arrival)
+pub live home = @saved_home.value.after(@newcomer)
 
 pub live knitting =
   @saved_knitting.value else Knitting(@saved_home.value.sweater else Pattern.heart.sweater())
@@ -75,20 +79,20 @@ tested claim @saved_winter.has_failed
 
 fn is_saved(shown: Winter, record: Record?) -> Bool { record?.is_of(shown) else false }
 
-fn saved_record(latest: Number) -> Record? {
-  present_record(@saved_winter.value, @saved_arrival.value, latest)
-}
+fn register(latest: Number) -> Register { Register { newcomer: @saved_newcomer.value, latest } }
+
+fn saved_record(latest: Number) -> Record? { register(latest).present(@saved_winter.value) }
 
 fn newborn(number: Number) -> Winter {
   Winter(u16.wrap(Random.below(65_536)), papers: Papers { number })
 }
 
 fn restored() -> Winter {
-  latest = shelf.latest_number() else 1
+  latest = shelf.latest_number()
   if saved_record(latest) is some(record) { return record.winter(latest: latest) }
 
   // A kitten who can't be read had a number too, even if that was never noted.
-  newborn(shelf.unused_number(if @saved_winter.is_unreadable { 1 } else { none }))
+  newborn(shelf.unused_number(if @saved_winter.is_unreadable { first_number } else { none }))
 }
 
 task keep_first_kitten {
@@ -114,9 +118,9 @@ fn warn() {
 
 fn hear_of_winter() {
   // A window that hadn't heard of this kitten has saved another over her, so she's put back.
-  if @arrival is some(arrival)
+  if @newcomer is not none
       and @saved_winter.value is some(record)
-      and arrival.replaces(record.id(shelf.latest_number() else 1)) {
+      and register(shelf.latest_number()).has_replaced(record) {
     _ = save(@winter)
   } else {
     follow_other_tab()
@@ -127,7 +131,7 @@ fn hear_of_winter() {
 fn follow_other_tab() {
   clock.set_pace(:paused)
   @saved_winter.read_again()
-  @saved_arrival.read_again()
+  @saved_newcomer.read_again()
   (id, day) = (@winter.id(), @winter.day())
   @winter = restored()
 
@@ -142,9 +146,9 @@ fn follow_other_tab() {
 
 // If two windows say yes before either hears of the other, the later yes holds.
 task warn_of_lost_yes {
-  run while @own_arrival is some(own) and @arrival?.number() == own.number() and @arrival != own
+  run while @own_newcomer is some(own) and @newcomer?.number() == own.number() and @newcomer != own
 
-  lost = @own_arrival else return
+  lost = @own_newcomer else return
   toasts.show(
     "Another tab raised a kitten at the same moment, so {cat_name_from(lost.name)} hasn't come.",
     kind: :warning,
@@ -156,8 +160,8 @@ task warn_of_lost_yes {
 // `follow_other_tab` first, so `winter` is only assigned afterward, if the save was accepted.
 fn save(later: Winter) -> Bool {
   (record, number) = (Record.of(later), later.papers.number)
-  latest = shelf.latest_number() else 1
-  @saved_arrival.read_again()
+  latest = shelf.latest_number()
+  @saved_newcomer.read_again()
 
   // A slot keeps its last value when its text is damaged, and she may have joined the family since.
   @saved_winter.read_again()
@@ -167,15 +171,9 @@ fn save(later: Winter) -> Bool {
     follow_other_tab()
   }
 
-  last_arrival = copy @saved_arrival.value
-  is_accepted = @saved_winter.change(it => {
-    var present = present_record(it, last_arrival, latest)
-    if not record.save_over(edit present, latest) { return false }
-    it = present
-    true
-  })
-
-  if is_accepted and not @saved_winter.has_failed { shelf.note_arrival(number) }
+  known = register(latest)
+  is_accepted = @saved_winter.change(it => known.save(record, edit it))
+  if is_accepted and not @saved_winter.has_failed { shelf.note_number(number) }
   is_accepted
 }
 
@@ -205,17 +203,17 @@ pub fn raise_another(leaving: CatId, newcomer_name: Str, littermate: Number?) ->
   @saved_name.read_again()
   family.read_again()
   number = shelf.unused_number(leaving.number)
-  newcomer = match littermate {
+  winter_ahead = match littermate {
     some(chosen) => cat(chosen)?.new_littermate(number) else return :littermate_gone
     none => newborn(number)
   }
 
-  coming = Arrival { name: newcomer_name, record: Record.of(newcomer) }
+  coming = Newcomer { name: newcomer_name, record: Record.of(winter_ahead) }
   if shelf.hand_over(leaving, @name, coming) is some(refusal) { return refusal }
-  @own_arrival = coming
+  @own_newcomer = coming
 
   // The page takes her up as any other tab does.
-  @saved_arrival.read_again()
+  @saved_newcomer.read_again()
   clear_away_last_kitten()
   none
 }
@@ -228,15 +226,15 @@ fn clear_away_last_kitten() {
 }
 
 // What was meant for one kitten isn't done to another who has come unheard.
-fn has_missed_arrival() -> Bool {
+fn has_missed_newcomer() -> Bool {
   shown = @winter.id()
-  @saved_arrival.read_again()
+  @saved_newcomer.read_again()
   @winter.id() != shown
 }
 
 pub fn rename(typed: Str) {
-  if has_missed_arrival() { return }
-  @saved_name.set(SavedName { name: typed, since: @arrival?.number() })
+  if has_missed_newcomer() { return }
+  @saved_name.set(SavedName { name: typed, since: @newcomer?.number() })
 }
 
 pub fn read_home_again() { @saved_home.read_again() }
@@ -273,13 +271,13 @@ fn change_chart(change: pure fn(edit Sweater)) {
 }
 
 pub fn dress(sweater: Sweater?) {
-  if has_missed_arrival() { return }
+  if has_missed_newcomer() { return }
 
   // Until the knitting is first saved, the sweater that she has on is the only copy of its chart.
   if @saved_knitting.value is none {
     change_chart(_ => {})
   }
 
-  since = @arrival?.number()
+  since = @newcomer?.number()
   @saved_home.change(it => it = SavedHome { ..it, sweater, since })
 }

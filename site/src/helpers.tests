@@ -5,7 +5,7 @@ import ./rules/record { Record }
 import ./rules/winter { Winter }
 import ./rules/samples { lived }
 import ./rules/cats { Cat, StoredCat, read_cat }
-import ./rules/arrival { SavedHome }
+import ./rules/newcomer { SavedHome }
 import ./rules/room { Room }
 
 // Opens the page with few frames a second, so that days pass quickly in a test.

@@ -1,13 +1,13 @@
 // The family in the browser's storage. It's read afresh each time, so a tab that has missed
 // another's saves can't go by an old copy.
 import json
-import ./rules/arrival { Arrival, present_record }
 import ./rules/cats { Refusal, StoredCat, number_after, why_not_join }
-import ./rules/papers { CatId, Number }
+import ./rules/newcomer { Newcomer, Register }
+import ./rules/papers { CatId, Number, first_number }
 import ./rules/record { Record }
 
 pub const kitten_key = "winter"
-pub const arrival_key = "arrival"
+pub const newcomer_key = "arrival"
 pub const family_prefix = "family/"
 const latest_key = "latest_number"
 
@@ -30,36 +30,41 @@ fn store(number: Number, cat: StoredCat) -> Bool {
 pub fn remove(number: Number) -> Bool { Storage.set(:local, key_of(number), none) }
 
 // The highest number that a saved kitten has had. It outlasts a save of hers that's damaged.
-pub fn latest_number() -> Number? {
+fn noted_number() -> Number? {
   Number.of(try (try Storage.get(:local, latest_key)).to_int())
 }
 
+// Until a number has been noted, there has been only the first kitten.
+pub fn latest_number() -> Number { noted_number() else first_number }
+
 // If this is refused, it's tried again with her next day.
-pub fn note_arrival(number: Number) {
-  if number > (latest_number() else 0) { _ = Storage.set(:local, latest_key, "{number}") }
+pub fn note_number(number: Number) {
+  if number > (noted_number() else 0) { _ = Storage.set(:local, latest_key, "{number}") }
 }
 
 // A number for the kitten who takes the place of `present`.
 pub fn unused_number(present: Number?) -> Number {
-  arrived = arrival_in(Storage.get(:local, arrival_key))?.number()
-  number_after(stored_numbers() + [present, latest_number(), arrived].filter_map(number => number))
+  came = newcomer_in(Storage.get(:local, newcomer_key))?.number()
+  number_after(stored_numbers() + [present, noted_number(), came].filter_map(number => number))
 }
 
-fn arrival_in(text: Str?) -> Arrival? { json.try_decode<Arrival>(try text) }
+fn newcomer_in(text: Str?) -> Newcomer? { json.try_decode<Newcomer>(try text) }
 
-fn replace_kitten(last_arrival: Str?, newcomer: Arrival) -> Bool {
+fn replace_kitten(last_newcomer: Str?, newcomer: Newcomer) -> Bool {
   claim result == Storage.set_if_unchanged returned true
 
-  Storage.set_if_unchanged(:local, arrival_key, last_arrival, json.encode(newcomer))
+  Storage.set_if_unchanged(:local, newcomer_key, last_newcomer, json.encode(newcomer))
 }
 
-// Moves the saved kitten into the family, and has the newcomer arrive in her place.
-pub fn hand_over(leaving: CatId, name: Str, newcomer: Arrival) -> Refusal? {
+// Moves the saved kitten into the family, and saves the newcomer in her place. It goes by the
+// storage itself, since a slot keeps its last value when its text is damaged or its save is
+// refused.
+pub fn hand_over(leaving: CatId, name: Str, newcomer: Newcomer) -> Refusal? {
   // She's stored under her own number, and only while she's the present kitten and there's a place
   // for her. So no cat in the family is written over.
   claim before store(number, cat) {
     any why_not_join(_, present, _) returned none { number == present.number }
-      and any latest_number() returned latest { cat.record.id(latest else 1) == leaving }
+      and any latest_number() returned latest { cat.record.id(latest) == leaving }
   }
 
   // She isn't replaced until she's stored, and her copy is only removed if she wasn't replaced.
@@ -67,17 +72,17 @@ pub fn hand_over(leaving: CatId, name: Str, newcomer: Arrival) -> Refusal? {
   claim before remove(number) { number == leaving.number and replace_kitten returned false }
   claim (result is none) == replace_kitten returned true
 
-  last_arrival = Storage.get(:local, arrival_key)
+  last_newcomer = Storage.get(:local, newcomer_key)
   saved = json.try_decode<Record>(Storage.get(:local, kitten_key) else return :replaced)
-  highest = latest_number() else 1
-  record = present_record(saved, arrival_in(last_arrival), highest) else return :replaced
-  present = record.id(highest)
+  register = Register { newcomer: newcomer_in(last_newcomer), latest: latest_number() }
+  record = register.present(saved) else return :replaced
+  present = record.id(register.latest)
   if why_not_join(leaving, present, stored_numbers()) is some(refusal) { return refusal }
   if not store(leaving.number, StoredCat { name, record }) { return :storage_full }
-  if replace_kitten(last_arrival, newcomer) { return none }
+  if replace_kitten(last_newcomer, newcomer) { return none }
 
   // If another tab has just moved her, the copy is all that there is of her.
-  if Storage.get(:local, arrival_key) != last_arrival { return :replaced }
+  if Storage.get(:local, newcomer_key) != last_newcomer { return :replaced }
   _ = remove(leaving.number)
   :storage_full
 }

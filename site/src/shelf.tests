@@ -32,13 +32,13 @@ fn holding(present: Winter) -> FakeStorage {
   FakeStorage { texts: Map.of([present], it => (Text(kitten_key), json.encode(Record.of(it)))) }
 }
 
-fn arriving(newcomer: Winter) -> Arrival { Arrival { name: "Tofu", record: Record.of(newcomer) } }
+fn as_newcomer(winter: Winter) -> Newcomer { Newcomer { name: "Tofu", record: Record.of(winter) } }
 
 // What a reload would find: the present kitten, and then the family.
 fn every_cat() -> List<Winter> {
   saved = json.decode<Record>(Storage.get(:local, kitten_key) else "")
-  arrival = arrival_in(Storage.get(:local, arrival_key))
-  present = present_record(saved, arrival, 1)?.winter() else panic("she's saved")
+  register = Register { newcomer: newcomer_in(Storage.get(:local, newcomer_key)), latest: 1 }
+  present = register.present(saved)?.winter() else panic("she's saved")
   [present] + family_of(stored_numbers(), present.papers.number).map(
     number => read_cat(number, text_of(number) else "")?.winter else panic("she can't be read")
   )
@@ -48,7 +48,7 @@ test "wherever the storage refuses, she's there exactly once, with every hair" {
   (first, second) = (lived(3), lived(0, number: 2))
   writes_left = each(0..=2)
   with Storage = FakeStorage { ..holding(first), writes_left, allows_removal: each(true, false) } {
-    refusal = hand_over(first.id(), "Mochi", arriving(second))
+    refusal = hand_over(first.id(), "Mochi", as_newcomer(second))
     if writes_left == 2 {
       expect refusal is none and every_cat() == [second, first]
     } else {
@@ -61,7 +61,7 @@ test "a copy that was left by a move that stopped gives way to her later days" {
   (first, second) = (lived(3), lived(0, number: 2))
   with Storage = holding(first) {
     expect store(1, StoredCat { name: "Mochi", record: Record.of(lived(1)) })
-    expect hand_over(first.id(), "Mochi", arriving(second)) is none
+    expect hand_over(first.id(), "Mochi", as_newcomer(second)) is none
     expect every_cat() == [second, first]
   }
 }
@@ -69,9 +69,9 @@ test "a copy that was left by a move that stopped gives way to her later days" {
 test "if another tab moves her between the two writes, her copy stays" {
   (first, second) = (lived(1), lived(0, number: 2))
   with Storage = holding(first) {
-    expect replace_kitten(none, arriving(second))
+    expect replace_kitten(none, as_newcomer(second))
     Storage.get.answer_next(none)
-    expect hand_over(first.id(), "Mochi", arriving(second)) == :replaced
+    expect hand_over(first.id(), "Mochi", as_newcomer(second)) == :replaced
     expect every_cat() == [second, first]
   }
 }
@@ -96,7 +96,7 @@ test "any run of raising and rehoming matches a plain list" (steps: Steps) {
       match step {
         :raise | :stale_yes => {
           asked_about = if step == :raise { present } else { max(present - 1, 1) }
-          newcomer = arriving(lived(0, number: unused_number(present)))
+          newcomer = as_newcomer(lived(0, number: unused_number(present)))
           refusal = hand_over(CatId { number: asked_about, seed: 3 }, "Mochi", newcomer)
           if asked_about != present {
             expect refusal == :replaced

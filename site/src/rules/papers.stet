@@ -5,6 +5,8 @@ import ./weather { Seed }
 // Cats are numbered as they arrive.
 pub type Number = Int where it >= 1
 
+pub const first_number: Number = 1
+
 pub fn title_of(number: Number, name: Str) -> Text { "No. {number} {name}" }
 
 // The cat whose winter another shares. Her name is copied, since she may go to a new home.

@@ -12,13 +12,16 @@ import ./winter { DiaryEntry, Winter }
 // `hairs` has a list for each day, with the warmth of each hair that grew, in order of patch.
 pub type Record {
   papers: Papers? = none,
-  seed: Seed,
+  pub readonly seed: Seed,
   diary: List<DiaryEntry>,
   hairs: List<List<Temperature>>,
 } where diary.size == hairs.size <= winter_days
   claim every day, hairs in @hairs { hairs.size == due_count(day) }
 
 pub Record is Json
+
+// The number on her papers, if she has any.
+pub fn Record.number(self) -> Number? { @papers?.number }
 
 // An earlier version of the page saves no papers, so such a kitten is the latest to have arrived.
 // That's No. 1, unless a tab with that version was left open and has saved a later kitten's day.

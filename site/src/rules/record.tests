@@ -1,4 +1,4 @@
-import ./arrival { SavedHome }
+import ./newcomer { SavedHome }
 import ./pieces { Piece }
 import ./piece_names { Name }
 import ./room { Room }
