@@ -17,44 +17,51 @@ import ./views/visit { Visit }
 import ./clock
 import ./family
 import ./game
+import ./home
+import ./kitten
+import ./naming
+import ./needles
+import ./raising
 import ./rules/record { Record }
 import ./rules/winter { Winter }
 import ./shelf
 
 // Only the clock makes a day pass, and `a_day_later` claims that someone is looking each time.
-claim never uses Winter.pass_day except [game.a_day_later]
-claim never uses game.a_day_later except [game.pass_day]
-claim never uses game.pass_day except [clock.end_day]
+claim never uses Winter.pass_day except [kitten.a_day_later]
+claim never uses kitten.a_day_later except [kitten.pass_day]
+claim never uses kitten.pass_day except [clock.end_day]
 
 // Any other winter is either one that's saved, or a new kitten's that the cat lover asked for.
-claim never uses Winter.resumed except [game.restored, family.load]
-claim never uses Winter.new except [game.restored, game.raise_another]
-claim never uses game.raise_another except [adoption.QuestionDialog]
-claim never uses shelf.hand_over except [game.raise_another]
+claim never uses Winter.resumed except [kitten.restored, family.load]
+claim never uses Winter.new except [kitten.restored, raising.raise_newcomer]
+claim never uses raising.raise_newcomer except [adoption.QuestionDialog]
+claim never uses shelf.hand_over except [raising.raise_newcomer]
 
 // Another kitten is only raised after a yes, which is the form being sent by "Raise her". The page
 // can't press that itself, either by `click_match` or by Navigation, which package.stet rules out.
-claim before game.raise_another(_, _, _) { adoption.button_that_sent returned "raise-her" }
+claim before raising.raise_newcomer(_, _, _) { adoption.button_that_sent returned "raise-her" }
 claim before Window.click_match(_, _) { false }
 
 // A cat only leaves after a yes. `hand_over` claims that it removes nothing but its own spare copy.
 claim before family.find_new_home(_) { dialog.confirm returned true }
 claim never uses shelf.remove except [family.find_new_home, shelf.hand_over]
 
-// So nothing else writes a cat in the family. Those in game.stet save slots, which have other keys.
+// So nothing else writes a cat in the family. Those outside shelf.stet save slots, which have other
+// keys.
 claim never uses shelf.store except [shelf.hand_over]
 
 claim never uses Storage.set except [
-  game.save,
-  game.clear_away_last_kitten,
-  game.rename,
-  game.add_piece,
-  game.move_piece,
-  game.adjust_piece,
-  game.rename_piece,
-  game.remove_piece,
-  game.change_chart,
-  game.dress,
+  kitten.save,
+  naming.rename,
+  naming.save_for_earlier_versions,
+  home.add_piece,
+  home.move_piece,
+  home.adjust_piece,
+  home.rename_piece,
+  home.remove_piece,
+  home.dress,
+  needles.change_chart,
+  needles.save_if_unsaved,
   shelf.store,
   shelf.remove,
   shelf.replace_kitten,
@@ -62,7 +69,7 @@ claim never uses Storage.set except [
 ]
 
 // Nothing else makes a record to save. `is_saved` only compares one, and returns a Bool.
-claim never uses Record.of except [game.save, game.raise_another, game.is_saved]
+claim never uses Record.of except [kitten.save, raising.raise_newcomer, kitten.is_saved]
 
 view Page() {
   <main on.keydown.escape={arranging.put_back()}>
@@ -80,7 +87,7 @@ view Page() {
       <Toolbar/>
       <Reasons/>
     </div>
-    <CloseUp name={game.name} winter={game.winter} warmth={game.today.warmth}/>
+    <CloseUp name={naming.name} winter={kitten.winter} warmth={game.today.warmth}/>
     <Album/>
     <Family/>
     for depth, shown in dialogs.shown key depth {

@@ -1,6 +1,6 @@
 // Adding, picking and dragging the pieces in the room.
 import widgets/toasts
-import ./game
+import ./home
 import ./paint/stage { foreshortening }
 import ./rules/pieces { Kind, Piece, Place, room_width }
 import ./rules/room { PieceId }
@@ -21,17 +21,17 @@ pub var selected: PieceId? = none
 var drag: Drag? = none
 
 // Only a piece's own handle hears the pointer being lifted, so a drag can't outlast its piece.
-tested claim if @drag is some(drag) { game.home.room.pieces.has(drag.id) }
+tested claim if @drag is some(drag) { home.room.pieces.has(drag.id) }
 
 task let_go {
-  run while @drag is some(drag) and not game.home.room.pieces.has(drag.id)
+  run while @drag is some(drag) and not home.room.pieces.has(drag.id)
 
   @drag = none
 }
 
 // The room as it would be if the piece in hand were put down. Until it is, nothing has changed.
 pub live shown_room = {
-  var room = copy game.home.room
+  var room = copy home.room
   if @drag is some(drag) { room.move(drag.id, drag.place) }
   room
 }
@@ -40,24 +40,24 @@ pub fn select(id: PieceId?) { @selected = id }
 
 pub fn add(kind: Kind) {
   place = Place { x: room_width / 2, depth: if kind.level == :floor { 200 } else { 0 } }
-  @selected = game.add_piece(Piece { kind, place })
+  @selected = home.add_piece(Piece { kind, place })
   if @selected is none {
     toasts.show("There's no space for that. Try moving things closer together.")
   }
 }
 
 pub fn remove(id: PieceId) {
-  game.remove_piece(id)
+  home.remove_piece(id)
   @selected = none
 }
 
 pub fn nudge(id: PieceId, across: Int, toward_us: Int) {
-  piece = game.home.room.pieces.get(id) else return
-  game.move_piece(id, Place.near(piece.place.x + across, piece.place.depth + toward_us))
+  piece = home.room.pieces.get(id) else return
+  home.move_piece(id, Place.near(piece.place.x + across, piece.place.depth + toward_us))
 }
 
 pub fn pick_up(id: PieceId, event: PointerEvent) {
-  piece = game.home.room.pieces.get(id) else return
+  piece = home.room.pieces.get(id) else return
   if event.button != 0 or @drag is not none { return }
   @selected = id
   @drag = Drag {
@@ -83,7 +83,7 @@ fn whole(units: F64) -> Int { units.round().to_int_clamped(-room_width, room_wid
 
 pub fn put_down(event: PointerEvent) {
   if @drag is some(drag) and drag.pointer == event.id {
-    game.move_piece(drag.id, drag.place)
+    home.move_piece(drag.id, drag.place)
     @drag = none
   }
 }

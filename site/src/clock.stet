@@ -2,6 +2,8 @@
 import widgets/toasts
 import ./dialogs
 import ./game
+import ./home
+import ./kitten
 import ./rules/calendar { month_of }
 import ./rules/portrait { Sitting }
 import ./rules/room { Room }
@@ -15,7 +17,7 @@ pub type Pace = paused | playing | hurrying
 pub var pace = Pace.paused
 
 pub fn set_pace(new_pace: Pace) {
-  @pace = if game.winter.is_over() { :paused } else { new_pace }
+  @pace = if kitten.winter.is_over() { :paused } else { new_pace }
 }
 
 task pass_days {
@@ -31,28 +33,28 @@ task pass_days {
 var last_room = Room()
 
 task watch_names {
-  restart on game.home.room
+  restart on home.room
 
   pause_if_renamed()
 }
 
 // So that half a name isn't written in her diary for good, whichever tab it's typed in.
 fn pause_if_renamed() {
-  if game.home.room.has_renamed(@last_room) { @pace = :paused }
-  @last_room = game.home.room
+  if home.room.has_renamed(@last_room) { @pace = :paused }
+  @last_room = home.room
 }
 
 fn end_day() {
   // This tab may have missed a name, as a frozen one does.
-  game.read_home_again()
+  home.read_again()
   pause_if_renamed()
   if @pace == :paused { return }
 
-  month = month_of(game.winter.day()) else return set_pace(:paused)
-  game.pass_day()
-  if game.winter.day() != month.end { return }
-  sitting = Sitting { number: game.winter.papers.number, portrait: :end_of(month) }
-  if @pace == :hurrying or game.winter.is_over() {
+  month = month_of(kitten.winter.day()) else return set_pace(:paused)
+  kitten.pass_day()
+  if kitten.winter.day() != month.end { return }
+  sitting = Sitting { number: kitten.winter.papers.number, portrait: :end_of(month) }
+  if @pace == :hurrying or kitten.winter.is_over() {
     @pace = :paused
     dialogs.open(:portrait(sitting))
   } else {

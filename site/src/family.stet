@@ -2,7 +2,7 @@
 import storage
 import widgets/toasts
 import ./dialogs
-import ./game
+import ./kitten
 import ./rules/cats { Cat, family_of, read_cat, read_name }
 import ./rules/papers { Number, title_of }
 import ./shelf
@@ -15,7 +15,7 @@ var loaded = load(Map())
 live other_tabs = storage.watch(shelf.family_prefix, on.outside_change: read_again())
 
 // The newest is first.
-pub live numbers = family_of(@loaded.keys(), game.winter.papers.number)
+pub live numbers = family_of(@loaded.keys(), kitten.winter.papers.number)
 
 pub live readable_numbers = @numbers.filter(number => @loaded[number].cat is not none)
 

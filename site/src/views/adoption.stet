@@ -7,6 +7,9 @@ import ../clock
 import ../dialogs { Question }
 import ../family
 import ../game
+import ../kitten
+import ../naming
+import ../raising
 import ../rules/cats { Refusal, longest_cat_name, most_in_family }
 import ../rules/papers { Number, title_of }
 
@@ -16,8 +19,8 @@ pub view NameField() {
     <input
       maxlength={longest_cat_name}
       autocomplete="off"
-      value={game.typed_name}
-      on.input={game.rename(value)}
+      value={naming.typed}
+      on.input={naming.rename(value)}
     />
   </label>
 }
@@ -25,8 +28,8 @@ pub view NameField() {
 fn ask() {
   clock.set_pace(:paused)
   family.read_again()
-  if family.numbers.size >= most_in_family { return explain(:family_full, game.name) }
-  dialogs.open(:question(Question { cat: game.winter.id(), name: game.name }))
+  if family.numbers.size >= most_in_family { return explain(:family_full, naming.name) }
+  dialogs.open(:question(Question { cat: kitten.winter.id(), name: naming.name }))
 }
 
 fn explain(refusal: Refusal, name: Str) {
@@ -45,7 +48,7 @@ fn explain(refusal: Refusal, name: Str) {
 fn button_that_sent(submission: SubmitEvent) -> Text? { submission.submitter?.id }
 
 pub view QuestionDialog(question: Question) {
-  var newcomer_name = copy game.typed_name
+  var newcomer_name = copy naming.typed
   var littermate: Number? = none
 
   fn hear_answer(event: BasicEvent) {
@@ -54,7 +57,7 @@ pub view QuestionDialog(question: Question) {
   }
 
   fn say_yes() {
-    refusal = game.raise_another(question.cat, @newcomer_name, @littermate)
+    refusal = raising.raise_newcomer(question.cat, @newcomer_name, @littermate)
     if refusal is some(why) { explain(why, question.name) }
     if refusal != :littermate_gone { dialogs.close() }
   }
@@ -95,7 +98,7 @@ view Choice(edit chosen: Number?, number: Number?, children: view()) {
 }
 
 pub view RaiseAnotherButton(is_primary: Bool = false) {
-  <button class.primary={is_primary} disabled={game.winter.day() == 0} on.click={ask()}>
+  <button class.primary={is_primary} disabled={kitten.winter.day() == 0} on.click={ask()}>
     <Icon name={icons.rotate_ccw}/>"Raise another kitten"
   </button>
 }

@@ -2,7 +2,8 @@
 import browser
 import ./adoption { NameField, RaiseAnotherButton }
 import ../dialogs
-import ../game
+import ../kitten
+import ../naming
 import ../paint/portraits { paint_snapshot, snapshot_height, snapshot_width }
 import ../rules/papers { Papers, title_of }
 import ../rules/portrait { Portrait, Sitting }
@@ -12,13 +13,13 @@ pub view Album() {
   <section class="album" aria-labelledby="album-title">
     <header class="row">
       <hgroup>
-        <h2 id="album-title">"{game.name}'s first winter"</h2>
-        <PapersLine papers={game.winter.papers}/>
+        <h2 id="album-title">"{naming.name}'s first winter"</h2>
+        <PapersLine papers={kitten.winter.papers}/>
       </hgroup>
       <NameField/>
-      if not game.winter.is_over() { <RaiseAnotherButton/> }
+      if not kitten.winter.is_over() { <RaiseAnotherButton/> }
     </header>
-    <Portraits winter={game.winter} is_growing/>
+    <Portraits winter={kitten.winter} is_growing/>
   </section>
 }
 
@@ -71,7 +72,7 @@ pub view Thumbnail(portrait: Portrait, winter: Winter) {
 }
 
 view EmptyFrame(portrait: Portrait) {
-  days_left = portrait.day() - game.winter.day()
+  days_left = portrait.day() - kitten.winter.day()
 
   <div class="waiting">
     <strong>{portrait.title()}</strong>

@@ -2,7 +2,7 @@
 import icons { Icon }
 import ./adoption { RaiseAnotherButton }
 import ../clock
-import ../game
+import ../kitten
 import ../rules/calendar { date_of }
 import ../rules/pigment { degrees }
 import ../rules/weather { Sky }
@@ -15,16 +15,16 @@ table icon_of(sky: Sky) -> icons.Drawing {
 }
 
 pub view Almanac() {
-  live weather = game.winter.weather()
+  live weather = kitten.winter.weather()
 
   <div class="almanac">
     <div class="today">
-      <strong class="date">{date_of(game.winter.day())}</strong>
+      <strong class="date">{date_of(kitten.winter.day())}</strong>
       <span class="weather muted">
         <Icon name={icon_of(@weather.sky)}/>"{@weather.sky.label}, {degrees(@weather.outside)}"
       </span>
     </div>
-    if game.winter.is_over() {
+    if kitten.winter.is_over() {
       <p class="spring">"Spring is here, and her album is full."</p>
       <RaiseAnotherButton is_primary/>
     } else {
@@ -43,7 +43,7 @@ view Controls() {
     <Icon name={if @is_paused { icons.play } else { icons.pause }}/>
     if not @is_paused {
       "Pause"
-    } else if game.winter.day() == 0 {
+    } else if kitten.winter.day() == 0 {
       "Start the winter"
     } else {
       "Go on"

@@ -3,23 +3,26 @@ import browser
 import widgets/dialog
 import ../body/poses { posed }
 import ../dialogs
-import ../game
+import ../home
+import ../kitten
+import ../naming
+import ../needles
 import ../paint/camera { Point }
 import ../paint/cat { Model }
 import ../paint/looks
 import ../paint/studio
 import ../rules/sweater { Pattern, Stitch, Sweater, columns, rows, stitch_count }
 
-live chart = game.knitting.chart
+live chart = needles.knitting.chart
 
 fn set_open(stitches: [Stitch], is_open: Bool) {
   if stitches.any(stitch => @chart.is_open[stitch] != is_open) {
-    game.knit_stitches(stitches, is_open)
+    needles.knit_stitches(stitches, is_open)
   }
 }
 
 fn dress(sweater: Sweater?) {
-  game.dress(sweater)
+  home.dress(sweater)
   dialogs.close()
 }
 
@@ -30,7 +33,7 @@ pub view KnittingDialog() {
     await next_draw()
     pen = document.element("canvas#fitting").get_context("2d") else return
     camera = studio.camera(:standing, 0.0)
-    tufts = looks.dressed(looks.fur(game.winter.coat, game.winter.day()), @chart)
+    tufts = looks.dressed(looks.fur(kitten.winter.coat, kitten.winter.day()), @chart)
     pen.clear_rect(0, 0, studio.width, studio.height)
     studio.paint_model(
       pen,
@@ -40,7 +43,7 @@ pub view KnittingDialog() {
   }
 
   <dialog.Dialog class="knitting" aria-labelledby="knitting-title" on.close={dialogs.close()}>
-    <h2 id="knitting-title">"Knit {game.name} a sweater"</h2>
+    <h2 id="knitting-title">"Knit {naming.name} a sweater"</h2>
     <p class="muted">
       "Wool keeps her pale, and every hole lets the cold in. Draw on the chart, leave the sweater on"
       " for a month or so, and the pattern will grow into her fur."
@@ -53,19 +56,19 @@ pub view KnittingDialog() {
         width={studio.width}
         height={studio.height}
         role="img"
-        aria-label="{game.name} trying it on"
+        aria-label="{naming.name} trying it on"
       ></canvas>
     </div>
     <div class="segmented" role="group" aria-label="Patterns">
       for pattern in Pattern.all {
         <Choice label={pattern.label} sweater={pattern.sweater()}/>
       }
-      <Choice label="Your own" sweater={game.knitting.own}/>
+      <Choice label="Your own" sweater={needles.knitting.own}/>
     </div>
     <footer class="row">
-      if game.home.sweater is not none { <button on.click={dress(none)}>"Take hers off"</button> }
+      if home.sweater is not none { <button on.click={dress(none)}>"Take hers off"</button> }
       <button class="ghost end" on.click={dialogs.close()}>"Close"</button>
-      <button class="primary" disabled={game.home.sweater == @chart} on.click={dress(@chart)}>
+      <button class="primary" disabled={home.sweater == @chart} on.click={dress(@chart)}>
         "Put it on her"
       </button>
     </footer>
@@ -77,7 +80,7 @@ view Choice(label: Str, sweater: Sweater?) {
     class="small"
     disabled={sweater is none}
     aria-pressed={sweater == @chart}
-    on.click={if sweater is some(chosen) { game.knit(chosen) }}
+    on.click={if sweater is some(chosen) { needles.knit(chosen) }}
   >
     {label}
   </button>

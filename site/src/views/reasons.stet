@@ -1,5 +1,8 @@
 // Where she's sleeping today, and what she thought of each bed.
 import ../game
+import ../home
+import ../kitten
+import ../naming
 import ../rules/beds { Bed, beds_in }
 import ../rules/choice { Mood, Situation }
 import ../rules/pigment { degrees }
@@ -18,14 +21,14 @@ fn wishes(mood: Mood) -> Text {
 }
 
 pub view Reasons() {
-  live situation = game.winter.situation(game.home)
-  live beds = beds_in(game.home.room)
+  live situation = kitten.winter.situation(home.current)
+  live beds = beds_in(home.room)
   live nap = game.today.nap
 
   <section class="panel reasons" aria-label="Her choice">
     <header>
       <hgroup>
-        <h2 id="nap">"{game.name} is {@nap.pose.label} {game.bed_phrase}"</h2>
+        <h2 id="nap">"{naming.name} is {@nap.pose.label} {game.bed_phrase}"</h2>
         <p id="wishes">{wishes(@situation.mood)}</p>
       </hgroup>
       <p class="key">
@@ -44,7 +47,7 @@ view Rating(situation: Situation, bed: Bed, is_chosen: Bool) {
   appeal = situation.appeal(situation.settle_in(bed.berth()))
 
   <li class="rating" class.chosen={is_chosen} aria-current={is_chosen}>
-    <span class="bed">{bed.label_in(game.home.room)}</span>
+    <span class="bed">{bed.label_in(home.room)}</span>
     <span class="bar">
       <span class="comfort" style.width="{100 * appeal.comfort / full_bar}%"></span>
       <span class="company" style.width="{100 * appeal.company / full_bar}%"></span>

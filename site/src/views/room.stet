@@ -10,6 +10,9 @@ import ../body/walker { Walker }
 import ../paint/cast { Cast }
 import ../rules/choice { Nap }
 import ../game
+import ../home
+import ../kitten
+import ../naming
 import ../paint/scene { Scene, paint_scene }
 import ../paint/stage
 import ../paint/windows { Outlook, color_of }
@@ -19,7 +22,7 @@ const key_step = 20
 fn animate(canvas: HTMLCanvasElement) {
   pen = canvas.get_context("2d") else return
   var cast = Cast(), walker = entrance(game.today.nap)
-  var sky_color = color_of(game.winter.weather().sky), age = 0.0
+  var sky_color = color_of(kitten.winter.weather().sky), age = 0.0
   var last_frame = await Window.next_frame()
   loop {
     now = await Window.next_frame()
@@ -37,17 +40,17 @@ fn animate(canvas: HTMLCanvasElement) {
       walker.advance(nap, stage.lift(nap.bed.bedding), seconds)
     }
 
-    weather = game.winter.weather()
+    weather = kitten.winter.weather()
     sky_color = sky_color.toward(color_of(weather.sky), min(3.0 * seconds, 1.0))
-    outlook = Outlook { weather, day: game.winter.day(), sky_color, seconds: age }
+    outlook = Outlook { weather, day: kitten.winter.day(), sky_color, seconds: age }
     scale = fit_to_screen(canvas)
     pen.set_transform(scale, 0, 0, scale, 0, 0)
     paint_scene(
       pen,
       Scene { room: arranging.shown_room, outlook, walker },
       edit cast,
-      game.winter,
-      game.home.sweater,
+      kitten.winter,
+      home.sweater,
     )
   }
 }
@@ -82,7 +85,7 @@ pub view RoomPicture() {
     <canvas
       id="room"
       role="img"
-      aria-label="The room, where {game.name} sleeps {game.bed_phrase}"
+      aria-label="The room, where {naming.name} sleeps {game.bed_phrase}"
       on.mount={await animate(element)}
       on.pointerdown={arranging.select(none)}
     ></canvas>

@@ -4,7 +4,8 @@ import ../dialogs
 import ../rules/climate { air_at }
 import ../rules/pigment { degrees }
 import ../arranging
-import ../game
+import ../home
+import ../kitten
 import ../rules/pieces { Kind, Piece, Setting }
 import ../rules/piece_names { longest_piece_name, piece_name_from }
 import ../rules/room { PieceId }
@@ -26,19 +27,19 @@ pub view Toolbar() {
         <button
           class="small"
           aria-label="Add {kind.label}"
-          disabled={game.home.room.count(kind) >= kind.most}
+          disabled={home.room.count(kind) >= kind.most}
           on.click={arranging.add(kind)}
         >
           <Icon name={icons.plus}/>{kind.label}
         </button>
       }
-      <button class="small end" on.click={dialogs.open(:knitting(game.winter.papers.number))}>
+      <button class="small end" on.click={dialogs.open(:knitting(kitten.winter.papers.number))}>
         <Icon name={icons.shirt}/>
-        if game.home.sweater is none { "Knit her a sweater" } else { "Change her sweater" }
+        if home.sweater is none { "Knit her a sweater" } else { "Change her sweater" }
       </button>
     </div>
     <div class="row picked" tabindex="-1">
-      if arranging.selected is some(id) and game.home.room.pieces.get(id) is some(piece) {
+      if arranging.selected is some(id) and home.room.pieces.get(id) is some(piece) {
         <Adjustments id={id} piece={piece}/>
       } else {
         <p class="muted">
@@ -50,14 +51,14 @@ pub view Toolbar() {
 }
 
 view Adjustments(id: PieceId, piece: Piece) {
-  <strong id="picked">{label_of(game.home.room, id) else ""}</strong>
+  <strong id="picked">{label_of(home.room, id) else ""}</strong>
   if piece.kind is :radiator | :sill {
     <div class="segmented" role="group" aria-labelledby="picked">
       for setting in Setting.all {
         <button
           class="small"
           aria-pressed={piece.setting == setting}
-          on.click={game.adjust_piece(id, setting)}
+          on.click={home.adjust_piece(id, setting)}
         >
           {setting_label(piece.kind, setting)}
         </button>
@@ -65,7 +66,7 @@ view Adjustments(id: PieceId, piece: Piece) {
     </div>
   }
   <span id="air" class="muted">
-    "The air here is {degrees(air_at(piece.place, game.home.room.pieces.values(), game.winter.weather()))}."
+    "The air here is {degrees(air_at(piece.place, home.room.pieces.values(), kitten.winter.weather()))}."
   </span>
   <PieceName key={id} id={id}/>
   <button class="small ghost" on.click={arranging.remove(id)}>
@@ -77,11 +78,11 @@ view PieceName(id: PieceId) {
   // The field keeps what's being typed, or the space between two words would be dropped too.
   var typed = ""
 
-  live name = game.home.room.names.get(id)
+  live name = home.room.names.get(id)
 
   fn rename(text: Str) {
     @typed = text
-    game.rename_piece(id, piece_name_from(text))
+    home.rename_piece(id, piece_name_from(text))
   }
 
   <label class="name end">

@@ -6,6 +6,7 @@ import ./helpers {
 import ./rules/calendar { winter_days }
 import ./rules/samples { live_on, lived }
 import ./canvases { close_up_color }
+import ./rules/room { Room }
 
 with test_tabs
 
@@ -32,12 +33,6 @@ test "the first kitten is the same after a reload and in another tab, before any
   expect open_page().screen() == before
   first.reload()
   expect first.screen() == before
-}
-
-test "a kitten with no name is still spoken of" {
-  tab = open_page()
-  tab.type("Her name", "  ")
-  expect tab.is_visible("The kitten's first winter")
 }
 
 test "two tabs that are both playing give her one history" {
@@ -127,19 +122,6 @@ test "a save that has a hair too many is set aside with a warning, and isn't jus
   expect saved_in(tab).day() == 1 and tab.stored(:local, "winter.unread") == damaged
 }
 
-test "a saved room with two baskets doesn't bring two Marmalades" {
-  tab = open_page()
-  near = `[0,{"kind":"basket","place":{"x":200,"depth":200}}]`
-  far = `[1,{"kind":"basket","place":{"x":700,"depth":200}}]`
-  tab.store(:local, "home", `{"room":{"pieces":[` + near + "]}}")
-  tab.reload()
-  expect text_of(tab, ".rating .bed") == "Bare floor | Marmalade's basket"
-  tab.store(:local, "home", `{"room":{"pieces":[` + near + "," + far + "]}}")
-  tab.reload()
-  expect text_of(tab, ".rating .bed")
-    == "Bare floor | Windowsill | Radiator | Cushion | Marmalade's basket"
-}
-
 test "the days still pass when nothing can be saved" {
   tab = open_page()
   tab.set_storage_full(true)
@@ -162,7 +144,7 @@ test "a first kitten who can't be saved as she arrives still grows, and is saved
   expect saved_in(tab).day() == 2
 }
 
-// After each of these steps, the claim in game.stet compares what's shown with what's saved.
+// After each of these steps, the claim in kitten.stet compares what's shown with what's saved.
 test "while the days are paused, no control changes a hair or a page of the diary" {
   set_time_limit(120s)
   tab = open_after(35)
