@@ -157,7 +157,7 @@ test "a room, a kitten and a family that were saved before there were names open
   expect text_of(tab, ".rating .bed") == "Bare floor | Cushion"
 }
 
-test "what was saved before there were arrivals opens as it was, half names and all" {
+test "what was saved before a yes was one write opens as it was, half names and all" {
   set_time_limit(120s)
   var home = Home { room: Room.furnished(), sweater: Pattern.fish.sweater() }
   var mochi = Winter(3), tofu = Winter(8, papers: Papers { number: 2 })

@@ -7,9 +7,11 @@ import ./rules/papers { CatId, Number, first_number }
 import ./rules/record { Record }
 
 pub const kitten_key = "winter"
-pub const newcomer_key = "arrival"
 pub const family_prefix = "family/"
 const latest_key = "latest_number"
+
+// Saves that already exist have this key. It has nothing to do with her "Arrival" portrait.
+pub const newcomer_key = "arrival"
 
 fn key_of(number: Number) -> Text { "{family_prefix}{number}" }
 

@@ -33,7 +33,7 @@ spec fn Room.fits(self, id: PieceId, piece: Piece) -> Bool {
     and @pieces.all((other_id, other) => other_id == id or not overlap(piece, other))
 }
 
-fn Room.others_than(self, id: PieceId) -> List<Piece> {
+fn Room.pieces_except(self, id: PieceId) -> List<Piece> {
   @pieces.filter((other_id, _) => other_id != id).values()
 }
 
@@ -104,7 +104,7 @@ pub fn Room.move(edit self, id: PieceId, goal: Place) {
   claim if (old @pieces).get(id) is some(piece) { is_as_near(@pieces[id].place, piece.place, goal) }
 
   piece = @pieces.get(id) else return
-  moved = fitted(Piece { ..piece, place: goal }, @others_than(id)) else return
+  moved = fitted(Piece { ..piece, place: goal }, @pieces_except(id)) else return
 
   // The search may have missed the place where it stands, such as a gap that only just holds it.
   if moved.place.squared_distance_to(goal) <= piece.place.squared_distance_to(goal) {
